@@ -1,0 +1,140 @@
+// Reads one numbered file of the feed, and verifies its trailer. README.md describes the lines.
+import ./slug { Slug, is_slug }
+import ./votes { Count, Figures, parse_count }
+
+pub data Candidate { name: Text, party: Text }  // The party is empty for an independent.
+
+pub type Change =
+  | contest(name: Text, region: Text)
+  | candidate(id: Text, Candidate)
+  | report(area: Text, Figures)
+  | withdraw(area: Text)
+
+// One thing that a file says about a contest. A report is an AREA line with its VOTE lines.
+pub data Entry { line: Int, contest: Slug, change: Change }
+
+// Why a whole file can't be used.
+pub data Refusal { line: Int?, reason: Text }
+
+pub fn Refusal.message(self) -> Text {
+  if @line is some(line) { "line {line}: {@reason}" } else { @reason }
+}
+
+// A line that isn't blank, with its number in the file.
+data Line { number: Int, text: Str }
+
+data Trailer { lines: Int, votes: Int }
+
+pub fn parse(file_number: Int, contents: [u8]) -> List<Entry> {
+  text = contents.utf8() else fail Refusal { line: none, reason: "it isn't UTF-8" }
+  var lines = List<Line>()
+  for index, line in text.trim_prefix("\u{feff}").lines() {
+    if not line.is_blank() { lines.push(Line { number: index + 1, text: line }) }
+  }
+
+  [first, .., last] = lines else fail Refusal { line: none, reason: "it's empty or cut short" }
+  check_header(first, file_number)
+  trailer = parse_trailer(last)
+  body = lines[1..lines.size - 1]
+  entries = parse_body(body)
+  if trailer_mismatch(trailer, body.size, entries) is some(reason) { fail last.refusal(reason) }
+  entries
+}
+
+fn Line.fields(self) -> List<Str> { @text.split('|').map(field => field.trim()) }
+
+fn Line.refusal(self, reason: Str) -> Refusal { Refusal { line: @number, reason } }
+
+fn check_header(line: Line, file_number: Int) {
+  ["FILE", number] = line.fields() else fail line.refusal("expected FILE|number")
+  if number.parse_digits(10) != file_number {
+    fail line.refusal("it calls itself file {number}, but is named as file {file_number}")
+  }
+}
+
+fn parse_trailer(line: Line) -> Trailer {
+  missing = line.refusal("expected END|lines|votes as the last line, so it may be cut short")
+  ["END", lines, votes] = line.fields() else fail missing
+  Trailer {
+    lines: lines.parse_digits(10) else fail missing,
+    votes: votes.parse_digits(10) else fail missing,
+  }
+}
+
+fn trailer_mismatch(trailer: Trailer, lines: Int, entries: [Entry]) -> Text? {
+  votes = entries.sum(entry => entry.votes())
+  if trailer.lines != lines {
+    "the trailer counts {trailer.lines} lines, but there are {lines}"
+  } else if trailer.votes != votes {
+    "the trailer counts {trailer.votes} votes, but there are {votes}"
+  } else {
+    none
+  }
+}
+
+fn Entry.votes(self) -> Int {
+  if @change is :report(_, figures) { figures.values().sum() } else { 0 }
+}
+
+fn parse_body(lines: [Line]) -> List<Entry> {
+  var entries = List<Entry>()
+  for line in lines {
+    match line.fields() {
+      ["VOTE", candidate, digits] => {
+        count = parse_count(digits)
+          else fail line.refusal("expected a count of up to ten digits, but got \"{digits}\"")
+        add_vote(edit entries, line, candidate, count)
+      }
+      else => entries.push(parse_entry(line))
+    }
+  }
+
+  // Taking such a report would show zero votes for an area that has given no figures.
+  for entry in entries {
+    if entry.change is :report(area, figures) and figures.is_empty() {
+      fail Refusal { line: entry.line, reason: "{area} has no VOTE lines" }
+    }
+  }
+
+  entries
+}
+
+fn add_vote(edit entries: List<Entry>, line: Line, candidate: Str, count: Count) {
+  misplaced = line.refusal("a VOTE line has to follow its AREA line")
+  edit entry = entries.last() else fail misplaced
+  if edit entry.change is :report(area, figures) {
+    if figures.has(candidate) { fail line.refusal("{area} has two counts for {candidate}") }
+    figures[candidate] = count
+  } else {
+    fail misplaced
+  }
+}
+
+fn parse_entry(line: Line) -> Entry {
+  fields = line.fields()
+  change: Change = match fields {
+    ["CONTEST", _, name, region] if name != "" => :contest(name, region)
+    ["CANDIDATE", _, id, name, party] if id != "" and name != "" => {
+      :candidate(id, Candidate { name, party })
+    }
+    ["AREA", _, area] => :report(area, Map())
+    ["WITHDRAW", _, area] => :withdraw(area)
+    else => fail line.refusal(expected_layout(fields[0]))
+  }
+
+  contest = fields[1]
+  if not is_slug(contest) {
+    fail line.refusal("a contest's id must be 1 to 100 of a-z, 0-9, - and _")
+  }
+
+  Entry { line: line.number, contest, change }
+}
+
+table expected_layout(kind: Str) -> Str {
+  "CONTEST"   => "expected CONTEST|id|name|region"
+  "CANDIDATE" => "expected CANDIDATE|contest|id|name|party"
+  "AREA"      => "expected AREA|contest|area"
+  "VOTE"      => "expected VOTE|candidate|count"
+  "WITHDRAW"  => "expected WITHDRAW|contest|area"
+  else        => "expected a CONTEST, CANDIDATE, AREA, VOTE or WITHDRAW line"
+}

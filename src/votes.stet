@@ -1,0 +1,11 @@
+// Ten digits is more than any electorate, and leaves room to add up a billion counts.
+pub type Count = Int where 0 <= it <= 9_999_999_999
+
+// One area's votes, by candidate, or by party for the last election.
+pub type Figures = Map<Text, Count>
+
+// Takes only digits, so that a blank or a dash is never read as zero.
+pub fn parse_count(digits: Str) -> Count? { Count.of(try digits.parse_digits(10)) }
+
+expect parse_count("0") == 0 and parse_count("9999999999") == 9_999_999_999
+expect parse_count(each("", "-", "-1", "+1", "1,000", "1.0", "10000000000")) is none
