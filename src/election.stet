@@ -1,0 +1,148 @@
+// The current version of every area's report, and the alerts raised on the way there.
+import ./alert { Alert }
+import ./feed { Candidate, Entry, Refusal }
+import ./geography { Geography, Position }
+import ./votes { Figures, Reports }
+
+pub data Contest {
+  name: Text,
+  region: Position,
+  candidates: Map<Text, Candidate> = Map(),
+  reports: Reports = Map(),
+}
+
+pub type Election { pub readonly contests: Map<Text, Contest> }
+
+pub fn Election.new() -> Election { Election { contests: Map() } }
+
+spec fn Election.report(self, contest: Text, area: Text) -> Figures? {
+  try (try @contests.get(contest)).reports.get(area)
+}
+
+// What an area's report should be after these entries: the last one that names it decides.
+spec fn latest(entries: [Entry], contest: Text, area: Text, before: Figures?) -> Figures? {
+  last = entries.last() else return before
+  if last.contest == contest {
+    if last.change is :report(named, figures) and named == area { return figures }
+    if last.change is :withdraw(named) and named == area { return none }
+  }
+
+  latest(entries[..entries.size - 1], contest, area, before)
+}
+
+// Applies all of a file, or none of it.
+pub fn Election.apply(edit self, geography: Geography, file: Str, entries: [Entry]) -> List<Alert> {
+  claim if fails { identical(self, old self) }
+  claim if succeeds {
+    every contest: Text {
+      every area: Text {
+        identical(
+          @report(contest, area),
+          latest(entries, contest, area, (old self).report(contest, area)),
+        )
+      }
+    }
+  }
+
+  @check(geography, entries)
+  var alerts = List<Alert>()
+  for at, entry in entries {
+    invariant every contest: Text {
+      every area: Text {
+        identical(
+          @report(contest, area),
+          latest(entries[..at], contest, area, (old self).report(contest, area)),
+        )
+      }
+    }
+
+    alerts.append(@apply_entry(geography, file, entry))
+  }
+
+  alerts
+}
+
+// Fails unless each entry names only what the geography, an earlier file or an earlier line gave.
+fn Election.check(self, geography: Geography, entries: [Entry]) {
+  var regions = Map<Text, Position>()
+  var candidates = Set<(Text, Text)>(), areas = Set<(Text, Text)>()
+  for entry in entries {
+    known = @contests.get(entry.contest)
+    declared = known?.region else regions.get(entry.contest)
+    if entry.change is :contest(_, id) {
+      region = geography.find(id) else fail refusal(entry, "{id} isn't in the geography")
+      if declared is some(earlier) and earlier != region {
+        fail refusal(entry, "{entry.contest} is already held in {geography.places[earlier].id}")
+      }
+
+      regions[entry.contest] = region
+      continue
+    }
+
+    region = declared else fail refusal(entry, "no CONTEST line has declared {entry.contest}")
+    if entry.change is :candidate(id, _) { candidates.add((entry.contest, id)) }
+    if entry.change is :report(area, _) | :withdraw(area) {
+      check_area(geography, entry, area, region)
+
+      // The second may be a slip for another area, or one half of a count, so don't guess.
+      if areas.has((entry.contest, area)) { fail refusal(entry, "{area} appears twice") }
+      areas.add((entry.contest, area))
+    }
+
+    if entry.change is :report(_, figures) {
+      for id, _ in figures {
+        if known is some(contest) and contest.candidates.has(id) { continue }
+        if not candidates.has((entry.contest, id)) {
+          fail refusal(entry, "no CANDIDATE line has declared {id}")
+        }
+      }
+    }
+  }
+}
+
+fn check_area(geography: Geography, entry: Entry, id: Str, region: Position) {
+  area = geography.find(id) else fail refusal(entry, "{id} isn't in the geography")
+  if not geography.is_area(area) { fail refusal(entry, "{id} is a region, and not an area") }
+  if not geography.is_within(area, region) {
+    fail refusal(entry, "{id} is outside {entry.contest}")
+  }
+}
+
+fn refusal(entry: Entry, reason: Str) -> Refusal { Refusal { line: entry.line, reason } }
+
+fn Election.apply_entry(edit self, geography: Geography, file: Str, entry: Entry) -> List<Alert> {
+  if entry.change is :contest(name, id) and not @contests.has(entry.contest) {
+    region = geography.find(id) else panic("the file was checked")
+    @contests[entry.contest] = Contest { name, region }
+  }
+
+  edit contest = @contests.get(entry.contest) else panic("the file was checked")
+  var alerts = List<Alert>()
+  match entry.change {
+    :contest(name, _) => contest.name = name
+    :candidate(id, candidate) => contest.candidates[id] = candidate
+    :report(area, figures) => if contest.reports.put(area, figures) is some(before) {
+      alerts = falls(file, entry.contest, area, before, figures)
+    }
+    :withdraw(area) => {
+      before = contest.reports.swap_remove(area).map(figures => figures.values().sum())
+      kind: alert.Kind = if before is none { :nothing_to_withdraw } else { :withdrawn }
+      alerts.push(Alert { file, kind, contest: entry.contest, area, before })
+    }
+  }
+
+  alerts
+}
+
+// A candidate whom a correction leaves out has fallen to zero.
+fn falls(file: Str, contest: Str, area: Str, earlier: Figures, later: Figures) -> List<Alert> {
+  var alerts = List<Alert>()
+  for candidate, before in earlier {
+    after = later.get(candidate) else 0
+    if after < before {
+      alerts.push(Alert { file, kind: :count_fell, contest, area, candidate, before, after })
+    }
+  }
+
+  alerts
+}

@@ -1,0 +1,28 @@
+// What the tests of several modules share.
+
+pub const riverton = """
+  id,name,level,parent
+  city,Riverton,city,
+  north,North,district,city
+  n1,North 1,ward,north
+  n2,North 2,ward,north
+  south,South,district,city
+  s1,South 1,ward,south
+  """
+
+pub const ballot = """
+  CONTEST|mayor|Mayor|city
+  CANDIDATE|mayor|ng|Alice Ng|Green
+  CANDIDATE|mayor|roy|Bo Roy|Blue
+  """
+
+// Puts a header and a correct trailer around lines, which may be separated by "; ".
+pub fn feed_file(number: Int, body: Str) -> Text {
+  text = body.replace("; ", "\n")
+  lines = text.lines()
+  votes = lines.filter(line => line.starts_with("VOTE|")).sum(line => {
+    line.cut_last('|').1?.to_int() else panic("a VOTE line ends with a number")
+  })
+
+  "FILE|{number}\n{text}\nEND|{lines.size}|{votes}\n"
+}
