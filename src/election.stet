@@ -30,9 +30,32 @@ spec fn latest(entries: [Entry], contest: Text, area: Text, before: Figures?) ->
   latest(entries[..entries.size - 1], contest, area, before)
 }
 
+spec fn Election.count(self, contest: Text, area: Text, candidate: Text) -> Int {
+  figures = @report(contest, area) else return 0
+  figures.get(candidate) else 0
+}
+
+spec fn warns(alerts: [Alert], contest: Text, area: Text, candidate: Text) -> Bool {
+  any raised in alerts {
+    raised.contest == contest
+      and raised.area == area
+      and (raised.kind is :withdrawn
+        or (raised.kind is :count_fell and raised.candidate == candidate))
+  }
+}
+
+spec fn warns_of_every_fall(alerts: [Alert], before: Election, after: Election) -> Bool {
+  every contest: Text, area: Text, candidate: Text {
+    if after.count(contest, area, candidate) < before.count(contest, area, candidate) {
+      warns(alerts, contest, area, candidate)
+    }
+  }
+}
+
 // Applies all of a file, or none of it.
 pub fn Election.apply(edit self, geography: Geography, file: Str, entries: [Entry]) -> List<Alert> {
   claim if fails { identical(self, old self) }
+  claim if succeeds { warns_of_every_fall(result, old self, self) }
   claim if succeeds {
     every contest: Text {
       every area: Text {
@@ -47,6 +70,7 @@ pub fn Election.apply(edit self, geography: Geography, file: Str, entries: [Entr
   @check(geography, entries)
   var alerts = List<Alert>()
   for at, entry in entries {
+    invariant warns_of_every_fall(alerts, old self, self)
     invariant every contest: Text {
       every area: Text {
         identical(
@@ -136,6 +160,10 @@ fn Election.apply_entry(edit self, geography: Geography, file: Str, entry: Entry
 
 // A candidate whom a correction leaves out has fallen to zero.
 fn falls(file: Str, contest: Str, area: Str, earlier: Figures, later: Figures) -> List<Alert> {
+  claim every candidate, before in earlier {
+    if (later.get(candidate) else 0) < before { warns(result, contest, area, candidate) }
+  }
+
   var alerts = List<Alert>()
   for candidate, before in earlier {
     after = later.get(candidate) else 0
