@@ -1,0 +1,85 @@
+// Adds up the reports of a set of areas, and finds who leads.
+import ./votes { Figures, Reports }
+
+// The votes of at least one area, by candidate or by party.
+pub data Tally { areas_reported: Int, total: Int, votes: Map<Text, Int> }
+
+// A name that's on none of the reports got no votes in those areas.
+pub fn Tally.votes_for(self, name: Str) -> Int { @votes.get(name) else 0 }
+
+pub spec fn reported_for(reports: Reports, area: Text, name: Text) -> Int {
+  figures = reports.get(area) else return 0
+  figures.get(name) else 0
+}
+
+pub spec fn reported_total(reports: Reports, area: Text) -> Int {
+  figures = reports.get(area) else return 0
+  figures.values().sum()
+}
+
+pub spec fn Tally.is_sum_of(self, reports: Reports, areas: [Text]) -> Bool {
+  @areas_reported == areas.count(area => reports.has(area))
+    and @total == areas.sum(area => reported_total(reports, area))
+    and every name: Text {
+      (@votes.get(name) else 0) == areas.sum(area => reported_for(reports, area, name))
+    }
+}
+
+// Returns none if no area has reported, so that a caller has no zero to show by mistake.
+pub fn add_up(reports: Reports, areas: [Text]) -> Tally? {
+  claim (result is none) == every area in areas { not reports.has(area) }
+  claim if result is some(tally) { tally.is_sum_of(reports, areas) }
+
+  var tally = Tally { areas_reported: 0, total: 0, votes: Map() }
+  for at, area in areas {
+    invariant tally.is_sum_of(reports, areas[..at])
+
+    figures = reports.get(area) else continue
+    tally.areas_reported += 1
+    tally.total += figures.values().sum()
+    add_figures(edit tally.votes, figures)
+  }
+
+  if tally.areas_reported == 0 { none } else { tally }
+}
+
+fn add_figures(edit sums: Map<Text, Int>, figures: Figures) {
+  claim every name: Text {
+    (sums.get(name) else 0) == ((old sums).get(name) else 0) + (figures.get(name) else 0)
+  }
+
+  for name, count in figures {
+    invariant every other: Text {
+      (sums.get(other) else 0)
+        == ((old sums).get(other) else 0)
+          + if _rest.has(other) { 0 } else { figures.get(other) else 0 }
+    }
+
+    sums.get_or_insert(name, 0) += count
+  }
+}
+
+pub data Lead { leader: Text, margin: Int }
+
+// Returns none if first place is tied, or if nobody has a vote.
+pub fn Tally.lead(self) -> Lead? {
+  claim if result is some(lead) { @is_ahead(lead.leader) }
+  claim if result is none {
+    every name, _ in @votes { not @is_ahead(name) }
+  }
+
+  entries = @votes.entry_list()
+  first = try entries.max_by(entry => entry.value)
+  var second = 0
+  for entry in entries {
+    if entry.key != first.key { second = max(second, entry.value) }
+  }
+
+  if first.value > second { Lead { leader: first.key, margin: first.value - second } } else { none }
+}
+
+pub spec fn Tally.is_ahead(self, name: Text) -> Bool {
+  @votes.get(name) is some(most)
+    and most > 0
+    and every other, count in @votes { other == name or count < most }
+}

@@ -1,0 +1,26 @@
+fn reports() -> Reports {
+  Map.of_pairs([
+    ("a", Map.of_pairs([("ng", 10), ("roy", 5)])),
+    ("b", Map.of_pairs([("roy", 5), ("li", 2)])),
+    ("empty", Map.of_pairs([("ng", 0)])),
+  ])
+}
+
+fn lead_in(areas: [Text]) -> Lead? { (add_up(reports(), areas) else panic("one reported")).lead() }
+
+test "a tally adds up the areas that have reported" {
+  votes: Map<Text, Int> = Map.of_pairs([("ng", 10), ("roy", 10), ("li", 2)])
+  expect add_up(reports(), ["a", "silent", "b"]) == Tally { areas_reported: 2, total: 22, votes }
+}
+
+test "no report is different from a report of no votes" {
+  expect add_up(reports(), ["silent"]) is none and add_up(reports(), []) is none
+  expect add_up(reports(), ["empty"]) is some(tally) and tally.total == 0
+}
+
+test "the margin is over the runner-up, and nobody leads a tie or an empty count" {
+  expect lead_in(["a"]) == Lead { leader: "ng", margin: 5 }
+  expect lead_in(["b", "empty"]) == Lead { leader: "roy", margin: 3 }
+  expect lead_in(["a", "b"]) is none
+  expect lead_in(["empty"]) is none
+}
