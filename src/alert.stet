@@ -1,3 +1,5 @@
+import csv
+
 // Something that the desk should look into. Each is a row of alerts.csv.
 pub data Alert {
   file: Text,
@@ -11,3 +13,5 @@ pub data Alert {
 }
 
 pub type Kind = count_fell | withdrawn | nothing_to_withdraw
+
+pub Alert is csv.Csv

@@ -2,9 +2,11 @@
 import ./alert { Alert }
 import ./feed { Candidate, Entry, Refusal }
 import ./geography { Geography, Position }
+import ./slug { Slug }
 import ./votes { Figures, Reports }
 
 pub data Contest {
+  id: Slug,
   name: Text,
   region: Position,
   candidates: Map<Text, Candidate> = Map(),
@@ -137,7 +139,7 @@ fn refusal(entry: Entry, reason: Str) -> Refusal { Refusal { line: entry.line, r
 fn Election.apply_entry(edit self, geography: Geography, file: Str, entry: Entry) -> List<Alert> {
   if entry.change is :contest(name, id) and not @contests.has(entry.contest) {
     region = geography.find(id) else panic("the file was checked")
-    @contests[entry.contest] = Contest { name, region }
+    @contests[entry.contest] = Contest { id: entry.contest, name, region }
   }
 
   edit contest = @contests.get(entry.contest) else panic("the file was checked")

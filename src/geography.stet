@@ -102,6 +102,7 @@ pub fn Geography.places_in(self, region: Position) -> List<Position> {
   List.filled_by(@ends[region] - region, offset => region + offset)
 }
 
-pub fn Geography.areas_in(self, region: Position) -> List<Position> {
-  @places_in(region).filter(place => @is_area(place))
+// Returns their ids.
+pub fn Geography.areas_in(self, region: Position) -> List<Text> {
+  @places_in(region).filter(place => @is_area(place)).map(area => @places[area].id)
 }

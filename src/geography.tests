@@ -4,7 +4,7 @@ const header = "id,name,level,parent\n"
 
 fn area_ids(geography: Geography, id: Str) -> Text {
   region = geography.find(id) else panic("the test lists it")
-  geography.areas_in(region).map(area => geography.places[area].id).join(" ")
+  geography.areas_in(region).join(" ")
 }
 
 test "a region holds the areas below it, at any depth and in any order" {
@@ -67,7 +67,7 @@ test "a place is within just those that its parents lead to" (picks: List<u8>, i
     for outer in 0..parents.size {
       region = geography.find("{outer}") else panic("it's listed")
       expect geography.is_within(place, region) == above.has(outer)
-      expect geography.areas_in(region).count(area => area == place)
+      expect geography.areas_in(region).count(area => area == "{inner}")
         == if is_area and above.has(outer) { 1 } else { 0 }
     }
   }

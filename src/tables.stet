@@ -1,0 +1,59 @@
+// Lays the rows out as CSV files.
+import csv
+import ./alert { Alert }
+import ./election { Contest, Election }
+import ./geography { Geography, Position }
+import ./rows { CandidateRow, MapRow, Rows }
+
+pub data Table { name: Text, text: Text }
+
+// Returns a map table for each level inside the contest's region, and the candidates' votes.
+pub fn for_contest(geography: Geography, contest: Contest) -> List<Table> {
+  var maps = Map<Text, csv.Writer>(), candidates = start_table<CandidateRow>()
+  for position in geography.places_in(contest.region) {
+    found = rows_at(geography, contest, position)
+    edit map = maps.get_or_insert_by(geography.places[position].level, () => start_table<MapRow>())
+    add_row(edit map, found.map)
+    for row in found.candidates { add_row(edit candidates, row) }
+  }
+
+  var tables: List<Table> = [Table { name: "candidates.csv", text: candidates.take_text() }]
+  for level, edit map in maps {
+    tables.push(Table { name: "map-{level}.csv", text: map.take_text() })
+  }
+
+  tables
+}
+
+// Has one map row for each contest, for the whole of its region.
+pub fn contests(geography: Geography, election: Election) -> Table {
+  var writer = start_table<MapRow>()
+  for _, contest in election.contests {
+    add_row(edit writer, rows_at(geography, contest, contest.region).map)
+  }
+
+  Table { name: "contests.csv", text: writer.take_text() }
+}
+
+pub fn alerts(raised: [Alert]) -> Table {
+  var writer = start_table<Alert>()
+  for row in raised { add_row(edit writer, row) }
+  Table { name: "alerts.csv", text: writer.take_text() }
+}
+
+fn rows_at(geography: Geography, contest: Contest, position: Position) -> Rows {
+  rows.for_place(contest, geography.places[position], geography.areas_in(position))
+}
+
+// Names come from outside, so a spreadsheet mustn't run one as a formula. But every column is
+// :general, since the other formats would mark an id such as 01001, which a map has to match.
+fn start_table<Row: csv.Csv>() -> csv.Writer {
+  formats = csv.column_names<Row>().map(_ => csv.ColumnFormat.general)
+  var writer = csv.Writer.for_people(',', formats, line_ending: :lf)
+  writer.write_header<Row>()
+  writer
+}
+
+fn add_row<Row: csv.Csv>(edit writer: csv.Writer, row: Row) {
+  writer.write_record(row) catch e { panic("every field of a row fits in a cell: {e}") }
+}
