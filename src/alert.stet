@@ -12,6 +12,13 @@ pub data Alert {
   detail: Text = "",
 }
 
-pub type Kind = count_fell | withdrawn | nothing_to_withdraw
+pub table Kind        | leaves_out_a_file: Bool {
+  count_fell          | false
+  withdrawn           | false
+  nothing_to_withdraw | false
+  file_refused        | true
+  file_missing        | true
+  file_ignored        | true
+}
 
 pub Alert is csv.Csv

@@ -1,0 +1,70 @@
+// Folds the folder of numbered files into an election. Every run starts again from file 1, so the
+// order in which the files arrived makes no difference.
+import io
+import ./alert { Alert }
+import ./election { Election }
+import ./feed { Refusal }
+import ./geography { Geography }
+
+pub data Night { election: Election, alerts: List<Alert> = [], files_applied: Int = 0 }
+
+// A file that can't be read fails the run, since that's a fault of this machine and not of the
+// feed.
+pub fn read(folder: Path, geography: Geography) -> Night {
+  var night = Night { election: Election() }
+  var numbered = List<(Int, Text)>()
+  for entry in io.list(folder) {
+    if entry.name.starts_with(".") { continue }
+    if entry.stat.kind is :file and file_number(entry.name) is some(number) {
+      numbered.push((number, entry.name))
+    } else {
+      night.raise(entry.name, :file_ignored, "it isn't a plain file with a name such as 0001.txt")
+    }
+  }
+
+  var last = 0
+  for number, files in numbered.sorted().group_by(file => file.0) {
+    if gap_between(last, number) is some(gap) { night.raise("", :file_missing, gap) }
+    last = number
+    for (_, name) in files {
+      if files.size > 1 {
+        night.raise(name, :file_refused, "another file also has the number {number}")
+      } else {
+        night.receive(geography, number, name, io.read("{folder}/{name}"))
+      }
+    }
+  }
+
+  night
+}
+
+fn file_number(name: Str) -> Int? {
+  number = try (try name.strip_suffix(".txt")).parse_digits(10)
+  if number >= 1 { number } else { none }
+}
+
+fn gap_between(last: Int, next: Int) -> Text? {
+  match next - last {
+    1 => none
+    2 => "file {last + 1} hasn't arrived"
+    else => "files {last + 1} to {next - 1} haven't arrived"
+  }
+}
+
+fn Night.receive(edit self, geography: Geography, number: Int, name: Str, contents: [u8]) {
+  // A file is either applied, or else changes nothing and raises an alert.
+  claim @files_applied == old @files_applied + 1
+    or (identical(@election, old @election) and @alerts.size == old @alerts.size + 1)
+
+  alerts = @election.apply(geography, name, feed.parse(number, contents)) catch Refusal(refusal) {
+    @raise(name, :file_refused, refusal.message())
+    return
+  }
+
+  @alerts.append(alerts)
+  @files_applied += 1
+}
+
+fn Night.raise(edit self, file: Str, kind: alert.Kind, detail: Str) {
+  @alerts.push(Alert { file, kind, detail })
+}
