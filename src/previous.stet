@@ -1,0 +1,44 @@
+// The last election's results. They're by party, since the candidates have changed since then.
+import csv
+import ./geography { Geography }
+import ./votes { Count, Reports }
+
+pub data Previous { contests: Map<Text, Reports> = Map() }
+
+// Rows for the same party in the same area are added together, since it may have had several
+// candidates there, and all independents have a blank party.
+data Row { contest: Text, area: Text, party: Text, votes: Count }
+
+Row is csv.Csv
+
+pub data TooManyVotes { area: Text }
+
+pub TooManyVotes is Shown {
+  fn text(self) -> LogLine { "a party's votes in {@area} add up to more than ten digits" }
+}
+
+// Reads a CSV file with the columns contest, area, party and votes.
+pub fn parse(text: Str) -> Previous {
+  var previous = Previous {}
+  var reader = csv.named_reader(text, ',')
+  while reader.next() {
+    row = reader.decode<Row>(csv.RecordOptions { trim_cells: true })
+    edit reports = previous.contests.get_or_insert(row.contest, Map())
+    edit count = reports.get_or_insert(row.area, Map()).get_or_insert(row.party, 0)
+    count = Count.of(count + row.votes) else fail TooManyVotes { area: row.area }
+  }
+
+  previous
+}
+
+// Returns the ids that can never be compared, because they aren't areas of this geography.
+pub fn Previous.unmatched_areas(self, geography: Geography) -> List<Text> {
+  var unmatched = Set<Text>()
+  for _, reports in @contests {
+    for id, _ in reports {
+      if not (geography.find(id) is some(place) and geography.is_area(place)) { unmatched.add(id) }
+    }
+  }
+
+  unmatched.keys()
+}

@@ -1,0 +1,21 @@
+import ./samples { riverton }
+
+const header = "contest,area,party,votes\n"
+
+test "a party's rows in an area are added together" {
+  last = parse(header + "mayor,n1,Green,10\nmayor, n1 ,,3\nmayor,n1,,4\njudge,n1,Green,1\n")
+  expect last.contests["mayor"]["n1"] == Map.of_pairs([("Green", 10), ("", 7)])
+  expect last.contests["judge"]["n1"] == Map.of_pairs([("Green", 1)])
+}
+
+test "a count that's blank or out of range is refused" {
+  expect parse(
+    header + "mayor,n1,Green,{each("", "-1", "n/a", "10000000000")}"
+  ) fails csv.RecordError { line: 2, .. }
+  expect parse(header + "mayor,n1,Green,9999999999\nmayor,n1,Green,1") fails TooManyVotes { .. }
+}
+
+test "an abolished area and a region's own total don't match" {
+  last = parse(header + "mayor,n1,Green,1\nmayor,n9,Green,1\nmayor,north,Green,2\njudge,n9,Blue,1")
+  expect last.unmatched_areas(geography.parse(riverton)) == ["n9", "north"]
+}
