@@ -1,0 +1,51 @@
+// Compares the two elections like for like: only over areas that have reported in both.
+import ./feed { Candidate }
+import ./percent { Percent, share }
+import ./tally { Tally, add_up }
+import ./votes { Reports }
+
+// `now` is by candidate, and `before` is by party.
+pub data Comparison { areas: List<Text>, now: Tally, before: Tally }
+
+// Returns none if no area has reported in both.
+pub fn compare(current: Reports, previous: Reports, areas: [Text]) -> Comparison? {
+  claim (result is none) == every area in areas { not (current.has(area) and previous.has(area)) }
+  claim if result is some(both) {
+    both.areas == areas.filter(area => current.has(area) and previous.has(area))
+      and both.now.is_sum_of(current, both.areas)
+      and both.before.is_sum_of(previous, both.areas)
+  }
+
+  // Neither side is short of an area that the other has.
+  claim if result is some(both) { both.now.areas_reported == both.before.areas_reported }
+
+  common = areas.filter(area => current.has(area) and previous.has(area))
+  now = try add_up(current, common)
+  before = try add_up(previous, common)
+  Comparison { areas: common, now, before }
+}
+
+pub data PartyChange {
+  votes: Int,
+  previous_votes: Int,
+  percent: Percent?,
+  previous_percent: Percent?,
+}
+
+pub fn Comparison.for_party(self, party: Str, candidates: Map<Text, Candidate>) -> PartyChange {
+  var votes = 0
+  for id, candidate in candidates {
+    if candidate.party == party { votes += @now.votes_for(id) }
+  }
+
+  previous_votes = @before.votes_for(party)
+  PartyChange {
+    votes,
+    previous_votes,
+    percent: share(votes, @now.total),
+    previous_percent: share(previous_votes, @before.total),
+  }
+}
+
+// This subtracts the rounded shares, so that a printed row adds up.
+pub fn PartyChange.points(self) -> Percent? { (try @percent) - (try @previous_percent) }
