@@ -32,12 +32,13 @@ pub data PartyChange {
   previous_percent: Percent?,
 }
 
-pub fn Comparison.for_party(self, party: Str, candidates: Map<Text, Candidate>) -> PartyChange {
-  var votes = 0
-  for id, candidate in candidates {
-    if candidate.party == party { votes += @now.votes_for(id) }
-  }
+// Returns the ids of the party's candidates.
+pub fn standing_for(party: Str, candidates: Map<Text, Candidate>) -> List<Text> {
+  candidates.entry_list().filter(entry => entry.value.party == party).map(entry => entry.key)
+}
 
+pub fn Comparison.for_party(self, party: Str, candidates: Map<Text, Candidate>) -> PartyChange {
+  votes = standing_for(party, candidates).sum(id => @now.votes_for(id))
   previous_votes = @before.votes_for(party)
   PartyChange {
     votes,

@@ -5,17 +5,22 @@ import system
 import ./alert { Alert }
 import ./geography { Geography }
 import ./inbox { Night }
+import ./previous { Previous }
 import ./publish
 
 // Folds a folder of numbered election returns into chart-ready tables.
 data Options {
   feed: cli.File,       // the folder of numbered files
   geography: cli.File,  // a CSV file with the columns id, name, level and parent
+  previous: cli.File?,  // last time's results: a CSV file of contest, area, party and votes
   out: cli.File,        // the tables are written to FOLDER/tables
 }
 
 Options is cli.Cli {
-  feed as "FEED", geography as "--geography FILE", out as "--out FOLDER"
+  feed as "FEED",
+  geography as "--geography FILE",
+  previous as "--previous FILE",
+  out as "--out FOLDER"
 }
 
 // The ways that a run can end without new tables. Each holds the message for the user.
@@ -29,13 +34,27 @@ fn read_geography(file: cli.File) -> Geography {
   }
 }
 
+fn read_previous(file: cli.File, places: Geography) -> Previous {
+  text = io.read_text(file.path()) catch e { fail Failure.bad_input(e.unquoted()) }
+  last = previous.parse(text) catch e { fail Failure.bad_input("{file.text()}: {e}") }
+  unmatched = last.unmatched_areas(places)
+  if unmatched.first() is some(id) {
+    count = unmatched.size.with_noun("id that isn't", "ids that aren't")
+    Log.line(as_line("{file.text()} has {count} among the geography's areas, such as {id}"))
+  }
+
+  last
+}
+
 // The tables' folder is replaced whole, so it mustn't hold anything but an earlier run's tables.
 fn check_folders(options: Options, tables: Path) {
   if io.is_within(options.out.path(), options.feed.path()) {
     fail Failure.bad_input("--out can't be in the feed's folder")
   }
 
-  for input in [options.feed, options.geography] {
+  var inputs: List<cli.File> = [options.feed, options.geography]
+  if options.previous is some(file) { inputs.push(file) }
+  for input in inputs {
     if io.is_within(input.path(), tables) {
       fail Failure.bad_input("{input.text()} is in the folder that the tables replace")
     }
@@ -50,6 +69,7 @@ fn check_folders(options: Options, tables: Path) {
 
 fn run(options: Options) -> Night {
   places = read_geography(options.geography)
+  last = if options.previous is some(file) { read_previous(file, places) } else { Previous {} }
   out = options.out.path()
   tables: Path = "{out}/tables"
   check_folders(options, tables) catch io.Error(e) { fail Failure.bad_input(e.unquoted()) }
@@ -58,7 +78,7 @@ fn run(options: Options) -> Night {
   io.make_folders(out) catch e { fail Failure.write_failed(e.unquoted()) }
   _lock = io.lock("{out}/") catch e { fail Failure.write_failed(e.unquoted()) }
   night = inbox.read(options.feed.path(), places) catch e { fail Failure.bad_input(e.unquoted()) }
-  publish.save(tables, places, night) catch e {
+  publish.save(tables, places, last, night) catch e {
     fail Failure.write_failed("couldn't write the tables: {e}")
   }
 

@@ -1,6 +1,6 @@
 // These tests run the real main on a simulated machine.
 import server/scenarios { CommandResult, read_file, run_command, write_file }
-import ./samples { ballot, feed_file, riverton }
+import ./samples { ballot, feed_file, riverton, unquoted_rows }
 
 const command = "feed --geography places.csv --out out"
 
@@ -14,7 +14,7 @@ fn with_tool(scene: fn()) {
 // Returns a table's rows, without its header.
 fn rows_of(name: Str) -> List<Text> {
   text = read_file("out/tables/{name}") else panic("{name} wasn't written")
-  text.lines()[1..].map(line => "{line}")
+  copy unquoted_rows(text)[1..]
 }
 
 fn city_votes() -> Text { rows_of("contests.csv")[0].split(',').list()[8] }
@@ -65,7 +65,7 @@ test "a file that can't be trusted is left out, and later ones are applied" with
     expect run_command(command).exit_code == 1 and city_votes() == "16"
     expect rows_of("alerts.csv") == [
       "5.TXT,file_ignored,,,,,,it isn't a plain file with a name such as 0001.txt",
-      `2.txt,file_refused,,,,,,"line 4: the trailer counts 90 votes, but there are 900"`,
+      "2.txt,file_refused,,,,,,line 4: the trailer counts 90 votes, but there are 900",
       "03.txt,file_refused,,,,,,another file also has the number 3",
       "3.txt,file_refused,,,,,,another file also has the number 3",
     ]
@@ -99,5 +99,29 @@ test "the tables never replace an input, or a folder of other files" with scenar
     expect run_command("feed --geography places.csv --out feed/out")
       == refused("--out can't be in the feed's folder")
     expect read_file("out/tables/places.csv") == riverton
+  })
+}
+
+test "the last election is compared, and its ids that match no area are pointed out"
+    with scenarios {
+  with_tool(() => {
+    write_file("last.csv", "contest,area,party,votes\nmayor,n1,Green,1\nmayor,n9,Blue,1\n")
+    expect run_command("{command} --previous last.csv") == CommandResult {
+      stdout: "1 file applied, 1 contest, 0 alerts\n",
+      stderr: "returns: last.csv has 1 id that isn't among the geography's areas, such as n9\n",
+    }
+
+    expect rows_of("mayor/change.csv")[0] == "city,city,Green,1,10,1,66.67,100.00,-33.33"
+  })
+}
+
+test "a bad file of last time's results stops the run" with scenarios {
+  with_tool(() => {
+    write_file(
+      "last.csv",
+      each("contest,area,party,votes\nmayor,n1,Green,\n", "contest,area\n", ""),
+    )
+    outcome = run_command("{command} --previous last.csv")
+    expect outcome.exit_code == 2 and outcome.stderr.starts_with("returns: last.csv: ")
   })
 }

@@ -11,10 +11,15 @@ data Row { contest: Text, area: Text, party: Text, votes: Count }
 
 Row is csv.Csv
 
-pub data TooManyVotes { area: Text }
+pub type Problem = no_results | too_many_votes(area: Text)
 
-pub TooManyVotes is Shown {
-  fn text(self) -> LogLine { "a party's votes in {@area} add up to more than ten digits" }
+pub Problem is Shown {
+  fn text(self) -> LogLine {
+    match self {
+      :no_results => "it lists no results"
+      :too_many_votes(area) => "a party's votes in {area} add up to more than ten digits"
+    }
+  }
 }
 
 // Reads a CSV file with the columns contest, area, party and votes.
@@ -25,9 +30,10 @@ pub fn parse(text: Str) -> Previous {
     row = reader.decode<Row>(csv.RecordOptions { trim_cells: true })
     edit reports = previous.contests.get_or_insert(row.contest, Map())
     edit count = reports.get_or_insert(row.area, Map()).get_or_insert(row.party, 0)
-    count = Count.of(count + row.votes) else fail TooManyVotes { area: row.area }
+    count = Count.of(count + row.votes) else fail Problem.too_many_votes(row.area)
   }
 
+  if previous.contests.is_empty() { fail Problem.no_results }
   previous
 }
 

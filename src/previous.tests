@@ -12,7 +12,9 @@ test "a count that's blank or out of range is refused" {
   expect parse(
     header + "mayor,n1,Green,{each("", "-1", "n/a", "10000000000")}"
   ) fails csv.RecordError { line: 2, .. }
-  expect parse(header + "mayor,n1,Green,9999999999\nmayor,n1,Green,1") fails TooManyVotes { .. }
+  expect parse(header + "mayor,n1,Green,9999999999\nmayor,n1,Green,1") fails Problem.too_many_votes(
+    "n1"
+  )
 }
 
 test "an abolished area and a region's own total don't match" {

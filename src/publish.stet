@@ -4,9 +4,10 @@ import file_trees
 import system
 import ./geography { Geography }
 import ./inbox { Night }
+import ./previous { Previous }
 import ./tables { Table }
 
-pub fn save(folder: Path, geography: Geography, night: Night) {
+pub fn save(folder: Path, geography: Geography, last: Previous, night: Night) {
   options = system.TreeOptions {
     max_total_bytes: Size.largest(),
     max_entries: Size.largest(),
@@ -16,10 +17,10 @@ pub fn save(folder: Path, geography: Geography, night: Night) {
 
   file_trees.save_tree_with(folder, options, (edit tree) => {
     add(edit tree, "", tables.alerts(night.alerts))
-    add(edit tree, "", tables.contests(geography, night.election))
+    add(edit tree, "", tables.contests(geography, last, night.election))
     for id, contest in night.election.contests {
       tree.add_folder(id)
-      for table in tables.for_contest(geography, contest) { add(edit tree, "{id}/", table) }
+      for table in tables.for_contest(geography, last, contest) { add(edit tree, "{id}/", table) }
     }
   })
 }

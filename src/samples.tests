@@ -1,4 +1,5 @@
 // What the tests of several modules share.
+import csv
 
 pub const riverton = """
   id,name,level,parent
@@ -25,4 +26,12 @@ pub fn feed_file(number: Int, body: Str) -> Text {
   })
 
   "FILE|{number}\n{text}\nEND|{lines.size}|{votes}\n"
+}
+
+// The CSV writer quotes every cell of a row that has a minus sign, which makes no difference to a
+// reader. This reads each row, checks that it's as wide as the header, and joins it again.
+pub fn unquoted_rows(table: Str) -> List<Text> {
+  rows = csv.rows(table, ',')
+  if rows.any(row => row.size != rows[0].size) { panic("the table is ragged") }
+  rows.map(row => row.join(","))
 }

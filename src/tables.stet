@@ -3,21 +3,32 @@ import csv
 import ./alert { Alert }
 import ./election { Contest, Election }
 import ./geography { Geography, Position }
-import ./rows { CandidateRow, MapRow, Rows }
+import ./previous { Previous }
+import ./rows { CandidateRow, ChangeRow, MapRow, Rows }
+import ./votes { Reports }
+
+const no_reports: Reports = Map()
 
 pub data Table { name: Text, text: Text }
 
-// Returns a map table for each level inside the contest's region, and the candidates' votes.
-pub fn for_contest(geography: Geography, contest: Contest) -> List<Table> {
+// Returns a map table for each level inside the contest's region, the candidates' votes, and the
+// parties' change if the contest was held last time.
+pub fn for_contest(geography: Geography, last: Previous, contest: Contest) -> List<Table> {
   var maps = Map<Text, csv.Writer>(), candidates = start_table<CandidateRow>()
+  var changes = start_table<ChangeRow>()
   for position in geography.places_in(contest.region) {
-    found = rows_at(geography, contest, position)
+    found = rows_at(geography, last, contest, position)
     edit map = maps.get_or_insert_by(geography.places[position].level, () => start_table<MapRow>())
     add_row(edit map, found.map)
     for row in found.candidates { add_row(edit candidates, row) }
+    for row in found.changes { add_row(edit changes, row) }
   }
 
   var tables: List<Table> = [Table { name: "candidates.csv", text: candidates.take_text() }]
+  if last.contests.has(contest.id) {
+    tables.push(Table { name: "change.csv", text: changes.take_text() })
+  }
+
   for level, edit map in maps {
     tables.push(Table { name: "map-{level}.csv", text: map.take_text() })
   }
@@ -26,10 +37,10 @@ pub fn for_contest(geography: Geography, contest: Contest) -> List<Table> {
 }
 
 // Has one map row for each contest, for the whole of its region.
-pub fn contests(geography: Geography, election: Election) -> Table {
+pub fn contests(geography: Geography, last: Previous, election: Election) -> Table {
   var writer = start_table<MapRow>()
   for _, contest in election.contests {
-    add_row(edit writer, rows_at(geography, contest, contest.region).map)
+    add_row(edit writer, rows_at(geography, last, contest, contest.region).map)
   }
 
   Table { name: "contests.csv", text: writer.take_text() }
@@ -41,8 +52,9 @@ pub fn alerts(raised: [Alert]) -> Table {
   Table { name: "alerts.csv", text: writer.take_text() }
 }
 
-fn rows_at(geography: Geography, contest: Contest, position: Position) -> Rows {
-  rows.for_place(contest, geography.places[position], geography.areas_in(position))
+fn rows_at(geography: Geography, last: Previous, contest: Contest, position: Position) -> Rows {
+  previous = last.contests.get(contest.id) else no_reports
+  rows.for_place(contest, previous, geography.places[position], geography.areas_in(position))
 }
 
 // Names come from outside, so a spreadsheet mustn't run one as a formula. But every column is

@@ -1,13 +1,19 @@
 import ./feed
-import ./samples { ballot, feed_file, riverton }
+import ./samples { ballot, feed_file, riverton, unquoted_rows }
 
 // Returns the lines of each of the mayor's tables, by its name.
-fn tables_after(body: Str, places: Str = riverton) -> Map<Text, List<Text>> {
+fn tables_after(body: Str, places: Str = riverton, last_time: Str = "") -> Map<Text, List<Text>> {
   city = geography.parse(places)
   var current = Election()
   _ = current.apply(city, "f", feed.parse(1, feed_file(1, body)))
-  all = for_contest(city, current.contests["mayor"]) + [contests(city, current)]
-  Map.of(all, table => (table.name, table.text.lines().map(line => "{line}")))
+  last = if last_time.is_empty() {
+    Previous {}
+  } else {
+    previous.parse("contest,area,party,votes\n{last_time}")
+  }
+
+  all = for_contest(city, last, current.contests["mayor"]) + [contests(city, last, current)]
+  Map.of(all, table => (table.name, unquoted_rows(table.text)))
 }
 
 test "votes are totaled up the geography, and a place with no report is blank" {
@@ -16,11 +22,11 @@ test "votes are totaled up the geography, and a place with no report is blank" {
   expect tables.keys()
     == ["candidates.csv", "map-city.csv", "map-district.csv", "map-ward.csv", "contests.csv"]
   expect tables["map-district.csv"][1..] == [
-    "mayor,Mayor,north,North,2,2,100.00,leading,33,ng,Alice Ng,Green,60.61,7,21.21",
-    "mayor,Mayor,south,South,0,1,0.00,waiting,,,,,,,",
+    "mayor,Mayor,north,North,2,2,100.00,leading,33,ng,Alice Ng,Green,60.61,7,21.21,0,",
+    "mayor,Mayor,south,South,0,1,0.00,waiting,,,,,,,,0,",
   ]
   expect tables["contests.csv"][1..]
-    == ["mayor,Mayor,city,Riverton,2,3,66.66,leading,33,ng,Alice Ng,Green,60.61,7,21.21"]
+    == ["mayor,Mayor,city,Riverton,2,3,66.66,leading,33,ng,Alice Ng,Green,60.61,7,21.21,0,"]
   expect tables["candidates.csv"].filter(line => not line.contains("district")) == [
     "place,level,candidate,name,party,votes,percent",
     "city,city,ng,Alice Ng,Green,20,60.61",
@@ -37,16 +43,16 @@ test "votes are totaled up the geography, and a place with no report is blank" {
 test "a tie, a count of zero and no report can be told apart" {
   tables = tables_after("{ballot}; AREA|mayor|n1; VOTE|ng|4; VOTE|roy|4; AREA|mayor|n2; VOTE|ng|0")
   expect tables["map-ward.csv"][1..] == [
-    "mayor,Mayor,n1,North 1,1,1,100.00,tied,8,,,,,,",
-    "mayor,Mayor,n2,North 2,1,1,100.00,no_votes,0,,,,,,",
-    "mayor,Mayor,s1,South 1,0,1,0.00,waiting,,,,,,,",
+    "mayor,Mayor,n1,North 1,1,1,100.00,tied,8,,,,,,,0,",
+    "mayor,Mayor,n2,North 2,1,1,100.00,no_votes,0,,,,,,,0,",
+    "mayor,Mayor,s1,South 1,0,1,0.00,waiting,,,,,,,,0,",
   ]
 }
 
 test "a contest's tables cover only its own region" {
   tables = tables_after("CONTEST|mayor|Mayor|south")
   expect not tables.has("map-city.csv")
-  expect tables["map-ward.csv"][1..] == ["mayor,Mayor,s1,South 1,0,1,0.00,waiting,,,,,,,"]
+  expect tables["map-ward.csv"][1..] == ["mayor,Mayor,s1,South 1,0,1,0.00,waiting,,,,,,,,0,"]
 }
 
 test "an id keeps its leading zero, and a name can't run as a formula" {
@@ -55,12 +61,40 @@ test "an id keeps its leading zero, and a name can't run as a formula" {
     places: "id,name,level,parent\n01001,Autauga,county,",
   )
 
-  expect csv.rows(tables["candidates.csv"][1], ',')[0]
-    == ["01001", "county", "007", "'=1+1", "Left, Right", "", ""]
+  expect tables["candidates.csv"][1] == "01001,county,007,'=1+1,Left, Right,,"
 }
 
 test "an alert is one row" {
   raised = Alert { file: "2.txt", kind: :withdrawn, contest: "mayor", area: "n1", before: 15 }
   expect alerts([raised]).text
     == "file,kind,contest,area,candidate,before,after,detail\n2.txt,withdrawn,mayor,n1,,15,,\n"
+}
+
+test "change covers only the areas in both elections, while the totals cover every report" {
+  tables = tables_after(
+    "{ballot}; AREA|mayor|n1; VOTE|ng|60; VOTE|roy|40; AREA|mayor|n2; VOTE|roy|900",
+    last_time: "mayor,n1,Green,20\nmayor,n1,Blue,25\nmayor,n1,Gone,5\nmayor,s1,Green,7000",
+  )
+
+  expect tables["change.csv"].filter(line => not line.starts_with("n")) == [
+    "place,level,party,areas_compared,votes,previous_votes,percent,previous_percent,change_points",
+    "city,city,Green,1,60,20,60.00,40.00,20.00",
+    "city,city,Blue,1,40,25,40.00,50.00,-10.00",
+    "city,city,Gone,1,0,5,0.00,10.00,-10.00",
+    "south,district,Green,0,,,,,",
+    "south,district,Blue,0,,,,,",
+    "s1,ward,Green,0,,,,,",
+    "s1,ward,Blue,0,,,,,",
+  ]
+  expect tables["contests.csv"][1]
+    == "mayor,Mayor,city,Riverton,2,3,66.66,leading,1000,roy,Bo Roy,Blue,94.00,880,88.00,1,-10.00"
+}
+
+test "an independent who leads has no change" {
+  tables = tables_after(
+    "{ballot}; CANDIDATE|mayor|li|Li|; AREA|mayor|n1; VOTE|li|9",
+    last_time: "mayor,n1,,5\nmayor,n1,Blue,5",
+  )
+
+  expect tables["contests.csv"][1].ends_with("li,Li,,100.00,9,100.00,1,")
 }
