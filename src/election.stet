@@ -93,8 +93,7 @@ fn Election.check(self, geography: Geography, entries: [Entry]) {
   var regions = Map<Text, Position>()
   var candidates = Set<(Text, Text)>(), areas = Set<(Text, Text)>()
   for entry in entries {
-    known = @contests.get(entry.contest)
-    declared = known?.region else regions.get(entry.contest)
+    declared = @region_of(entry.contest) else regions.get(entry.contest)
     if entry.change is :contest(_, id) {
       region = geography.find(id) else fail refusal(entry, "{id} isn't in the geography")
       if declared is some(earlier) and earlier != region {
@@ -117,13 +116,18 @@ fn Election.check(self, geography: Geography, entries: [Entry]) {
 
     if entry.change is :report(_, figures) {
       for id, _ in figures {
-        if known is some(contest) and contest.candidates.has(id) { continue }
-        if not candidates.has((entry.contest, id)) {
+        if not @has_candidate(entry.contest, id) and not candidates.has((entry.contest, id)) {
           fail refusal(entry, "no CANDIDATE line has declared {id}")
         }
       }
     }
   }
+}
+
+fn Election.region_of(self, contest: Str) -> Position? { (try @contests.get(contest)).region }
+
+fn Election.has_candidate(self, contest: Str, id: Str) -> Bool {
+  @contests.has(contest) and @contests[contest].candidates.has(id)
 }
 
 fn check_area(geography: Geography, entry: Entry, id: Str, region: Position) {

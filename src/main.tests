@@ -1,5 +1,7 @@
 // These tests run the real main on a simulated machine.
-import server/scenarios { CommandResult, read_file, run_command, write_file }
+import server/scenarios {
+  CommandResult, check_all_or_nothing, check_concurrent, read_file, run_command, write_file,
+}
 import ./samples { ballot, feed_file, riverton, unquoted_rows }
 
 const command = "feed --geography places.csv --out out"
@@ -123,5 +125,20 @@ test "a bad file of last time's results stops the run" with scenarios {
     )
     outcome = run_command("{command} --previous last.csv")
     expect outcome.exit_code == 2 and outcome.stderr.starts_with("returns: last.csv: ")
+  })
+}
+
+test "whatever fails, the tables are all old or all new" with scenarios {
+  with_tool(() => {
+    if each(true, false) { _ = run_command(command) }
+    write_file("feed/0002.txt", feed_file(2, "AREA|mayor|n1; VOTE|ng|9; VOTE|roy|50"))
+    check_all_or_nothing(command)
+  })
+}
+
+test "two runs at once act as if one ran after the other" with scenarios {
+  with_tool(() => {
+    write_file("later/1.txt", feed_file(1, "{ballot}; AREA|mayor|s1; VOTE|ng|9"))
+    check_concurrent(command, "later --geography places.csv --out out")
   })
 }
