@@ -34,6 +34,11 @@ pub data PartyChange {
 
 // Returns the ids of the party's candidates.
 pub fn standing_for(party: Str, candidates: Map<Text, Candidate>) -> List<Text> {
+  claim every id in result { candidates.get(id)?.party == party }
+  claim every id, candidate in candidates {
+    if candidate.party == party { result.has(id) }
+  }
+
   candidates.entry_list().filter(entry => entry.value.party == party).map(entry => entry.key)
 }
 

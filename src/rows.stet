@@ -74,6 +74,21 @@ pub fn for_place(contest: Contest, previous: Reports, place: Place, areas: [Text
     }
   }
 
+  claim every row in result.candidates {
+    if reported == 0 { row.percent is none }
+  }
+
+  claim (result.map.status is :waiting) == (reported == 0)
+  claim result.map.areas == areas.size
+  claim (result.map.percent_reported.units == 10_000) == (reported == areas.size)
+  claim if result.map.leader is some(leader) {
+    every other: Text {
+      other == leader
+        or areas.sum(area => reported_for(contest.reports, area, other))
+          < areas.sum(area => reported_for(contest.reports, area, leader))
+    }
+  }
+
   spec common = areas.filter(area => contest.reports.has(area) and previous.has(area))
   claim every row in result.changes { row.compares(contest, previous, common) }
 
