@@ -21,3 +21,30 @@
 5. A file that fails its trailer, or is wrong in any other way, changes no figure, and we're told.
 6. No count falls without an alert.
 7. Nobody is shown as the leader without more votes than everyone else.
+
+## Other rules that a user would notice
+- A candidate who isn't in an area's report has zero votes there, even one who was declared later.
+- Declaring a contest or a candidate again corrects the name or party. A contest's region can't
+  change, and neither can be removed, except by mending the file that declared it.
+- A file is refused if it names an area twice in one contest, a region in place of an area, or an
+  area outside the contest's region.
+- Numbers start at 1, and leading zeros don't matter. Two files with one number are both refused.
+- A name in the feed's folder that starts with a dot is skipped. Any other that isn't a plain
+  numbered file, even a link to one, is ignored with an alert.
+- A feed file that the machine can't read stops the run, and the old tables stay.
+- Alerts about counts stay for the whole night. An alert about a file goes once it's put right.
+- A withdrawal's alert gives the total that was removed. The area's next report starts afresh, and
+  isn't compared with the withdrawn one.
+- A count has at most ten digits. A contest's id and a level are 1 to 100 of a-z, 0-9, - and _, since
+  they name files.
+- Percentages have two places. Shares round half up, and progress rounds down. A change in points is
+  the difference of the two rounded shares, and is blank if either side has no votes.
+- A party's candidates are added together, and so are its rows for one area in the last election.
+  Independents share the blank party in change.csv, and one who leads has no change on the map.
+- A party that stood in only one of the elections has zero votes in the other.
+- Last election's rows for an id that isn't an area today are left out, with a warning. A file with
+  no rows at all is refused.
+- A name that a spreadsheet would run as a formula gets a ' in front. A row with a minus sign may
+  have every cell in quotes.
+- `--out` can't be in the feed's folder. Its `tables` folder isn't replaced if an input is in it, or
+  if it has files but lacks alerts.csv or contests.csv. A second run on the same `--out` waits.

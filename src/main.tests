@@ -142,3 +142,20 @@ test "two runs at once act as if one ran after the other" with scenarios {
     check_concurrent(command, "later --geography places.csv --out out")
   })
 }
+
+const example_places: [u8] = embed "../example/places.csv"
+const example_last: [u8] = embed "../example/last.csv"
+const example_first: [u8] = embed "../example/feed/0001.txt"
+const example_second: [u8] = embed "../example/feed/0002.txt"
+
+test "the README's example" with scenarios {
+  with_tool(() => {
+    write_file("places.csv", example_places)
+    write_file("last.csv", example_last)
+    write_file("feed/0001.txt", example_first)
+    write_file("feed/0002.txt", example_second)
+    expect run_command("{command} --previous last.csv")
+      == CommandResult { stdout: "2 files applied, 1 contest, 2 alerts\n" }
+    expect rows_of("mayor/change.csv")[0] == "city,city,Green,1,120,90,60.00,45.00,15.00"
+  })
+}

@@ -1,4 +1,4 @@
-// Ten digits is more than any electorate, and leaves room to add up a billion counts.
+// Ten digits is more than any electorate, and leaves room to add up 900 million counts.
 pub type Count = Int where 0 <= it <= 9_999_999_999
 
 // One area's votes, by candidate, or by party for the last election.
