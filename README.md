@@ -71,6 +71,6 @@ Proved, for a feed file:
 - If it's refused for its contents, it changes nothing, and an alert is raised.
 
 Only tested: reading the files and their trailers, deciding which to refuse, their order, finding
-the areas inside a place, shares, margins and points of change, and turning rows into CSV. Generated
-nights are run through the whole command, and compared with a separate model. Simulated crashes and
-simultaneous runs check that the tables are all old or all new.
+the areas inside a place, which rows a table has, shares, margins and points of change, and getting
+the rows and alerts into CSV. Generated nights are run through the whole command, and compared with a
+separate model. Simulated crashes and simultaneous runs check that the tables are all old or all new.
