@@ -1,66 +1,112 @@
 // Runs generated nights through the whole command, and compares every table with a slow model that
-// was written from README.md. The model calls none of the program's code.
-import server/scenarios { read_file, run_command, write_file }
+// was written from README.md and NOTES.md. The model calls none of the program's code.
+import server/scenarios { read_file, run_command }
 import ./main
-import ./samples { feed_file, riverton, unquoted_rows }
+import ./nights { Fate, Message, Night, Spot, Vote, areas_under, under }
+import ./samples { unquoted_rows }
 
-type Area = n1 | n2 | s1
-type Small = Int where 0 <= it <= 4  // Small counts often tie.
+// `heard` has the messages of the files that were applied, in order. Alerts lack their detail.
+data Model { night: Night, heard: List<Message> = [], alerts: List<Text> = [] }
 
-table Runner | party: Str {
-  ng         | "Green"
-  roy        | "Blue"
-  li         | "Green"
+data Race { id: Text, name: Text, region: Text }
+data Runner { id: Text, name: Text, party: Text }
+
+// Keeps the last item with each id, in the order in which the ids first came.
+fn last_of_each<T: Copy>(items: [T], id: fn(T) -> Text) -> List<T> {
+  items.group_by(id).map((_, group) => group[group.size - 1])
 }
 
-table Spot | level: Str | title: Str | areas: Str {
-  city     | "city"     | "Riverton" | "n1 n2 s1"
-  north    | "district" | "North"    | "n1 n2"
-  n1       | "ward"     | "North 1"  | "n1"
-  n2       | "ward"     | "North 2"  | "n2"
-  south    | "district" | "South"    | "s1"
-  s1       | "ward"     | "South 1"  | "s1"
+fn Model.races(self) -> List<Race> {
+  declared = @heard.filter_map(message => {
+    :contest(name, region) = message.content else return none
+    some(Race { id: message.contest, name, region })
+  })
+
+  last_of_each(declared, race => race.id)
 }
 
-// The judge's contest is only there to be kept apart from the mayor's.
-type Message = report(Area, [Small; 3]) | withdraw(Area) | judge(Area, Small)
-type Fate = arrives | bad_trailer | unknown_area
-data Sent { message: Message, fate: Fate }
-data Past { area: Area, counts: [Small; 3] }  // For Green, Blue and Gone.
+fn Model.runners(self, contest: Str) -> List<Runner> {
+  declared = @heard.filter(message => message.contest == contest).filter_map(message => {
+    :candidate(id, name, party) = message.content else return none
+    some(Runner { id, name, party })
+  })
 
-const parties: List<Text> = ["Green", "Blue", "Gone"]
-
-fn file_text(number: Int, sent: Sent) -> Text {
-  body = match sent.message {
-    :report(area, n) => "AREA|mayor|{area.name}; VOTE|ng|{n[0]}; VOTE|roy|{n[1]}; VOTE|li|{n[2]}"
-    :withdraw(area) => "WITHDRAW|mayor|{area.name}"
-    :judge(area, n) => "AREA|judge|{area.name}; VOTE|ng|{n}"
-  }
-
-  match sent.fate {
-    :arrives => feed_file(number, body)
-    :bad_trailer => feed_file(number, body).replace("END|", "END|1")
-    :unknown_area => feed_file(number, "{body}; WITHDRAW|mayor|nowhere")
-  }
+  last_of_each(declared, runner => runner.id)
 }
 
-fn current(night: [Sent], wanted: Area) -> [Small; 3]? {
-  for sent in night.reversed() {
-    if sent.fate is not :arrives { continue }
-    if sent.message is :report(area, counts) and area == wanted { return counts }
-    if sent.message == :withdraw(wanted) { return none }
+fn Model.current(self, contest: Str, wanted: Str) -> List<Vote>? {
+  for message in @heard.filter(each => each.contest == contest).reversed() {
+    if message.content is :report(area, votes) and area == wanted { return votes }
+    if message.content == :withdraw(wanted) { return none }
   }
 
   none
 }
 
-fn reported_in(night: [Sent], spot: Spot) -> List<Area> {
-  Area.all.filter(area => spot.areas.contains(area.name) and current(night, area) is not none)
+fn total(votes: [Vote]) -> Int { votes.sum(vote => vote.count) }
+
+fn votes_for(votes: [Vote], id: Str) -> Int { total(votes.filter(vote => vote.candidate == id)) }
+
+fn Message.area(self) -> Text? {
+  if @content is :report(area, _) | :withdraw(area) { area } else { none }
 }
 
-// Returns each runner's votes.
-fn sums(night: [Sent], areas: [Area]) -> List<Int> {
-  List.filled_by(3, at => areas.filter_map(area => current(night, area)).sum(counts => counts[at]))
+fn Model.allows(self, message: Message) -> Bool {
+  held = @races().first_where(race => race.id == message.contest)
+  if message.content is :contest(_, region) {
+    return @night.spots.any(spot => spot.id == region) and (held is none or held?.region == region)
+  }
+
+  areas = areas_under(@night.spots, held?.region else return false)
+  if message.area() is some(area) and not areas.has(area) { return false }
+  :report(_, votes) = message.content else return true
+  votes.all(vote => @runners(message.contest).any(runner => runner.id == vote.candidate))
+}
+
+fn Model.alerts_for(self, file: Str, message: Message) -> List<Text> {
+  area = message.area() else return []
+  about = "{message.contest},{area}"
+  match (@current(message.contest, area), message.content) {
+    (some(before), :report(_, after)) => {
+      before.filter(vote => votes_for(after, vote.candidate) < vote.count).map(vote => {
+        "{file},count_fell,{about},{vote.candidate},{vote.count},{votes_for(after, vote.candidate)}"
+      })
+    }
+    (some(before), :withdraw(_)) => ["{file},withdrawn,{about},,{total(before)},"]
+    (none, :withdraw(_)) => ["{file},nothing_to_withdraw,{about},,,"]
+    else => []
+  }
+}
+
+// Returns none if the file has to be refused for what it says.
+fn Model.after(self, file: Str, messages: [Message]) -> Model? {
+  named = messages.filter_map(message => some((message.contest, try message.area())))
+  if Set.of(named).size < named.size { return none }
+  var next = copy self
+  for message in messages {
+    if not next.allows(message) { return none }
+    next.alerts += next.alerts_for(file, message)
+    next.heard.push(message)
+  }
+
+  next
+}
+
+fn Model.new(night: Night) -> Model {
+  var model = Model { night }
+  for at, sent in night.files {
+    if sent.fate is :missing { continue }
+    if at > 0 and night.files[at - 1].fate is :missing { model.alerts.push(",file_missing,,,,,") }
+    file = "{at + 1}.txt"
+    if sent.fate is :doubled { model.alerts.push("0{file},file_refused,,,,,") }
+    if sent.fate is :arrives and model.after(file, sent.messages) is some(next) {
+      model = next
+    } else {
+      model.alerts.push("{file},file_refused,,,,,")
+    }
+  }
+
+  model
 }
 
 fn hundredths(part: Int, whole: Int) -> Int? {
@@ -72,117 +118,160 @@ fn shown(value: Int?) -> Text {
   "{if n < 0 { "-" } else { "" }}{n.abs() / 100}.{(n.abs() % 100).zero_pad(2)}"
 }
 
-data Swing { areas: Int, now: List<Int>, before: List<Int> }
-
-fn swing(night: [Sent], past: [Past], spot: Spot) -> Swing {
-  common = reported_in(night, spot).filter(area => past.any(row => row.area == area))
-  now = sums(night, common)
-  rows = past.filter(row => common.has(row.area))
-  before = List.filled_by(3, at => rows.sum(row => Int(row.counts[at])))
-  Swing { areas: common.size, now: [now[0] + now[2], now[1], 0], before }
+// All that bears on one place in one contest. `now` and `before` cover just the areas compared.
+data View {
+  race: Race,
+  spot: Spot,
+  runners: List<Runner>,
+  areas: Int,
+  reported: Int,
+  compared: Int,
+  votes: List<Vote>,
+  now: List<Vote>,
+  before: List<nights.Past>,
 }
 
-fn Swing.points(self, party: Int) -> Int? {
-  (try hundredths(@now[party], @now.sum())) - (try hundredths(@before[party], @before.sum()))
-}
-
-fn map_line(night: [Sent], past: [Past], spot: Spot) -> Text {
-  reported = reported_in(night, spot)
-  areas = spot.areas.words().count()
-  votes = sums(night, reported)
-  total = votes.sum()
-  ranked = votes.sorted()
-  margin = ranked[2] - ranked[1]
-  change = swing(night, past, spot)
-  start = "mayor,Mayor,{spot.name},{spot.title},{reported.size},{areas}"
-    + ",{shown(reported.size * 10_000 / areas)}"
-  if reported.is_empty() { return "{start},waiting,,,,,,,,0," }
-  if total == 0 { return "{start},no_votes,0,,,,,,,{change.areas}," }
-  if margin == 0 { return "{start},tied,{total},,,,,,,{change.areas}," }
-  leader = Runner.all.max_by(runner => votes[Int(runner)]) else panic("there are three")
-  points = change.points(parties.find(leader.party) else panic("it's listed"))
-  "{start},leading,{total},{leader.name},N,{leader.party},{shown(hundredths(ranked[2], total))}"
-    + ",{margin},{shown(hundredths(margin, total))},{change.areas},{shown(points)}"
-}
-
-fn candidate_lines(night: [Sent], spot: Spot) -> List<Text> {
-  votes = sums(night, reported_in(night, spot))
-  Runner.all.map(runner => {
-    start = "{spot.name},{spot.level},{runner.name},N,{runner.party}"
-    if reported_in(night, spot).is_empty() { return "{start},," }
-    "{start},{votes[Int(runner)]},{shown(hundredths(votes[Int(runner)], votes.sum()))}"
+fn Model.views(self, race: Race) -> List<View> {
+  past = @night.past.filter(row => row.contest == race.id)
+  under(@night.spots, race.region).map(spot => {
+    areas = areas_under(@night.spots, spot.id)
+    reported = areas.filter(area => @current(race.id, area) is not none)
+    common = reported.filter(area => past.any(row => row.area == area))
+    View {
+      race,
+      spot,
+      runners: @runners(race.id),
+      areas: areas.size,
+      reported: reported.size,
+      compared: common.size,
+      votes: reported.flat_map(area => @current(race.id, area) else []),
+      now: common.flat_map(area => @current(race.id, area) else []),
+      before: common.flat_map(area => past.filter(row => row.area == area)),
+    }
   })
 }
 
-fn change_lines(night: [Sent], past: [Past], spot: Spot) -> List<Text> {
-  change = swing(night, past, spot)
-  start = "{spot.name},{spot.level}"
-  if change.areas == 0 { return ["{start},Green,0,,,,,", "{start},Blue,0,,,,,"] }
-  List.filled_by(3, at => {
-    "{start},{parties[at]},{change.areas},{change.now[at]},{change.before[at]}"
-      + ",{shown(hundredths(change.now[at], change.now.sum()))}"
-      + ",{shown(hundredths(change.before[at], change.before.sum()))},{shown(change.points(at))}"
+data Swing { now: Int, before: Int, share_now: Int?, share_before: Int? }
+
+fn View.swing(self, party: Str) -> Swing {
+  now = @runners.filter(runner => runner.party == party).sum(runner => votes_for(@now, runner.id))
+  before = @before.filter(row => row.party == party).sum(row => row.votes)
+  Swing {
+    now,
+    before,
+    share_now: hundredths(now, total(@now)),
+    share_before: hundredths(before, @before.sum(row => row.votes)),
+  }
+}
+
+fn Swing.points(self) -> Int? { (try @share_now) - (try @share_before) }
+
+fn View.map_line(self) -> Text {
+  start = "{@race.id},{@race.name},{@spot.id},Place {@spot.id},{@reported},{@areas}"
+    + ",{shown(@reported * 10_000 / @areas)}"
+  if @reported == 0 { return "{start},waiting,,,,,,,,0," }
+  all = total(@votes)
+  if all == 0 { return "{start},no_votes,0,,,,,,,{@compared}," }
+  ranked = @runners.sorted_by(runner => -votes_for(@votes, runner.id))
+  leader = ranked[0]
+  most = votes_for(@votes, leader.id)
+  margin = most - if ranked.size > 1 { votes_for(@votes, ranked[1].id) } else { 0 }
+  if margin == 0 { return "{start},tied,{all},,,,,,,{@compared}," }
+  points = if leader.party == "" { none } else { @swing(leader.party).points() }
+  "{start},leading,{all},{leader.id},{leader.name},{leader.party},{shown(hundredths(most, all))}"
+    + ",{margin},{shown(hundredths(margin, all))},{@compared},{shown(points)}"
+}
+
+fn View.candidate_lines(self) -> List<Text> {
+  @runners.map(runner => {
+    start = "{@spot.id},{@spot.level},{runner.id},{runner.name},{runner.party}"
+    if @reported == 0 { return "{start},," }
+    count = votes_for(@votes, runner.id)
+    "{start},{count},{shown(hundredths(count, total(@votes)))}"
   })
 }
 
-// Returns the alerts about the mayor's counts that the last file of `night` raises.
-fn alert_lines(night: [Sent]) -> List<Text> {
-  [.., sent] = night else return []
-  if sent.fate is not :arrives { return [] }
-  file = "{night.size + 1}.txt"
-  match sent.message {
-    :judge(_, _) => []
-    :withdraw(area) => if current(night[..night.size - 1], area) is some(n) {
-      ["{file},withdrawn,mayor,{area.name},,{n[0] + n[1] + n[2]},,"]
-    } else {
-      ["{file},nothing_to_withdraw,mayor,{area.name},,,,"]
-    }
-    :report(area, after) => {
-      before = current(night[..night.size - 1], area) else return []
-      Runner.all.filter(runner => after[Int(runner)] < before[Int(runner)]).map(runner => {
-        "{file},count_fell,mayor,{area.name},{runner.name}"
-          + ",{before[Int(runner)]},{after[Int(runner)]},"
-      })
-    }
-  }
+fn View.change_lines(self) -> List<Text> {
+  parties = Set.of(@runners.map(runner => runner.party) + @before.map(row => row.party))
+  parties.map(party => {
+    start = "{@spot.id},{@spot.level},{party},{@compared}"
+    if @compared == 0 { return "{start},,,,," }
+    swing = @swing(party)
+    "{start},{swing.now},{swing.before},{shown(swing.share_now)},{shown(swing.share_before)}"
+      + ",{shown(swing.points())}"
+  })
 }
 
-fn send(night: [Sent], past: [Past]) {
-  write_file("places.csv", riverton)
-  runners = Runner.all.map(runner => "CANDIDATE|mayor|{runner.name}|N|{runner.party}").join("; ")
-  judge = "CONTEST|judge|Judge|city; CANDIDATE|judge|ng|N|Blue"
-  write_file("feed/1.txt", feed_file(1, "CONTEST|mayor|Mayor|city; {runners}; {judge}"))
-  for at, sent in night { write_file("feed/{at + 2}.txt", file_text(at + 2, sent)) }
-  var last = "contest,area,party,votes\nmayor,abolished,Green,50\njudge,n1,Blue,60\n"
-  for row in past {
-    for at, party in parties { last.add("mayor,{row.area.name},{party},{row.counts[at]}\n") }
-  }
+const command = "feed --geography places.csv --previous last.csv --out out"
 
-  write_file("last.csv", last)
-}
-
+// A table that wasn't written has no rows.
 fn written(name: Str) -> List<Text> {
-  copy unquoted_rows(read_file("out/tables/{name}") else panic("{name} wasn't written"))[1..]
+  copy unquoted_rows(read_file("out/tables/{name}") else return [])[1..]
 }
 
-test "every table matches the model" (night: List<Sent>, past: List<Past>) with scenarios {
-  scenarios.run(main.main, autostart: false, () => {
-    send(night, past)
-    refused = night.count(sent => sent.fate is not :arrives)
-    outcome = run_command("feed --geography places.csv --previous last.csv --out out")
-    expect outcome.exit_code == min(refused, 1)
-    expect written("contests.csv")[0] == map_line(night, past, :city)
-    for level in ["city", "district", "ward"] {
-      expect written("mayor/map-{level}.csv")
-        == Spot.all.filter(spot => spot.level == level).map(spot => map_line(night, past, spot))
+fn written_alerts() -> List<Text> {
+  written("alerts.csv").map(line => line.split(',').list()[..7].join(","))
+}
+
+fn Model.check_figures(self) {
+  expect written("contests.csv") == @races().map(race => @views(race)[0].map_line())
+  for race in @races() {
+    views = @views(race)
+    for level in Set.of(@night.spots.map(spot => spot.level)) {
+      expect written("{race.id}/map-{level}.csv")
+        == views.filter(view => view.spot.level == level).map(view => view.map_line())
     }
 
-    expect written("mayor/candidates.csv")
-      == Spot.all.flat_map(spot => candidate_lines(night, spot))
-    expect written("mayor/change.csv") == Spot.all.flat_map(spot => change_lines(night, past, spot))
-    alerts = written("alerts.csv")
-    expect alerts.count(line => line.contains(",file_refused,")) == refused
-    expect alerts.filter(line => line.contains(",mayor,"))
-      == List.filled_by(night.size, at => alert_lines(night[..=at])).flat_map(lines => lines)
+    expect written("{race.id}/candidates.csv") == views.flat_map(view => view.candidate_lines())
+    was_held = @night.past.any(row => row.contest == race.id)
+    expect written("{race.id}/change.csv")
+      == if was_held { views.flat_map(view => view.change_lines()) } else { [] }
+  }
+}
+
+fn check_night(seed: Int) {
+  model = Model(nights.generate(seed))
+  scenarios.run(main.main, autostart: false, () => {
+    model.night.deliver()
+    expect run_command(command).exit_code
+      == if model.alerts.any(line => line.contains(",file_")) { 1 } else { 0 }
+    model.check_figures()
+    expect written_alerts() == model.alerts
   })
+}
+
+const fixed_nights = 40
+
+test "every table matches the model, on the fixed nights" with scenarios {
+  check_night(each(0..fixed_nights))
+}
+
+test "every table matches the model" (seed: Int) with scenarios { check_night(seed) }
+
+test "the fixed nights have every case that they're meant to" {
+  models = List.filled_by(fixed_nights, seed => Model(nights.generate(seed)))
+  for fate in Fate.all {
+    expect models.any(model => model.night.files.any(sent => sent.fate == fate))
+  }
+
+  for kind in ["count_fell", "withdrawn", "nothing_to_withdraw", "file_missing", "file_refused"] {
+    expect models.any(model => model.alerts.any(line => line.contains(",{kind},")))
+  }
+
+  views = models.flat_map(model => model.races().flat_map(race => model.views(race)))
+  for status in ["waiting", "no_votes", "tied", "leading"] {
+    expect views.any(view => view.map_line().contains(",{status},"))
+  }
+
+  expect views.any(view => 0 < view.compared < view.reported < view.areas)
+  expect views.any(view => view.swing("").now > 0 and view.swing("").before > 0)
+
+  // After the first file's reports, one candidate is added and another changes party.
+  ballots = models.map(model => {
+    first = Model(Night { ..model.night, files: model.night.files[..1] })
+    (first.runners("mayor"), model.runners("mayor"))
+  })
+
+  expect ballots.any(((first, last)) => 0 < first.size < last.size)
+  expect ballots.any(((first, last)) => first.size > 0 and first[0].party != last[0].party)
 }
