@@ -12,6 +12,9 @@
   begins has to withdraw them, or those areas show as reported.
 - **Change in what?** Candidates differ between elections, so we compare each party's share of the
   vote. An area is matched by its id, so one whose boundary moved needs a new id.
+- **Should a fall between two runs change the exit code?** If a file is overwritten or the last one is
+  removed, we follow the feed as it now stands and raise `unexplained_fall`. Like any alert about a
+  count, that leaves the exit code at 0.
 
 ## Rules that must always hold
 1. An area that hasn't reported is never shown as zero votes.
@@ -19,7 +22,8 @@
 3. Change since the last election is calculated over the same set of areas on both sides.
 4. A correction replaces an area's figures and a withdrawal removes them. No other area changes.
 5. A file that fails its trailer, or is wrong in any other way, changes no figure, and we're told.
-6. No count falls without an alert.
+6. No count falls without an alert, within a run or from one run to the next with the same `--out`.
+   A count is a candidate's votes in an area.
 7. Nobody is shown as the leader without more votes than everyone else.
 
 ## Other rules that a user would notice
@@ -32,7 +36,12 @@
 - A name in the feed's folder that starts with a dot is skipped. Any other that isn't a plain
   numbered file, even a link to one, is ignored with an alert.
 - A feed file that the machine can't read stops the run, and the old tables stay.
-- Alerts about counts stay for the whole night. An alert about a file goes once it's put right.
+- The alert for a correction or a withdrawal stays as long as the feed tells of that fall. An
+  `unexplained_fall` or a `baseline_lost` names no file, and stays until `tables` is removed. An alert
+  about a file goes once it's put right.
+- A fall between runs is explained only by an alert that's new, and whose `before` is at least what
+  the tables showed. An `unexplained_fall` has a blank `after` if the area no longer has a report.
+- Moving an area to another region of its contest, by editing the geography, raises no alert.
 - A withdrawal's alert gives the total that was removed. The area's next report starts afresh, and
   isn't compared with the withdrawn one.
 - A count has at most ten digits. A contest's id and a level are 1 to 100 of a-z, 0-9, - and _, since

@@ -7,8 +7,8 @@ change since the last election, and alerts for counts that fell.
     out/returns example/feed --geography example/places.csv --previous example/last.csv --out tmp/night
 
 That prints `2 files applied, 1 contest, 2 alerts`, and writes tmp/night/tables. Run it again whenever
-files arrive. It keeps no state: each run reads the whole feed in number order. A night of 180,000
-precincts and 3,000 files takes about 2 seconds and 400 MB.
+files arrive. Each run works out every figure afresh, from the whole feed in number order. A night of
+180,000 precincts and 3,000 files takes about 2 seconds and 400 MB.
 
 | Exit code | Meaning |
 |-|-|
@@ -50,11 +50,17 @@ The folder `tables`, inside `--out`, is replaced whole, so keep nothing of your 
 | `CONTEST/candidates.csv` | place and candidate | votes and percent |
 | `CONTEST/change.csv` | place and party | votes and percent in both elections, and the change in points. It's only written for a contest in `--previous`. |
 | `contests.csv` | contest | the map row for its whole region |
-| `alerts.csv` | alert | `count_fell`, `withdrawn`, `nothing_to_withdraw`, `file_refused`, `file_missing` or `file_ignored` |
+| `alerts.csv` | alert | `count_fell`, `withdrawn`, `nothing_to_withdraw`, `file_refused`, `file_missing`, `file_ignored`, `unexplained_fall` or `baseline_lost` |
 
 A status is `waiting`, `no_votes`, `tied` or `leading`. A place that's waiting has blank votes. Change
 covers only the `areas_compared`, which are those that have reported in both elections, so the votes
 in change.csv can be fewer than those in candidates.csv.
+
+A count can also fall because a file was overwritten, removed or refused after a run had used it. So
+`tables` has one more file, baseline.bin, with the counts that it shows. The next run to the same
+`--out` raises `unexplained_fall` for each that's lower, unless a new correction or withdrawal
+accounts for it. If that file is missing or can't be decoded, it raises `baseline_lost`. To start
+afresh, as after a rehearsal, remove `tables` or use another `--out`.
 
 ## What's proved, and what's tested
 Proved, for a place's rows, given the list of areas inside it:

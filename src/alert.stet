@@ -12,13 +12,16 @@ pub data Alert {
   detail: Text = "",
 }
 
-pub table Kind        | leaves_out_a_file: Bool {
-  count_fell          | false
-  withdrawn           | false
-  nothing_to_withdraw | false
-  file_refused        | true
-  file_missing        | true
-  file_ignored        | true
+// An alert is carried over from run to run if the feed alone couldn't raise it again.
+pub table Kind        | leaves_out_a_file: Bool | is_carried_over: Bool {
+  count_fell          | false                   | false
+  withdrawn           | false                   | false
+  nothing_to_withdraw | false                   | false
+  file_refused        | true                    | false
+  file_missing        | true                    | false
+  file_ignored        | true                    | false
+  unexplained_fall    | false                   | true
+  baseline_lost       | false                   | true
 }
 
 pub Alert is csv.Csv

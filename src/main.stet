@@ -67,6 +67,14 @@ fn check_folders(options: Options, tables: Path) {
   }
 }
 
+// Folds the feed, and adds the alerts that come from comparing it with the last run's tables.
+fn read_night(feed: Path, places: Geography, tables: Path) -> Night {
+  var night = inbox.read(feed, places)
+  since_last_run = publish.read_baseline(tables).alerts_for(night)
+  night.alerts.append(since_last_run)
+  night
+}
+
 fn run(options: Options) -> Night {
   places = read_geography(options.geography)
   last = if options.previous is some(file) { read_previous(file, places) } else { Previous {} }
@@ -77,7 +85,10 @@ fn run(options: Options) -> Night {
   // The feed is read under the lock, or a slow run could overwrite a later run's newer figures.
   io.make_folders(out) catch e { fail Failure.write_failed(e.unquoted()) }
   _lock = io.lock("{out}/") catch e { fail Failure.write_failed(e.unquoted()) }
-  night = inbox.read(options.feed.path(), places) catch e { fail Failure.bad_input(e.unquoted()) }
+  night = read_night(options.feed.path(), places, tables) catch e {
+    fail Failure.bad_input(e.unquoted())
+  }
+
   publish.save(tables, places, last, night) catch e {
     fail Failure.write_failed("couldn't write the tables: {e}")
   }

@@ -1,6 +1,7 @@
 // These tests run the real main on a simulated machine.
 import server/scenarios {
-  CommandResult, check_all_or_nothing, check_concurrent, read_file, run_command, write_file,
+  CommandResult, check_all_or_nothing, check_concurrent, read_file, remove_file, run_command,
+  write_file,
 }
 import ./samples { ballot, feed_file, riverton, unquoted_rows }
 
@@ -74,6 +75,66 @@ test "a file that can't be trusted is left out, and later ones are applied" with
   })
 }
 
+fn unexplained(figures: Str) -> Text {
+  ",unexplained_fall,mayor,{figures},the last tables showed more and no new correction says why"
+}
+
+// Writes a file of the feed, runs the command and returns the alerts.
+fn alerts_after(number: Int, body: Str) -> List<Text> {
+  write_file("feed/{number}.txt", feed_file(number, body))
+  expect run_command(command).exit_code == 0
+  rows_of("alerts.csv")
+}
+
+test "a count that falls because its file was overwritten has an alert, which stays"
+    with scenarios {
+  with_tool(() => {
+    expect alerts_after(2, "AREA|mayor|s1; VOTE|ng|500").is_empty()
+    fall = unexplained("s1,ng,500,50")
+    expect alerts_after(2, "AREA|mayor|s1; VOTE|ng|50") == [fall] and city_votes() == "65"
+    expect alerts_after(2, "AREA|mayor|s1; VOTE|ng|50") == [fall]
+    expect alerts_after(2, "AREA|mayor|s1; VOTE|ng|500") == [fall]
+    expect alerts_after(2, "AREA|mayor|s1; VOTE|ng|50") == [fall, fall]
+  })
+}
+
+test "a report that goes with its file has an alert, which doesn't show it as zero" with scenarios {
+  with_tool(() => {
+    _ = alerts_after(2, "AREA|mayor|s1; VOTE|ng|500")
+    remove_file("feed/2.txt")
+    expect run_command(command) == CommandResult { stdout: "1 file applied, 1 contest, 1 alert\n" }
+    expect rows_of("alerts.csv") == [unexplained("s1,ng,500,")] and city_votes() == "15"
+  })
+}
+
+test "an alert that the desk has already seen doesn't explain a new fall" with scenarios {
+  with_tool(() => {
+    seen = alerts_after(2, "AREA|mayor|n1; VOTE|ng|1; VOTE|roy|5")
+    expect alerts_after(3, "AREA|mayor|n1; VOTE|ng|9; VOTE|roy|5") == seen
+    expect alerts_after(3, "AREA|mayor|n1; VOTE|ng|2; VOTE|roy|5")
+      == seen + [unexplained("n1,ng,9,2")]
+  })
+}
+
+test "a small correction doesn't explain a large fall" with scenarios {
+  with_tool(() => {
+    _ = alerts_after(2, "AREA|mayor|n1; VOTE|ng|500; VOTE|roy|5")
+    expect alerts_after(2, "AREA|mayor|n1; VOTE|ng|9; VOTE|roy|5")
+      == ["2.txt,count_fell,mayor,n1,ng,10,9,", unexplained("n1,ng,500,9")]
+  })
+}
+
+test "a lost baseline is an alert, and the next run has one again" with scenarios {
+  with_tool(() => {
+    _ = run_command(command)
+    path = "out/tables/baseline.bin"
+    if each(true, false) { remove_file(path) } else { write_file(path, each("", "damaged")) }
+    [lost] = alerts_after(2, "AREA|mayor|s1; VOTE|ng|500") else panic("expected one alert")
+    expect lost.starts_with(",baseline_lost,") and city_votes() == "515"
+    expect alerts_after(2, "AREA|mayor|s1; VOTE|ng|50") == [lost, unexplained("s1,ng,500,50")]
+  })
+}
+
 test "a contest that has left the feed leaves no table behind" with scenarios {
   with_tool(() => {
     _ = run_command(command)
@@ -132,6 +193,14 @@ test "whatever fails, the tables are all old or all new" with scenarios {
   with_tool(() => {
     if each(true, false) { _ = run_command(command) }
     write_file("feed/0002.txt", feed_file(2, "AREA|mayor|n1; VOTE|ng|9; VOTE|roy|50"))
+    check_all_or_nothing(command)
+  })
+}
+
+test "whatever fails, a fall between runs gets just one alert" with scenarios {
+  with_tool(() => {
+    _ = alerts_after(2, "AREA|mayor|s1; VOTE|ng|500")
+    remove_file("feed/2.txt")
     check_all_or_nothing(command)
   })
 }

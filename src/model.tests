@@ -232,6 +232,9 @@ fn Model.check_figures(self) {
 fn check_night(seed: Int) {
   model = Model(nights.generate(seed))
   scenarios.run(main.main, autostart: false, () => {
+    // A run partway through the night makes no difference to the last one.
+    Night { ..model.night, files: model.night.files[..model.night.files.size / 2] }.deliver()
+    _ = run_command(command)
     model.night.deliver()
     expect run_command(command).exit_code
       == if model.alerts.any(line => line.contains(",file_")) { 1 } else { 0 }
@@ -247,6 +250,50 @@ test "every table matches the model, on the fixed nights" with scenarios {
 }
 
 test "every table matches the model" (seed: Int) with scenarios { check_night(seed) }
+
+// The falls since `earlier` that no new alert accounts for, from at least the count that was shown.
+fn Model.unexplained_since(self, earlier: Model) -> List<Text> {
+  news = @alerts.filter(line => not earlier.alerts.has(line))
+  var lines = List<Text>()
+  for race in earlier.races() {
+    for area in areas_under(earlier.night.spots, race.region) {
+      for vote in earlier.current(race.id, area) else [] {
+        after = @current(race.id, area).map(votes => votes_for(votes, vote.candidate))
+        about = "{race.id},{area},{vote.candidate}"
+        is_explained = news.any(line => {
+          (line.contains(",count_fell,{about},") or line.contains(",withdrawn,{race.id},{area},"))
+            and line.split(',').list()[5].to_int() is some(from)
+            and from >= vote.count
+        })
+
+        if (after else 0) < vote.count and not is_explained {
+          lines.push(",unexplained_fall,{about},{vote.count},{after.map(n => "{n}") else ""}")
+        }
+      }
+    }
+  }
+
+  lines
+}
+
+test "a file that's changed between two runs hides no fall" (seed: Int, pick: u8, fate: Fate)
+    with scenarios {
+  earlier = Model(nights.generate(seed))
+  var night = copy earlier.night
+  edit changed = night.files[Int(pick) % night.files.size]
+  changed.messages.truncate(changed.messages.size / 2)
+  changed.fate = fate
+  later = Model(night)
+  scenarios.run(main.main, autostart: false, () => {
+    for model in [earlier, later] {
+      model.night.deliver()
+      _ = run_command(command)
+    }
+
+    later.check_figures()
+    expect written_alerts().sorted() == (later.alerts + later.unexplained_since(earlier)).sorted()
+  })
+}
 
 test "the fixed nights have every case that they're meant to" {
   models = List.filled_by(fixed_nights, seed => Model(nights.generate(seed)))

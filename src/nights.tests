@@ -1,6 +1,6 @@
 // Makes up whole nights for model.tests: a geography, the last election, and a feed with mistakes.
 import random { Rng }
-import server/scenarios { write_file }
+import server/scenarios { remove_file, write_file }
 import ./samples { feed_file }
 
 pub data Spot { id: Text, level: Text, parent: Text }  // The parent is empty at the top.
@@ -144,14 +144,16 @@ fn Sent.deliver(self, number: Int) {
   lines = @messages.flat_map(message => message.lines())
   text = feed_file(number, lines.join("\n"))
   name = "feed/{number}.txt"
+  double = "feed/0{number}.txt"
+  remove_file(double)
   match @fate {
     :arrives => write_file(name, text)
     :wrong_line_count => write_file(name, text.replace("END|", "END|1"))
     :wrong_vote_sum => write_file(name, text.replace("END|{lines.size}|", "END|{lines.size}|1"))
-    :missing => {}
+    :missing => remove_file(name)
     :doubled => {
       write_file(name, text)
-      write_file("feed/0{number}.txt", text)
+      write_file(double, text)
     }
   }
 }

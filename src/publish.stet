@@ -1,11 +1,25 @@
 // Replaces the folder of tables in one step, so that it's never a mix of two runs, and never keeps
 // a table that this run didn't write.
+import bytes
 import file_trees
+import io
 import system
+import ./baseline { Baseline }
 import ./geography { Geography }
 import ./inbox { Night }
 import ./previous { Previous }
 import ./tables { Table }
+
+// It's saved among the tables, so that even after a crash it's of the run that they're from.
+const baseline_name = "baseline.bin"
+
+pub fn read_baseline(folder: Path) -> Baseline {
+  saved = io.read("{folder}/{baseline_name}") catch io.Error { reason: :missing, .. } {
+    return if io.exists("{folder}/alerts.csv") { Baseline.lost() } else { Baseline.empty() }
+  }
+
+  bytes.try_decode<Baseline>(saved) else Baseline.lost()
+}
 
 pub fn save(folder: Path, geography: Geography, last: Previous, night: Night) {
   options = system.TreeOptions {
@@ -16,6 +30,7 @@ pub fn save(folder: Path, geography: Geography, last: Previous, night: Night) {
   }
 
   file_trees.save_tree_with(folder, options, (edit tree) => {
+    tree.add_file(baseline_name, fill: write => write(bytes.encode(Baseline.of(night))))
     add(edit tree, "", tables.alerts(night.alerts))
     add(edit tree, "", tables.contests(geography, last, night.election))
     for id, contest in night.election.contests {
