@@ -7,13 +7,16 @@ import ./votes { Reports }
 // `now` is by candidate, and `before` is by party.
 pub data Comparison { areas: List<Text>, now: Tally, before: Tally }
 
+pub spec fn Comparison.is_between(self, current: Reports, previous: Reports) -> Bool {
+  @areas.size > 0 and @now.is_sum_of(current, @areas) and @before.is_sum_of(previous, @areas)
+}
+
 // Returns none if no area has reported in both.
 pub fn compare(current: Reports, previous: Reports, areas: [Text]) -> Comparison? {
   claim (result is none) == every area in areas { not (current.has(area) and previous.has(area)) }
   claim if result is some(both) {
     both.areas == areas.filter(area => current.has(area) and previous.has(area))
-      and both.now.is_sum_of(current, both.areas)
-      and both.before.is_sum_of(previous, both.areas)
+      and both.is_between(current, previous)
   }
 
   // Neither side is short of an area that the other has.

@@ -1,15 +1,38 @@
 // A percentage, or a difference of two in points.
 pub type Percent = Decimal(2)
 
+// A share in hundredths of a percent, with a half rounded up.
+pub spec fn hundredths(part: Int, whole: Int) -> Int {
+  opaque
+  if whole == 0 { 0 } else { (part * 20_000 + whole) / (2 * whole) }
+}
+
+pub spec fn is_share(shown: Percent?, part: Int, whole: Int) -> Bool {
+  if whole == 0 {
+    shown is none
+  } else {
+    shown is some(percent) and percent.units == hundredths(part, whole)
+  }
+}
+
 // Returns none for a share of nothing.
 pub fn share(part: Int, whole: Int) -> Percent? {
+  require 0 <= part <= whole
+  claim is_share(result, part, whole)
+
   Percent.units(try part.mul_div(10_000, whole, :half_up))
+}
+
+pub spec fn is_progress(shown: Percent, reported: Int, areas: Int) -> Bool {
+  areas > 0
+    and shown.units == reported * 10_000 / areas
+    and (shown.units == 10_000) == (reported == areas)
 }
 
 // Rounds down, so that a count never looks finished while an area is still out.
 pub fn progress(reported: Int, areas: Int) -> Percent {
   require 0 <= reported <= areas, areas > 0
-  claim (result.units == 10_000) == (reported == areas)
+  claim is_progress(result, reported, areas)
 
   Percent.units(reported * 10_000 / areas)
 }

@@ -1,11 +1,13 @@
 // What the tables say about one place in one contest. A field that's none is a blank cell.
 import csv
-import ./comparison { Comparison, compare, standing_for }
+import ./comparison { Comparison, compare }
 import ./election { Contest }
 import ./geography { Place }
-import ./percent { Percent, progress, share }
-import ./tally { Tally, add_up, reported_for, reported_total }
+import ./percent { Percent, hundredths, is_progress, is_share, progress, share }
+import ./tally { Tally, add_up, is_on_a_report, total_over, votes_over }
 import ./votes { Reports }
+
+part row_rules
 
 pub type Status = waiting | no_votes | tied | leading
 
@@ -60,37 +62,18 @@ pub data Rows { map: MapRow, candidates: List<CandidateRow>, changes: List<Chang
 
 // `areas` are the ids of the areas inside the place.
 pub fn for_place(contest: Contest, previous: Reports, place: Place, areas: [Text]) -> Rows {
-  spec reported = areas.count(area => contest.reports.has(area))
-  claim result.map.areas_reported == reported
-  claim (result.map.votes is none) == (reported == 0)
-  claim if result.map.votes is some(votes) {
-    votes == areas.sum(area => reported_total(contest.reports, area))
-  }
+  claim result.are_right(contest, previous, place, areas)
 
-  claim every row in result.candidates { (row.votes is none) == (reported == 0) }
-  claim every row in result.candidates {
-    if row.votes is some(votes) {
-      votes == areas.sum(area => reported_for(contest.reports, area, row.candidate))
-    }
+  // Nothing about a place with no report can be charted as a number of votes, a share or a change.
+  claim if every area in areas { not contest.reports.has(area) } {
+    result.map.votes is none
+      and result.map.leader is none
+      and result.map.leader_change_points is none
+      and (every row in result.candidates { row.votes is none and row.percent is none })
+      and every row in result.changes {
+        row.votes is none and row.percent is none and row.change_points is none
+      }
   }
-
-  claim every row in result.candidates {
-    if reported == 0 { row.percent is none }
-  }
-
-  claim (result.map.status is :waiting) == (reported == 0)
-  claim result.map.areas == areas.size
-  claim (result.map.percent_reported.units == 10_000) == (reported == areas.size)
-  claim if result.map.leader is some(leader) {
-    every other: Text {
-      other == leader
-        or areas.sum(area => reported_for(contest.reports, area, other))
-          < areas.sum(area => reported_for(contest.reports, area, leader))
-    }
-  }
-
-  spec common = areas.filter(area => contest.reports.has(area) and previous.has(area))
-  claim every row in result.changes { row.compares(contest, previous, common) }
 
   tally = add_up(contest.reports, areas)
   candidates = contest.candidates.map((id, candidate) => CandidateRow {
@@ -109,37 +92,46 @@ pub fn for_place(contest: Contest, previous: Reports, place: Place, areas: [Text
 
   both = compare(contest.reports, previous, areas)
   changes = parties(contest, both).map(party => change_row(contest, place, party, both))
-  Rows { map: map_row(contest, place, areas.size, tally, both), candidates, changes }
-}
-
-// Both of the row's counts are sums over `common`, or both are blank if that's empty.
-spec fn ChangeRow.compares(self, contest: Contest, previous: Reports, common: [Text]) -> Bool {
-  if common.size == 0 {
-    return @votes is none and @previous_votes is none and @change_points is none
+  rows = Rows { map: map_row(contest, place, areas.size, tally, both), candidates, changes }
+  spec common = in_both(contest, previous, areas)
+  prove rows.are_labeled(contest, place)
+  prove rows.map.shows_progress(contest, areas)
+  prove every id: Text {
+    if leads(contest, areas, id) { tally is some(counted) and counted.is_ahead(id) }
   }
 
-  @areas_compared == common.size
-    and @previous_votes is some(before)
-    and before == common.sum(area => reported_for(previous, area, @party))
-    and @votes is some(now)
-    and now == standing_for(@party, contest.candidates)
-      .sum(id => { common.sum(area => reported_for(contest.reports, area, id)) })
+  prove rows.map.shows_lead(contest, areas)
+  prove rows.map.shows_change(contest, previous, common)
+  prove rows.has_each_candidate_once(contest)
+  prove rows.changes.map(row => row.party) == parties(contest, both)
+  prove rows.has_each_party_once(contest, previous, common)
+  prove every row in rows.candidates { row.counts(contest, areas) }
+  prove every row in rows.changes { row.compares(contest, previous, common) }
+  rows
 }
 
 // Those that are standing now, and then any others that stood in the areas compared.
 fn parties(contest: Contest, both: Comparison?) -> List<Text> {
+  claim result.all_distinct(party => party)
+  claim every party: Text {
+    result.has(party)
+      == (is_standing(contest, party)
+        or (both is some(compared) and compared.before.votes.has(party)))
+  }
+
   var found = Set.of(contest.candidates.map((_, candidate) => candidate.party))
   if both is some(compared) { found.extend(compared.before.votes.keys()) }
   found.keys()
 }
 
 fn change_row(contest: Contest, place: Place, party: Str, both: Comparison?) -> ChangeRow {
-  claim result.party == party
+  claim result.party == party and result.place == place.id and result.level == place.level
   claim every previous: Reports {
-    if both is some(compared)
-        and compared.areas.size > 0
-        and compared.now.is_sum_of(contest.reports, compared.areas)
-        and compared.before.is_sum_of(previous, compared.areas) {
+    if both is none { result.compares(contest, previous, []) }
+  }
+
+  claim every previous: Reports {
+    if both is some(compared) and compared.is_between(contest.reports, previous) {
       result.compares(contest, previous, compared.areas)
     }
   }
@@ -160,6 +152,13 @@ fn change_row(contest: Contest, place: Place, party: Str, both: Comparison?) -> 
 
 // An independent has no party whose share could have changed.
 fn leader_change(contest: Contest, party: Str, both: Comparison?) -> Percent? {
+  claim if party == "" or both is none { result is none }
+  claim every previous: Reports {
+    if party != "" and both is some(compared) and compared.is_between(contest.reports, previous) {
+      is_swing(result, contest, previous, compared.areas, party)
+    }
+  }
+
   if party.is_empty() { return none }
   (try both).for_party(party, contest.candidates).points()
 }

@@ -53,6 +53,14 @@ pub fn alerts(raised: [Alert]) -> Table {
 }
 
 fn rows_at(geography: Geography, last: Previous, contest: Contest, position: Position) -> Rows {
+  // The rows are of this place's own areas, and of this contest's own last results.
+  claim result.are_right(
+    contest,
+    last.contests.get(contest.id) else no_reports,
+    geography.places[position],
+    geography.areas_in(position),
+  )
+
   previous = last.contests.get(contest.id) else no_reports
   rows.for_place(contest, previous, geography.places[position], geography.areas_in(position))
 }

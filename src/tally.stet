@@ -7,22 +7,35 @@ pub data Tally { areas_reported: Int, total: Int, votes: Map<Text, Int> }
 // A name that's on none of the reports got no votes in those areas.
 pub fn Tally.votes_for(self, name: Str) -> Int { @votes.get(name) else 0 }
 
-pub spec fn reported_for(reports: Reports, area: Text, name: Text) -> Int {
+spec fn reported_for(reports: Reports, area: Text, name: Text) -> Int {
   figures = reports.get(area) else return 0
   figures.get(name) else 0
 }
 
-pub spec fn reported_total(reports: Reports, area: Text) -> Int {
+spec fn reported_total(reports: Reports, area: Text) -> Int {
   figures = reports.get(area) else return 0
   figures.values().sum()
 }
 
+pub spec fn votes_over(reports: Reports, areas: [Text], name: Text) -> Int {
+  areas.sum(area => reported_for(reports, area, name))
+}
+
+pub spec fn total_over(reports: Reports, areas: [Text]) -> Int {
+  areas.sum(area => reported_total(reports, area))
+}
+
+pub spec fn is_on_a_report(reports: Reports, areas: [Text], name: Text) -> Bool {
+  any area in areas { reports.get(area) is some(figures) and figures.has(name) }
+}
+
 pub spec fn Tally.is_sum_of(self, reports: Reports, areas: [Text]) -> Bool {
   @areas_reported == areas.count(area => reports.has(area))
-    and @total == areas.sum(area => reported_total(reports, area))
-    and every name: Text {
-      (@votes.get(name) else 0) == areas.sum(area => reported_for(reports, area, name))
-    }
+    and @total == total_over(reports, areas)
+    and (every name: Text {
+      (@votes.get(name) else 0) == votes_over(reports, areas, name)
+    })
+    and every name: Text { @votes.has(name) == is_on_a_report(reports, areas, name) }
 }
 
 // Returns none if no area has reported, so that a caller has no zero to show by mistake.
@@ -48,7 +61,15 @@ fn add_figures(edit sums: Map<Text, Int>, figures: Figures) {
     (sums.get(name) else 0) == ((old sums).get(name) else 0) + (figures.get(name) else 0)
   }
 
+  claim every name: Text {
+    sums.has(name) == ((old sums).has(name) or figures.has(name))
+  }
+
   for name, count in figures {
+    invariant every other: Text {
+      sums.has(other) == ((old sums).has(other) or (figures.has(other) and not _rest.has(other)))
+    }
+
     invariant every other: Text {
       (sums.get(other) else 0)
         == ((old sums).get(other) else 0)
@@ -63,7 +84,7 @@ pub data Lead { leader: Text, margin: Int }
 
 // Returns none if first place is tied, or if nobody has a vote.
 pub fn Tally.lead(self) -> Lead? {
-  claim if result is some(lead) { @is_ahead(lead.leader) }
+  claim if result is some(lead) { @is_ahead(lead.leader) and @has_margin(lead) }
   claim if result is none {
     every name, _ in @votes { not @is_ahead(name) }
   }
@@ -71,7 +92,12 @@ pub fn Tally.lead(self) -> Lead? {
   entries = @votes.entry_list()
   first = try entries.max_by(entry => entry.value)
   var second = 0
-  for entry in entries {
+  for at, entry in entries {
+    invariant second >= 0
+    invariant every other in entries[..at] { other.key == first.key or other.value <= second }
+    invariant second == 0
+      or any other in entries { other.key != first.key and other.value == second }
+
     if entry.key != first.key { second = max(second, entry.value) }
   }
 
@@ -82,4 +108,11 @@ pub spec fn Tally.is_ahead(self, name: Text) -> Bool {
   @votes.get(name) is some(most)
     and most > 0
     and every other, count in @votes { other == name or count < most }
+}
+
+spec fn Tally.has_margin(self, lead: Lead) -> Bool {
+  second = (@votes.get(lead.leader) else 0) - lead.margin
+  second >= 0
+    and (every other, count in @votes { other == lead.leader or count <= second })
+    and (second == 0 or any other, count in @votes { other != lead.leader and count == second })
 }
