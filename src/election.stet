@@ -17,12 +17,14 @@ pub type Election { pub readonly contests: Map<Text, Contest> }
 
 pub fn Election.new() -> Election { Election { contests: Map() } }
 
-spec fn Election.report(self, contest: Text, area: Text) -> Figures? {
+pub spec fn Election.report(self, contest: Text, area: Text) -> Figures? {
   try (try @contests.get(contest)).reports.get(area)
 }
 
 // What an area's report should be after these entries: the last one that names it decides.
 spec fn latest(entries: [Entry], contest: Text, area: Text, before: Figures?) -> Figures? {
+  claim if not is_named(entries, contest, area) { identical(result, before) }
+
   last = entries.last() else return before
   if last.contest == contest {
     if last.change is :report(named, figures) and named == area { return figures }
@@ -32,7 +34,7 @@ spec fn latest(entries: [Entry], contest: Text, area: Text, before: Figures?) ->
   latest(entries[..entries.size - 1], contest, area, before)
 }
 
-spec fn Election.count(self, contest: Text, area: Text, candidate: Text) -> Int {
+pub spec fn Election.count(self, contest: Text, area: Text, candidate: Text) -> Int {
   figures = @report(contest, area) else return 0
   figures.get(candidate) else 0
 }
@@ -54,9 +56,83 @@ spec fn warns_of_every_fall(alerts: [Alert], before: Election, after: Election) 
   }
 }
 
+// The alert's figures are those of its area before and after the file, and they did fall.
+spec fn is_true(raised: Alert, before: Election, after: Election) -> Bool {
+  earlier = before.report(raised.contest, raised.area)
+  later = after.report(raised.contest, raised.area) else return tells_of_withdrawal(raised, earlier)
+  earlier is some(figures) and tells_of_fall(raised, figures, later)
+}
+
+spec fn tells_of_fall(raised: Alert, earlier: Figures, later: Figures) -> Bool {
+  raised.kind is :count_fell
+    and raised.before is some(before)
+    and raised.after is some(after)
+    and before == (earlier.get(raised.candidate) else 0)
+    and after == (later.get(raised.candidate) else 0)
+    and after < before
+}
+
+spec fn tells_of_withdrawal(raised: Alert, earlier: Figures?) -> Bool {
+  if raised.after is not none or raised.candidate != "" { return false }
+  figures = earlier else return raised.kind is :nothing_to_withdraw and raised.before is none
+  raised.kind is :withdrawn and raised.before is some(total) and total == figures.values().sum()
+}
+
+spec fn names(entry: Entry, contest: Text, area: Text) -> Bool {
+  entry.contest == contest
+    and entry.change is :report(named, _) | :withdraw(named)
+    and named == area
+}
+
+spec fn is_named(entries: [Entry], contest: Text, area: Text) -> Bool {
+  any entry in entries { names(entry, contest, area) }
+}
+
+// Where a contest is held, once these entries have been read.
+spec fn Election.held_in(self, geography: Geography, earlier: [Entry], contest: Text) -> Position? {
+  last = earlier.last() else return @contests.get(contest)?.region
+  if last.contest == contest and last.change is :contest(_, id) { return geography.find(id) }
+  @held_in(geography, earlier[..earlier.size - 1], contest)
+}
+
+spec fn declares(entries: [Entry], contest: Text, candidate: Text) -> Bool {
+  any entry in entries {
+    entry.contest == contest and entry.change is :candidate(id, _) and id == candidate
+  }
+}
+
+// `entry` may follow `earlier` in one file.
+spec fn Election.allows(self, geography: Geography, earlier: [Entry], entry: Entry) -> Bool {
+  held = @held_in(geography, earlier, entry.contest)
+  if entry.change is :contest(_, id) {
+    return geography.find(id) is some(region) and (held is none or held == region)
+  }
+
+  region = held else return false
+  if entry.change is :report(id, _) | :withdraw(id) {
+    if not geography.has_area(region, id) { return false }
+    if is_named(earlier, entry.contest, id) { return false }
+  }
+
+  :report(_, figures) = entry.change else return true
+  every id, _ in figures {
+    (@contests.get(entry.contest) is some(known) and known.candidates.has(id))
+      or declares(earlier, entry.contest, id)
+  }
+}
+
+pub spec fn Election.can_take(self, geography: Geography, entries: [Entry]) -> Bool {
+  every at, entry in entries { @allows(geography, entries[..at], entry) }
+}
+
 // Applies all of a file, or none of it.
 pub fn Election.apply(edit self, geography: Geography, file: Str, entries: [Entry]) -> List<Alert> {
+  claim succeeds == (old self).can_take(geography, entries)
   claim if fails { identical(self, old self) }
+  claim if succeeds {
+    every raised in result { raised.file == file and is_true(raised, old self, self) }
+  }
+
   claim if succeeds { warns_of_every_fall(result, old self, self) }
   claim if succeeds {
     every contest: Text {
@@ -73,6 +149,12 @@ pub fn Election.apply(edit self, geography: Geography, file: Str, entries: [Entr
   var alerts = List<Alert>()
   for at, entry in entries {
     invariant warns_of_every_fall(alerts, old self, self)
+    invariant every raised in alerts {
+      raised.file == file
+        and is_true(raised, old self, self)
+        and is_named(entries[..at], raised.contest, raised.area)
+    }
+
     invariant every contest: Text {
       every area: Text {
         identical(
@@ -90,9 +172,24 @@ pub fn Election.apply(edit self, geography: Geography, file: Str, entries: [Entr
 
 // Fails unless each entry names only what the geography, an earlier file or an earlier line gave.
 fn Election.check(self, geography: Geography, entries: [Entry]) {
+  claim succeeds == @can_take(geography, entries)
+
   var regions = Map<Text, Position>()
   var candidates = Set<(Text, Text)>(), areas = Set<(Text, Text)>()
-  for entry in entries {
+  for at, entry in entries {
+    invariant every i in 0..at { @allows(geography, entries[..i], entries[i]) }
+    invariant every contest: Text {
+      (@region_of(contest) else regions.get(contest)) == @held_in(geography, entries[..at], contest)
+    }
+
+    invariant every contest: Text, id: Text {
+      candidates.has((contest, id)) == declares(entries[..at], contest, id)
+    }
+
+    invariant every contest: Text, id: Text {
+      areas.has((contest, id)) == is_named(entries[..at], contest, id)
+    }
+
     declared = @region_of(entry.contest) else regions.get(entry.contest)
     if entry.change is :contest(_, id) {
       region = geography.find(id) else fail refusal(entry, "{id} isn't in the geography")
@@ -131,6 +228,8 @@ fn Election.has_candidate(self, contest: Str, id: Str) -> Bool {
 }
 
 fn check_area(geography: Geography, entry: Entry, id: Str, region: Position) {
+  claim succeeds == geography.has_area(region, id)
+
   area = geography.find(id) else fail refusal(entry, "{id} isn't in the geography")
   if not geography.is_area(area) { fail refusal(entry, "{id} is a region, and not an area") }
   if not geography.is_within(area, region) {
@@ -141,6 +240,20 @@ fn check_area(geography: Geography, entry: Entry, id: Str, region: Position) {
 fn refusal(entry: Entry, reason: Str) -> Refusal { Refusal { line: entry.line, reason } }
 
 fn Election.apply_entry(edit self, geography: Geography, file: Str, entry: Entry) -> List<Alert> {
+  claim warns_of_every_fall(result, old self, self)
+  claim every raised in result {
+    raised.file == file
+      and names(entry, raised.contest, raised.area)
+      and is_true(raised, old self, self)
+  }
+
+  claim every contest: Text, area: Text {
+    identical(
+      @report(contest, area),
+      latest([entry], contest, area, (old self).report(contest, area)),
+    )
+  }
+
   if entry.change is :contest(name, id) and not @contests.has(entry.contest) {
     region = geography.find(id) else panic("the file was checked")
     @contests[entry.contest] = Contest { id: entry.contest, name, region }
@@ -166,6 +279,13 @@ fn Election.apply_entry(edit self, geography: Geography, file: Str, entry: Entry
 
 // A candidate whom a correction leaves out has fallen to zero.
 fn falls(file: Str, contest: Str, area: Str, earlier: Figures, later: Figures) -> List<Alert> {
+  claim every raised in result {
+    raised.file == file
+      and raised.contest == contest
+      and raised.area == area
+      and tells_of_fall(raised, earlier, later)
+  }
+
   claim every candidate, before in earlier {
     if (later.get(candidate) else 0) < before { warns(result, contest, area, candidate) }
   }

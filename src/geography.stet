@@ -33,6 +33,7 @@ spec fn parent_of(places: [Place], place: Int) -> Int {
 // Going from parent to parent leads from the place to the region.
 spec fn lies_in(places: [Place], place: Int, region: Int) -> Bool {
   decreases place
+  claim if result { region <= place }
 
   parent = parent_of(places, place)
   place == region or (0 <= parent < place and lies_in(places, parent, region))
@@ -250,9 +251,7 @@ pub fn Geography.is_area(self, place: Position) -> Bool {
 
 // A place is within itself.
 pub fn Geography.is_within(self, place: Position, region: Position) -> Bool {
-  claim if 0 <= place < @places.size and 0 <= region < @places.size {
-    result == lies_in(@places, place, region)
-  }
+  claim if 0 <= place < @places.size { result == lies_in(@places, place, region) }
 
   region <= place < @ends[region]
 }
@@ -272,16 +271,18 @@ pub fn Geography.places_in(self, region: Position) -> List<Position> {
   run
 }
 
+// The id is of a place that lies in the region, and that no place has as its parent.
+pub spec fn Geography.has_area(self, region: Int, id: Text) -> Bool {
+  @find(id) is some(place)
+    and lies_in(@places, place, region)
+    and every other in @places { other.parent != id }
+}
+
 // Returns their ids.
 pub fn Geography.areas_in(self, region: Position) -> List<Text> {
   // Each area inside the region is there exactly once, and nothing else is.
   claim result.all_distinct(id => id)
-  claim every id: Text {
-    result.has(id)
-      == (@find(id) is some(place)
-        and lies_in(@places, place, region)
-        and every other in @places { other.parent != id })
-  }
+  claim every id: Text { result.has(id) == @has_area(region, id) }
 
   @places_in(region).filter(place => @is_area(place)).map(area => @places[area].id)
 }
