@@ -48,7 +48,7 @@ spec fn warns(alerts: [Alert], contest: Text, area: Text, candidate: Text) -> Bo
   }
 }
 
-spec fn warns_of_every_fall(alerts: [Alert], before: Election, after: Election) -> Bool {
+pub spec fn warns_of_every_fall(alerts: [Alert], before: Election, after: Election) -> Bool {
   every contest: Text, area: Text, candidate: Text {
     if after.count(contest, area, candidate) < before.count(contest, area, candidate) {
       warns(alerts, contest, area, candidate)

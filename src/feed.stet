@@ -2,6 +2,8 @@
 import ./slug { Slug, is_slug }
 import ./votes { Count, Figures, parse_count }
 
+part feed_rules, proofs/feed
+
 pub data Candidate { name: Text, party: Text }  // The party is empty for an independent.
 
 pub type Change =
@@ -26,12 +28,15 @@ data Line { number: Int, text: Str }
 data Trailer { lines: Int, votes: Int }
 
 pub fn parse(file_number: Int, contents: [u8]) -> List<Entry> {
-  text = contents.utf8() else fail Refusal { line: none, reason: "it isn't UTF-8" }
-  var lines = List<Line>()
-  for index, line in text.trim_prefix("\u{feff}").lines() {
-    if not line.is_blank() { lines.push(Line { number: index + 1, text: line }) }
+  claim succeeds == (contents.utf8() is some(text) and is_sound(file_number, filled_lines(text)))
+
+  // The votes that we go on to use add up to the trailer's, so none was lost or doubled on the way.
+  claim if succeeds and contents.utf8() is some(text) {
+    agrees_with_trailer(filled_lines(text), result.sum(entry => votes_in(entry)))
   }
 
+  text = contents.utf8() else fail Refusal { line: none, reason: "it isn't UTF-8" }
+  lines = filled_lines(text)
   [first, .., last] = lines else fail Refusal { line: none, reason: "it's empty or cut short" }
   check_header(first, file_number)
   trailer = parse_trailer(last)
@@ -41,7 +46,24 @@ pub fn parse(file_number: Int, contents: [u8]) -> List<Entry> {
   entries
 }
 
-fn Line.fields(self) -> List<Str> { @text.split('|').map(field => field.trim()) }
+fn filled_lines(text: Str) -> List<Line> {
+  claim result.map(line => line.text)
+    == text.trim_prefix("\u{feff}").lines().filter(line => not line.is_blank())
+
+  var lines = List<Line>()
+  for index, line in text.trim_prefix("\u{feff}").lines() {
+    if not line.is_blank() { lines.push(Line { number: index + 1, text: line }) }
+  }
+
+  lines
+}
+
+fn Line.fields(self) -> List<Str> {
+  claim result.size == @text.parts('|').size
+  claim every at, field in result { field.bytes == @field(at) }
+
+  @text.split('|').map(field => field.trim())
+}
 
 fn Line.refusal(self, reason: Str) -> Refusal { Refusal { line: @number, reason } }
 
@@ -62,6 +84,9 @@ fn parse_trailer(line: Line) -> Trailer {
 }
 
 fn trailer_mismatch(trailer: Trailer, lines: Int, entries: [Entry]) -> Text? {
+  claim (result is none)
+    == (trailer.lines == lines and trailer.votes == entries.sum(entry => votes_in(entry)))
+
   votes = entries.sum(entry => entry.votes())
   if trailer.lines != lines {
     "the trailer counts {trailer.lines} lines, but there are {lines}"
@@ -73,12 +98,22 @@ fn trailer_mismatch(trailer: Trailer, lines: Int, entries: [Entry]) -> Text? {
 }
 
 fn Entry.votes(self) -> Int {
+  claim result == votes_in(self)
+
   if @change is :report(_, figures) { figures.values().sum() } else { 0 }
 }
 
 fn parse_body(lines: [Line]) -> List<Entry> {
+  claim succeeds == is_well_formed(lines)
+  claim if succeeds {
+    result.sum(entry => votes_in(entry)) == lines.sum(line => line.count())
+  }
+
   var entries = List<Entry>()
-  for line in lines {
+  for at, line in lines {
+    invariant every i in 0..at { lines[i].may_follow(lines[..i]) }
+    invariant are_read_from(entries, lines[..at])
+
     match line.fields() {
       ["VOTE", candidate, digits] => {
         count = parse_count(digits)
@@ -111,6 +146,13 @@ fn add_vote(edit entries: List<Entry>, line: Line, candidate: Str, count: Count)
 }
 
 fn parse_entry(line: Line) -> Entry {
+  claim succeeds == line.begins_an_entry()
+  claim if succeeds {
+    (result.change is :report(_, _)) == line.has_layout("AREA", 3)
+  }
+
+  claim if succeeds and result.change is :report(_, figures) { figures.size == 0 }
+
   fields = line.fields()
   change: Change = match fields {
     ["CONTEST", _, name, region] if name != "" => :contest(name, region)

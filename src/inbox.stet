@@ -54,7 +54,20 @@ fn gap_between(last: Int, next: Int) -> Text? {
 fn Night.receive(edit self, geography: Geography, number: Int, name: Str, contents: [u8]) {
   // A file is either applied, or else changes nothing and raises an alert.
   claim @files_applied == old @files_applied + 1
-    or (identical(@election, old @election) and @alerts.size == old @alerts.size + 1)
+    or (identical(@election, old @election)
+      and @alerts.size == old @alerts.size + 1
+      and @alerts.last() is some(raised)
+      and raised.kind is :file_refused
+      and raised.file == name)
+
+  // It's applied exactly when its lines are sound and its entries fit the night so far.
+  claim (@files_applied == old @files_applied + 1)
+    == (feed.parse(number, contents) returns entries
+      and (old @election).can_take(geography, entries))
+
+  // No alert is lost on the way to the night's list.
+  claim (old @alerts).is_prefix_of(@alerts)
+    and election.warns_of_every_fall(@alerts[old @alerts.size..], old @election, @election)
 
   alerts = @election.apply(geography, name, feed.parse(number, contents)) catch Refusal(refusal) {
     @raise(name, :file_refused, refusal.message())
