@@ -25,12 +25,44 @@ pub fn Baseline.lost() -> Baseline {
   Baseline { contests: [], alerts: [Alert { file: "", kind: :baseline_lost, detail }] }
 }
 
+spec fn ContestCounts.shows(self, area: Text, candidate: Text, count: Int) -> Bool {
+  any each in @areas {
+    each.id == area and any at, id in @candidates {
+      id == candidate and each.counts.get(at) is some(shown) and shown == count
+    }
+  }
+}
+
+spec fn Baseline.shows(self, contest: Text, area: Text, candidate: Text, count: Int) -> Bool {
+  any each in @contests { each.id == contest and each.shows(area, candidate, count) }
+}
+
 pub fn Baseline.of(night: Night) -> Baseline {
+  // It has the count of each candidate in each area that has reported, and no others.
+  claim every contest: Text, area: Text, candidate: Text, count: Int {
+    result.shows(contest, area, candidate, count)
+      == (night.election.contests.get(contest) is some(held)
+        and has_count(held, area, candidate, count))
+  }
+
+  claim result.alerts == night.alerts
+
   contests = night.election.contests.map((id, contest) => counts_of(id, contest))
   Baseline { contests, alerts: night.alerts }
 }
 
+spec fn has_count(contest: Contest, area: Text, candidate: Text, count: Int) -> Bool {
+  contest.candidates.has(candidate)
+    and contest.reports.get(area) is some(figures)
+    and count == (figures.get(candidate) else 0)
+}
+
 fn counts_of(id: Str, contest: Contest) -> ContestCounts {
+  claim result.id == id
+  claim every area: Text, candidate: Text, count: Int {
+    result.shows(area, candidate, count) == has_count(contest, area, candidate, count)
+  }
+
   candidates = contest.candidates.keys()
   areas = contest.reports.map((area, figures) => AreaCounts {
     id: area,
@@ -42,13 +74,61 @@ fn counts_of(id: Str, contest: Contest) -> ContestCounts {
 
 // Returns the alerts to add to those of the feed: what earlier runs found, and then the new falls.
 pub fn Baseline.alerts_for(self, night: Night) -> List<Alert> {
-  seen = Set.of(@alerts)
-  news = night.alerts.filter(raised => not seen.has(raised)).group_by(raised => raised.area)
-  unexplained = @falls(night.election).filter(fall => {
+  @alerts.filter(raised => raised.kind.is_carried_over) + @unexplained_falls(night)
+}
+
+fn Baseline.unexplained_falls(self, night: Night) -> List<Alert> {
+  // A count that's lower than the tables showed has a new alert, either here or from the feed.
+  claim every contest: Text, area: Text, candidate: Text, count: Int {
+    if @shows(contest, area, candidate, count)
+        and night.election.count(contest, area, candidate) < count {
+      (any raised in result { covers(raised, contest, area, candidate, count) })
+        or any raised in night.alerts {
+          not @alerts.has(raised) and covers(raised, contest, area, candidate, count)
+        }
+    }
+  }
+
+  claim every raised in result { @is_true(raised, night.election) }
+
+  news = @news_by_area(night.alerts)
+  @falls(night.election).filter(fall => {
     not (news.get(fall.area) is some(nearby) and nearby.any(raised => explains(raised, fall)))
   })
+}
 
-  @alerts.filter(raised => raised.kind.is_carried_over) + unexplained
+// Leaves out the alerts that the last tables already had.
+fn Baseline.news_by_area(self, alerts: [Alert]) -> Map<Text, List<Alert>> {
+  claim every _, group in result {
+    every raised in group { alerts.has(raised) and not @alerts.has(raised) }
+  }
+
+  seen = Set.of(@alerts)
+  alerts.filter(raised => not seen.has(raised)).group_by(raised => raised.area)
+}
+
+// The alert tells of a fall from at least this count.
+spec fn covers(raised: Alert, contest: Text, area: Text, candidate: Text, count: Int) -> Bool {
+  raised.contest == contest
+    and raised.area == area
+    and (raised.kind is :withdrawn
+      or (raised.kind is :count_fell | :unexplained_fall and raised.candidate == candidate))
+    and raised.before is some(before)
+    and before >= count
+}
+
+spec fn Baseline.is_true(self, raised: Alert, election: Election) -> Bool {
+  raised.before is some(before)
+    and @shows(raised.contest, raised.area, raised.candidate, before)
+    and ends_lower(raised, election)
+}
+
+spec fn ends_lower(raised: Alert, election: Election) -> Bool {
+  now = election.count(raised.contest, raised.area, raised.candidate)
+  raised.kind is :unexplained_fall
+    and (raised.after is none) == (election.report(raised.contest, raised.area) is none)
+    and (raised.after else 0) == now
+    and now < (raised.before else 0)
 }
 
 // An alert that starts from a lower count than the tables showed tells of only part of the fall.
@@ -63,11 +143,38 @@ fn explains(raised: Alert, fall: Alert) -> Bool {
 }
 
 fn Baseline.falls(self, election: Election) -> List<Alert> {
+  claim every contest: Text, area: Text, candidate: Text, count: Int {
+    if @shows(contest, area, candidate, count)
+        and election.count(contest, area, candidate) < count {
+      any raised in result { covers(raised, contest, area, candidate, count) }
+    }
+  }
+
+  claim every raised in result { @is_true(raised, election) }
+
   @contests.flat_map(contest => contest.areas.flat_map(area => falls_in(contest, area, election)))
 }
 
 // `after` is blank, and not zero, if the area no longer has a report.
 fn falls_in(contest: ContestCounts, area: AreaCounts, election: Election) -> List<Alert> {
+  require area.counts.size == contest.candidates.size
+  claim every at, candidate in contest.candidates {
+    if election.count(contest.id, area.id, candidate) < area.counts[at] {
+      any raised in result {
+        covers(raised, contest.id, area.id, candidate, area.counts[at])
+      }
+    }
+  }
+
+  claim every raised in result {
+    raised.contest == contest.id
+      and raised.area == area.id
+      and ends_lower(raised, election)
+      and any at, id in contest.candidates {
+        id == raised.candidate and raised.before == area.counts[at]
+      }
+  }
+
   report = election.contests.get(contest.id)?.reports.get(area.id)
   var falls = List<Alert>()
   for at, candidate in contest.candidates {

@@ -54,3 +54,8 @@ BEGIN {
 } > actual
 diff expected actual
 test "$(grep -c ',waiting,,' out/tables/president/map-precinct.csv)" = 6000
+
+# A second run compares with the first one's counts, and finds that none has fallen.
+cp out/tables/alerts.csv first-alerts.csv
+"$PROGRAM" feed --geography places.csv --previous last.csv --out out
+cmp first-alerts.csv out/tables/alerts.csv
