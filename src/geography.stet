@@ -115,7 +115,6 @@ fn check_ids(listed: [Place]) {
   if listed.is_empty() { fail Problem.no_places }
   var ids = Set<Text>()
   for at, place in listed {
-    invariant ids_differ(listed[..at])
     invariant every earlier in listed[..at] { ids.has(earlier.id) }
 
     if ids.has(place.id) { fail Problem.duplicate(place.id) }
@@ -135,12 +134,7 @@ fn positions_of(places: [Place]) -> Map<Text, Position> {
   claim every id, position in result { places.get(position)?.id == id }
 
   var positions = Map<Text, Position>()
-  for position, place in places {
-    invariant every at in 0..position { positions.get(places[at].id) == at }
-    invariant every id, at in positions { places.get(at)?.id == id }
-
-    positions[place.id] = position
-  }
+  for position, place in places { positions[place.id] = position }
 
   positions
 }
@@ -152,13 +146,12 @@ fn ends_of(places: [Place], positions: Map<Text, Position>) -> List<Position> {
 
   var ends = List.filled_by(places.size, position => position + 1)
   for position, place in reverse places {
+    // No run is ever too long, and each place that's done has stretched its parent's to cover it.
     invariant has_no_strays(places, ends)
-    invariant every done in position..places.size { is_in_parents_run(places, ends, done) }
+      and every done in position..places.size { is_in_parents_run(places, ends, done) }
 
     parent = positions[place.parent else continue]
     prove parent == parent_of(places, position)
-    prove parent < position
-    prove every inner in parent + 1..ends[position] { parent_of(places, inner) >= parent }
     ends[parent] = max(ends[parent], ends[position])
   }
 

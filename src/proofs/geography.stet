@@ -21,8 +21,6 @@ spec fn are_linked(places: [Place], parents: [Int], children: [Place]) -> Bool {
 proof fn walk_is_depth_first(places: [Place], parents: [Int]) {
   require ids_differ(places), are_linked(places, parents, places), is_nested(parents)
   claim is_depth_first(places)
-
-  prove every at in 0..places.size { parent_of(places, at) == parents[at] }
 }
 
 proof fn children_differ(listed: [Place], parent: Text?) {
@@ -54,7 +52,6 @@ proof fn run_is_region(places: [Place], ends: [Int], place: Int, region: Int) {
   claim if lies_in(places, place, region) { ends[place] <= ends[region] }
 
   parent = parent_of(places, place)
-  prove parent < place
   if parent >= 0 { run_is_region(places, ends, parent, region) }
 }
 
@@ -65,15 +62,5 @@ proof fn short_run_is_area(places: [Place], ends: [Int], place: Int) {
 
   if ends[place] > place + 1 {
     prove place + 1 < places.size and lies_in(places, place + 1, place)
-    parent = parent_of(places, place + 1)
-    prove 0 <= parent <= place and lies_in(places, parent, place)
-    prove parent == place
-    prove places[place + 1].parent == places[place].id
-  }
-
-  prove every at, other in places {
-    if other.parent == places[place].id {
-      parent_of(places, at) == place and at > place and lies_in(places, at, place)
-    }
   }
 }
