@@ -151,7 +151,6 @@ fn ends_of(places: [Place], positions: Map<Text, Position>) -> List<Position> {
       and every done in position..places.size { is_in_parents_run(places, ends, done) }
 
     parent = positions[place.parent else continue]
-    prove parent == parent_of(places, position)
     ends[parent] = max(ends[parent], ends[position])
   }
 
@@ -175,9 +174,12 @@ fn from_the_top_down(listed: [Place]) -> List<Place> {
   children = listed.group_by(place => place.parent)
   var ordered = List<Place>()
   var waiting = listed.filter(place => place.parent is none).reversed()
+
+  // For each place in those two lists, where its parent is in `ordered`, or -1.
   spec var ordered_parents = List<Int>()
   spec var waiting_parents = waiting.map(_ => -1)
   while waiting.pop() is some(place) {
+    // No place is met twice.
     invariant every each in ordered { listed.has(each) }
     invariant every each in waiting { listed.has(each) }
     invariant ids_differ(ordered)
@@ -186,6 +188,7 @@ fn from_the_top_down(listed: [Place]) -> List<Place> {
       every next in waiting { done.id != next.id }
     }
 
+    // All that has come since a waiting place's parent is inside that parent.
     invariant are_linked(ordered, ordered_parents, ordered)
     invariant are_linked(ordered, waiting_parents, waiting)
     invariant is_nested(ordered_parents)
@@ -201,16 +204,6 @@ fn from_the_top_down(listed: [Place]) -> List<Place> {
     spec waiting_parents = waiting_parents[..waiting.size]
     if children.get(some(place.id)) is some(inside) {
       prove inside == listed.filter(each => each.parent == some(place.id))
-      prove ids_differ(inside) by { children_differ(listed, some(place.id)) }
-      prove every child in inside { listed.has(child) and child.parent == place.id }
-      prove every child in inside { child.id != place.id }
-      prove every child in inside {
-        every other in ordered { child.id != other.id }
-      }
-
-      prove every child in inside {
-        every other in waiting { child.id != other.id }
-      }
 
       spec waiting_parents = waiting_parents + inside.map(_ => ordered.size)
       waiting.append(inside.reversed())
@@ -257,10 +250,7 @@ pub fn Geography.places_in(self, region: Position) -> List<Position> {
   }
 
   run = List.filled_by(@ends[region] - region, offset => region + offset)
-  prove every place in region..@ends[region] { run.has(place) } by {
-    prove run[place - region] == place
-  }
-
+  prove every place in region..@ends[region] { run.has(place) }
   run
 }
 

@@ -67,10 +67,6 @@ fn add_figures(edit sums: Map<Text, Int>, figures: Figures) {
 
   for name, count in figures {
     invariant every other: Text {
-      sums.has(other) == ((old sums).has(other) or (figures.has(other) and not _rest.has(other)))
-    }
-
-    invariant every other: Text {
       (sums.get(other) else 0)
         == ((old sums).get(other) else 0)
           + if _rest.has(other) { 0 } else { figures.get(other) else 0 }
@@ -92,12 +88,7 @@ pub fn Tally.lead(self) -> Lead? {
   entries = @votes.entry_list()
   first = try entries.max_by(entry => entry.value)
   var second = 0
-  for at, entry in entries {
-    invariant second >= 0
-    invariant every other in entries[..at] { other.key == first.key or other.value <= second }
-    invariant second == 0
-      or any other in entries { other.key != first.key and other.value == second }
-
+  for entry in entries {
     if entry.key != first.key { second = max(second, entry.value) }
   }
 

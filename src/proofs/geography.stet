@@ -23,11 +23,6 @@ proof fn walk_is_depth_first(places: [Place], parents: [Int]) {
   claim is_depth_first(places)
 }
 
-proof fn children_differ(listed: [Place], parent: Text?) {
-  require ids_differ(listed)
-  claim ids_differ(listed.filter(place => place.parent == parent))
-}
-
 // A run has nothing whose parent comes before the run's start.
 spec fn has_no_strays(places: [Place], ends: [Int]) -> Bool {
   ends.size == places.size and every region, end in ends {
