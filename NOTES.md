@@ -35,7 +35,7 @@
 - Numbers start at 1, and leading zeros don't matter. Two files with one number are both refused.
 - A name in the feed's folder that starts with a dot is skipped. Any other that isn't a plain
   numbered file, even a link to one, is ignored with an alert.
-- A feed file that the machine can't read stops the run, and the old tables stay.
+- A feed file or a baseline that the machine can't read stops the run, and the old tables stay.
 - The alert for a correction or a withdrawal stays as long as the feed tells of that fall. An
   `unexplained_fall` or a `baseline_lost` names no file, and stays until `tables` is removed. An alert
   about a file goes once it's put right.

@@ -63,20 +63,49 @@ accounts for it. If that file is missing or can't be decoded, it raises `baselin
 afresh, as after a rehearsal, remove `tables` or use another `--out`.
 
 ## What's proved, and what's tested
-Proved, for a place's rows, given the list of areas inside it:
+The proofs cover calls that return, so they don't rule out a panic.
+
+**The geography.** If it's accepted, it has just the places that were listed. A place's list of areas
+has each area whose parents lead to that place exactly once, and nothing else. Reading the CSV, and
+that a good geography is accepted, are only tested.
+
+**A place's rows** are proved to be taken over that list:
 - Its vote counts are blank exactly when none of those areas has reported. Otherwise its total, and
-  each candidate's, is the sum of their current reports.
+  each candidate's, is the sum of their current reports, and each share is of that total.
 - It shows 100% reported exactly when all of them have reported.
-- In change.csv, a party's votes now and last time are sums over the same areas: all that have
-  reported in both elections. If there are none, those votes and the change are blank.
-- Anyone shown as the leader has more votes than everyone else.
+- It has a leader exactly when someone has votes, and more than everyone else. The margin is over the
+  runner-up.
+- A party's votes and shares, now and last time, and its change in points are all taken over the same
+  areas: all that have reported in both elections. If there are none, they're blank. The map's
+  `areas_compared` and `leader_change_points` are of those areas too.
+- It has one row for each candidate, and one for each party that's standing now or that stood in the
+  areas compared.
 
-Proved, for a feed file:
-- Once it's applied, each area that it reports or withdraws has that report or none, and every other
-  area is as it was. Each count that it lowers has an alert.
-- If it's refused for its contents, it changes nothing, and an alert is raised.
+Reading the last election, and getting each place's rows into the right CSV file, are only tested.
 
-Only tested: reading the files and their trailers, deciding which to refuse, their order, finding
-the areas inside a place, which rows a table has, shares, margins and points of change, and getting
-the rows and alerts into CSV. Generated nights are run through the whole command, and compared with a
-separate model. Simulated crashes and simultaneous runs check that the tables are all old or all new.
+**A feed file,** once it has been read from the disk:
+- It's applied exactly when its header has its number, its lines are well formed and agree with its
+  trailer, and its entries fit the geography and what has been declared, with no area named twice in
+  a contest. The votes that are taken from it add up to the trailer's sum.
+- If it's refused, it changes nothing, and an alert names it.
+- If it's applied, each area that it reports or withdraws has that report or none, and every other
+  area is as it was.
+- Each count that it lowers has an alert. Each of its alerts has that area's real `before` and
+  `after`, and a `count_fell` is for a count that did fall.
+
+Only tested: that each count is read under the area and candidate that its lines name, what a
+declaration changes, that no alert is repeated, the order of the files, and missing, doubled or
+ignored ones.
+
+**Between runs.** A baseline has each declared candidate's count in each area that has reported. Any
+of those that's now lower has a new alert, and the figures in a new `unexplained_fall` are right. Only
+tested: saving the baseline and reading it back, keeping earlier alerts, that a fall which the feed
+explains gets no second alert, and getting the alerts into alerts.csv.
+
+**Checked at run time:** no share's part is negative or larger than its whole.
+
+**The tests** run generated nights through the whole command, and compare the tables and the exit
+code with a separate model. Each night has its own geography. Among them are independents, candidates
+who are declared late or again or left out of a report, and files that are damaged, missing, doubled
+or changed between two runs. Simulated crashes and simultaneous runs check that the tables and their
+baseline are all old or all new.
