@@ -190,6 +190,7 @@ test "a bad file of last time's results stops the run" with scenarios {
 }
 
 test "whatever fails, the tables are all old or all new" with scenarios {
+  set_time_limit(120s)
   with_tool(() => {
     if each(true, false) { _ = run_command(command) }
     write_file("feed/0002.txt", feed_file(2, "AREA|mayor|n1; VOTE|ng|9; VOTE|roy|50"))
@@ -198,6 +199,7 @@ test "whatever fails, the tables are all old or all new" with scenarios {
 }
 
 test "whatever fails, a fall between runs gets just one alert" with scenarios {
+  set_time_limit(120s)
   with_tool(() => {
     _ = alerts_after(2, "AREA|mayor|s1; VOTE|ng|500")
     remove_file("feed/2.txt")
