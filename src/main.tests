@@ -208,6 +208,7 @@ test "whatever fails, a fall between runs gets just one alert" with scenarios {
 }
 
 test "two runs at once act as if one ran after the other" with scenarios {
+  set_time_limit(120s)
   with_tool(() => {
     write_file("later/1.txt", feed_file(1, "{ballot}; AREA|mayor|s1; VOTE|ng|9"))
     check_concurrent(command, "later --geography places.csv --out out")
