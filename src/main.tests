@@ -124,6 +124,38 @@ test "a small correction doesn't explain a large fall" with scenarios {
   })
 }
 
+test "a late file's correction of an earlier report doesn't explain a fall" with scenarios {
+  with_tool(() => {
+    for number, count in Map.of_pairs([(3, 8), (4, 1), (5, 7)]) {
+      write_file("feed/{number}.txt", feed_file(number, "AREA|mayor|n1; VOTE|ng|{count}"))
+    }
+
+    _ = run_command(command)
+    remove_file("feed/5.txt")
+    expect alerts_after(2, "AREA|mayor|n1; VOTE|ng|9").last() == unexplained("n1,ng,7,1")
+  })
+}
+
+test "the withdrawal of an earlier report doesn't explain a fall" with scenarios {
+  with_tool(() => {
+    write_file("feed/3.txt", feed_file(3, "WITHDRAW|mayor|n1"))
+    write_file("feed/4.txt", feed_file(4, "AREA|mayor|n1; VOTE|ng|400"))
+    _ = run_command(command)
+    write_file("feed/4.txt", feed_file(4, "AREA|mayor|n1; VOTE|ng|40"))
+    expect alerts_after(2, "AREA|mayor|n1; VOTE|ng|650; VOTE|roy|5")
+      == ["3.txt,withdrawn,mayor,n1,,655,,", unexplained("n1,ng,400,40")]
+  })
+}
+
+test "a withdrawal of fewer votes than the tables showed doesn't explain a fall" with scenarios {
+  with_tool(() => {
+    _ = alerts_after(2, "AREA|mayor|s1; VOTE|ng|500; VOTE|roy|500")
+    write_file("feed/3.txt", feed_file(3, "WITHDRAW|mayor|s1"))
+    expect alerts_after(2, "AREA|mayor|s1; VOTE|ng|5; VOTE|roy|500")
+      == ["3.txt,withdrawn,mayor,s1,,505,,", unexplained("s1,ng,500,"), unexplained("s1,roy,500,")]
+  })
+}
+
 test "a lost baseline is an alert, and the next run has one again" with scenarios {
   with_tool(() => {
     _ = run_command(command)
