@@ -1,0 +1,84 @@
+// Changes the files about one area in any way between two runs, and checks what the desk is told.
+import csv
+import random { Rng }
+import server/scenarios { read_file, remove_file, run_command, write_file }
+import ./main
+import ./samples { ballot, feed_file, riverton }
+
+// What one file says about North 1.
+type Sent = missing | withdrawal | report(ng: Int, roy: Int)
+
+fn any_file(edit rng: Rng) -> Sent {
+  match rng.below(4) {
+    0 => :missing
+    1 => :withdrawal
+    else => :report(rng.below(10), rng.below(10))
+  }
+}
+
+// File 1 is the ballot.
+fn number_of(position: Int) -> Int { position + 2 }
+
+fn run_with(files: [Sent]) -> List<Alert> {
+  for at, sent in files {
+    number = number_of(at)
+    path = "feed/{number}.txt"
+    match sent {
+      :missing => remove_file(path)
+      :withdrawal => write_file(path, feed_file(number, "WITHDRAW|mayor|n1"))
+      :report(ng, roy) => {
+        write_file(path, feed_file(number, "AREA|mayor|n1; VOTE|ng|{ng}; VOTE|roy|{roy}"))
+      }
+    }
+  }
+
+  _ = run_command("feed --geography places.csv --out out")
+  csv.decode<Alert>(read_file("out/tables/alerts.csv") else panic("it wasn't written"), ',')
+}
+
+fn votes_told_of(alerts: [Alert]) -> Int {
+  alerts.sum(raised => (raised.before else 0) - (raised.after else 0))
+}
+
+fn check_two_runs(earlier: [Sent], later: [Sent]) {
+  seen = run_with(earlier)
+  news = run_with(later).filter(raised => not seen.has(raised))
+  source = earlier.find_last_where(sent => sent is not :missing) else return
+  :report(ng, roy) = earlier[source] else return
+
+  // If the report that the tables showed is still in the feed, later files explain any fall.
+  if later[source] == earlier[source] {
+    expect not news.any(raised => raised.kind is :unexplained_fall)
+  }
+
+  (ng_lost, roy_lost) = match later.last_where(sent => sent is not :missing) {
+    some(:report(ng_now, roy_now)) => (max(ng - ng_now, 0), max(roy - roy_now, 0))
+    else => (ng, roy)
+  }
+
+  // Every lost vote is told of. A file from before that report can't be telling of its votes.
+  older_files = List.filled_by(source, at => "{number_of(at)}.txt")
+  told = news.filter(raised => not older_files.has(raised.file))
+  expect votes_told_of(told) >= ng_lost + roy_lost
+  expect votes_told_of(told.filter(raised => raised.candidate != "roy")) >= ng_lost
+  expect votes_told_of(told.filter(raised => raised.candidate != "ng")) >= roy_lost
+}
+
+fn check_feed(seed: Int) {
+  var rng = random.new(seed)
+  earlier = List.filled_by(4, _ => any_file(edit rng)) + [Sent.missing]
+  later = earlier.map(sent => if rng.chance(0.6) { any_file(edit rng) } else { sent })
+  scenarios.run(main.main, autostart: false, () => {
+    write_file("places.csv", riverton)
+    write_file("feed/1.txt", feed_file(1, ballot))
+    check_two_runs(earlier, later)
+  })
+}
+
+test "every vote that's lost between two runs is told of, on fixed feeds" with scenarios {
+  check_feed(each(0..60))
+}
+
+test "every vote that's lost between two runs is told of" (seed: Int) with scenarios {
+  check_feed(seed)
+}
