@@ -39,8 +39,10 @@
 - The alert for a correction or a withdrawal stays as long as the feed tells of that fall. An
   `unexplained_fall` or a `baseline_lost` names no file, and stays until `tables` is removed. An alert
   about a file goes once it's put right.
-- A fall between runs is explained only by an alert that's new, and whose `before` is at least what
-  the tables showed. An `unexplained_fall` has a blank `after` if the area no longer has a report.
+- A fall between runs is explained only by an alert that's new, that's from the file of the report
+  that the tables showed or a later one, and whose `before` is at least the count that they showed. If
+  it's a withdrawal, those alerts also have to add up to the area's whole total.
+- An `unexplained_fall` has a blank `after` if the area no longer has a report.
 - Moving an area to another region of its contest, by editing the geography, raises no alert.
 - A withdrawal's alert gives the total that was removed. The area's next report starts afresh, and
   isn't compared with the withdrawn one.

@@ -12,6 +12,9 @@ pub data Alert {
   detail: Text = "",
 }
 
+// This is 0 for an alert that isn't about votes.
+pub fn Alert.votes_lost(self) -> Int { (@before else 0) - (@after else 0) }
+
 // An alert is carried over from run to run if the feed alone couldn't raise it again.
 pub table Kind        | leaves_out_a_file: Bool | is_carried_over: Bool {
   count_fell          | false                   | false

@@ -3,7 +3,7 @@
 import bytes { Bytes }
 import ./alert { Alert }
 import ./election { Contest, Election }
-import ./inbox { Night }
+import ./inbox { Night, Sources, file_number }
 import ./votes { Count }
 
 pub type Baseline { contests: List<ContestCounts>, alerts: List<Alert> }
@@ -12,7 +12,8 @@ pub type Baseline { contests: List<ContestCounts>, alerts: List<Alert> }
 data ContestCounts { id: Text, candidates: List<Text>, areas: List<AreaCounts> }
   where every area in areas { area.counts.size == candidates.size }
 
-data AreaCounts { id: Text, counts: List<Count> }
+// `source` is the number of the file that the counts came in, or 0 if an older version saved them.
+data AreaCounts { id: Text, counts: List<Count>, source: Int = 0 }
 
 pub Baseline is Bytes { is_saved = true }
 
@@ -47,7 +48,7 @@ pub fn Baseline.of(night: Night) -> Baseline {
 
   claim result.alerts == night.alerts
 
-  contests = night.election.contests.map((id, contest) => counts_of(id, contest))
+  contests = night.election.contests.map((id, contest) => counts_of(id, contest, night.sources))
   Baseline { contests, alerts: night.alerts }
 }
 
@@ -57,7 +58,7 @@ spec fn has_count(contest: Contest, area: Text, candidate: Text, count: Int) -> 
     and count == (figures.get(candidate) else 0)
 }
 
-fn counts_of(id: Str, contest: Contest) -> ContestCounts {
+fn counts_of(id: Str, contest: Contest, sources: Sources) -> ContestCounts {
   claim result.id == id
   claim every area: Text, candidate: Text, count: Int {
     result.shows(area, candidate, count) == has_count(contest, area, candidate, count)
@@ -67,6 +68,7 @@ fn counts_of(id: Str, contest: Contest) -> ContestCounts {
   areas = contest.reports.map((area, figures) => AreaCounts {
     id: area,
     counts: candidates.map(candidate => figures.get(candidate) else 0),
+    source: sources[id][area],
   })
 
   ContestCounts { id, candidates, areas }
@@ -92,9 +94,41 @@ fn Baseline.unexplained_falls(self, night: Night) -> List<Alert> {
   claim every raised in result { @is_true(raised, night.election) }
 
   news = @news_by_area(night.alerts)
-  @falls(night.election).filter(fall => {
-    not (news.get(fall.area) is some(nearby) and nearby.any(raised => explains(raised, fall)))
-  })
+  @contests.flat_map(contest => contest.areas.flat_map(area => {
+    unexplained_in(contest, area, night.election, news.get(area.id) else [])
+  }))
+}
+
+fn unexplained_in(
+  contest: ContestCounts,
+  area: AreaCounts,
+  election: Election,
+  news: [Alert],
+) -> List<Alert> {
+  claim every at, candidate in contest.candidates {
+    if area.counts.get(at) is some(count)
+        and election.count(contest.id, area.id, candidate) < count {
+      (any raised in result { covers(raised, contest.id, area.id, candidate, count) })
+        or any raised in news {
+          area.precedes(raised) and covers(raised, contest.id, area.id, candidate, count)
+        }
+    }
+  }
+
+  claim every raised in result { contest.is_true(area, raised, election) }
+
+  since = news.filter(raised => raised.contest == contest.id and area.precedes(raised))
+
+  // A withdrawal's alert has only a total, so it's compared with the total that was shown.
+  accounts_for_all = since.sum(raised => raised.votes_lost()) >= area.counts.sum()
+  reasons = since.filter(raised => raised.kind is not :withdrawn or accounts_for_all)
+  falls_in(contest, area, election)
+    .filter(fall => not reasons.any(raised => explains(raised, fall)))
+}
+
+// An alert from an earlier file is about figures that these counts had already replaced.
+fn AreaCounts.precedes(self, raised: Alert) -> Bool {
+  file_number(raised.file) is some(number) and @source <= number
 }
 
 // Leaves out the alerts that the last tables already had.
@@ -123,6 +157,15 @@ spec fn Baseline.is_true(self, raised: Alert, election: Election) -> Bool {
     and ends_lower(raised, election)
 }
 
+spec fn ContestCounts.is_true(self, area: AreaCounts, raised: Alert, election: Election) -> Bool {
+  raised.contest == @id
+    and raised.area == area.id
+    and ends_lower(raised, election)
+    and any at, id in @candidates {
+      id == raised.candidate and area.counts.get(at) is some(shown) and raised.before == shown
+    }
+}
+
 spec fn ends_lower(raised: Alert, election: Election) -> Bool {
   now = election.count(raised.contest, raised.area, raised.candidate)
   raised.kind is :unexplained_fall
@@ -142,19 +185,6 @@ fn explains(raised: Alert, fall: Alert) -> Bool {
     and from >= shown
 }
 
-fn Baseline.falls(self, election: Election) -> List<Alert> {
-  claim every contest: Text, area: Text, candidate: Text, count: Int {
-    if @shows(contest, area, candidate, count)
-        and election.count(contest, area, candidate) < count {
-      any raised in result { covers(raised, contest, area, candidate, count) }
-    }
-  }
-
-  claim every raised in result { @is_true(raised, election) }
-
-  @contests.flat_map(contest => contest.areas.flat_map(area => falls_in(contest, area, election)))
-}
-
 // `after` is blank, and not zero, if the area no longer has a report.
 fn falls_in(contest: ContestCounts, area: AreaCounts, election: Election) -> List<Alert> {
   require area.counts.size == contest.candidates.size
@@ -166,14 +196,7 @@ fn falls_in(contest: ContestCounts, area: AreaCounts, election: Election) -> Lis
     }
   }
 
-  claim every raised in result {
-    raised.contest == contest.id
-      and raised.area == area.id
-      and ends_lower(raised, election)
-      and any at, id in contest.candidates {
-        id == raised.candidate and raised.before == area.counts[at]
-      }
-  }
+  claim every raised in result { contest.is_true(area, raised, election) }
 
   report = election.contests.get(contest.id)?.reports.get(area.id)
   var falls = List<Alert>()

@@ -3,10 +3,18 @@
 import io
 import ./alert { Alert }
 import ./election { Election }
-import ./feed { Refusal }
+import ./feed { Entry, Refusal }
 import ./geography { Geography }
 
-pub data Night { election: Election, alerts: List<Alert> = [], files_applied: Int = 0 }
+// The number of the file that each area's latest report came in, by contest and then by area.
+pub type Sources = Map<Text, Map<Text, Int>>
+
+pub data Night {
+  election: Election,
+  alerts: List<Alert> = [],
+  files_applied: Int = 0,
+  sources: Sources = Map(),
+}
 
 // A file that can't be read fails the run, since that's a fault of this machine and not of the
 // feed.
@@ -38,7 +46,7 @@ pub fn read(folder: Path, geography: Geography) -> Night {
   night
 }
 
-fn file_number(name: Str) -> Int? {
+pub fn file_number(name: Str) -> Int? {
   number = try (try name.strip_suffix(".txt")).parse_digits(10)
   if number >= 1 { number } else { none }
 }
@@ -69,13 +77,21 @@ fn Night.receive(edit self, geography: Geography, number: Int, name: Str, conten
   claim (old @alerts).is_prefix_of(@alerts)
     and election.warns_of_every_fall(@alerts[old @alerts.size..], old @election, @election)
 
-  alerts = @election.apply(geography, name, feed.parse(number, contents)) catch Refusal(refusal) {
+  {
+    entries = feed.parse(number, contents)
+    @alerts.append(@election.apply(geography, name, entries))
+    add_sources(edit @sources, number, entries)
+    @files_applied += 1
+  } catch Refusal(refusal) {
     @raise(name, :file_refused, refusal.message())
-    return
   }
+}
 
-  @alerts.append(alerts)
-  @files_applied += 1
+fn add_sources(edit sources: Sources, number: Int, entries: [Entry]) {
+  for entry in entries {
+    :report(area, _) = entry.change else continue
+    sources.get_or_insert(entry.contest, Map())[area] = number
+  }
 }
 
 fn Night.raise(edit self, file: Str, kind: alert.Kind, detail: Str) {

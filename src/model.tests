@@ -5,8 +5,14 @@ import ./main
 import ./nights { Fate, Message, Night, Spot, Vote, areas_under, under }
 import ./samples { unquoted_rows }
 
-// `heard` has the messages of the files that were applied, in order. Alerts lack their detail.
-data Model { night: Night, heard: List<Message> = [], alerts: List<Text> = [] }
+// `applied` has the numbers of the files that were applied, and `heard` has their messages, in
+// order. Alerts lack their detail.
+data Model {
+  night: Night,
+  applied: List<Int> = [],
+  heard: List<Message> = [],
+  alerts: List<Text> = [],
+}
 
 data Race { id: Text, name: Text, region: Text }
 data Runner { id: Text, name: Text, party: Text }
@@ -101,6 +107,7 @@ fn Model.new(night: Night) -> Model {
     if sent.fate is :doubled { model.alerts.push("0{file},file_refused,,,,,") }
     if sent.fate is :arrives and model.after(file, sent.messages) is some(next) {
       model = next
+      model.applied.push(at + 1)
     } else {
       model.alerts.push("{file},file_refused,,,,,")
     }
@@ -251,19 +258,47 @@ test "every table matches the model, on the fixed nights" with scenarios {
 
 test "every table matches the model" (seed: Int) with scenarios { check_night(seed) }
 
-// The falls since `earlier` that no new alert accounts for, from at least the count that was shown.
+// An alert from a file about a count. A blank figure is 0.
+data Told { file: Int, is_withdrawal: Bool, candidate: Text, before: Int, after: Int }
+
+// The new alerts about an area, from the file that last named it in `earlier` or from a later one.
+fn Model.told_since(self, earlier: Model, contest: Str, area: Str) -> List<Told> {
+  source = earlier.applied.last_where(number => {
+    earlier.night.files[number - 1].messages.any(
+      sent => sent.contest == contest and sent.area() == area
+    )
+  }) else return []
+
+  news =
+    @alerts.filter(line => line.contains(",{contest},{area},") and not earlier.alerts.has(line))
+  told = news.map(line => {
+    cells = line.split(',').list()
+    Told {
+      file: cells[0].trim_suffix(".txt").to_int() else panic("it's from a numbered file"),
+      is_withdrawal: cells[1] == "withdrawn",
+      candidate: cells[4],
+      before: cells[5].to_int() else 0,
+      after: cells[6].to_int() else 0,
+    }
+  })
+
+  told.filter(alert => alert.file >= source)
+}
+
+// The falls since `earlier` that no new alert accounts for.
 fn Model.unexplained_since(self, earlier: Model) -> List<Text> {
-  news = @alerts.filter(line => not earlier.alerts.has(line))
   var lines = List<Text>()
   for race in earlier.races() {
     for area in areas_under(earlier.night.spots, race.region) {
-      for vote in earlier.current(race.id, area) else [] {
+      report = earlier.current(race.id, area) else continue
+      told = @told_since(earlier, race.id, area)
+      is_all_told = told.sum(alert => alert.before - alert.after) >= total(report)
+      for vote in report {
         after = @current(race.id, area).map(votes => votes_for(votes, vote.candidate))
         about = "{race.id},{area},{vote.candidate}"
-        is_explained = news.any(line => {
-          (line.contains(",count_fell,{about},") or line.contains(",withdrawn,{race.id},{area},"))
-            and line.split(',').list()[5].to_int() is some(from)
-            and from >= vote.count
+        is_explained = told.any(alert => {
+          alert.before >= vote.count
+            and if alert.is_withdrawal { is_all_told } else { alert.candidate == vote.candidate }
         })
 
         if (after else 0) < vote.count and not is_explained {
