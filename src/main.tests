@@ -1,7 +1,7 @@
 // These tests run the real main on a simulated machine.
 import server/scenarios {
-  CommandResult, check_all_or_nothing, check_concurrent, read_file, remove_file, run_command,
-  write_file,
+  CommandResult, check_all_or_nothing, check_concurrent, main_host, read_file, remove_file,
+  run_command, write_file,
 }
 import ./samples { ballot, feed_file, riverton, unquoted_rows }
 
@@ -236,6 +236,18 @@ test "whatever fails, a fall between runs gets just one alert" with scenarios {
     _ = alerts_after(2, "AREA|mayor|s1; VOTE|ng|500")
     remove_file("feed/2.txt")
     check_all_or_nothing(command)
+  })
+}
+
+test "on a disk that can't swap two folders, no failure hides a fall" with scenarios {
+  set_time_limit(120s)
+  with_tool(() => {
+    main_host().edit_disk(disk => { disk.supports_swaps = false })
+    _ = alerts_after(2, "AREA|mayor|s1; VOTE|ng|500")
+    remove_file("feed/2.txt")
+    simulate(() => { _ = run_command(command) })
+    expect run_command(command).exit_code == 0
+    expect rows_of("alerts.csv") == [unexplained("s1,ng,500,")] and city_votes() == "15"
   })
 }
 
