@@ -42,7 +42,9 @@ Blank lines are skipped, and aren't counted. A contest or a candidate has to be 
 used, in that file or an earlier one. A file with any mistake is refused whole.
 
 ## What it writes
-The folder `tables`, inside `--out`, is replaced whole, so keep nothing of your own in it.
+The folder `tables`, inside `--out`, is replaced whole, so keep nothing of your own in it. On a disk
+that can't swap two folders, such as NFS, SMB or exFAT, it's missing for a moment. If a run stops just
+then, it's missing until the next one.
 
 | File | One row for each | With |
 |-|-|-|

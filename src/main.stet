@@ -85,6 +85,7 @@ fn run(options: Options) -> Night {
   // The feed is read under the lock, or a slow run could overwrite a later run's newer figures.
   io.make_folders(out) catch e { fail Failure.write_failed(e.unquoted()) }
   _lock = io.lock("{out}/") catch e { fail Failure.write_failed(e.unquoted()) }
+  publish.recover(out) catch e { fail Failure.write_failed(e.unquoted()) }
   night = read_night(options.feed.path(), places, tables) catch e {
     fail Failure.bad_input(e.unquoted())
   }

@@ -251,6 +251,23 @@ test "on a disk that can't swap two folders, no failure hides a fall" with scena
   })
 }
 
+test "a run that can't put the old tables back doesn't go on without them" with scenarios {
+  with_tool(() => {
+    main_host().edit_disk(disk => { disk.supports_swaps = false })
+    _ = alerts_after(2, "AREA|mayor|s1; VOTE|ng|500")
+    remove_file("feed/2.txt")
+
+    // The first run can move neither folder into place, and the second fails to recover.
+    faults = [1, 2, 3].map(call => "error(FileControl.rename_new_in, {call}, failed(other))")
+    simulate(replay: faults.join(", "), () => {
+      for _ in 0..2 { expect run_command(command).exit_code == 3 }
+    })
+
+    expect run_command(command).exit_code == 0
+    expect rows_of("alerts.csv") == [unexplained("s1,ng,500,")]
+  })
+}
+
 test "two runs at once act as if one ran after the other" with scenarios {
   set_time_limit(120s)
   with_tool(() => {

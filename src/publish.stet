@@ -1,5 +1,5 @@
-// Replaces the folder of tables in one step, so that it's never a mix of two runs, and never keeps
-// a table that this run didn't write.
+// Replaces the folder of tables whole, so that it's never a mix of two runs, and never keeps a
+// table that this run didn't write.
 import bytes
 import file_trees
 import io
@@ -12,6 +12,12 @@ import ./tables { Table }
 
 // It's saved among the tables, so that even after a crash it's of the run that they're from.
 const baseline_name = "baseline.bin"
+
+// On a disk that can't swap two folders, a run may have stopped with the old tables set aside. This
+// puts them back, so that the next run doesn't take itself for the night's first.
+pub fn recover(out: Path) {
+  _ = file_trees.remove_stale_trees_in(io.Folder.open_to_edit(out))
+}
 
 pub fn read_baseline(folder: Path) -> Baseline {
   saved = io.read("{folder}/{baseline_name}") catch io.Error { reason: :missing, .. } {
