@@ -210,6 +210,19 @@ test "the last election is compared, and its ids that match no area are pointed 
   })
 }
 
+test "a row of the last election whose contest is blank or misspelled is pointed out"
+    with scenarios {
+  with_tool(() => {
+    id = each("", "Mayor", "mayr")
+    write_file("last.csv", "contest,area,party,votes\nmayor,n1,Green,1\n{id},n1,Blue,1\n")
+    expect run_command("{command} --previous last.csv") == CommandResult {
+      stdout: "1 file applied, 1 contest, 0 alerts\n",
+      stderr: "returns: last.csv has 1 result whose contest the feed hasn't declared in its area,"
+        + " such as \"{id}\" in n1\n",
+    }
+  })
+}
+
 test "a bad file of last time's results stops the run" with scenarios {
   with_tool(() => {
     write_file(
