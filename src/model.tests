@@ -236,14 +236,24 @@ fn Model.check_figures(self) {
   }
 }
 
-fn check_night(seed: Int) {
-  model = Model(nights.generate(seed))
+// Each row of the last election will be compared once its area has reported.
+fn Model.uses_all_of_the_past(self) -> Bool {
+  @night.past.all(row => {
+    @races()
+      .any(race => race.id == row.contest and areas_under(@night.spots, race.region).has(row.area))
+  })
+}
+
+fn check_night(night: Night) {
+  model = Model(night)
   scenarios.run(main.main, autostart: false, () => {
     // A run partway through the night makes no difference to the last one.
     Night { ..model.night, files: model.night.files[..model.night.files.size / 2] }.deliver()
     _ = run_command(command)
     model.night.deliver()
-    expect run_command(command).exit_code
+    outcome = run_command(command)
+    expect outcome.stderr.contains("last.csv has ") == not model.uses_all_of_the_past()
+    expect outcome.exit_code
       == if model.alerts.any(line => line.contains(",file_")) { 1 } else { 0 }
     model.check_figures()
     expect written_alerts() == model.alerts
@@ -253,10 +263,18 @@ fn check_night(seed: Int) {
 const fixed_nights = 40
 
 test "every table matches the model, on the fixed nights" with scenarios {
-  check_night(each(0..fixed_nights))
+  check_night(nights.generate(each(0..fixed_nights)))
 }
 
-test "every table matches the model" (seed: Int) with scenarios { check_night(seed) }
+test "every table matches the model" (seed: Int) with scenarios {
+  check_night(nights.generate(seed))
+}
+
+// With a single row, no other row's warning can pass for its own.
+test "a row of the last election has a warning just if it's left out" (seed: Int) with scenarios {
+  night = nights.generate(seed)
+  check_night(Night { ..night, past: night.past[..1] })
+}
 
 // An alert from a file about a count. A blank figure is 0.
 data Told { file: Int, is_withdrawal: Bool, candidate: Text, before: Int, after: Int }
