@@ -53,8 +53,8 @@
 - A party's candidates are added together, and so are its rows for one area in the last election.
   Independents share the blank party in change.csv, and one who leads has no change on the map.
 - A party that stood in only one of the elections has zero votes in the other.
-- Last election's rows for an id that isn't an area today are left out, with a warning. A file with
-  no rows at all is refused.
+- Last election's rows are left out, with a warning, if their id isn't an area today or the feed hasn't
+  declared their contest there. A file with no rows at all is refused.
 - A name that a spreadsheet would run as a formula gets a ' in front. A row with a minus sign may
   have every cell in quotes.
 - `--out` can't be in the feed's folder. Its `tables` folder isn't replaced if an input is in it, or

@@ -34,16 +34,25 @@ fn read_geography(file: cli.File) -> Geography {
   }
 }
 
-fn read_previous(file: cli.File, places: Geography) -> Previous {
+fn read_previous(file: cli.File) -> Previous {
   text = io.read_text(file.path()) catch e { fail Failure.bad_input(e.unquoted()) }
-  last = previous.parse(text) catch e { fail Failure.bad_input("{file.text()}: {e}") }
+  previous.parse(text) catch e { fail Failure.bad_input("{file.text()}: {e}") }
+}
+
+// A slip in a row's ids leaves it out of the comparison, which changes the other parties' shares.
+fn warn_of_unused_rows(file: cli.File, last: Previous, places: Geography, night: Night) {
   unmatched = last.unmatched_areas(places)
   if unmatched.first() is some(id) {
     count = unmatched.size.with_noun("id that isn't", "ids that aren't")
     Log.line(as_line("{file.text()} has {count} among the geography's areas, such as {id}"))
   }
 
-  last
+  unheld = last.unheld_contests(places, night.election)
+  if unheld.first() is some((contest, area)) {
+    count = unheld.size.with_noun("result", "results")
+    problem = "whose contest the feed hasn't declared in its area"
+    Log.line(as_line("{file.text()} has {count} {problem}, such as \"{contest}\" in {area}"))
+  }
 }
 
 // The tables' folder is replaced whole, so it mustn't hold anything but an earlier run's tables.
@@ -77,7 +86,7 @@ fn read_night(feed: Path, places: Geography, tables: Path) -> Night {
 
 fn run(options: Options) -> Night {
   places = read_geography(options.geography)
-  last = if options.previous is some(file) { read_previous(file, places) } else { Previous {} }
+  last = if options.previous is some(file) { read_previous(file) } else { Previous {} }
   out = options.out.path()
   tables: Path = "{out}/tables"
   check_folders(options, tables) catch io.Error(e) { fail Failure.bad_input(e.unquoted()) }
@@ -90,6 +99,7 @@ fn run(options: Options) -> Night {
     fail Failure.bad_input(e.unquoted())
   }
 
+  if options.previous is some(file) { warn_of_unused_rows(file, last, places, night) }
   publish.save(tables, places, last, night) catch e {
     fail Failure.write_failed("couldn't write the tables: {e}")
   }

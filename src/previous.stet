@@ -1,5 +1,6 @@
 // The last election's results. They're by party, since the candidates have changed since then.
 import csv
+import ./election { Election }
 import ./geography { Geography }
 import ./votes { Count, Reports }
 
@@ -47,4 +48,24 @@ pub fn Previous.unmatched_areas(self, geography: Geography) -> List<Text> {
   }
 
   unmatched.keys()
+}
+
+// Returns each contest and area that has results, if the feed hasn't declared that contest there.
+// It leaves out the ids that `unmatched_areas` returns.
+pub fn Previous.unheld_contests(
+  self,
+  geography: Geography,
+  election: Election,
+) -> List<(Text, Text)> {
+  var unheld = List<(Text, Text)>()
+  for contest, reports in @contests {
+    held_in = election.contests.get(contest)?.region
+    for id, _ in reports {
+      place = geography.find(id) else continue
+      is_held = held_in is some(region) and geography.is_within(place, region)
+      if geography.is_area(place) and not is_held { unheld.push((contest, id)) }
+    }
+  }
+
+  unheld
 }
