@@ -42,7 +42,11 @@ pub fn standing_for(party: Str, candidates: Map<Text, Candidate>) -> List<Text> 
     if candidate.party == party { result.has(id) }
   }
 
-  candidates.entry_list().filter(entry => entry.value.party == party).map(entry => entry.key)
+  // The proofs of a party's total need the order too.
+  claim result
+    == candidates.entry_list().filter(entry => entry.value.party == party).map(entry => entry.key)
+
+  candidates.filter_map((id, candidate) => if candidate.party == party { some(id) } else { none })
 }
 
 pub fn Comparison.for_party(self, party: Str, candidates: Map<Text, Candidate>) -> PartyChange {
