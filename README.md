@@ -100,9 +100,11 @@ declaration changes, that no alert is repeated, the order of the files, and miss
 ignored ones.
 
 **Between runs.** A baseline has each declared candidate's count in each area that has reported. Any
-of those that's now lower has a new alert, and the figures in a new `unexplained_fall` are right. Only
-tested: saving the baseline and reading it back, keeping earlier alerts, that a fall which the feed
-explains gets no second alert, and getting the alerts into alerts.csv.
+of those that's now lower has a new alert, about that count or its area's withdrawal, whose `before` is
+at least that count. The figures in a new `unexplained_fall` are right, and earlier ones are kept. Only
+tested: that the new alerts account for all the lost votes and aren't about an older report, that a
+fall which the feed explains gets no second alert, saving the baseline and reading it back, and getting
+the alerts into alerts.csv.
 
 **Checked at run time:** no share's part is negative or larger than its whole.
 
@@ -110,4 +112,4 @@ explains gets no second alert, and getting the alerts into alerts.csv.
 code with a separate model. Each night has its own geography. Among them are independents, candidates
 who are declared late or again or left out of a report, and files that are damaged, missing, doubled
 or changed between two runs. Simulated crashes and simultaneous runs check that the tables and their
-baseline are all old or all new.
+baseline are all old or all new, and that no fall is hidden on a disk that can't swap two folders.

@@ -76,21 +76,30 @@ fn counts_of(id: Str, contest: Contest, sources: Sources) -> ContestCounts {
 
 // Returns the alerts to add to those of the feed: what earlier runs found, and then the new falls.
 pub fn Baseline.alerts_for(self, night: Night) -> List<Alert> {
+  claim @has_no_silent_fall(night, result)
+  claim every raised in result { @alerts.has(raised) or @is_true(raised, night.election) }
+  claim every raised in @alerts {
+    if raised.kind is :unexplained_fall | :baseline_lost { result.has(raised) }
+  }
+
   @alerts.filter(raised => raised.kind.is_carried_over) + @unexplained_falls(night)
 }
 
-fn Baseline.unexplained_falls(self, night: Night) -> List<Alert> {
-  // A count that's lower than the tables showed has a new alert, either here or from the feed.
-  claim every contest: Text, area: Text, candidate: Text, count: Int {
+// A count that's lower than the tables showed has an alert in `added`, or a new one from the feed.
+spec fn Baseline.has_no_silent_fall(self, night: Night, added: [Alert]) -> Bool {
+  every contest: Text, area: Text, candidate: Text, count: Int {
     if @shows(contest, area, candidate, count)
         and night.election.count(contest, area, candidate) < count {
-      (any raised in result { covers(raised, contest, area, candidate, count) })
+      (any raised in added { covers(raised, contest, area, candidate, count) })
         or any raised in night.alerts {
           not @alerts.has(raised) and covers(raised, contest, area, candidate, count)
         }
     }
   }
+}
 
+fn Baseline.unexplained_falls(self, night: Night) -> List<Alert> {
+  claim @has_no_silent_fall(night, result)
   claim every raised in result { @is_true(raised, night.election) }
 
   news = @news_by_area(night.alerts)

@@ -34,6 +34,17 @@ spec fn latest(entries: [Entry], contest: Text, area: Text, before: Figures?) ->
   latest(entries[..entries.size - 1], contest, area, before)
 }
 
+pub spec fn Election.follows_from(self, before: Election, entries: [Entry]) -> Bool {
+  every contest: Text {
+    every area: Text {
+      identical(
+        @report(contest, area),
+        latest(entries, contest, area, before.report(contest, area)),
+      )
+    }
+  }
+}
+
 pub spec fn Election.count(self, contest: Text, area: Text, candidate: Text) -> Int {
   figures = @report(contest, area) else return 0
   figures.get(candidate) else 0
@@ -57,7 +68,7 @@ pub spec fn warns_of_every_fall(alerts: [Alert], before: Election, after: Electi
 }
 
 // The alert's figures are those of its area before and after the file, and they did fall.
-spec fn is_true(raised: Alert, before: Election, after: Election) -> Bool {
+pub spec fn is_true(raised: Alert, before: Election, after: Election) -> Bool {
   earlier = before.report(raised.contest, raised.area)
   later = after.report(raised.contest, raised.area) else return tells_of_withdrawal(raised, earlier)
   earlier is some(figures) and tells_of_fall(raised, figures, later)
@@ -134,16 +145,7 @@ pub fn Election.apply(edit self, geography: Geography, file: Str, entries: [Entr
   }
 
   claim if succeeds { warns_of_every_fall(result, old self, self) }
-  claim if succeeds {
-    every contest: Text {
-      every area: Text {
-        identical(
-          @report(contest, area),
-          latest(entries, contest, area, (old self).report(contest, area)),
-        )
-      }
-    }
-  }
+  claim if succeeds { @follows_from(old self, entries) }
 
   @check(geography, entries)
   var alerts = List<Alert>()

@@ -73,6 +73,15 @@ fn Night.receive(edit self, geography: Geography, number: Int, name: Str, conten
     == (feed.parse(number, contents) returns entries
       and (old @election).can_take(geography, entries))
 
+  // The night keeps what an applied file says, and gains no alert that isn't true of that file.
+  claim if @files_applied > old @files_applied {
+    feed.parse(number, contents) returns entries
+      and @election.follows_from(old @election, entries)
+      and every raised in @alerts[old @alerts.size..] {
+        raised.file == name and election.is_true(raised, old @election, @election)
+      }
+  }
+
   // No alert is lost on the way to the night's list.
   claim (old @alerts).is_prefix_of(@alerts)
     and election.warns_of_every_fall(@alerts[old @alerts.size..], old @election, @election)
