@@ -14,7 +14,17 @@
   vote. An area is matched by its id, so one whose boundary moved needs a new id.
 - **Should a fall between two runs change the exit code?** If a file is overwritten or the last one is
   removed, we follow the feed as it now stands and raise `unexplained_fall`. Like any alert about a
-  count, that leaves the exit code at 0.
+  count, that leaves the exit code at 0. So an empty folder, as when a share isn't mounted, empties
+  the tables and leaves a lasting alert for every count. We could refuse a feed that has got shorter.
+- **Should it be an alert if a withdrawal or a correction disappears?** If the last file is removed, or
+  any is overwritten, the mistaken report can come back. Unless a count falls, nothing says so.
+- **Should moving an area to another region be an alert?** If the geography is edited like that, the
+  old region's total falls with no alert, since we watch areas. We could watch regions too.
+- **Should a party that stood in only one election get a warning?** It has zero votes in the other.
+  So `green` for `Green` in the example's last.csv shows a change of 60 points in place of 15. We
+  can't tell that from a new party, but could list such parties, or leave their change blank.
+- **Should baseline.bin have a checksum?** Damage that still decodes can hide a fall or invent one,
+  but changes no figure in the other tables. Our own crashes don't cause it.
 
 ## Rules that must always hold
 1. An area that hasn't reported is never shown as zero votes.
@@ -43,7 +53,6 @@
   that the tables showed or a later one, and whose `before` is at least the count that they showed. If
   it's a withdrawal, those alerts also have to add up to the area's whole total.
 - An `unexplained_fall` has a blank `after` if the area no longer has a report.
-- Moving an area to another region of its contest, by editing the geography, raises no alert.
 - A withdrawal's alert gives the total that was removed. The area's next report starts afresh, and
   isn't compared with the withdrawn one.
 - A count has at most ten digits. A contest's id and a level are 1 to 100 of a-z, 0-9, - and _, since
@@ -52,10 +61,9 @@
   the difference of the two rounded shares, and is blank if either side has no votes.
 - A party's candidates are added together, and so are its rows for one area in the last election.
   Independents share the blank party in change.csv, and one who leads has no change on the map.
-- A party that stood in only one of the elections has zero votes in the other.
 - Last election's rows are left out, with a warning, if their id isn't an area today or the feed hasn't
   declared their contest there. A file with no rows at all is refused.
-- A name that a spreadsheet would run as a formula gets a ' in front. A row with a minus sign may
-  have every cell in quotes.
+- A name or an id that a spreadsheet would run as a formula, such as `-n2`, gets a ' in front. A row
+  with a minus sign may have every cell in quotes.
 - `--out` can't be in the feed's folder. Its `tables` folder isn't replaced if an input is in it, or
   if it has files but lacks alerts.csv or contests.csv. A second run on the same `--out` waits.

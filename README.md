@@ -17,6 +17,8 @@ files arrive. Each run works out every figure afresh, from the whole feed in num
 | 2 | An option or an input is wrong or can't be read. The old tables stay. |
 | 3 | The tables couldn't be saved. |
 
+If the summary can't be printed, it exits with 101 or 141, though the tables were written.
+
 ## What it reads
 Every file is UTF-8. Spaces around a field are dropped, and ids are case-sensitive.
 
@@ -24,7 +26,8 @@ Every file is UTF-8. Spaces around a field are dropped, and ids are case-sensiti
 parent. A place with nothing inside it is an *area*, and only areas report.
 
 **The last election** (optional) is a CSV file of `contest,area,party,votes`, with this election's ids
-and party names.
+and party names. Rows whose contest or area matches nothing get a warning. A party's name isn't
+checked, so one that's spelled differently from the feed's counts as another party.
 
 **The feed** is a folder of files named `0001.txt`, `0002.txt` and so on, with these lines:
 
