@@ -3,10 +3,14 @@
 import bytes { Bytes }
 import ./alert { Alert }
 import ./election { Contest, Election }
-import ./inbox { Night, Sources, file_number }
+import ./inbox { Digest, Night, Sources, file_number }
 import ./votes { Count }
 
-pub type Baseline { contests: List<ContestCounts>, alerts: List<Alert> }
+pub type Baseline {
+  contests: List<ContestCounts>,
+  alerts: List<Alert>,
+  files: Map<Int, Digest> = Map(),  // those that were applied, by number
+}
 
 // Each area has a count for each candidate, in order, which takes far less room than its report.
 data ContestCounts { id: Text, candidates: List<Text>, areas: List<AreaCounts> }
@@ -47,9 +51,14 @@ pub fn Baseline.of(night: Night) -> Baseline {
   }
 
   claim result.alerts == night.alerts
+  claim every number: Int {
+    result.files.get(number) == night.applied.get(number)?.digest
+  }
 
   contests = night.election.contests.map((id, contest) => counts_of(id, contest, night.sources))
-  Baseline { contests, alerts: night.alerts }
+  var files = Map<Int, Digest>()
+  for number, file in night.applied { files[number] = file.digest }
+  Baseline { contests, alerts: night.alerts, files }
 }
 
 spec fn has_count(contest: Contest, area: Text, candidate: Text, count: Int) -> Bool {
@@ -72,6 +81,18 @@ fn counts_of(id: Str, contest: Contest, sources: Sources) -> ContestCounts {
   })
 
   ContestCounts { id, candidates, areas }
+}
+
+// Returns the lowest number that the last tables applied and this night doesn't.
+pub fn Baseline.first_lost_file(self, night: Night) -> Int? {
+  claim (result is none) == every number, _ in @files { night.applied.has(number) }
+  claim if result is some(lost) {
+    @files.has(lost)
+      and not night.applied.has(lost)
+      and every number, _ in @files { number >= lost or night.applied.has(number) }
+  }
+
+  @files.keys().filter(number => not night.applied.has(number)).min()
 }
 
 // Returns the alerts to add to those of the feed: what earlier runs found, and then the new falls.

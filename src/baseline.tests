@@ -19,7 +19,10 @@ fn any_file(edit rng: Rng) -> Sent {
 // File 1 is the ballot.
 fn number_of(position: Int) -> Int { position + 2 }
 
-fn run_with(files: [Sent]) -> List<Alert> {
+const command = "feed --geography places.csv --out out"
+
+// Each of the `earlier` files that's now missing stops a run, and is then replaced by a blank one.
+fn run_with(files: [Sent], earlier: [Sent] = []) -> List<Alert> {
   for at, sent in files {
     number = number_of(at)
     path = "feed/{number}.txt"
@@ -32,7 +35,14 @@ fn run_with(files: [Sent]) -> List<Alert> {
     }
   }
 
-  _ = run_command("feed --geography places.csv --out out")
+  for at, sent in earlier {
+    if sent is not :missing and files[at] is :missing {
+      expect run_command(command).exit_code == 2
+      write_file("feed/{number_of(at)}.txt", feed_file(number_of(at), ""))
+    }
+  }
+
+  _ = run_command(command)
   csv.decode<Alert>(read_file("out/tables/alerts.csv") else panic("it wasn't written"), ',')
 }
 
@@ -42,7 +52,7 @@ fn votes_told_of(alerts: [Alert]) -> Int {
 
 fn check_two_runs(earlier: [Sent], later: [Sent]) {
   seen = run_with(earlier)
-  news = run_with(later).filter(raised => not seen.has(raised))
+  news = run_with(later, earlier).filter(raised => not seen.has(raised))
   source = earlier.find_last_where(sent => sent is not :missing) else return
   :report(ng, roy) = earlier[source] else return
 

@@ -1,6 +1,7 @@
 // Folds the folder of numbered files into an election. Every run starts again from file 1, so the
 // order in which the files arrived makes no difference.
 import io
+import sha256
 import ./alert { Alert }
 import ./election { Election }
 import ./feed { Entry, Refusal }
@@ -9,10 +10,15 @@ import ./geography { Geography }
 // The number of the file that each area's latest report came in, by contest and then by area.
 pub type Sources = Map<Text, Map<Text, Int>>
 
+// The SHA-256 of a file's bytes.
+pub type Digest = [u8; 32]
+
+pub data AppliedFile { name: Text, digest: Digest }
+
 pub data Night {
   election: Election,
   alerts: List<Alert> = [],
-  files_applied: Int = 0,
+  applied: Map<Int, AppliedFile> = Map(),  // by number
   sources: Sources = Map(),
 }
 
@@ -51,6 +57,13 @@ pub fn file_number(name: Str) -> Int? {
   if number >= 1 { number } else { none }
 }
 
+// Says what's wrong with a file that wasn't applied.
+pub fn Night.problem_with(self, number: Int) -> Text {
+  raised = @alerts.last_where(each => file_number(each.file) == number) else return "it's missing"
+  fate = if raised.kind is :file_ignored { "ignored" } else { "refused" }
+  "{raised.file} is {fate}: {raised.detail}"
+}
+
 fn gap_between(last: Int, next: Int) -> Text? {
   match next - last {
     1 => none
@@ -60,8 +73,10 @@ fn gap_between(last: Int, next: Int) -> Text? {
 }
 
 fn Night.receive(edit self, geography: Geography, number: Int, name: Str, contents: [u8]) {
+  require not @applied.has(number)
+
   // A file is either applied, or else changes nothing and raises an alert.
-  claim @files_applied == old @files_applied + 1
+  claim @applied.size == old @applied.size + 1
     or (identical(@election, old @election)
       and @alerts.size == old @alerts.size + 1
       and @alerts.last() is some(raised)
@@ -69,17 +84,27 @@ fn Night.receive(edit self, geography: Geography, number: Int, name: Str, conten
       and raised.file == name)
 
   // It's applied exactly when its lines are sound and its entries fit the night so far.
-  claim (@files_applied == old @files_applied + 1)
+  claim (@applied.size == old @applied.size + 1)
     == (feed.parse(number, contents) returns entries
       and (old @election).can_take(geography, entries))
 
   // The night keeps what an applied file says, and gains no alert that isn't true of that file.
-  claim if @files_applied > old @files_applied {
+  claim if @applied.size > old @applied.size {
     feed.parse(number, contents) returns entries
       and @election.follows_from(old @election, entries)
       and every raised in @alerts[old @alerts.size..] {
         raised.file == name and election.is_true(raised, old @election, @election)
       }
+  }
+
+  // Just an applied file is recorded, with its own name and bytes.
+  claim @applied.has(number) == (@applied.size > old @applied.size)
+  claim if @applied.get(number) is some(file) {
+    file.name == name and file.digest == sha256.sha256(contents)
+  }
+
+  claim every other: Int {
+    other == number or @applied.get(other) == (old @applied).get(other)
   }
 
   // No alert is lost on the way to the night's list.
@@ -90,7 +115,7 @@ fn Night.receive(edit self, geography: Geography, number: Int, name: Str, conten
     entries = feed.parse(number, contents)
     @alerts.append(@election.apply(geography, name, entries))
     add_sources(edit @sources, number, entries)
-    @files_applied += 1
+    @applied[number] = AppliedFile { name, digest: sha256.sha256(contents) }
   } catch Refusal(refusal) {
     @raise(name, :file_refused, refusal.message())
   }

@@ -3,6 +3,7 @@ import cli
 import io
 import system
 import ./alert { Alert }
+import ./baseline { Baseline }
 import ./geography { Geography }
 import ./inbox { Night }
 import ./previous { Previous }
@@ -79,12 +80,23 @@ fn check_folders(options: Options, tables: Path) {
 // Folds the feed, and adds the alerts that come from comparing it with the last run's tables.
 fn read_night(feed: Path, places: Geography, tables: Path) -> Night {
   var night = inbox.read(feed, places)
-  since_last_run = publish.read_baseline(tables).alerts_for(night)
+  shown = publish.read_baseline(tables)
+  if shown.first_lost_file(night) is some(number) {
+    fail Failure.bad_input(
+      "file {number} was applied earlier, but now {night.problem_with(number)}. To go on, put it"
+        + " back, replace it with a file of only its header and trailer, or remove {tables}"
+    )
+  }
+
+  since_last_run = shown.alerts_for(night)
   night.alerts.append(since_last_run)
   night
 }
 
 fn run(options: Options) -> Night {
+  // The tables are never replaced by a run that has lost one of their files.
+  claim before publish.save(_, _, _, _) { Baseline.first_lost_file returned none }
+
   places = read_geography(options.geography)
   last = if options.previous is some(file) { read_previous(file) } else { Previous {} }
   out = options.out.path()
@@ -95,7 +107,7 @@ fn run(options: Options) -> Night {
   io.make_folders(out) catch e { fail Failure.write_failed(e.unquoted()) }
   _lock = io.lock("{out}/") catch e { fail Failure.write_failed(e.unquoted()) }
   publish.recover(out) catch e { fail Failure.write_failed(e.unquoted()) }
-  night = read_night(options.feed.path(), places, tables) catch e {
+  night = read_night(options.feed.path(), places, tables) catch io.Error(e) {
     fail Failure.bad_input(e.unquoted())
   }
 
@@ -125,7 +137,7 @@ fn main() -> u8 {
 
   left_out = night.alerts.filter(raised => raised.kind.leaves_out_a_file)
   for raised in left_out { Log.line(as_line(describe(raised))) }
-  files = night.files_applied.with_noun("file", "files")
+  files = night.applied.size.with_noun("file", "files")
   contests = night.election.contests.size.with_noun("contest", "contests")
   Console.print("{files} applied, {contests}, {night.alerts.size.with_noun("alert", "alerts")}")
   if left_out.is_empty() { 0 } else { 1 }

@@ -3,7 +3,7 @@ import server/scenarios {
   CommandResult, check_all_or_nothing, check_concurrent, main_host, read_file, remove_file,
   run_command, write_file,
 }
-import ./samples { ballot, feed_file, riverton, unquoted_rows }
+import ./samples { ballot, feed_file, riverton, unquoted_rows, written_files }
 
 const command = "feed --geography places.csv --out out"
 
@@ -86,6 +86,74 @@ fn alerts_after(number: Int, body: Str) -> List<Text> {
   rows_of("alerts.csv")
 }
 
+// Leaves only the header and the trailer, which is how the desk gives up a lost file.
+fn blank_out(number: Int) { write_file("feed/{number}.txt", feed_file(number, "")) }
+
+fn stopped_for(number: Int, problem: Str) -> CommandResult {
+  refused(
+    "file {number} was applied earlier, but now {problem}. To go on, put it back, replace it with"
+      + " a file of only its header and trailer, or remove out/tables"
+  )
+}
+
+test "a lost file stops the run, which changes nothing" with scenarios {
+  with_tool(() => {
+    withdrawal = "WITHDRAW|mayor|n1"
+    _ = alerts_after(2, withdrawal)
+    before = written_files()
+    remove_file("feed/2.txt")
+    expect run_command(command) == stopped_for(2, "it's missing") and written_files() == before
+
+    write_file("feed/2.txt", "FILE|2\n")
+    expect run_command(command) == stopped_for(2, "2.txt is refused: it's empty or cut short")
+    expect written_files() == before
+
+    for name in ["2.txt", "02.txt"] { write_file("feed/{name}", feed_file(2, withdrawal)) }
+    expect run_command(command)
+      == stopped_for(2, "2.txt is refused: another file also has the number 2")
+    expect written_files() == before
+
+    remove_file("feed/02.txt")
+    expect run_command(command).exit_code == 0 and written_files() == before
+  })
+}
+
+test "the lowest lost file is named, and not one that was never applied" with scenarios {
+  with_tool(() => {
+    write_file("feed/2.txt", "damaged")
+    for number in [9, 10] { blank_out(number) }
+    expect run_command(command).exit_code == 1
+    remove_file("feed/2.txt")
+    expect run_command(command).exit_code == 1
+    for number in [9, 10] { remove_file("feed/{number}.txt") }
+    expect run_command(command) == stopped_for(9, "it's missing")
+  })
+}
+
+test "a file that no longer fits the geography is lost" with scenarios {
+  with_tool(() => {
+    _ = run_command(command)
+    write_file("places.csv", riverton.replace("n1,", "n3,"))
+    expect run_command(command)
+      == stopped_for(1, "0001.txt is refused: line 5: n1 isn't in the geography")
+  })
+}
+
+fn remove_tables() {
+  for path, _ in written_files() { remove_file(path) }
+  main_host()
+    .edit_disk(disk => disk.folders.retain((path, _) => not path.starts_with("out/tables")))
+}
+
+test "without the tables or their baseline, a lost file stops nothing" with scenarios {
+  with_tool(() => {
+    _ = alerts_after(2, "AREA|mayor|s1; VOTE|ng|500")
+    remove_file("feed/2.txt")
+    if each(true, false) { remove_tables() } else { remove_file("out/tables/baseline.bin") }
+    expect run_command(command).exit_code == 0 and city_votes() == "15"
+  })
+}
+
 test "a count that falls because its file was overwritten has an alert, which stays"
     with scenarios {
   with_tool(() => {
@@ -101,8 +169,8 @@ test "a count that falls because its file was overwritten has an alert, which st
 test "a report that goes with its file has an alert, which doesn't show it as zero" with scenarios {
   with_tool(() => {
     _ = alerts_after(2, "AREA|mayor|s1; VOTE|ng|500")
-    remove_file("feed/2.txt")
-    expect run_command(command) == CommandResult { stdout: "1 file applied, 1 contest, 1 alert\n" }
+    blank_out(2)
+    expect run_command(command) == CommandResult { stdout: "2 files applied, 1 contest, 1 alert\n" }
     expect rows_of("alerts.csv") == [unexplained("s1,ng,500,")] and city_votes() == "15"
   })
 }
@@ -131,7 +199,7 @@ test "a late file's correction of an earlier report doesn't explain a fall" with
     }
 
     _ = run_command(command)
-    remove_file("feed/5.txt")
+    blank_out(5)
     expect alerts_after(2, "AREA|mayor|n1; VOTE|ng|9").last() == unexplained("n1,ng,7,1")
   })
 }
@@ -247,7 +315,7 @@ test "whatever fails, a fall between runs gets just one alert" with scenarios {
   set_time_limit(120s)
   with_tool(() => {
     _ = alerts_after(2, "AREA|mayor|s1; VOTE|ng|500")
-    remove_file("feed/2.txt")
+    blank_out(2)
     check_all_or_nothing(command)
   })
 }
@@ -257,10 +325,20 @@ test "on a disk that can't swap two folders, no failure hides a fall" with scena
   with_tool(() => {
     main_host().edit_disk(disk => { disk.supports_swaps = false })
     _ = alerts_after(2, "AREA|mayor|s1; VOTE|ng|500")
-    remove_file("feed/2.txt")
+    blank_out(2)
     simulate(() => { _ = run_command(command) })
     expect run_command(command).exit_code == 0
     expect rows_of("alerts.csv") == [unexplained("s1,ng,500,")] and city_votes() == "15"
+  })
+}
+
+test "whatever fails, a run that has lost a file leaves the tables" with scenarios {
+  with_tool(() => {
+    _ = alerts_after(2, "WITHDRAW|mayor|n1")
+    before = written_files()
+    remove_file("feed/2.txt")
+    simulate(() => { _ = run_command(command) })
+    expect run_command(command) == stopped_for(2, "it's missing") and written_files() == before
   })
 }
 
@@ -268,7 +346,7 @@ test "a run that can't put the old tables back doesn't go on without them" with 
   with_tool(() => {
     main_host().edit_disk(disk => { disk.supports_swaps = false })
     _ = alerts_after(2, "AREA|mayor|s1; VOTE|ng|500")
-    remove_file("feed/2.txt")
+    blank_out(2)
 
     // The first run can move neither folder into place, and the second fails to recover.
     faults = [1, 2, 3].map(call => "error(FileControl.rename_new_in, {call}, failed(other))")
@@ -286,6 +364,14 @@ test "two runs at once act as if one ran after the other" with scenarios {
   with_tool(() => {
     write_file("later/1.txt", feed_file(1, "{ballot}; AREA|mayor|s1; VOTE|ng|9"))
     check_concurrent(command, "later --geography places.csv --out out")
+  })
+}
+
+test "a run with a shorter feed can't undo one that's under way" with scenarios {
+  set_time_limit(120s)
+  with_tool(() => {
+    write_file("empty/.keep", "")
+    check_concurrent("empty --geography places.csv --out out", command)
   })
 }
 

@@ -2,8 +2,8 @@
 // was written from README.md and NOTES.md. The model calls none of the program's code.
 import server/scenarios { read_file, run_command }
 import ./main
-import ./nights { Fate, Message, Night, Spot, Vote, areas_under, under }
-import ./samples { unquoted_rows }
+import ./nights { Fate, Message, Night, Sent, Spot, Vote, areas_under, under }
+import ./samples { unquoted_rows, written_files }
 
 // `applied` has the numbers of the files that were applied, and `heard` has their messages, in
 // order. Alerts lack their detail.
@@ -244,6 +244,10 @@ fn Model.uses_all_of_the_past(self) -> Bool {
   })
 }
 
+fn Model.exit_code(self) -> Int {
+  if @alerts.any(line => line.contains(",file_")) { 1 } else { 0 }
+}
+
 fn check_night(night: Night) {
   model = Model(night)
   scenarios.run(main.main, autostart: false, () => {
@@ -253,8 +257,7 @@ fn check_night(night: Night) {
     model.night.deliver()
     outcome = run_command(command)
     expect outcome.stderr.contains("last.csv has ") == not model.uses_all_of_the_past()
-    expect outcome.exit_code
-      == if model.alerts.any(line => line.contains(",file_")) { 1 } else { 0 }
+    expect outcome.exit_code == model.exit_code()
     model.check_figures()
     expect written_alerts() == model.alerts
   })
@@ -329,6 +332,25 @@ fn Model.unexplained_since(self, earlier: Model) -> List<Text> {
   lines
 }
 
+// Runs the command on a changed night. Each lost file has to stop it, and is then replaced by one
+// with no messages. Returns the model of the run that gets through.
+fn Model.run_past_losses(self, take night: Night) -> Model {
+  before = written_files()
+  loop {
+    night.deliver()
+    outcome = run_command(command)
+    later = Model(night)
+    lost = @applied.first_where(number => not later.applied.has(number)) else {
+      expect outcome.exit_code == later.exit_code()
+      return later
+    }
+
+    expect outcome.exit_code == 2 and outcome.stdout == "" and written_files() == before
+    expect outcome.stderr.starts_with("returns: file {lost} was applied earlier")
+    night.files[lost - 1] = Sent { messages: [], fate: :arrives }
+  }
+}
+
 test "a file that's changed between two runs hides no fall" (seed: Int, pick: u8, fate: Fate)
     with scenarios {
   earlier = Model(nights.generate(seed))
@@ -336,13 +358,10 @@ test "a file that's changed between two runs hides no fall" (seed: Int, pick: u8
   edit changed = night.files[Int(pick) % night.files.size]
   changed.messages.truncate(changed.messages.size / 2)
   changed.fate = fate
-  later = Model(night)
   scenarios.run(main.main, autostart: false, () => {
-    for model in [earlier, later] {
-      model.night.deliver()
-      _ = run_command(command)
-    }
-
+    earlier.night.deliver()
+    _ = run_command(command)
+    later = earlier.run_past_losses(night)
     later.check_figures()
     expect written_alerts().sorted() == (later.alerts + later.unexplained_since(earlier)).sorted()
   })

@@ -1,5 +1,6 @@
 // What the tests of several modules share.
 import csv
+import server/scenarios { main_host }
 
 pub const riverton = """
   id,name,level,parent
@@ -34,4 +35,12 @@ pub fn unquoted_rows(table: Str) -> List<Text> {
   rows = csv.rows(table, ',')
   if rows.any(row => row.size != rows[0].size) { panic("the table is ragged") }
   rows.map(row => row.join(","))
+}
+
+// Every file in out/tables on the simulated machine, by its path.
+pub fn written_files() -> Map<Text, List<u8>> {
+  var files = main_host().edit_disk(disk => copy disk.files)
+  files.retain((path, _) => path.starts_with("out/tables/"))
+  if files.is_empty() { panic("nothing was written") }
+  files
 }

@@ -38,6 +38,14 @@ mkfifo feed/0002.txt
 expect_exit 1 "$PROGRAM" feed --geography places.csv --out out-folder
 expect_text out-folder/tables/alerts.csv '0002.txt,file_ignored'
 
+# A link is ignored, so a file that has become one is lost.
+cp -R out-folder before
+mv feed/0001.txt moved.txt
+ln -s ../moved.txt feed/0001.txt
+expect_exit 2 "$PROGRAM" feed --geography places.csv --out out-folder
+expect_text err 'file 1 was applied earlier, but now 0001.txt is ignored'
+diff -r before out-folder
+
 expect_exit 2 "$PROGRAM" missing --geography places.csv --out out-folder
 expect_text err 'no such file or folder'
 
