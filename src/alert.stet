@@ -25,6 +25,7 @@ pub table Kind        | leaves_out_a_file: Bool | is_carried_over: Bool {
   file_ignored        | true                    | false
   unexplained_fall    | false                   | true
   baseline_lost       | false                   | true
+  file_changed        | false                   | true
 }
 
 pub Alert is csv.Csv

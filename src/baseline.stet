@@ -95,15 +95,68 @@ pub fn Baseline.first_lost_file(self, night: Night) -> Int? {
   @files.keys().filter(number => not night.applied.has(number)).min()
 }
 
-// Returns the alerts to add to those of the feed: what earlier runs found, and then the new falls.
+// Returns the alerts to add to those of the feed: what earlier runs found, then the files that have
+// newly changed, and then the new falls.
 pub fn Baseline.alerts_for(self, night: Night) -> List<Alert> {
+  require every number, file in night.applied { file_number(file.name) == number }
   claim @has_no_silent_fall(night, result)
-  claim every raised in result { @alerts.has(raised) or @is_true(raised, night.election) }
-  claim every raised in @alerts {
-    if raised.kind is :unexplained_fall | :baseline_lost { result.has(raised) }
+  claim @has_no_silent_change(night, result)
+  claim every raised in result {
+    @alerts.has(raised) or @is_new_change(raised, night) or @is_true(raised, night.election)
   }
 
-  @alerts.filter(raised => raised.kind.is_carried_over) + @unexplained_falls(night)
+  claim every raised in @alerts {
+    if raised.kind is :unexplained_fall | :baseline_lost | :file_changed { result.has(raised) }
+  }
+
+  @alerts.filter(raised => raised.kind.is_carried_over)
+    + @changed_files(night)
+    + @unexplained_falls(night)
+}
+
+spec fn Baseline.is_altered(self, night: Night, number: Int) -> Bool {
+  @files.get(number) is some(digest)
+    and night.applied.get(number) is some(file)
+    and file.digest != digest
+}
+
+spec fn tells_of_change(raised: Alert, number: Int) -> Bool {
+  raised.kind is :file_changed and file_number(raised.file) == number
+}
+
+spec fn Baseline.has_no_silent_change(self, night: Night, alerts: [Alert]) -> Bool {
+  every number: Int {
+    if @is_altered(night, number) {
+      any raised in alerts { tells_of_change(raised, number) }
+    }
+  }
+}
+
+spec fn Baseline.is_new_change(self, raised: Alert, night: Night) -> Bool {
+  raised.kind is :file_changed
+    and file_number(raised.file) is some(number)
+    and @is_altered(night, number)
+    and not any seen in @alerts { tells_of_change(seen, number) }
+}
+
+// A number gets only one alert, even if its file has been renamed since.
+fn Baseline.changed_files(self, night: Night) -> List<Alert> {
+  require every number, file in night.applied { file_number(file.name) == number }
+  claim every number, _ in night.applied {
+    if @is_altered(night, number) and not any seen in @alerts { tells_of_change(seen, number) } {
+      any raised in result { tells_of_change(raised, number) }
+    }
+  }
+
+  claim every raised in result { @is_new_change(raised, night) }
+
+  earlier = @alerts.filter(raised => raised.kind is :file_changed)
+  told = Set.of(earlier.filter_map(raised => file_number(raised.file)))
+  detail = "its contents changed after an earlier run had applied it"
+  night.applied.filter_map((number, file) => {
+    if (try @files.get(number)) == file.digest or told.has(number) { return none }
+    some(Alert { file: file.name, kind: :file_changed, detail })
+  })
 }
 
 // A count that's lower than the tables showed has an alert in `added`, or a new one from the feed.

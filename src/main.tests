@@ -79,6 +79,10 @@ fn unexplained(figures: Str) -> Text {
   ",unexplained_fall,mayor,{figures},the last tables showed more and no new correction says why"
 }
 
+fn changed(name: Str) -> Text {
+  "{name},file_changed,,,,,,its contents changed after an earlier run had applied it"
+}
+
 // Writes a file of the feed, runs the command and returns the alerts.
 fn alerts_after(number: Int, body: Str) -> List<Text> {
   write_file("feed/{number}.txt", feed_file(number, body))
@@ -154,15 +158,61 @@ test "without the tables or their baseline, a lost file stops nothing" with scen
   })
 }
 
+test "an overwritten file has one alert, whatever its name, until the tables are removed"
+    with scenarios {
+  with_tool(() => {
+    _ = alerts_after(2, "WITHDRAW|mayor|n1")
+    expect alerts_after(2, "") == [changed("2.txt")] and city_votes() == "15"
+    remove_file("feed/2.txt")
+    write_file("feed/02.txt", feed_file(2, "AREA|mayor|s1; VOTE|ng|1"))
+    expect alerts_after(3, "") == [changed("2.txt")] and city_votes() == "16"
+    expect alerts_after(3, "AREA|mayor|n2; VOTE|ng|1") == [changed("2.txt"), changed("3.txt")]
+    remove_tables()
+    expect alerts_after(3, "").is_empty()
+  })
+}
+
+test "any byte is a change, even one that means nothing" with scenarios {
+  with_tool(() => {
+    _ = alerts_after(2, "")
+    write_file("feed/2.txt", feed_file(2, "") + "\n")
+    expect run_command(command) == CommandResult { stdout: "2 files applied, 1 contest, 1 alert\n" }
+    expect rows_of("alerts.csv") == [changed("2.txt")]
+  })
+}
+
+test "renaming a file isn't a change, nor is mending one that was never applied" with scenarios {
+  with_tool(() => {
+    write_file("feed/0002.txt", feed_file(2, ""))
+    write_file("feed/3.txt", "damaged")
+    expect run_command(command).exit_code == 1
+    remove_file("feed/0002.txt")
+    blank_out(2)
+    expect alerts_after(3, "AREA|mayor|s1; VOTE|ng|1").is_empty()
+  })
+}
+
+test "a run that stops for one file doesn't hide a change to another" with scenarios {
+  with_tool(() => {
+    blank_out(3)
+    _ = alerts_after(2, "WITHDRAW|mayor|n1")
+    blank_out(2)
+    remove_file("feed/3.txt")
+    expect run_command(command).exit_code == 2
+    expect alerts_after(3, "") == [changed("2.txt")]
+  })
+}
+
 test "a count that falls because its file was overwritten has an alert, which stays"
     with scenarios {
   with_tool(() => {
     expect alerts_after(2, "AREA|mayor|s1; VOTE|ng|500").is_empty()
     fall = unexplained("s1,ng,500,50")
-    expect alerts_after(2, "AREA|mayor|s1; VOTE|ng|50") == [fall] and city_votes() == "65"
-    expect alerts_after(2, "AREA|mayor|s1; VOTE|ng|50") == [fall]
-    expect alerts_after(2, "AREA|mayor|s1; VOTE|ng|500") == [fall]
-    expect alerts_after(2, "AREA|mayor|s1; VOTE|ng|50") == [fall, fall]
+    told: List<Text> = [changed("2.txt"), fall]
+    expect alerts_after(2, "AREA|mayor|s1; VOTE|ng|50") == told and city_votes() == "65"
+    expect alerts_after(2, "AREA|mayor|s1; VOTE|ng|50") == told
+    expect alerts_after(2, "AREA|mayor|s1; VOTE|ng|500") == told
+    expect alerts_after(2, "AREA|mayor|s1; VOTE|ng|50") == told + [fall]
   })
 }
 
@@ -170,8 +220,10 @@ test "a report that goes with its file has an alert, which doesn't show it as ze
   with_tool(() => {
     _ = alerts_after(2, "AREA|mayor|s1; VOTE|ng|500")
     blank_out(2)
-    expect run_command(command) == CommandResult { stdout: "2 files applied, 1 contest, 1 alert\n" }
-    expect rows_of("alerts.csv") == [unexplained("s1,ng,500,")] and city_votes() == "15"
+    expect run_command(command)
+      == CommandResult { stdout: "2 files applied, 1 contest, 2 alerts\n" }
+    expect rows_of("alerts.csv") == [changed("2.txt"), unexplained("s1,ng,500,")]
+      and city_votes() == "15"
   })
 }
 
@@ -180,7 +232,7 @@ test "an alert that the desk has already seen doesn't explain a new fall" with s
     seen = alerts_after(2, "AREA|mayor|n1; VOTE|ng|1; VOTE|roy|5")
     expect alerts_after(3, "AREA|mayor|n1; VOTE|ng|9; VOTE|roy|5") == seen
     expect alerts_after(3, "AREA|mayor|n1; VOTE|ng|2; VOTE|roy|5")
-      == seen + [unexplained("n1,ng,9,2")]
+      == seen + [changed("3.txt"), unexplained("n1,ng,9,2")]
   })
 }
 
@@ -188,7 +240,7 @@ test "a small correction doesn't explain a large fall" with scenarios {
   with_tool(() => {
     _ = alerts_after(2, "AREA|mayor|n1; VOTE|ng|500; VOTE|roy|5")
     expect alerts_after(2, "AREA|mayor|n1; VOTE|ng|9; VOTE|roy|5")
-      == ["2.txt,count_fell,mayor,n1,ng,10,9,", unexplained("n1,ng,500,9")]
+      == ["2.txt,count_fell,mayor,n1,ng,10,9,", changed("2.txt"), unexplained("n1,ng,500,9")]
   })
 }
 
@@ -211,7 +263,7 @@ test "the withdrawal of an earlier report doesn't explain a fall" with scenarios
     _ = run_command(command)
     write_file("feed/4.txt", feed_file(4, "AREA|mayor|n1; VOTE|ng|40"))
     expect alerts_after(2, "AREA|mayor|n1; VOTE|ng|650; VOTE|roy|5")
-      == ["3.txt,withdrawn,mayor,n1,,655,,", unexplained("n1,ng,400,40")]
+      == ["3.txt,withdrawn,mayor,n1,,655,,", changed("4.txt"), unexplained("n1,ng,400,40")]
   })
 }
 
@@ -219,8 +271,12 @@ test "a withdrawal of fewer votes than the tables showed doesn't explain a fall"
   with_tool(() => {
     _ = alerts_after(2, "AREA|mayor|s1; VOTE|ng|500; VOTE|roy|500")
     write_file("feed/3.txt", feed_file(3, "WITHDRAW|mayor|s1"))
-    expect alerts_after(2, "AREA|mayor|s1; VOTE|ng|5; VOTE|roy|500")
-      == ["3.txt,withdrawn,mayor,s1,,505,,", unexplained("s1,ng,500,"), unexplained("s1,roy,500,")]
+    expect alerts_after(2, "AREA|mayor|s1; VOTE|ng|5; VOTE|roy|500") == [
+      "3.txt,withdrawn,mayor,s1,,505,,",
+      changed("2.txt"),
+      unexplained("s1,ng,500,"),
+      unexplained("s1,roy,500,"),
+    ]
   })
 }
 
@@ -231,7 +287,8 @@ test "a lost baseline is an alert, and the next run has one again" with scenario
     if each(true, false) { remove_file(path) } else { write_file(path, each("", "damaged")) }
     [lost] = alerts_after(2, "AREA|mayor|s1; VOTE|ng|500") else panic("expected one alert")
     expect lost.starts_with(",baseline_lost,") and city_votes() == "515"
-    expect alerts_after(2, "AREA|mayor|s1; VOTE|ng|50") == [lost, unexplained("s1,ng,500,50")]
+    expect alerts_after(2, "AREA|mayor|s1; VOTE|ng|50")
+      == [lost, changed("2.txt"), unexplained("s1,ng,500,50")]
   })
 }
 
@@ -328,7 +385,8 @@ test "on a disk that can't swap two folders, no failure hides a fall" with scena
     blank_out(2)
     simulate(() => { _ = run_command(command) })
     expect run_command(command).exit_code == 0
-    expect rows_of("alerts.csv") == [unexplained("s1,ng,500,")] and city_votes() == "15"
+    expect rows_of("alerts.csv") == [changed("2.txt"), unexplained("s1,ng,500,")]
+      and city_votes() == "15"
   })
 }
 
@@ -355,7 +413,7 @@ test "a run that can't put the old tables back doesn't go on without them" with 
     })
 
     expect run_command(command).exit_code == 0
-    expect rows_of("alerts.csv") == [unexplained("s1,ng,500,")]
+    expect rows_of("alerts.csv") == [changed("2.txt"), unexplained("s1,ng,500,")]
   })
 }
 

@@ -332,6 +332,12 @@ fn Model.unexplained_since(self, earlier: Model) -> List<Text> {
   lines
 }
 
+fn Model.changed_since(self, earlier: Model) -> List<Text> {
+  earlier.applied
+    .filter(number => @night.files[number - 1].messages != earlier.night.files[number - 1].messages)
+    .map(number => "{number}.txt,file_changed,,,,,")
+}
+
 // Runs the command on a changed night. Each lost file has to stop it, and is then replaced by one
 // with no messages. Returns the model of the run that gets through.
 fn Model.run_past_losses(self, take night: Night) -> Model {
@@ -363,7 +369,8 @@ test "a file that's changed between two runs hides no fall" (seed: Int, pick: u8
     _ = run_command(command)
     later = earlier.run_past_losses(night)
     later.check_figures()
-    expect written_alerts().sorted() == (later.alerts + later.unexplained_since(earlier)).sorted()
+    since = later.changed_since(earlier) + later.unexplained_since(earlier)
+    expect written_alerts().sorted() == (later.alerts + since).sorted()
   })
 }
 
