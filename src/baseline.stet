@@ -1,6 +1,7 @@
 // What the last tables showed. The feed only explains the falls that its files tell of, so each run
 // also compares with this, in case a file was changed or removed. No figure ever comes from it.
 import bytes { Bytes }
+import crc
 import ./alert { Alert }
 import ./election { Contest, Election }
 import ./inbox { Digest, Night, Sources, file_number }
@@ -16,7 +17,7 @@ pub type Baseline {
 data ContestCounts { id: Text, candidates: List<Text>, areas: List<AreaCounts> }
   where every area in areas { area.counts.size == candidates.size }
 
-// `source` is the number of the file that the counts came in, or 0 if an older version saved them.
+// `source` is the number of the file that the counts came in.
 data AreaCounts { id: Text, counts: List<Count>, source: Int = 0 }
 
 pub Baseline is Bytes { is_saved = true }
@@ -26,8 +27,26 @@ pub fn Baseline.empty() -> Baseline { Baseline { contests: [], alerts: [] } }
 
 // For tables whose baseline can't be found. The night goes on, but the desk has to know.
 pub fn Baseline.lost() -> Baseline {
-  detail = "the last run's counts were missing or damaged, so a fall since then may have no alert"
+  detail = "the last run's baseline was missing or damaged, so a fall or a lost or changed file"
+    + " since then may have no alert, and the earlier lasting alerts (unexplained_fall,"
+    + " file_changed and baseline_lost) have gone with it"
   Baseline { contests: [], alerts: [Alert { file: "", kind: :baseline_lost, detail }] }
+}
+
+const checksum_size = 8
+
+// The bytes begin with a checksum of the rest.
+pub fn Baseline.encode(self) -> List<u8> {
+  body = bytes.encode(self)
+  concat([crc.crc64(0, body).be_bytes(), body])
+}
+
+// Returns none if the bytes are damaged, or are from a build that wrote no checksum.
+pub fn Baseline.decode(saved: [u8]) -> Baseline? {
+  checksum = try saved.be64(0)
+  body = saved[checksum_size..]
+  if crc.crc64(0, body) != checksum { return none }
+  bytes.try_decode<Baseline>(body)
 }
 
 spec fn ContestCounts.shows(self, area: Text, candidate: Text, count: Int) -> Bool {

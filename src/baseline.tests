@@ -1,7 +1,7 @@
 // Changes the files about one area in any way between two runs, and checks what the desk is told.
 import csv
 import random { Rng }
-import server/scenarios { read_file, remove_file, run_command, write_file }
+import server/scenarios { read_file, read_file_bytes, remove_file, run_command, write_file }
 import ./main
 import ./samples { ballot, feed_file, riverton }
 
@@ -91,4 +91,42 @@ test "every vote that's lost between two runs is told of, on fixed feeds" with s
 
 test "every vote that's lost between two runs is told of" (seed: Int) with scenarios {
   check_feed(seed)
+}
+
+const saved_path = "out/tables/baseline.bin"
+
+// Passes on a real baseline, which has files, counts and alerts.
+fn with_saved(scene: fn([u8])) {
+  scenarios.run(main.main, autostart: false, () => {
+    write_file("places.csv", riverton)
+    write_file("feed/1.txt", feed_file(1, ballot))
+    _ = run_with([:report(9, 5)])
+    expect run_with([:report(4, 5)]).size == 2
+    scene(read_file_bytes(saved_path) else panic("it wasn't written"))
+  })
+}
+
+fn with_bit_changed(saved: [u8], bit: Int) -> List<u8> {
+  var damaged = copy saved
+  damaged[bit / 8] ^= u8(1 << (bit % 8))
+  damaged
+}
+
+test "a baseline isn't read if any bit has changed, or it's cut short or has no checksum"
+    with scenarios {
+  with_saved(saved => {
+    intact = Baseline.decode(saved) else panic("it's intact")
+    for bit in 0..saved.size * 8 { expect Baseline.decode(with_bit_changed(saved, bit)) is none }
+    for size in 0..saved.size { expect Baseline.decode(saved[..size]) is none }
+    expect Baseline.decode(bytes.encode(intact)) is none
+  })
+}
+
+test "a changed bit raises baseline_lost in place of the lasting alerts" (pick: u16)
+    with scenarios {
+  with_saved(saved => {
+    write_file(saved_path, with_bit_changed(saved, Int(pick) % (saved.size * 8)))
+    [lost] = run_with([:report(4, 5)]) else panic("expected one alert")
+    expect lost.kind is :baseline_lost and lost.detail.contains("lasting alerts")
+  })
 }

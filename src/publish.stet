@@ -1,6 +1,5 @@
 // Replaces the folder of tables whole, so that it's never a mix of two runs, and never keeps a
 // table that this run didn't write.
-import bytes
 import file_trees
 import io
 import system
@@ -24,7 +23,7 @@ pub fn read_baseline(folder: Path) -> Baseline {
     return if io.exists("{folder}/alerts.csv") { Baseline.lost() } else { Baseline.empty() }
   }
 
-  bytes.try_decode<Baseline>(saved) else Baseline.lost()
+  Baseline.decode(saved) else Baseline.lost()
 }
 
 pub fn save(folder: Path, geography: Geography, last: Previous, night: Night) {
@@ -36,7 +35,7 @@ pub fn save(folder: Path, geography: Geography, last: Previous, night: Night) {
   }
 
   file_trees.save_tree_with(folder, options, (edit tree) => {
-    tree.add_file(baseline_name, fill: write => write(bytes.encode(Baseline.of(night))))
+    tree.add_file(baseline_name, fill: write => write(Baseline.of(night).encode()))
     add(edit tree, "", tables.alerts(night.alerts))
     add(edit tree, "", tables.contests(geography, last, night.election))
     for id, contest in night.election.contests {
