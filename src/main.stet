@@ -56,6 +56,14 @@ fn warn_of_unused_rows(file: cli.File, last: Previous, places: Geography, night:
   }
 }
 
+fn warn_of_parties_with_no_past(file: cli.File, last: Previous, night: Night) {
+  for party, contest in last.parties_with_no_past(night.election) {
+    Log.line(
+      as_line("{file.text()} has no row for \"{party}\" in {contest}, so its change is blank")
+    )
+  }
+}
+
 // The tables' folder is replaced whole, so it mustn't hold anything but an earlier run's tables.
 fn check_folders(options: Options, tables: Path) {
   if io.is_within(options.out.path(), options.feed.path()) {
@@ -111,7 +119,11 @@ fn run(options: Options) -> Night {
     fail Failure.bad_input(e.unquoted())
   }
 
-  if options.previous is some(file) { warn_of_unused_rows(file, last, places, night) }
+  if options.previous is some(file) {
+    warn_of_unused_rows(file, last, places, night)
+    warn_of_parties_with_no_past(file, last, night)
+  }
+
   publish.save(tables, places, last, night) catch e {
     fail Failure.write_failed("couldn't write the tables: {e}")
   }

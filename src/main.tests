@@ -335,6 +335,23 @@ test "the last election is compared, and its ids that match no area are pointed 
   })
 }
 
+fn no_past(party: Str, contest: Str) -> Text {
+  "returns: last.csv has no row for \"{party}\" in {contest}, so its change is blank\n"
+}
+
+test "a party with no past is named once, and only for a contest that was held" with scenarios {
+  with_tool(() => {
+    judge = "CONTEST|judge|Judge|city; CANDIDATE|judge|li|Li|Green; CANDIDATE|judge|oz|Oz|Blue"
+    clerk = "CONTEST|clerk|Clerk|city; CANDIDATE|clerk|wu|Wu|Red"
+    write_file("feed/2.txt", feed_file(2, "{judge}; {clerk}"))
+    write_file("last.csv", "contest,area,party,votes\nmayor,n1,Blue,1\njudge,n1,Gone,1\n")
+    expect run_command("{command} --previous last.csv") == CommandResult {
+      stdout: "2 files applied, 3 contests, 0 alerts\n",
+      stderr: no_past("Green", "mayor") + no_past("Blue", "judge"),
+    }
+  })
+}
+
 test "a row of the last election whose contest is blank or misspelled is pointed out"
     with scenarios {
   with_tool(() => {
@@ -343,7 +360,8 @@ test "a row of the last election whose contest is blank or misspelled is pointed
     expect run_command("{command} --previous last.csv") == CommandResult {
       stdout: "1 file applied, 1 contest, 0 alerts\n",
       stderr: "returns: last.csv has 1 result whose contest the feed hasn't declared in its area,"
-        + " such as \"{id}\" in n1\n",
+        + " such as \"{id}\" in n1\n"
+        + no_past("Blue", "mayor"),
     }
   })
 }

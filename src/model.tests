@@ -136,6 +136,7 @@ data View {
   votes: List<Vote>,
   now: List<Vote>,
   before: List<nights.Past>,
+  past_parties: List<Text>,
 }
 
 fn Model.views(self, race: Race) -> List<View> {
@@ -154,11 +155,12 @@ fn Model.views(self, race: Race) -> List<View> {
       votes: reported.flat_map(area => @current(race.id, area) else []),
       now: common.flat_map(area => @current(race.id, area) else []),
       before: common.flat_map(area => past.filter(row => row.area == area)),
+      past_parties: past.map(row => row.party),
     }
   })
 }
 
-data Swing { now: Int, before: Int, share_now: Int?, share_before: Int? }
+data Swing { now: Int, before: Int, share_now: Int?, share_before: Int?, is_known: Bool }
 
 fn View.swing(self, party: Str) -> Swing {
   now = @runners.filter(runner => runner.party == party).sum(runner => votes_for(@now, runner.id))
@@ -168,10 +170,13 @@ fn View.swing(self, party: Str) -> Swing {
     before,
     share_now: hundredths(now, total(@now)),
     share_before: hundredths(before, @before.sum(row => row.votes)),
+    is_known: party == "" or @past_parties.has(party),
   }
 }
 
-fn Swing.points(self) -> Int? { (try @share_now) - (try @share_before) }
+fn Swing.points(self) -> Int? {
+  if @is_known { (try @share_now) - (try @share_before) } else { none }
+}
 
 fn View.map_line(self) -> Text {
   start = "{@race.id},{@race.name},{@spot.id},Place {@spot.id},{@reported},{@areas}"
@@ -244,6 +249,24 @@ fn Model.uses_all_of_the_past(self) -> Bool {
   })
 }
 
+// Each party that has no past in a contest is named once, with one such contest.
+fn Model.check_party_warnings(self, warnings: [Str]) {
+  var lacking = Map<Text, List<Text>>()
+  for race in @races() {
+    past = @night.past.filter(row => row.contest == race.id)
+    for runner in @runners(race.id) {
+      if runner.party != "" and past.size > 0 and past.all(row => row.party != runner.party) {
+        lacking.get_or_insert(runner.party, []).push(race.id)
+      }
+    }
+  }
+
+  expect warnings.size == lacking.size
+  for party, races in lacking {
+    expect warnings.any(line => races.any(race => line.contains("\"{party}\" in {race},")))
+  }
+}
+
 fn Model.exit_code(self) -> Int {
   if @alerts.any(line => line.contains(",file_")) { 1 } else { 0 }
 }
@@ -256,7 +279,10 @@ fn check_night(night: Night) {
     _ = run_command(command)
     model.night.deliver()
     outcome = run_command(command)
-    expect outcome.stderr.contains("last.csv has ") == not model.uses_all_of_the_past()
+    warnings = outcome.stderr.lines().filter(line => line.contains("last.csv has "))
+    of_parties = warnings.filter(line => line.contains("has no row for"))
+    expect (warnings.size > of_parties.size) == not model.uses_all_of_the_past()
+    model.check_party_warnings(of_parties)
     expect outcome.exit_code == model.exit_code()
     model.check_figures()
     expect written_alerts() == model.alerts
@@ -391,6 +417,7 @@ test "the fixed nights have every case that they're meant to" {
 
   expect views.any(view => 0 < view.compared < view.reported < view.areas)
   expect views.any(view => view.swing("").now > 0 and view.swing("").before > 0)
+  expect views.any(view => view.swing("Green").now > 0 and not view.swing("Green").is_known)
 
   // After the first file's reports, one candidate is added and another changes party.
   ballots = models.map(model => {

@@ -4,7 +4,21 @@ import ./election { Election }
 import ./geography { Geography }
 import ./votes { Count, Reports }
 
-pub data Previous { contests: Map<Text, Reports> = Map() }
+pub data Previous { contests: Map<Text, Results> = Map() }
+
+// One contest's rows, and the parties that they name.
+pub type Results { pub readonly reports: Reports, parties: Set<Text> }
+  claim every party: Text { @parties.has(party) == has_row(@reports, party) }
+
+pub spec fn has_row(reports: Reports, party: Text) -> Bool {
+  any _, figures in reports { figures.has(party) }
+}
+
+pub fn Results.new() -> Results { Results { reports: Map(), parties: Set() } }
+
+// A party with no row may be new, or only spelled differently, so its change isn't known.
+// Independents have no name to misspell.
+pub fn Results.lacks(self, party: Str) -> Bool { party != "" and not @parties.has(party) }
 
 // Rows for the same party in the same area are added together, since it may have had several
 // candidates there, and all independents have a blank party.
@@ -23,15 +37,19 @@ pub Problem is Shown {
   }
 }
 
+fn Results.add(edit self, row: Row) {
+  @parties.add(row.party)
+  edit count = @reports.get_or_insert(row.area, Map()).get_or_insert(row.party, 0)
+  count = Count.of(count + row.votes) else fail Problem.too_many_votes(row.area)
+}
+
 // Reads a CSV file with the columns contest, area, party and votes.
 pub fn parse(text: Str) -> Previous {
   var previous = Previous {}
   var reader = csv.named_reader(text, ',')
   while reader.next() {
     row = reader.decode<Row>(csv.RecordOptions { trim_cells: true })
-    edit reports = previous.contests.get_or_insert(row.contest, Map())
-    edit count = reports.get_or_insert(row.area, Map()).get_or_insert(row.party, 0)
-    count = Count.of(count + row.votes) else fail Problem.too_many_votes(row.area)
+    previous.contests.get_or_insert(row.contest, Results()).add(row)
   }
 
   if previous.contests.is_empty() { fail Problem.no_results }
@@ -41,8 +59,8 @@ pub fn parse(text: Str) -> Previous {
 // Returns the ids that can never be compared, because they aren't areas of this geography.
 pub fn Previous.unmatched_areas(self, geography: Geography) -> List<Text> {
   var unmatched = Set<Text>()
-  for _, reports in @contests {
-    for id, _ in reports {
+  for _, results in @contests {
+    for id, _ in results.reports {
       if not (geography.find(id) is some(place) and geography.is_area(place)) { unmatched.add(id) }
     }
   }
@@ -58,9 +76,9 @@ pub fn Previous.unheld_contests(
   election: Election,
 ) -> List<(Text, Text)> {
   var unheld = List<(Text, Text)>()
-  for contest, reports in @contests {
+  for contest, results in @contests {
     held_in = election.contests.get(contest)?.region
-    for id, _ in reports {
+    for id, _ in results.reports {
       place = geography.find(id) else continue
       is_held = held_in is some(region) and geography.is_within(place, region)
       if geography.is_area(place) and not is_held { unheld.push((contest, id)) }
@@ -68,4 +86,20 @@ pub fn Previous.unheld_contests(
   }
 
   unheld
+}
+
+// Returns each party that's standing in a contest whose results lack it, with the first such
+// contest.
+pub fn Previous.parties_with_no_past(self, election: Election) -> Map<Text, Text> {
+  var found = Map<Text, Text>()
+  for id, contest in election.contests {
+    results = @contests.get(id) else continue
+    for _, candidate in contest.candidates {
+      if results.lacks(candidate.party) and not found.has(candidate.party) {
+        found[candidate.party] = id
+      }
+    }
+  }
+
+  found
 }

@@ -152,6 +152,7 @@ spec fn party_votes(contest: Contest, common: [Text], party: Text) -> Int {
 }
 
 // The party's share now, less its share last time. Both parts and both wholes are over `common`.
+// It's blank for a named party that has no row anywhere in the last election.
 spec fn is_swing(
   points: Percent?,
   contest: Contest,
@@ -162,6 +163,7 @@ spec fn is_swing(
   now = total_over(contest.reports, common)
   before = total_over(previous, common)
   if now == 0 or before == 0 { return points is none }
+  if party != "" and not has_row(previous, party) { return points is none }
   points is some(change)
     and change.units
       == hundredths(party_votes(contest, common, party), now)

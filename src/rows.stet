@@ -4,6 +4,7 @@ import ./comparison { Comparison, compare }
 import ./election { Contest }
 import ./geography { Place }
 import ./percent { Percent, hundredths, is_progress, is_share, progress, share }
+import ./previous { Results, has_row }
 import ./tally { Tally, add_up, is_on_a_report, total_over, votes_over }
 import ./votes { Reports }
 
@@ -61,8 +62,8 @@ pub ChangeRow is csv.Csv
 pub data Rows { map: MapRow, candidates: List<CandidateRow>, changes: List<ChangeRow> }
 
 // `areas` are the ids of the areas inside the place.
-pub fn for_place(contest: Contest, previous: Reports, place: Place, areas: [Text]) -> Rows {
-  claim result.are_right(contest, previous, place, areas)
+pub fn for_place(contest: Contest, last: Results, place: Place, areas: [Text]) -> Rows {
+  claim result.are_right(contest, last.reports, place, areas)
 
   // Nothing about a place with no report can be charted as a number of votes, a share or a change.
   claim if every area in areas { not contest.reports.has(area) } {
@@ -90,13 +91,13 @@ pub fn for_place(contest: Contest, previous: Reports, place: Place, areas: [Text
     },
   })
 
-  both = compare(contest.reports, previous, areas)
-  changes = parties(contest, both).map(party => change_row(contest, place, party, both))
+  both = compare(contest.reports, last.reports, areas)
+  changes = parties(contest, both).map(party => change_row(contest, last, place, party, both))
   prove every id: Text {
     if leads(contest, areas, id) { tally is some(counted) and counted.is_ahead(id) }
   }
 
-  Rows { map: map_row(contest, place, areas.size, tally, both), candidates, changes }
+  Rows { map: map_row(contest, last, place, areas.size, tally, both), candidates, changes }
 }
 
 // Those that are standing now, and then any others that stood in the areas compared.
@@ -113,16 +114,17 @@ fn parties(contest: Contest, both: Comparison?) -> List<Text> {
   found.keys()
 }
 
-fn change_row(contest: Contest, place: Place, party: Str, both: Comparison?) -> ChangeRow {
+fn change_row(
+  contest: Contest,
+  last: Results,
+  place: Place,
+  party: Str,
+  both: Comparison?,
+) -> ChangeRow {
   claim result.party == party and result.place == place.id and result.level == place.level
-  claim every previous: Reports {
-    if both is none { result.compares(contest, previous, []) }
-  }
-
-  claim every previous: Reports {
-    if both is some(compared) and compared.is_between(contest.reports, previous) {
-      result.compares(contest, previous, compared.areas)
-    }
+  claim if both is none { result.compares(contest, last.reports, []) }
+  claim if both is some(compared) and compared.is_between(contest.reports, last.reports) {
+    result.compares(contest, last.reports, compared.areas)
   }
 
   blank = ChangeRow { place: place.id, level: place.level, party }
@@ -135,24 +137,31 @@ fn change_row(contest: Contest, place: Place, party: Str, both: Comparison?) -> 
     previous_votes: change.previous_votes,
     percent: change.percent,
     previous_percent: change.previous_percent,
-    change_points: change.points(),
+    change_points: if last.lacks(party) { none } else { change.points() },
   }
 }
 
 // An independent has no party whose share could have changed.
-fn leader_change(contest: Contest, party: Str, both: Comparison?) -> Percent? {
+fn leader_change(contest: Contest, last: Results, party: Str, both: Comparison?) -> Percent? {
   claim if party == "" or both is none { result is none }
-  claim every previous: Reports {
-    if party != "" and both is some(compared) and compared.is_between(contest.reports, previous) {
-      is_swing(result, contest, previous, compared.areas, party)
-    }
+  claim if party != ""
+      and both is some(compared)
+      and compared.is_between(contest.reports, last.reports) {
+    is_swing(result, contest, last.reports, compared.areas, party)
   }
 
-  if party.is_empty() { return none }
+  if party.is_empty() or last.lacks(party) { return none }
   (try both).for_party(party, contest.candidates).points()
 }
 
-fn map_row(contest: Contest, place: Place, areas: Int, tally: Tally?, both: Comparison?) -> MapRow {
+fn map_row(
+  contest: Contest,
+  last: Results,
+  place: Place,
+  areas: Int,
+  tally: Tally?,
+  both: Comparison?,
+) -> MapRow {
   areas_reported = tally?.areas_reported else 0
   var row = MapRow {
     contest: contest.id,
@@ -180,6 +189,6 @@ fn map_row(contest: Contest, place: Place, areas: Int, tally: Tally?, both: Comp
     leader_percent: share(counted.votes_for(lead.leader), counted.total),
     margin_votes: lead.margin,
     margin_points: share(lead.margin, counted.total),
-    leader_change_points: leader_change(contest, leader.party, both),
+    leader_change_points: leader_change(contest, last, leader.party, both),
   }
 }

@@ -3,11 +3,10 @@ import csv
 import ./alert { Alert }
 import ./election { Contest, Election }
 import ./geography { Geography, Position }
-import ./previous { Previous }
+import ./previous { Previous, Results }
 import ./rows { CandidateRow, ChangeRow, MapRow, Rows }
-import ./votes { Reports }
 
-const no_reports: Reports = Map()
+const no_results = Results()
 
 pub data Table { name: Text, text: Text }
 
@@ -56,12 +55,12 @@ fn rows_at(geography: Geography, last: Previous, contest: Contest, position: Pos
   // The rows are of this place's own areas, and of this contest's own last results.
   claim result.are_right(
     contest,
-    last.contests.get(contest.id) else no_reports,
+    (last.contests.get(contest.id) else no_results).reports,
     geography.places[position],
     geography.areas_in(position),
   )
 
-  previous = last.contests.get(contest.id) else no_reports
+  previous = last.contests.get(contest.id) else no_results
   rows.for_place(contest, previous, geography.places[position], geography.areas_in(position))
 }
 

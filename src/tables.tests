@@ -98,3 +98,31 @@ test "an independent who leads has no change" {
 
   expect tables["contests.csv"][1].ends_with("li,Li,,100.00,9,100.00,1,")
 }
+
+const green_leads = "{ballot}; AREA|mayor|n1; VOTE|ng|60; VOTE|roy|40"
+
+test "a party with no row last time has no change, and keeps its other cells" {
+  tables = tables_after(green_leads, last_time: "mayor,n1,green,45\nmayor,n1,Blue,55")
+  expect tables["change.csv"][1..4] == [
+    "city,city,Green,1,60,0,60.00,0.00,",
+    "city,city,Blue,1,40,55,40.00,55.00,-15.00",
+    "city,city,green,1,0,45,0.00,45.00,-45.00",
+  ]
+  expect tables["contests.csv"][1].ends_with("Green,60.00,20,20.00,1,")
+}
+
+test "any row gives a party its change from zero, even one that isn't compared" {
+  row = each("n1,Green,0", "s1,Green,7", "abolished,Green,7")
+  tables = tables_after(green_leads, last_time: "mayor,n1,Blue,55\nmayor,{row}")
+  expect tables["change.csv"][1] == "city,city,Green,1,60,0,60.00,0.00,60.00"
+  expect tables["contests.csv"][1].ends_with(",1,60.00")
+}
+
+test "independents have a change even if none stood last time" {
+  tables = tables_after(
+    "{ballot}; CANDIDATE|mayor|li|Li|; AREA|mayor|n1; VOTE|li|9",
+    last_time: "mayor,n1,Blue,5",
+  )
+
+  expect tables["change.csv"][3] == "city,city,,1,9,0,100.00,0.00,100.00"
+}
