@@ -456,14 +456,75 @@ const example_last: [u8] = embed "../example/last.csv"
 const example_first: [u8] = embed "../example/feed/0001.txt"
 const example_second: [u8] = embed "../example/feed/0002.txt"
 
+fn write_example() {
+  write_file("places.csv", example_places)
+  write_file("last.csv", example_last)
+  write_file("feed/0001.txt", example_first)
+  write_file("feed/0002.txt", example_second)
+}
+
 test "the README's example" with scenarios {
   with_tool(() => {
-    write_file("places.csv", example_places)
-    write_file("last.csv", example_last)
-    write_file("feed/0001.txt", example_first)
-    write_file("feed/0002.txt", example_second)
+    write_example()
     expect run_command("{command} --previous last.csv")
       == CommandResult { stdout: "2 files applied, 1 contest, 2 alerts\n" }
     expect rows_of("mayor/change.csv")[0] == "city,city,Green,1,120,90,60.00,45.00,15.00"
+  })
+}
+
+fn run_example(feed: Str = "feed") -> CommandResult {
+  run_command("{feed} --geography places.csv --previous last.csv --out out")
+}
+
+test "the example's night, with files that are lost, put back and overwritten" with scenarios {
+  with_tool(() => {
+    withdrawal = "FILE|2\nWITHDRAW|mayor|n1\nEND|1|0\n"
+    third = feed_file(3, "AREA|mayor|n2; VOTE|ng|70; VOTE|roy|30")
+    write_example()
+    write_file("feed/0002.txt", withdrawal)
+    expect run_example() == CommandResult { stdout: "2 files applied, 1 contest, 1 alert\n" }
+    before = written_files()
+
+    write_file("shorter/0001.txt", example_first)
+    expect run_example("shorter") == stopped_for(2, "it's missing") and written_files() == before
+    write_file("empty/.keep", "")
+    expect run_example("empty") == stopped_for(1, "it's missing") and written_files() == before
+    write_file("feed/0001.txt", example_first.cut_bytes("AREA|mayor|s1").0)
+    cut_short = "line 7: expected END|lines|votes as the last line, so it may be cut short"
+    expect run_example() == stopped_for(1, "0001.txt is refused: {cut_short}")
+    expect written_files() == before
+
+    write_file("feed/0001.txt", example_first)
+    write_file("feed/0003.txt", third.replace("END|3|100", "END|3|101"))
+    expect run_example() == CommandResult {
+      exit_code: 1,
+      stdout: "2 files applied, 1 contest, 2 alerts\n",
+      stderr: "returns: 0003.txt was left out: line 5: the trailer counts 101 votes, but there"
+        + " are 100\n",
+    }
+
+    write_file("feed/0002.txt", "FILE|2\nEND|0|0\n")
+    write_file("feed/0003.txt", third)
+    expect run_example() == CommandResult { stdout: "3 files applied, 1 contest, 1 alert\n" }
+    expect rows_of("alerts.csv") == [changed("0002.txt")]
+
+    write_file("feed/0002.txt", withdrawal)
+    expect run_example() == CommandResult { stdout: "3 files applied, 1 contest, 2 alerts\n" }
+    expect rows_of("alerts.csv") == ["0002.txt,withdrawn,mayor,n1,,920,,", changed("0002.txt")]
+  })
+}
+
+test "the example with a misspelled party" with scenarios {
+  with_tool(() => {
+    write_example()
+    write_file("last.csv", example_last.replace("Green", "green"))
+    expect run_example() == CommandResult {
+      stdout: "2 files applied, 1 contest, 2 alerts\n",
+      stderr: no_past("Green", "mayor"),
+    }
+
+    expect rows_of("contests.csv")[0].ends_with(",Green,63.33,80,26.67,1,")
+    expect rows_of("mayor/change.csv")[..2]
+      == ["city,city,Green,1,120,0,60.00,0.00,", "city,city,Blue,1,80,110,40.00,55.00,-15.00"]
   })
 }

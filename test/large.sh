@@ -59,3 +59,12 @@ test "$(grep -c ',waiting,,' out/tables/president/map-precinct.csv)" = 6000
 cp out/tables/alerts.csv first-alerts.csv
 "$PROGRAM" feed --geography places.csv --previous last.csv --out out
 cmp first-alerts.csv out/tables/alerts.csv
+
+# An empty feed stops the run, and leaves the tables.
+cp -R out/tables before
+mkdir empty
+code=0
+"$PROGRAM" empty --geography places.csv --previous last.csv --out out 2> err || code=$?
+test "$code" = 2
+grep -q 'file 1 was applied earlier' err
+diff -r before out/tables
