@@ -14,7 +14,7 @@ files arrive. Each run works out every figure afresh, from the whole feed in num
 |-|-|
 | 0 | The tables were written, from every file. There may be alerts about counts. |
 | 1 | The tables were written, but a file was refused, ignored or missing. |
-| 2 | An option or an input is wrong or can't be read. The old tables stay. |
+| 2 | An option or an input is wrong or can't be read, or a file that was applied earlier is lost. The old tables stay. |
 | 3 | The tables couldn't be saved. |
 
 If the summary can't be printed, it exits with 101 or 141, though the tables were written.
@@ -26,8 +26,12 @@ Every file is UTF-8. Spaces around a field are dropped, and ids are case-sensiti
 parent. A place with nothing inside it is an *area*, and only areas report.
 
 **The last election** (optional) is a CSV file of `contest,area,party,votes`, with this election's ids
-and party names. Rows whose contest or area matches nothing get a warning. A party's name isn't
-checked, so one that's spelled differently from the feed's counts as another party.
+and party names. Rows whose contest or area matches nothing get a warning.
+
+If this file has a contest, but no row in it for a party that's standing now, the party may be new or
+just spelled differently. So its `change_points` and `leader_change_points` are blank, and standard
+error names it. To show a new party's change from zero, give it a row of 0 votes in an area that has
+other rows. Independents need no row.
 
 **The feed** is a folder of files named `0001.txt`, `0002.txt` and so on, with these lines:
 
@@ -47,7 +51,8 @@ used, in that file or an earlier one. A file with any mistake is refused whole.
 ## What it writes
 The folder `tables`, inside `--out`, is replaced whole, so keep nothing of your own in it. On a disk
 that can't swap two folders, such as NFS, SMB or exFAT, it's missing for a moment. If a run stops just
-then, it's missing until the next one.
+then, it's missing until the next one puts it back. But the stopped run's leftover folder isn't put
+back if it was copied or opened to other users. The next run then starts afresh, and nothing says so.
 
 | File | One row for each | With |
 |-|-|-|
@@ -55,17 +60,29 @@ then, it's missing until the next one.
 | `CONTEST/candidates.csv` | place and candidate | votes and percent |
 | `CONTEST/change.csv` | place and party | votes and percent in both elections, and the change in points. It's only written for a contest in `--previous`. |
 | `contests.csv` | contest | the map row for its whole region |
-| `alerts.csv` | alert | `count_fell`, `withdrawn`, `nothing_to_withdraw`, `file_refused`, `file_missing`, `file_ignored`, `unexplained_fall` or `baseline_lost` |
+| `alerts.csv` | alert | `count_fell`, `withdrawn`, `nothing_to_withdraw`, `file_refused`, `file_missing`, `file_ignored`, `file_changed`, `unexplained_fall` or `baseline_lost` |
 
 A status is `waiting`, `no_votes`, `tied` or `leading`. A place that's waiting has blank votes. Change
 covers only the `areas_compared`, which are those that have reported in both elections, so the votes
 in change.csv can be fewer than those in candidates.csv.
 
-A count can also fall because a file was overwritten, removed or refused after a run had used it. So
-`tables` has one more file, baseline.bin, with the counts that it shows. The next run to the same
-`--out` raises `unexplained_fall` for each that's lower, unless a new correction or withdrawal
-accounts for it. If that file is missing or can't be decoded, it raises `baseline_lost`. To start
-afresh, as after a rehearsal, remove `tables` or use another `--out`.
+## If the feed loses or changes a file
+`tables` has one more file, baseline.bin, which records the files that were applied and the counts that
+are shown. The next run to the same `--out` compares the feed with it.
+
+- **If an applied file is now missing, doubled or refused,** the run exits with 2, prints no summary
+  and leaves `tables` as it is. Standard error gives the lowest such number and what's wrong. Put the
+  file back, or replace it with only its header and trailer (`FILE|2` and `END|0|0`), or remove
+  `tables`. A damaged or missing file that was never applied holds nothing up.
+- **If an applied file's bytes differ,** the run follows the feed as it stands, and raises
+  `file_changed`, once for each number. Renaming 0002.txt to 2.txt isn't a change.
+- **If a count is lower,** it raises `unexplained_fall`, unless a new correction or withdrawal accounts
+  for it.
+- **If baseline.bin is missing, fails its checksum or is from a build that wrote none,** it makes none
+  of these checks, and raises `baseline_lost`.
+
+Those three alerts last until `tables` is removed or the baseline is lost. To start afresh, as after a
+rehearsal, remove `tables` or use another `--out`.
 
 ## What's proved, and what's tested
 The proofs cover calls that return, so they don't rule out a panic.
@@ -83,10 +100,13 @@ that a good geography is accepted, are only tested.
 - A party's votes and shares, now and last time, and its change in points are all taken over the same
   areas: all that have reported in both elections. If there are none, they're blank. The map's
   `areas_compared` and `leader_change_points` are of those areas too.
+- A named party's change in points is blank, on the map too, exactly when it has no row in that
+  contest last time, or one side has no votes in those areas.
 - It has one row for each candidate, and one for each party that's standing now or that stood in the
   areas compared.
 
-Reading the last election, and getting each place's rows into the right CSV file, are only tested.
+Reading the last election, the warnings about it, and getting each place's rows into the right CSV
+file, are only tested.
 
 **A feed file,** once it has been read from the disk:
 - It's applied exactly when its header has its number, its lines are well formed and agree with its
@@ -95,6 +115,7 @@ Reading the last election, and getting each place's rows into the right CSV file
 - If it's refused, it changes nothing, and an alert names it.
 - If it's applied, each area that it reports or withdraws has that report or none, and every other
   area is as it was.
+- Its name and the SHA-256 of its bytes are recorded exactly when it's applied.
 - Each count that it lowers has an alert. Each of its alerts has that area's real `before` and
   `after`, and a `count_fell` is for a count that did fall.
 
@@ -109,7 +130,18 @@ tested: that the new alerts account for all the lost votes and aren't about an o
 fall which the feed explains gets no second alert, saving the baseline and reading it back, and getting
 the alerts into alerts.csv.
 
-**Checked at run time:** no share's part is negative or larger than its whole.
+**Lost and changed files.** A baseline has the number and SHA-256 of each file that was applied.
+- The check for lost files finds the lowest of those that isn't applied now, if there is one, and a run
+  saves no tables unless that check has found none.
+- Each that's applied again with another SHA-256 has a `file_changed`. A new one is only raised for such
+  a file, and only if its number has none yet. Earlier ones are kept.
+
+Only tested: that the check is given this feed and the last tables' baseline, the message and exit code
+of a run that it stops, that such a run leaves every byte of the tables, and that the checksum catches
+a changed bit.
+
+**Checked at run time:** no share's part is negative or larger than its whole, and each applied file
+is recorded under the number in its name.
 
 **The tests** run generated nights through the whole command, and compare the tables and the exit
 code with a separate model. Each night has its own geography. Among them are independents, candidates
