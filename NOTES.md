@@ -1,5 +1,12 @@
 # Notes
 
+## Open questions
+- Should a placeholder be shown as zero votes? The ticket makes it a partial report and keeps `status`
+  as it was, so its area shows `no_votes` and 0. If it means "hasn't reported", rule 1 would want
+  `waiting` and a blank.
+- Should a lead that comes undone a second time get a second alert? The ticket says once for each
+  contest and candidate, so the first alert stays and nothing new appears.
+
 ## Rules that must always hold
 1. An area that hasn't reported is never shown as zero votes.
 2. Every regional total equals the sum of its current reports.
@@ -14,10 +21,19 @@
 9. A run that stops for a lost file changes nothing: once the file is back, the tables are as if that
    run had never happened.
 10. A changed bit in baseline.bin raises `baseline_lost`, and never hides or invents a fall.
+11. No lead is shown as safe if the votes out could tie or overturn it, and an unknown is never counted
+    as zero.
+12. No partial report is shown as final or compared with last time.
+13. While the baseline is intact, no contest's safe or final lead comes undone without an alert.
 
 ## Other rules that a user would notice
-- An area has reported from its first report on, even one of all zeros. So progress counts areas and
-  not ballots, and an early figure is compared with last time's final one.
+- A blank `left`, as in `AREA|mayor|n1|`, refuses the file. It's never read as 0 or as left out.
+- An estimate of 0 is known. So a place can be 100.00 counted, and `safe`, before it's `final`.
+- `reopened` comes after its report's `count_fell` alerts. A partial report that follows a withdrawal
+  doesn't raise it, and nor does overwriting the final report's own file, which is a `file_changed`.
+- `lead_undone` compares one run's tables with the next's, so a lead that comes and goes between two
+  runs raises nothing. A change to the estimates or the geography can raise it, as can a contest that
+  leaves the feed. It stays even if the lead comes back.
 - An area is matched with the last election by its id, so one whose boundary moved needs a new id.
 - Moving an area to another region in the geography raises no alert.
 - A candidate who isn't in an area's report has zero votes there, even one who was declared later.
@@ -32,13 +48,14 @@
 - A file is lost if the last tables applied its number and this run can't, for any reason. That
   includes one that has become a link, and one that's refused only because the geography or an earlier
   file has changed. A damaged or missing file that was never applied holds nothing up.
-- The alert for a correction or a withdrawal stays as long as the feed tells of that fall. One about a
-  refused, missing or ignored file goes once that's put right.
-- `unexplained_fall`, `file_changed` and `baseline_lost` are lasting alerts, which stay until `tables`
-  is removed. They're kept in the baseline, so they go with a lost baseline, and the new
-  `baseline_lost` says so. A baseline from a build that wrote no checksum counts as lost.
-- An `unexplained_fall` or a `baseline_lost` names no file. A `file_changed` keeps the name that the
-  file had when its change was first seen, and stays even if the old bytes come back.
+- The alert for a correction or a withdrawal stays as long as the feed tells of it, as does a
+  `reopened`. One about a refused, missing or ignored file goes once that's put right.
+- `unexplained_fall`, `file_changed`, `lead_undone` and `baseline_lost` are lasting alerts, which stay
+  until `tables` is removed. They're kept in the baseline, so they go with a lost baseline, and the new
+  `baseline_lost` says so. A baseline from a build that wrote no checksum counts as lost. One from a
+  build that had a checksum but no `outlook` is read, as of tables that showed no safe or final lead.
+- An `unexplained_fall`, a `lead_undone` or a `baseline_lost` names no file. A `file_changed` keeps the
+  name that the file had when its change was first seen, and stays even if the old bytes come back.
 - A fall between runs is explained only by an alert that's new, that's from the file of the report
   that the tables showed or a later one, and whose `before` is at least the count that they showed. If
   it's a withdrawal, those alerts also have to add up to the area's whole total.
@@ -48,13 +65,14 @@
 - A count has at most ten digits. A contest's id and a level are 1 to 100 of a-z, 0-9, - and _, since
   they name files.
 - Percentages have two places. Shares round half up, and progress rounds down. A change in points is
-  the difference of the two rounded shares, and is blank if either side has no votes.
+  the difference of the two rounded shares.
 - A party's candidates are added together, and so are its rows for one area in the last election.
   Independents share the blank party in change.csv, and one who leads has no change on the map.
 - A party that's standing has no change in points if `--previous` has the contest, but no row for that
   party in it. Any row counts, even one that's left out for its area.
-- Last election's rows are left out, with a warning, if their id isn't an area today or the feed hasn't
-  declared their contest there. A file with no rows at all is refused.
+- Rows of `--previous` and `--expected` are left out, with a warning, if their id isn't an area today or
+  the feed hasn't declared their contest there. A file with no rows at all is refused. So is an
+  `--expected` with a repeated row, even one that agrees with the first or would be left out.
 - A name or an id that a spreadsheet would run as a formula, such as `-n2`, gets a ' in front. A row
   with a minus sign may have every cell in quotes.
 - `--out` can't be in the feed's folder. Its `tables` folder isn't replaced if an input is in it, or
