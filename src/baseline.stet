@@ -82,8 +82,8 @@ pub fn Baseline.of(night: Night) -> Baseline {
 
 spec fn has_count(contest: Contest, area: Text, candidate: Text, count: Int) -> Bool {
   contest.candidates.has(candidate)
-    and contest.reports.get(area) is some(figures)
-    and count == (figures.get(candidate) else 0)
+    and contest.reports.get(area) is some(report)
+    and count == (report.figures.get(candidate) else 0)
 }
 
 fn counts_of(id: Str, contest: Contest, sources: Sources) -> ContestCounts {
@@ -93,9 +93,9 @@ fn counts_of(id: Str, contest: Contest, sources: Sources) -> ContestCounts {
   }
 
   candidates = contest.candidates.keys()
-  areas = contest.reports.map((area, figures) => AreaCounts {
+  areas = contest.reports.map((area, report) => AreaCounts {
     id: area,
-    counts: candidates.map(candidate => figures.get(candidate) else 0),
+    counts: candidates.map(candidate => report.figures.get(candidate) else 0),
     source: sources[id][area],
   })
 
@@ -300,10 +300,10 @@ fn falls_in(contest: ContestCounts, area: AreaCounts, election: Election) -> Lis
 
   claim every raised in result { contest.is_true(area, raised, election) }
 
-  report = election.contests.get(contest.id)?.reports.get(area.id)
+  current = election.contests.get(contest.id)?.reports.get(area.id)
   var falls = List<Alert>()
   for at, candidate in contest.candidates {
-    after: Int? = if report is some(figures) { figures.get(candidate) else 0 } else { none }
+    after: Int? = if current is some(report) { report.figures.get(candidate) else 0 } else { none }
     if (after else 0) < area.counts[at] {
       falls.push(Alert {
         file: "",

@@ -1,3 +1,5 @@
+import ./votes { Report }
+
 fn candidates() -> Map<Text, Candidate> {
   Map.of_pairs([
     ("ng", Candidate { name: "Ng", party: "Green" }),
@@ -8,15 +10,15 @@ fn candidates() -> Map<Text, Candidate> {
 
 fn compared(areas: [Text]) -> Comparison? {
   current: Reports = Map.of_pairs([
-    ("both", Map.of_pairs([("ng", 40), ("li", 20), ("roy", 40)])),
-    ("new", Map.of_pairs([("roy", 5000)])),
-    ("empty", Map.of_pairs([("ng", 0)])),
+    ("both", Report { figures: Map.of_pairs([("ng", 40), ("li", 20), ("roy", 40)]) }),
+    ("new", Report { figures: Map.of_pairs([("roy", 5000)]) }),
+    ("empty", Report { figures: Map.of_pairs([("ng", 0)]) }),
   ])
 
   previous: Reports = Map.of_pairs([
-    ("both", Map.of_pairs([("Green", 100), ("Gone", 100)])),
-    ("waiting", Map.of_pairs([("Green", 7000)])),
-    ("empty", Map.of_pairs([("Green", 3)])),
+    ("both", Report { figures: Map.of_pairs([("Green", 100), ("Gone", 100)]) }),
+    ("waiting", Report { figures: Map.of_pairs([("Green", 7000)]) }),
+    ("empty", Report { figures: Map.of_pairs([("Green", 3)]) }),
   ])
 
   compare(current, previous, areas)

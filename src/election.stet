@@ -3,7 +3,7 @@ import ./alert { Alert }
 import ./feed { Candidate, Entry, Refusal }
 import ./geography { Geography, Position }
 import ./slug { Slug }
-import ./votes { Figures, Reports }
+import ./votes { Figures, Report, Reports }
 
 pub data Contest {
   id: Slug,
@@ -17,17 +17,17 @@ pub type Election { pub readonly contests: Map<Text, Contest> }
 
 pub fn Election.new() -> Election { Election { contests: Map() } }
 
-pub spec fn Election.report(self, contest: Text, area: Text) -> Figures? {
+pub spec fn Election.report(self, contest: Text, area: Text) -> Report? {
   try (try @contests.get(contest)).reports.get(area)
 }
 
 // What an area's report should be after these entries: the last one that names it decides.
-spec fn latest(entries: [Entry], contest: Text, area: Text, before: Figures?) -> Figures? {
+spec fn latest(entries: [Entry], contest: Text, area: Text, before: Report?) -> Report? {
   claim if not is_named(entries, contest, area) { identical(result, before) }
 
   last = entries.last() else return before
   if last.contest == contest {
-    if last.change is :report(named, figures) and named == area { return figures }
+    if last.change is :report(named, report) and named == area { return report }
     if last.change is :withdraw(named) and named == area { return none }
   }
 
@@ -46,8 +46,8 @@ pub spec fn Election.follows_from(self, before: Election, entries: [Entry]) -> B
 }
 
 pub spec fn Election.count(self, contest: Text, area: Text, candidate: Text) -> Int {
-  figures = @report(contest, area) else return 0
-  figures.get(candidate) else 0
+  report = @report(contest, area) else return 0
+  report.figures.get(candidate) else 0
 }
 
 spec fn warns(alerts: [Alert], contest: Text, area: Text, candidate: Text) -> Bool {
@@ -71,7 +71,7 @@ pub spec fn warns_of_every_fall(alerts: [Alert], before: Election, after: Electi
 pub spec fn is_true(raised: Alert, before: Election, after: Election) -> Bool {
   earlier = before.report(raised.contest, raised.area)
   later = after.report(raised.contest, raised.area) else return tells_of_withdrawal(raised, earlier)
-  earlier is some(figures) and tells_of_fall(raised, figures, later)
+  earlier is some(report) and tells_of_fall(raised, report.figures, later.figures)
 }
 
 spec fn tells_of_fall(raised: Alert, earlier: Figures, later: Figures) -> Bool {
@@ -83,10 +83,12 @@ spec fn tells_of_fall(raised: Alert, earlier: Figures, later: Figures) -> Bool {
     and after < before
 }
 
-spec fn tells_of_withdrawal(raised: Alert, earlier: Figures?) -> Bool {
+spec fn tells_of_withdrawal(raised: Alert, earlier: Report?) -> Bool {
   if raised.after is not none or raised.candidate != "" { return false }
-  figures = earlier else return raised.kind is :nothing_to_withdraw and raised.before is none
-  raised.kind is :withdrawn and raised.before is some(total) and total == figures.values().sum()
+  report = earlier else return raised.kind is :nothing_to_withdraw and raised.before is none
+  raised.kind is :withdrawn
+    and raised.before is some(total)
+    and total == report.figures.values().sum()
 }
 
 spec fn names(entry: Entry, contest: Text, area: Text) -> Bool {
@@ -125,8 +127,8 @@ spec fn Election.allows(self, geography: Geography, earlier: [Entry], entry: Ent
     if is_named(earlier, entry.contest, id) { return false }
   }
 
-  :report(_, figures) = entry.change else return true
-  every id, _ in figures {
+  :report(_, report) = entry.change else return true
+  every id, _ in report.figures {
     (@contests.get(entry.contest) is some(known) and known.candidates.has(id))
       or declares(earlier, entry.contest, id)
   }
@@ -213,8 +215,8 @@ fn Election.check(self, geography: Geography, entries: [Entry]) {
       areas.add((entry.contest, area))
     }
 
-    if entry.change is :report(_, figures) {
-      for id, _ in figures {
+    if entry.change is :report(_, report) {
+      for id, _ in report.figures {
         if not @has_candidate(entry.contest, id) and not candidates.has((entry.contest, id)) {
           fail refusal(entry, "no CANDIDATE line has declared {id}")
         }
@@ -266,11 +268,11 @@ fn Election.apply_entry(edit self, geography: Geography, file: Str, entry: Entry
   match entry.change {
     :contest(name, _) => contest.name = name
     :candidate(id, candidate) => contest.candidates[id] = candidate
-    :report(area, figures) => if contest.reports.put(area, figures) is some(before) {
-      alerts = falls(file, entry.contest, area, before, figures)
+    :report(area, report) => if contest.reports.put(area, report) is some(before) {
+      alerts = falls(file, entry.contest, area, before.figures, report.figures)
     }
     :withdraw(area) => {
-      before = contest.reports.swap_remove(area).map(figures => figures.values().sum())
+      before = contest.reports.swap_remove(area).map(report => report.total())
       kind: alert.Kind = if before is none { :nothing_to_withdraw } else { :withdrawn }
       alerts.push(Alert { file, kind, contest: entry.contest, area, before })
     }

@@ -20,7 +20,15 @@ test "a correction replaces an area's figures, and raises an alert for each coun
   expect election.receive("AREA|mayor|n1; VOTE|ng|10; VOTE|roy|6").is_empty()
   expect election.receive("AREA|mayor|n1; VOTE|ng|9; VOTE|roy|60") == [fell("ng", 10, 9)]
   expect election.receive("AREA|mayor|n1; VOTE|ng|8") == [fell("ng", 9, 8), fell("roy", 60, 0)]
-  expect election.contests["mayor"].reports["n1"] == Map.of_pairs([("ng", 8)])
+  expect election.contests["mayor"].reports["n1"].figures == Map.of_pairs([("ng", 8)])
+}
+
+test "a correction replaces the ballots left, whose falling raises no alert" {
+  var election = started()
+  for field, left in Map<Text, Int?>.of_pairs([("|90", 90), ("|0", 0), ("", none)]) {
+    expect election.receive("AREA|mayor|n2{field}; VOTE|ng|1").is_empty()
+    expect election.contests["mayor"].reports["n2"].left == left
+  }
 }
 
 test "a withdrawn area hasn't reported, until it reports again" {

@@ -1,6 +1,6 @@
 // Reads one numbered file of the feed, and verifies its trailer. README.md describes the lines.
 import ./slug { Slug, is_slug }
-import ./votes { Count, Figures, parse_count }
+import ./votes { Count, Report, parse_count }
 
 part feed_rules, proofs/feed
 
@@ -9,7 +9,7 @@ pub data Candidate { name: Text, party: Text }  // The party is empty for an ind
 pub type Change =
   | contest(name: Text, region: Text)
   | candidate(id: Text, Candidate)
-  | report(area: Text, Figures)
+  | report(area: Text, Report)
   | withdraw(area: Text)
 
 // One thing that a file says about a contest. A report is an AREA line with its VOTE lines.
@@ -30,9 +30,10 @@ data Trailer { lines: Int, votes: Int }
 pub fn parse(file_number: Int, contents: [u8]) -> List<Entry> {
   claim succeeds == (contents.utf8() is some(text) and is_sound(file_number, filled_lines(text)))
 
-  // The votes that we go on to use add up to the trailer's, so none was lost or doubled on the way.
+  // The counts that we go on to use add up to the trailer's, so none was lost or doubled on the
+  // way.
   claim if succeeds and contents.utf8() is some(text) {
-    agrees_with_trailer(filled_lines(text), result.sum(entry => votes_in(entry)))
+    agrees_with_trailer(filled_lines(text), result.sum(entry => ballots_in(entry)))
   }
 
   text = contents.utf8() else fail Refusal { line: none, reason: "it isn't UTF-8" }
@@ -85,28 +86,35 @@ fn parse_trailer(line: Line) -> Trailer {
 
 fn trailer_mismatch(trailer: Trailer, lines: Int, entries: [Entry]) -> Text? {
   claim (result is none)
-    == (trailer.lines == lines and trailer.votes == entries.sum(entry => votes_in(entry)))
+    == (trailer.lines == lines and trailer.votes == entries.sum(entry => ballots_in(entry)))
 
-  votes = entries.sum(entry => entry.votes())
+  ballots = entries.sum(entry => entry.ballots())
   if trailer.lines != lines {
     "the trailer counts {trailer.lines} lines, but there are {lines}"
-  } else if trailer.votes != votes {
-    "the trailer counts {trailer.votes} votes, but there are {votes}"
+  } else if trailer.votes != ballots {
+    left = entries.sum(entry => entry.left())
+    note = if left > 0 { ", including {left} left to count" } else { "" }
+    "the trailer counts {trailer.votes} votes, but there are {ballots}{note}"
   } else {
     none
   }
 }
 
-fn Entry.votes(self) -> Int {
-  claim result == votes_in(self)
+// What the entry adds to the trailer's sum.
+fn Entry.ballots(self) -> Int {
+  claim result == ballots_in(self)
 
-  if @change is :report(_, figures) { figures.values().sum() } else { 0 }
+  if @change is :report(_, report) { report.total() + @left() } else { 0 }
+}
+
+fn Entry.left(self) -> Int {
+  if @change is :report(_, report) { report.left else 0 } else { 0 }
 }
 
 fn parse_body(lines: [Line]) -> List<Entry> {
   claim succeeds == is_well_formed(lines)
   claim if succeeds {
-    result.sum(entry => votes_in(entry)) == lines.sum(line => line.count())
+    result.sum(entry => ballots_in(entry)) == lines.sum(line => line.count())
   }
 
   var entries = List<Entry>()
@@ -115,18 +123,15 @@ fn parse_body(lines: [Line]) -> List<Entry> {
     invariant are_read_from(entries, lines[..at])
 
     match line.fields() {
-      ["VOTE", candidate, digits] => {
-        count = parse_count(digits)
-          else fail line.refusal("expected a count of up to ten digits, but got \"{digits}\"")
-        add_vote(edit entries, line, candidate, count)
-      }
+      ["VOTE", candidate, digits] =>
+        add_vote(edit entries, line, candidate, read_count(line, digits))
       else => entries.push(parse_entry(line))
     }
   }
 
   // Taking such a report would show zero votes for an area that has given no figures.
   for entry in entries {
-    if entry.change is :report(area, figures) and figures.is_empty() {
+    if entry.change is :report(area, report) and report.figures.is_empty() {
       fail Refusal { line: entry.line, reason: "{area} has no VOTE lines" }
     }
   }
@@ -134,12 +139,17 @@ fn parse_body(lines: [Line]) -> List<Entry> {
   entries
 }
 
+fn read_count(line: Line, digits: Str) -> Count {
+  parse_count(digits)
+    else fail line.refusal("expected a count of up to ten digits, but got \"{digits}\"")
+}
+
 fn add_vote(edit entries: List<Entry>, line: Line, candidate: Str, count: Count) {
   misplaced = line.refusal("a VOTE line has to follow its AREA line")
   edit entry = entries.last() else fail misplaced
-  if edit entry.change is :report(area, figures) {
-    if figures.has(candidate) { fail line.refusal("{area} has two counts for {candidate}") }
-    figures[candidate] = count
+  if edit entry.change is :report(area, report) {
+    if report.figures.has(candidate) { fail line.refusal("{area} has two counts for {candidate}") }
+    report.figures[candidate] = count
   } else {
     fail misplaced
   }
@@ -147,11 +157,13 @@ fn add_vote(edit entries: List<Entry>, line: Line, candidate: Str, count: Count)
 
 fn parse_entry(line: Line) -> Entry {
   claim succeeds == line.begins_an_entry()
-  claim if succeeds {
-    (result.change is :report(_, _)) == line.has_layout("AREA", 3)
-  }
+  claim if succeeds { (result.change is :report(_, _)) == line.is_area() }
 
-  claim if succeeds and result.change is :report(_, figures) { figures.size == 0 }
+  claim if succeeds and result.change is :report(_, report) {
+    report.figures.size == 0
+      and (report.left is none) == line.has_layout("AREA", 3)
+      and (report.left else 0) == line.count()
+  }
 
   fields = line.fields()
   change: Change = match fields {
@@ -159,7 +171,8 @@ fn parse_entry(line: Line) -> Entry {
     ["CANDIDATE", _, id, name, party] if id != "" and name != "" => {
       :candidate(id, Candidate { name, party })
     }
-    ["AREA", _, area] => :report(area, Map())
+    ["AREA", _, area] => :report(area, Report {})
+    ["AREA", _, area, left] => :report(area, Report { left: read_count(line, left) })
     ["WITHDRAW", _, area] => :withdraw(area)
     else => fail line.refusal(expected_layout(fields[0]))
   }
@@ -175,7 +188,7 @@ fn parse_entry(line: Line) -> Entry {
 table expected_layout(kind: Str) -> Str {
   "CONTEST"   => "expected CONTEST|id|name|region"
   "CANDIDATE" => "expected CANDIDATE|contest|id|name|party"
-  "AREA"      => "expected AREA|contest|area"
+  "AREA"      => "expected AREA|contest|area or AREA|contest|area|left"
   "VOTE"      => "expected VOTE|candidate|count"
   "WITHDRAW"  => "expected WITHDRAW|contest|area"
   else        => "expected a CONTEST, CANDIDATE, AREA, VOTE or WITHDRAW line"

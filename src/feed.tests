@@ -31,7 +31,7 @@ test "each kind of line is read" {
     Entry {
       line: 5,
       contest: "mayor",
-      change: :report("n1", Map.of_pairs([("ng", 120), ("roy", 85)])),
+      change: :report("n1", Report { figures: Map.of_pairs([("ng", 120), ("roy", 85)]) }),
     },
     Entry { line: 8, contest: "mayor", change: :withdraw("n2") },
   ]
@@ -74,6 +74,29 @@ test "a refusal says where and why" {
   expect refusal_of(sample.replace(damage.from, damage.to)) == damage.message
 }
 
+fn with_left(left: Str, sum: Int) -> Text {
+  sample.replace("|n1", "|n1|{left}").replace("|205", "|{sum}")
+}
+
+test "the ballots left are read, and are part of the trailer's sum" {
+  left = each(0, 40, 9_999_999_999)
+  expect parse(7, with_left(" {left} ", 205 + left))[3].change is :report("n1", report)
+    and report.left == left
+    and report.total() == 205
+}
+
+expect refusal_of(with_left("40", 205))
+  == "line 9: the trailer counts 205 votes, but there are 245, including 40 left to count"
+
+expect refusal_of(with_left("4|0", 209))
+  == "line 5: expected AREA|contest|area or AREA|contest|area|left"
+
+test "the ballots left have to be a count" {
+  left = each("", "-1", "+1", "n/a", "10000000000")
+  expect refusal_of(with_left(left, 205))
+    == "line 5: expected a count of up to ten digits, but got \"{left}\""
+}
+
 expect refusal_of([0xff]) == "it isn't UTF-8"
 expect refusal_of("") == "it's empty or cut short"
 
@@ -81,5 +104,5 @@ test "a damaged byte never changes the sum of the votes" (position: u16, byte: u
   var damaged = copy sample.bytes
   damaged[Int(position) % sample.size] = byte
   entries = parse(7, damaged) catch _ { return }
-  expect entries.sum(entry => entry.votes()) == 205
+  expect entries.sum(entry => entry.ballots()) == 205
 }

@@ -19,9 +19,9 @@ spec fn agrees_with_trailer(lines: [Line], votes: Int) -> Bool {
     and vote_count == votes
 }
 
-spec fn votes_in(entry: Entry) -> Int {
-  :report(_, figures) = entry.change else return 0
-  figures.values().sum()
+spec fn ballots_in(entry: Entry) -> Int {
+  :report(_, report) = entry.change else return 0
+  report.figures.values().sum() + (report.left else 0)
 }
 
 spec fn is_well_formed(body: [Line]) -> Bool {
@@ -30,16 +30,20 @@ spec fn is_well_formed(body: [Line]) -> Bool {
 
 spec fn Line.may_follow(self, earlier: [Line]) -> Bool {
   if not @has_layout("VOTE", 3) { return @begins_an_entry() }
-  @field(2).parse_digits(10) is some(count)
-    and count < 10_000_000_000
-    and report_is_open(earlier)
-    and not is_counted(earlier, @field(1))
+  is_count(@field(2)) and report_is_open(earlier) and not is_counted(earlier, @field(1))
 }
+
+spec fn is_count(field: [u8]) -> Bool {
+  field.parse_digits(10) is some(count) and count < 10_000_000_000
+}
+
+spec fn Line.is_area(self) -> Bool { @has_layout("AREA", 3) or @has_layout("AREA", 4) }
 
 spec fn Line.begins_an_entry(self) -> Bool {
   is_complete = (@has_layout("CONTEST", 4) and @field(2).size > 0)
     or (@has_layout("CANDIDATE", 5) and @field(2).size > 0 and @field(3).size > 0)
     or @has_layout("AREA", 3)
+    or (@has_layout("AREA", 4) and is_count(@field(3)))
     or @has_layout("WITHDRAW", 3)
   is_complete
     and 1 <= @field(1).size <= 100
@@ -49,8 +53,7 @@ spec fn Line.begins_an_entry(self) -> Bool {
 // The lines end with an AREA line and any number of VOTE lines.
 spec fn report_is_open(lines: [Line]) -> Bool {
   last = lines.last() else return false
-  last.has_layout("AREA", 3)
-    or (last.has_layout("VOTE", 3) and report_is_open(lines[..lines.size - 1]))
+  last.is_area() or (last.has_layout("VOTE", 3) and report_is_open(lines[..lines.size - 1]))
 }
 
 // One of the VOTE lines at the end is for this candidate.
@@ -63,11 +66,12 @@ spec fn is_counted(lines: [Line], candidate: [u8]) -> Bool {
 // An AREA line has no VOTE line just after it.
 spec fn has_bare_area(lines: [Line]) -> Bool {
   any at, line in lines {
-    line.has_layout("AREA", 3) and not (at + 1 < lines.size and lines[at + 1].has_layout("VOTE", 3))
+    line.is_area() and not (at + 1 < lines.size and lines[at + 1].has_layout("VOTE", 3))
   }
 }
 
 spec fn Line.count(self) -> Int {
+  if @has_layout("AREA", 4) { return @field(3).parse_digits(10) else 0 }
   if @has_layout("VOTE", 3) { @field(2).parse_digits(10) else 0 } else { 0 }
 }
 

@@ -2,7 +2,7 @@
 import csv
 import ./election { Election }
 import ./geography { Geography }
-import ./votes { Count, Reports }
+import ./votes { Count, Report, Reports }
 
 pub data Previous { contests: Map<Text, Results> = Map() }
 
@@ -11,7 +11,7 @@ pub type Results { pub readonly reports: Reports, parties: Set<Text> }
   claim every party: Text { @parties.has(party) == has_row(@reports, party) }
 
 pub spec fn has_row(reports: Reports, party: Text) -> Bool {
-  any _, figures in reports { figures.has(party) }
+  any _, report in reports { report.figures.has(party) }
 }
 
 pub fn Results.new() -> Results { Results { reports: Map(), parties: Set() } }
@@ -39,7 +39,7 @@ pub Problem is Shown {
 
 fn Results.add(edit self, row: Row) {
   @parties.add(row.party)
-  edit count = @reports.get_or_insert(row.area, Map()).get_or_insert(row.party, 0)
+  edit count = @reports.get_or_insert(row.area, Report {}).figures.get_or_insert(row.party, 0)
   count = Count.of(count + row.votes) else fail Problem.too_many_votes(row.area)
 }
 

@@ -4,8 +4,8 @@ const header = "contest,area,party,votes\n"
 
 test "a party's rows in an area are added together" {
   last = parse(header + "mayor,n1,Green,10\nmayor, n1 ,,3\nmayor,n1,,4\njudge,n1,Green,1\n")
-  expect last.contests["mayor"].reports["n1"] == Map.of_pairs([("Green", 10), ("", 7)])
-  expect last.contests["judge"].reports["n1"] == Map.of_pairs([("Green", 1)])
+  expect last.contests["mayor"].reports["n1"].figures == Map.of_pairs([("Green", 10), ("", 7)])
+  expect last.contests["judge"].reports["n1"].figures == Map.of_pairs([("Green", 1)])
 }
 
 test "a count that's blank or out of range is refused" {

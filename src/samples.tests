@@ -22,8 +22,9 @@ pub const ballot = """
 pub fn feed_file(number: Int, body: Str) -> Text {
   text = body.replace("; ", "\n")
   lines = text.lines()
-  votes = lines.filter(line => line.starts_with("VOTE|")).sum(line => {
-    line.cut_last('|').1?.to_int() else panic("a VOTE line ends with a number")
+  votes = lines.sum(line => match line.split('|').list() {
+    ["VOTE", _, count] | ["AREA", _, _, count] => count.to_int() else panic("expected a number")
+    else => 0
   })
 
   "FILE|{number}\n{text}\nEND|{lines.size}|{votes}\n"

@@ -8,13 +8,13 @@ pub data Tally { areas_reported: Int, total: Int, votes: Map<Text, Int> }
 pub fn Tally.votes_for(self, name: Str) -> Int { @votes.get(name) else 0 }
 
 spec fn reported_for(reports: Reports, area: Text, name: Text) -> Int {
-  figures = reports.get(area) else return 0
-  figures.get(name) else 0
+  report = reports.get(area) else return 0
+  report.figures.get(name) else 0
 }
 
 spec fn reported_total(reports: Reports, area: Text) -> Int {
-  figures = reports.get(area) else return 0
-  figures.values().sum()
+  report = reports.get(area) else return 0
+  report.figures.values().sum()
 }
 
 pub spec fn votes_over(reports: Reports, areas: [Text], name: Text) -> Int {
@@ -26,7 +26,9 @@ pub spec fn total_over(reports: Reports, areas: [Text]) -> Int {
 }
 
 pub spec fn is_on_a_report(reports: Reports, areas: [Text], name: Text) -> Bool {
-  any area in areas { reports.get(area) is some(figures) and figures.has(name) }
+  any area in areas {
+    reports.get(area) is some(report) and report.figures.has(name)
+  }
 }
 
 pub spec fn Tally.is_sum_of(self, reports: Reports, areas: [Text]) -> Bool {
@@ -47,10 +49,10 @@ pub fn add_up(reports: Reports, areas: [Text]) -> Tally? {
   for at, area in areas {
     invariant tally.is_sum_of(reports, areas[..at])
 
-    figures = reports.get(area) else continue
+    report = reports.get(area) else continue
     tally.areas_reported += 1
-    tally.total += figures.values().sum()
-    add_figures(edit tally.votes, figures)
+    tally.total += report.total()
+    add_figures(edit tally.votes, report.figures)
   }
 
   if tally.areas_reported == 0 { none } else { tally }

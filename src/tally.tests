@@ -1,8 +1,10 @@
+import ./votes { Report }
+
 fn reports() -> Reports {
   Map.of_pairs([
-    ("a", Map.of_pairs([("ng", 10), ("roy", 5)])),
-    ("b", Map.of_pairs([("roy", 5), ("li", 2)])),
-    ("empty", Map.of_pairs([("ng", 0)])),
+    ("a", Report { figures: Map.of_pairs([("ng", 10), ("roy", 5)]) }),
+    ("b", Report { figures: Map.of_pairs([("roy", 5), ("li", 2)]) }),
+    ("empty", Report { figures: Map.of_pairs([("ng", 0)]) }),
   ])
 }
 

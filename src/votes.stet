@@ -10,5 +10,10 @@ pub fn parse_count(digits: Str) -> Count? { Count.of(try digits.parse_digits(10)
 expect parse_count("0") == 0 and parse_count("9999999999") == 9_999_999_999
 expect parse_count(each("", "-", "-1", "+1", "1,000", "1.0", "10000000000")) is none
 
-// One contest's figures, by area. An area that hasn't reported has no entry.
-pub type Reports = Map<Text, Figures>
+// `left` is the number of ballots still uncounted in the area, if the report gives one.
+pub data Report { figures: Figures = Map(), left: Count? = none }
+
+pub fn Report.total(self) -> Int { @figures.values().sum() }
+
+// One contest's reports, by area. An area that hasn't reported has no entry.
+pub type Reports = Map<Text, Report>
