@@ -1,8 +1,8 @@
-// Compares the two elections like for like: only over areas that have reported in both.
+// Compares the two elections like for like: only over areas that are final, with votes in both.
 import ./feed { Candidate }
 import ./percent { Percent, share }
-import ./tally { Tally, add_up }
-import ./votes { Reports }
+import ./tally { Tally, add_up, reported_total }
+import ./votes { Reports, is_final_in }
 
 // `now` is by candidate, and `before` is by party.
 pub data Comparison { areas: List<Text>, now: Tally, before: Tally }
@@ -11,18 +11,31 @@ pub spec fn Comparison.is_between(self, current: Reports, previous: Reports) -> 
   @areas.size > 0 and @now.is_sum_of(current, @areas) and @before.is_sum_of(previous, @areas)
 }
 
-// Returns none if no area has reported in both.
+pub spec fn is_comparable(current: Reports, previous: Reports, area: Text) -> Bool {
+  is_final_in(current, area)
+    and is_final_in(previous, area)
+    and reported_total(current, area) > 0
+    and reported_total(previous, area) > 0
+}
+
+fn has_final_votes(reports: Reports, area: Str) -> Bool {
+  reports.get(area) is some(report) and report.is_final() and report.total() > 0
+}
+
+// Returns none if no area can be compared.
 pub fn compare(current: Reports, previous: Reports, areas: [Text]) -> Comparison? {
-  claim (result is none) == every area in areas { not (current.has(area) and previous.has(area)) }
+  claim (result is none) == every area in areas { not is_comparable(current, previous, area) }
   claim if result is some(both) {
-    both.areas == areas.filter(area => current.has(area) and previous.has(area))
+    both.areas == areas.filter(area => is_comparable(current, previous, area))
       and both.is_between(current, previous)
   }
 
-  // Neither side is short of an area that the other has.
-  claim if result is some(both) { both.now.areas_reported == both.before.areas_reported }
+  // Neither side is short of an area that the other has, or of any of an area's ballots.
+  claim if result is some(both) {
+    both.now.areas_final == both.before.areas_final and both.now.areas_partial == 0
+  }
 
-  common = areas.filter(area => current.has(area) and previous.has(area))
+  common = areas.filter(area => has_final_votes(previous, area) and has_final_votes(current, area))
   now = try add_up(current, common)
   before = try add_up(previous, common)
   Comparison { areas: common, now, before }

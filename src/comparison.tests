@@ -13,12 +13,18 @@ fn compared(areas: [Text]) -> Comparison? {
     ("both", Report { figures: Map.of_pairs([("ng", 40), ("li", 20), ("roy", 40)]) }),
     ("new", Report { figures: Map.of_pairs([("roy", 5000)]) }),
     ("empty", Report { figures: Map.of_pairs([("ng", 0)]) }),
+    ("nobody voted", Report { figures: Map.of_pairs([("ng", 0)]), left: 0 }),
+    ("counting", Report { figures: Map.of_pairs([("ng", 9)]), left: 1 }),
+    ("empty last time", Report { figures: Map.of_pairs([("ng", 9)]) }),
   ])
 
   previous: Reports = Map.of_pairs([
     ("both", Report { figures: Map.of_pairs([("Green", 100), ("Gone", 100)]) }),
     ("waiting", Report { figures: Map.of_pairs([("Green", 7000)]) }),
     ("empty", Report { figures: Map.of_pairs([("Green", 3)]) }),
+    ("nobody voted", Report { figures: Map.of_pairs([("Green", 3)]) }),
+    ("counting", Report { figures: Map.of_pairs([("Green", 3)]) }),
+    ("empty last time", Report { figures: Map.of_pairs([("Green", 0)]) }),
   ])
 
   compare(current, previous, areas)
@@ -35,7 +41,7 @@ test "an area that's only in one election counts on neither side" {
   expect compared(["waiting", "new"]) is none
 }
 
-test "there's no change in share if a side has no votes" {
-  both = compared(["empty"]) else panic("it's in both")
-  expect both.for_party("Green", candidates()).points() is none
+test "an area that's partial, or has no votes in either election, counts on neither side" {
+  area = each("counting", "empty", "nobody voted", "empty last time")
+  expect compared([area]) is none and compared([area, "both"]) == compared(["both"])
 }

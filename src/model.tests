@@ -40,21 +40,32 @@ fn Model.runners(self, contest: Str) -> List<Runner> {
   last_of_each(declared, runner => runner.id)
 }
 
-fn Model.current(self, contest: Str, wanted: Str) -> List<Vote>? {
+data Return { votes: List<Vote>, left: Int? }
+
+fn Return.is_partial(self) -> Bool {
+  (@left else 0) > 0 or (@left is none and @votes.all(vote => vote.count == 0))
+}
+
+fn Model.latest(self, contest: Str, wanted: Str) -> Return? {
   for message in @heard.filter(each => each.contest == contest).reversed() {
-    if message.content is :report(area, votes) and area == wanted { return votes }
+    if message.content is :report(area, votes, left) and area == wanted {
+      return Return { votes, left }
+    }
+
     if message.content == :withdraw(wanted) { return none }
   }
 
   none
 }
 
+fn Model.current(self, contest: Str, area: Str) -> List<Vote>? { @latest(contest, area)?.votes }
+
 fn total(votes: [Vote]) -> Int { votes.sum(vote => vote.count) }
 
 fn votes_for(votes: [Vote], id: Str) -> Int { total(votes.filter(vote => vote.candidate == id)) }
 
 fn Message.area(self) -> Text? {
-  if @content is :report(area, _) | :withdraw(area) { area } else { none }
+  if @content is :report(area, _, _) | :withdraw(area) { area } else { none }
 }
 
 fn Model.allows(self, message: Message) -> Bool {
@@ -65,7 +76,7 @@ fn Model.allows(self, message: Message) -> Bool {
 
   areas = areas_under(@night.spots, held?.region else return false)
   if message.area() is some(area) and not areas.has(area) { return false }
-  :report(_, votes) = message.content else return true
+  :report(_, votes, _) = message.content else return true
   votes.all(vote => @runners(message.contest).any(runner => runner.id == vote.candidate))
 }
 
@@ -73,7 +84,7 @@ fn Model.alerts_for(self, file: Str, message: Message) -> List<Text> {
   area = message.area() else return []
   about = "{message.contest},{area}"
   match (@current(message.contest, area), message.content) {
-    (some(before), :report(_, after)) => {
+    (some(before), :report(_, after, _)) => {
       before.filter(vote => votes_for(after, vote.candidate) < vote.count).map(vote => {
         "{file},count_fell,{about},{vote.candidate},{vote.count},{votes_for(after, vote.candidate)}"
       })
@@ -131,7 +142,8 @@ data View {
   spot: Spot,
   runners: List<Runner>,
   areas: Int,
-  reported: Int,
+  reported: Int,  // including those that are partial
+  partial: Int,
   compared: Int,
   votes: List<Vote>,
   now: List<Vote>,
@@ -144,13 +156,20 @@ fn Model.views(self, race: Race) -> List<View> {
   under(@night.spots, race.region).map(spot => {
     areas = areas_under(@night.spots, spot.id)
     reported = areas.filter(area => @current(race.id, area) is not none)
-    common = reported.filter(area => past.any(row => row.area == area))
+    partial = areas.filter(area => @latest(race.id, area)?.is_partial() else false)
+    common = reported.filter(area => {
+      not partial.has(area)
+        and total(@current(race.id, area) else []) > 0
+        and past.any(row => row.area == area and row.votes > 0)
+    })
+
     View {
       race,
       spot,
       runners: @runners(race.id),
       areas: areas.size,
       reported: reported.size,
+      partial: partial.size,
       compared: common.size,
       votes: reported.flat_map(area => @current(race.id, area) else []),
       now: common.flat_map(area => @current(race.id, area) else []),
@@ -178,9 +197,12 @@ fn Swing.points(self) -> Int? {
   if @is_known { (try @share_now) - (try @share_before) } else { none }
 }
 
-fn View.map_line(self) -> Text {
-  start = "{@race.id},{@race.name},{@spot.id},Place {@spot.id},{@reported},{@areas}"
-    + ",{shown(@reported * 10_000 / @areas)}"
+fn View.map_line(self) -> Text { "{@count_cells()},{@partial}" }
+
+fn View.count_cells(self) -> Text {
+  done = @reported - @partial
+  start = "{@race.id},{@race.name},{@spot.id},Place {@spot.id},{done},{@areas}"
+    + ",{shown(done * 10_000 / @areas)}"
   if @reported == 0 { return "{start},waiting,,,,,,,,0," }
   all = total(@votes)
   if all == 0 { return "{start},no_votes,0,,,,,,,{@compared}," }
@@ -416,6 +438,7 @@ test "the fixed nights have every case that they're meant to" {
   }
 
   expect views.any(view => 0 < view.compared < view.reported < view.areas)
+  expect views.any(view => view.compared > 0 and view.partial > 0)
   expect views.any(view => view.swing("").now > 0 and view.swing("").before > 0)
   expect views.any(view => view.swing("Green").now > 0 and not view.swing("Green").is_known)
 

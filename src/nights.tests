@@ -10,7 +10,7 @@ pub data Vote { candidate: Text, count: Int }
 pub type Content =
   | contest(name: Text, region: Text)
   | candidate(id: Text, name: Text, party: Text)
-  | report(area: Text, votes: List<Vote>)
+  | report(area: Text, votes: List<Vote>, left: Int?)
   | withdraw(area: Text)
 
 pub data Message { contest: Text, content: Content }
@@ -99,7 +99,10 @@ fn make_contents(
     }
 
     // Small counts often tie.
-    contents.push(:report(area, ids.map(id => Vote { candidate: id, count: rng.below(5) })))
+    limit = if rng.chance(0.1) { 1 } else { 5 }
+    votes = ids.map(id => Vote { candidate: id, count: rng.below(limit) })
+    left: Int? = if rng.chance(0.4) { rng.below(3) } else { none }
+    contents.push(:report(area, votes, left))
   }
 
   contents
@@ -133,8 +136,9 @@ fn Message.lines(self) -> List<Text> {
   match @content {
     :contest(name, region) => ["CONTEST|{@contest}|{name}|{region}"]
     :candidate(id, name, party) => ["CANDIDATE|{@contest}|{id}|{name}|{party}"]
-    :report(area, votes) => {
-      ["AREA|{@contest}|{area}"] + votes.map(vote => "VOTE|{vote.candidate}|{vote.count}")
+    :report(area, votes, left) => {
+      ending = left.map(count => "|{count}") else ""
+      ["AREA|{@contest}|{area}{ending}"] + votes.map(vote => "VOTE|{vote.candidate}|{vote.count}")
     }
     :withdraw(area) => ["WITHDRAW|{@contest}|{area}"]
   }

@@ -6,9 +6,10 @@ import ./votes { Count, Report, Reports }
 
 pub data Previous { contests: Map<Text, Results> = Map() }
 
-// One contest's rows, and the parties that they name.
+// One contest's rows, and the parties that they name. No area has ballots left.
 pub type Results { pub readonly reports: Reports, parties: Set<Text> }
   claim every party: Text { @parties.has(party) == has_row(@reports, party) }
+  claim every _, report in @reports { report.left is none }
 
 pub spec fn has_row(reports: Reports, party: Text) -> Bool {
   any _, report in reports { report.figures.has(party) }

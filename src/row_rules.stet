@@ -1,9 +1,9 @@
 // What each cell of a place's rows has to be, in terms of the reports alone. `areas` are all those
-// inside the place, and `common` are those of them that have reported in both elections.
+// inside the place, and `common` are those of them that are final, with votes in both elections.
 part of rows
 
 spec fn in_both(contest: Contest, previous: Reports, areas: [Text]) -> [Text] {
-  areas.filter(area => contest.reports.has(area) and previous.has(area))
+  areas.filter(area => is_comparable(contest.reports, previous, area))
 }
 
 spec fn is_waiting(contest: Contest, areas: [Text]) -> Bool {
@@ -62,9 +62,10 @@ spec fn Rows.has_each_party_once(
 }
 
 spec fn MapRow.shows_progress(self, contest: Contest, areas: [Text]) -> Bool {
-  reported = areas.count(area => contest.reports.has(area))
+  reported = areas.count(area => is_final_in(contest.reports, area))
   @areas == areas.size
     and @areas_reported == reported
+    and @areas_partial == areas.count(area => is_partial_in(contest.reports, area))
     and is_progress(@percent_reported, reported, areas.size)
     and (@status is :waiting) == is_waiting(contest, areas)
     and if is_waiting(contest, areas) {

@@ -1,12 +1,12 @@
 // What the tables say about one place in one contest. A field that's none is a blank cell.
 import csv
-import ./comparison { Comparison, compare }
+import ./comparison { Comparison, compare, is_comparable }
 import ./election { Contest }
 import ./geography { Place }
 import ./percent { Percent, hundredths, is_progress, is_share, progress, share }
 import ./previous { Results, has_row }
 import ./tally { Tally, add_up, is_on_a_report, total_over, votes_over }
-import ./votes { Reports }
+import ./votes { Reports, is_final_in, is_partial_in }
 
 part row_rules
 
@@ -17,7 +17,7 @@ pub data MapRow {
   contest_name: Text,
   place: Text,
   place_name: Text,
-  areas_reported: Int,
+  areas_reported: Int,  // only those that are final
   areas: Int,
   percent_reported: Percent,
   status: Status,
@@ -30,6 +30,7 @@ pub data MapRow {
   margin_points: Percent? = none,
   areas_compared: Int = 0,
   leader_change_points: Percent? = none,
+  areas_partial: Int,
 }
 
 pub data CandidateRow {
@@ -162,7 +163,7 @@ fn map_row(
   tally: Tally?,
   both: Comparison?,
 ) -> MapRow {
-  areas_reported = tally?.areas_reported else 0
+  areas_reported = tally?.areas_final else 0
   var row = MapRow {
     contest: contest.id,
     contest_name: contest.name,
@@ -173,6 +174,7 @@ fn map_row(
     percent_reported: progress(areas_reported, areas),
     status: :waiting,
     areas_compared: both?.areas.size else 0,
+    areas_partial: tally?.areas_partial else 0,
   }
 
   counted = tally else return row

@@ -22,11 +22,11 @@ test "votes are totaled up the geography, and a place with no report is blank" {
   expect tables.keys()
     == ["candidates.csv", "map-city.csv", "map-district.csv", "map-ward.csv", "contests.csv"]
   expect tables["map-district.csv"][1..] == [
-    "mayor,Mayor,north,North,2,2,100.00,leading,33,ng,Alice Ng,Green,60.61,7,21.21,0,",
-    "mayor,Mayor,south,South,0,1,0.00,waiting,,,,,,,,0,",
+    "mayor,Mayor,north,North,2,2,100.00,leading,33,ng,Alice Ng,Green,60.61,7,21.21,0,,0",
+    "mayor,Mayor,south,South,0,1,0.00,waiting,,,,,,,,0,,0",
   ]
   expect tables["contests.csv"][1..]
-    == ["mayor,Mayor,city,Riverton,2,3,66.66,leading,33,ng,Alice Ng,Green,60.61,7,21.21,0,"]
+    == ["mayor,Mayor,city,Riverton,2,3,66.66,leading,33,ng,Alice Ng,Green,60.61,7,21.21,0,,0"]
   expect tables["candidates.csv"].filter(line => not line.contains("district")) == [
     "place,level,candidate,name,party,votes,percent",
     "city,city,ng,Alice Ng,Green,20,60.61",
@@ -43,16 +43,16 @@ test "votes are totaled up the geography, and a place with no report is blank" {
 test "a tie, a count of zero and no report can be told apart" {
   tables = tables_after("{ballot}; AREA|mayor|n1; VOTE|ng|4; VOTE|roy|4; AREA|mayor|n2; VOTE|ng|0")
   expect tables["map-ward.csv"][1..] == [
-    "mayor,Mayor,n1,North 1,1,1,100.00,tied,8,,,,,,,0,",
-    "mayor,Mayor,n2,North 2,1,1,100.00,no_votes,0,,,,,,,0,",
-    "mayor,Mayor,s1,South 1,0,1,0.00,waiting,,,,,,,,0,",
+    "mayor,Mayor,n1,North 1,1,1,100.00,tied,8,,,,,,,0,,0",
+    "mayor,Mayor,n2,North 2,0,1,0.00,no_votes,0,,,,,,,0,,1",
+    "mayor,Mayor,s1,South 1,0,1,0.00,waiting,,,,,,,,0,,0",
   ]
 }
 
 test "a contest's tables cover only its own region" {
   tables = tables_after("CONTEST|mayor|Mayor|south")
   expect not tables.has("map-city.csv")
-  expect tables["map-ward.csv"][1..] == ["mayor,Mayor,s1,South 1,0,1,0.00,waiting,,,,,,,,0,"]
+  expect tables["map-ward.csv"][1..] == ["mayor,Mayor,s1,South 1,0,1,0.00,waiting,,,,,,,,0,,0"]
 }
 
 test "an id keeps its leading zero, and a name can't run as a formula" {
@@ -87,7 +87,7 @@ test "change covers only the areas in both elections, while the totals cover eve
     "s1,ward,Blue,0,,,,,",
   ]
   expect tables["contests.csv"][1]
-    == "mayor,Mayor,city,Riverton,2,3,66.66,leading,1000,roy,Bo Roy,Blue,94.00,880,88.00,1,-10.00"
+    == "mayor,Mayor,city,Riverton,2,3,66.66,leading,1000,roy,Bo Roy,Blue,94.00,880,88.00,1,-10.00,0"
 }
 
 test "an independent who leads has no change" {
@@ -96,7 +96,7 @@ test "an independent who leads has no change" {
     last_time: "mayor,n1,,5\nmayor,n1,Blue,5",
   )
 
-  expect tables["contests.csv"][1].ends_with("li,Li,,100.00,9,100.00,1,")
+  expect tables["contests.csv"][1].ends_with("li,Li,,100.00,9,100.00,1,,0")
 }
 
 const green_leads = "{ballot}; AREA|mayor|n1; VOTE|ng|60; VOTE|roy|40"
@@ -108,14 +108,14 @@ test "a party with no row last time has no change, and keeps its other cells" {
     "city,city,Blue,1,40,55,40.00,55.00,-15.00",
     "city,city,green,1,0,45,0.00,45.00,-45.00",
   ]
-  expect tables["contests.csv"][1].ends_with("Green,60.00,20,20.00,1,")
+  expect tables["contests.csv"][1].ends_with("Green,60.00,20,20.00,1,,0")
 }
 
 test "any row gives a party its change from zero, even one that isn't compared" {
   row = each("n1,Green,0", "s1,Green,7", "abolished,Green,7")
   tables = tables_after(green_leads, last_time: "mayor,n1,Blue,55\nmayor,{row}")
   expect tables["change.csv"][1] == "city,city,Green,1,60,0,60.00,0.00,60.00"
-  expect tables["contests.csv"][1].ends_with(",1,60.00")
+  expect tables["contests.csv"][1].ends_with(",1,60.00,0")
 }
 
 test "independents have a change even if none stood last time" {
@@ -125,4 +125,14 @@ test "independents have a change even if none stood last time" {
   )
 
   expect tables["change.csv"][3] == "city,city,,1,9,0,100.00,0.00,100.00"
+}
+
+test "a partial report counts in the totals, but not in progress or change" {
+  tables = tables_after(
+    "{green_leads}; AREA|mayor|n2|0; VOTE|ng|0; AREA|mayor|s1|1; VOTE|roy|100",
+    last_time: "mayor,n1,Green,45\nmayor,n1,Blue,55\nmayor,n2,Blue,9\nmayor,s1,Blue,9",
+  )
+
+  expect tables["contests.csv"][1]
+    == "mayor,Mayor,city,Riverton,2,3,66.66,leading,200,roy,Bo Roy,Blue,70.00,80,40.00,1,-15.00,1"
 }

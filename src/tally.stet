@@ -1,8 +1,8 @@
 // Adds up the reports of a set of areas, and finds who leads.
-import ./votes { Figures, Reports }
+import ./votes { Figures, Reports, is_final_in, is_partial_in }
 
 // The votes of at least one area, by candidate or by party.
-pub data Tally { areas_reported: Int, total: Int, votes: Map<Text, Int> }
+pub data Tally { areas_final: Int, areas_partial: Int, total: Int, votes: Map<Text, Int> }
 
 // A name that's on none of the reports got no votes in those areas.
 pub fn Tally.votes_for(self, name: Str) -> Int { @votes.get(name) else 0 }
@@ -12,7 +12,7 @@ spec fn reported_for(reports: Reports, area: Text, name: Text) -> Int {
   report.figures.get(name) else 0
 }
 
-spec fn reported_total(reports: Reports, area: Text) -> Int {
+pub spec fn reported_total(reports: Reports, area: Text) -> Int {
   report = reports.get(area) else return 0
   report.figures.values().sum()
 }
@@ -32,7 +32,8 @@ pub spec fn is_on_a_report(reports: Reports, areas: [Text], name: Text) -> Bool 
 }
 
 pub spec fn Tally.is_sum_of(self, reports: Reports, areas: [Text]) -> Bool {
-  @areas_reported == areas.count(area => reports.has(area))
+  @areas_final == areas.count(area => is_final_in(reports, area))
+    and @areas_partial == areas.count(area => is_partial_in(reports, area))
     and @total == total_over(reports, areas)
     and (every name: Text {
       (@votes.get(name) else 0) == votes_over(reports, areas, name)
@@ -45,17 +46,17 @@ pub fn add_up(reports: Reports, areas: [Text]) -> Tally? {
   claim (result is none) == every area in areas { not reports.has(area) }
   claim if result is some(tally) { tally.is_sum_of(reports, areas) }
 
-  var tally = Tally { areas_reported: 0, total: 0, votes: Map() }
+  var tally = Tally { areas_final: 0, areas_partial: 0, total: 0, votes: Map() }
   for at, area in areas {
     invariant tally.is_sum_of(reports, areas[..at])
 
     report = reports.get(area) else continue
-    tally.areas_reported += 1
+    if report.is_final() { tally.areas_final += 1 } else { tally.areas_partial += 1 }
     tally.total += report.total()
     add_figures(edit tally.votes, report.figures)
   }
 
-  if tally.areas_reported == 0 { none } else { tally }
+  if tally.areas_final + tally.areas_partial == 0 { none } else { tally }
 }
 
 fn add_figures(edit sums: Map<Text, Int>, figures: Figures) {

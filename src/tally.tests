@@ -12,7 +12,8 @@ fn lead_in(areas: [Text]) -> Lead? { (add_up(reports(), areas) else panic("one r
 
 test "a tally adds up the areas that have reported" {
   votes: Map<Text, Int> = Map.of_pairs([("ng", 10), ("roy", 10), ("li", 2)])
-  expect add_up(reports(), ["a", "silent", "b"]) == Tally { areas_reported: 2, total: 22, votes }
+  expect add_up(reports(), ["a", "silent", "b"])
+    == Tally { areas_final: 2, areas_partial: 0, total: 22, votes }
 }
 
 test "no report is different from a report of no votes" {

@@ -15,5 +15,22 @@ pub data Report { figures: Figures = Map(), left: Count? = none }
 
 pub fn Report.total(self) -> Int { @figures.values().sum() }
 
+// Feeds send zeros as a placeholder, so a report of no votes is only final if it says so.
+pub fn Report.is_final(self) -> Bool {
+  claim result == (@left == 0 or (@left is none and @figures.values().sum() > 0))
+
+  if @left is some(left) { left == 0 } else { @total() > 0 }
+}
+
 // One contest's reports, by area. An area that hasn't reported has no entry.
 pub type Reports = Map<Text, Report>
+
+pub spec fn is_partial_in(reports: Reports, area: Text) -> Bool {
+  report = reports.get(area) else return false
+  left = report.left else return report.figures.values().sum() == 0
+  left > 0
+}
+
+pub spec fn is_final_in(reports: Reports, area: Text) -> Bool {
+  reports.has(area) and not is_partial_in(reports, area)
+}
