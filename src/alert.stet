@@ -26,6 +26,7 @@ pub table Kind        | leaves_out_a_file: Bool | is_carried_over: Bool {
   unexplained_fall    | false                   | true
   baseline_lost       | false                   | true
   file_changed        | false                   | true
+  reopened            | false                   | false
 }
 
 pub Alert is csv.Csv

@@ -3,7 +3,7 @@ import ./alert { Alert }
 import ./feed { Candidate, Entry, Refusal }
 import ./geography { Geography, Position }
 import ./slug { Slug }
-import ./votes { Figures, Report, Reports }
+import ./votes { Figures, Report, Reports, is_partial }
 
 pub data Contest {
   id: Slug,
@@ -67,10 +67,25 @@ pub spec fn warns_of_every_fall(alerts: [Alert], before: Election, after: Electi
   }
 }
 
-// The alert's figures are those of its area before and after the file, and they did fall.
+spec fn reopens(earlier: Report?, later: Report?) -> Bool {
+  earlier is some(before) and later is some(after) and not is_partial(before) and is_partial(after)
+}
+
+pub spec fn warns_of_every_reopening(alerts: [Alert], before: Election, after: Election) -> Bool {
+  every contest: Text, area: Text {
+    if reopens(before.report(contest, area), after.report(contest, area)) {
+      any raised in alerts {
+        raised.kind is :reopened and raised.contest == contest and raised.area == area
+      }
+    }
+  }
+}
+
+// The file did reopen the alert's area, or else lowered its figures just as the alert says.
 pub spec fn is_true(raised: Alert, before: Election, after: Election) -> Bool {
   earlier = before.report(raised.contest, raised.area)
   later = after.report(raised.contest, raised.area) else return tells_of_withdrawal(raised, earlier)
+  if raised.kind is :reopened { return reopens(earlier, later) }
   earlier is some(report) and tells_of_fall(raised, report.figures, later.figures)
 }
 
@@ -147,12 +162,14 @@ pub fn Election.apply(edit self, geography: Geography, file: Str, entries: [Entr
   }
 
   claim if succeeds { warns_of_every_fall(result, old self, self) }
+  claim if succeeds { warns_of_every_reopening(result, old self, self) }
   claim if succeeds { @follows_from(old self, entries) }
 
   @check(geography, entries)
   var alerts = List<Alert>()
   for at, entry in entries {
     invariant warns_of_every_fall(alerts, old self, self)
+    invariant warns_of_every_reopening(alerts, old self, self)
     invariant every raised in alerts {
       raised.file == file
         and is_true(raised, old self, self)
@@ -245,6 +262,7 @@ fn refusal(entry: Entry, reason: Str) -> Refusal { Refusal { line: entry.line, r
 
 fn Election.apply_entry(edit self, geography: Geography, file: Str, entry: Entry) -> List<Alert> {
   claim warns_of_every_fall(result, old self, self)
+  claim warns_of_every_reopening(result, old self, self)
   claim every raised in result {
     raised.file == file
       and names(entry, raised.contest, raised.area)
@@ -270,6 +288,9 @@ fn Election.apply_entry(edit self, geography: Geography, file: Str, entry: Entry
     :candidate(id, candidate) => contest.candidates[id] = candidate
     :report(area, report) => if contest.reports.put(area, report) is some(before) {
       alerts = falls(file, entry.contest, area, before.figures, report.figures)
+      if before.is_final() and not report.is_final() {
+        alerts.push(Alert { file, kind: :reopened, contest: entry.contest, area })
+      }
     }
     :withdraw(area) => {
       before = contest.reports.swap_remove(area).map(report => report.total())

@@ -31,6 +31,23 @@ test "a correction replaces the ballots left, whose falling raises no alert" {
   }
 }
 
+const reopened = Alert { file: "f", kind: :reopened, contest: "mayor", area: "n1" }
+
+test "a partial report that replaces a final one reopens its area, as well as any fall" {
+  var election = started()
+  expect election.receive("AREA|mayor|n1|1; VOTE|ng|10; VOTE|roy|5") == [reopened]
+  expect election.receive("AREA|mayor|n1|7; VOTE|ng|10; VOTE|roy|5").is_empty()
+  expect election.receive("AREA|mayor|n1|0; VOTE|ng|10; VOTE|roy|5").is_empty()
+  expect election.receive("AREA|mayor|n1; VOTE|ng|0")
+    == [fell("ng", 10, 0), fell("roy", 5, 0), reopened]
+}
+
+test "a partial report after a withdrawal reopens nothing" {
+  var election = started()
+  _ = election.receive("WITHDRAW|mayor|n1")
+  expect election.receive("AREA|mayor|n1|1; VOTE|ng|1").is_empty()
+}
+
 test "a withdrawn area hasn't reported, until it reports again" {
   var election = started()
   withdrawn = Alert { file: "f", kind: :withdrawn, contest: "mayor", area: "n1", before: 15 }

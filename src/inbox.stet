@@ -110,6 +110,7 @@ fn Night.receive(edit self, geography: Geography, number: Int, name: Str, conten
   // No alert is lost on the way to the night's list.
   claim (old @alerts).is_prefix_of(@alerts)
     and election.warns_of_every_fall(@alerts[old @alerts.size..], old @election, @election)
+    and election.warns_of_every_reopening(@alerts[old @alerts.size..], old @election, @election)
 
   {
     entries = feed.parse(number, contents)

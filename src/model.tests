@@ -84,10 +84,14 @@ fn Model.alerts_for(self, file: Str, message: Message) -> List<Text> {
   area = message.area() else return []
   about = "{message.contest},{area}"
   match (@current(message.contest, area), message.content) {
-    (some(before), :report(_, after, _)) => {
-      before.filter(vote => votes_for(after, vote.candidate) < vote.count).map(vote => {
+    (some(before), :report(_, after, left)) => {
+      falls = before.filter(vote => votes_for(after, vote.candidate) < vote.count).map(vote => {
         "{file},count_fell,{about},{vote.candidate},{vote.count},{votes_for(after, vote.candidate)}"
       })
+
+      was_final = @latest(message.contest, area)?.is_partial() == false
+      is_reopened = was_final and Return { votes: after, left }.is_partial()
+      if is_reopened { falls + ["{file},reopened,{about},,,"] } else { falls }
     }
     (some(before), :withdraw(_)) => ["{file},withdrawn,{about},,{total(before)},"]
     (none, :withdraw(_)) => ["{file},nothing_to_withdraw,{about},,,"]
@@ -428,7 +432,9 @@ test "the fixed nights have every case that they're meant to" {
     expect models.any(model => model.night.files.any(sent => sent.fate == fate))
   }
 
-  for kind in ["count_fell", "withdrawn", "nothing_to_withdraw", "file_missing", "file_refused"] {
+  for kind in [
+    "count_fell", "withdrawn", "nothing_to_withdraw", "file_missing", "file_refused", "reopened",
+  ] {
     expect models.any(model => model.alerts.any(line => line.contains(",{kind},")))
   }
 

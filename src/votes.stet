@@ -15,9 +15,13 @@ pub data Report { figures: Figures = Map(), left: Count? = none }
 
 pub fn Report.total(self) -> Int { @figures.values().sum() }
 
+pub spec fn is_partial(report: Report) -> Bool {
+  (report.left else 0) > 0 or (report.left is none and report.figures.values().sum() == 0)
+}
+
 // Feeds send zeros as a placeholder, so a report of no votes is only final if it says so.
 pub fn Report.is_final(self) -> Bool {
-  claim result == (@left == 0 or (@left is none and @figures.values().sum() > 0))
+  claim result == not is_partial(self)
 
   if @left is some(left) { left == 0 } else { @total() > 0 }
 }
@@ -26,9 +30,7 @@ pub fn Report.is_final(self) -> Bool {
 pub type Reports = Map<Text, Report>
 
 pub spec fn is_partial_in(reports: Reports, area: Text) -> Bool {
-  report = reports.get(area) else return false
-  left = report.left else return report.figures.values().sum() == 0
-  left > 0
+  reports.get(area) is some(report) and is_partial(report)
 }
 
 pub spec fn is_final_in(reports: Reports, area: Text) -> Bool {
