@@ -4,16 +4,19 @@ import io
 import system
 import ./alert { Alert }
 import ./baseline { Baseline }
+import ./expected { Expected }
 import ./geography { Geography }
 import ./inbox { Night }
 import ./previous { Previous }
 import ./publish
+import ./unused_rows { Listed, unheld_contests, unmatched_areas }
 
 // Folds a folder of numbered election returns into chart-ready tables.
 data Options {
   feed: cli.File,       // the folder of numbered files
   geography: cli.File,  // a CSV file with the columns id, name, level and parent
   previous: cli.File?,  // last time's results: a CSV file of contest, area, party and votes
+  expected: cli.File?,  // the turnout that's expected: a CSV file of contest, area and votes
   out: cli.File,        // the tables are written to FOLDER/tables
 }
 
@@ -21,6 +24,7 @@ Options is cli.Cli {
   feed as "FEED",
   geography as "--geography FILE",
   previous as "--previous FILE",
+  expected as "--expected FILE",
   out as "--out FOLDER"
 }
 
@@ -40,15 +44,20 @@ fn read_previous(file: cli.File) -> Previous {
   previous.parse(text) catch e { fail Failure.bad_input("{file.text()}: {e}") }
 }
 
-// A slip in a row's ids leaves it out of the comparison, which changes the other parties' shares.
-fn warn_of_unused_rows(file: cli.File, last: Previous, places: Geography, night: Night) {
-  unmatched = last.unmatched_areas(places)
+fn read_expected(file: cli.File) -> Expected {
+  text = io.read_text(file.path()) catch e { fail Failure.bad_input(e.unquoted()) }
+  expected.parse(text) catch e { fail Failure.bad_input("{file.text()}: {e}") }
+}
+
+// A slip in a row's ids leaves it out, which changes an estimate or the other parties' shares.
+fn warn_of_unused_rows(file: cli.File, listed: Listed, places: Geography, night: Night) {
+  unmatched = unmatched_areas(listed, places)
   if unmatched.first() is some(id) {
     count = unmatched.size.with_noun("id that isn't", "ids that aren't")
     Log.line(as_line("{file.text()} has {count} among the geography's areas, such as {id}"))
   }
 
-  unheld = last.unheld_contests(places, night.election)
+  unheld = unheld_contests(listed, places, night.election)
   if unheld.first() is some((contest, area)) {
     count = unheld.size.with_noun("result", "results")
     problem = "whose contest the feed hasn't declared in its area"
@@ -72,6 +81,7 @@ fn check_folders(options: Options, tables: Path) {
 
   var inputs: List<cli.File> = [options.feed, options.geography]
   if options.previous is some(file) { inputs.push(file) }
+  if options.expected is some(file) { inputs.push(file) }
   for input in inputs {
     if io.is_within(input.path(), tables) {
       fail Failure.bad_input("{input.text()} is in the folder that the tables replace")
@@ -107,6 +117,7 @@ fn run(options: Options) -> Night {
 
   places = read_geography(options.geography)
   last = if options.previous is some(file) { read_previous(file) } else { Previous {} }
+  turnout = if options.expected is some(file) { read_expected(file) } else { Expected {} }
   out = options.out.path()
   tables: Path = "{out}/tables"
   check_folders(options, tables) catch io.Error(e) { fail Failure.bad_input(e.unquoted()) }
@@ -120,10 +131,11 @@ fn run(options: Options) -> Night {
   }
 
   if options.previous is some(file) {
-    warn_of_unused_rows(file, last, places, night)
+    warn_of_unused_rows(file, last.listed(), places, night)
     warn_of_parties_with_no_past(file, last, night)
   }
 
+  if options.expected is some(file) { warn_of_unused_rows(file, turnout.listed(), places, night) }
   publish.save(tables, places, last, night) catch e {
     fail Failure.write_failed("couldn't write the tables: {e}")
   }

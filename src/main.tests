@@ -377,6 +377,31 @@ test "a bad file of last time's results stops the run" with scenarios {
   })
 }
 
+test "estimates that match nothing are pointed out" with scenarios {
+  with_tool(() => {
+    write_file("expected.csv", "contest,area,votes\nmayor,north,1\nmayr,n1,1\nmayor,n2,1\n")
+    outcome = run_command("{command} --expected expected.csv")
+    expect outcome.exit_code == 0
+      and outcome.stderr.lines() == [
+        "returns: expected.csv has 1 id that isn't among the geography's areas, such as north",
+        "returns: expected.csv has 1 result whose contest the feed hasn't declared in its area, such as \"mayr\" in n1",
+      ]
+  })
+}
+
+test "estimates that are missing, bad or among the tables stop the run" with scenarios {
+  with_tool(() => {
+    expect run_command("{command} --expected gone.csv")
+      == refused("gone.csv: no such file or folder")
+    write_file("empty.csv", "contest,area,votes\n")
+    expect run_command("{command} --expected empty.csv")
+      == refused("empty.csv: it lists no estimates")
+    write_file("out/tables/expected.csv", "contest,area,votes\nmayor,n2,1\n")
+    expect run_command("{command} --expected out/tables/expected.csv")
+      == refused("out/tables/expected.csv is in the folder that the tables replace")
+  })
+}
+
 test "whatever fails, the tables are all old or all new" with scenarios {
   set_time_limit(120s)
   with_tool(() => {

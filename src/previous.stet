@@ -1,7 +1,7 @@
 // The last election's results. They're by party, since the candidates have changed since then.
 import csv
 import ./election { Election }
-import ./geography { Geography }
+import ./unused_rows { Listed }
 import ./votes { Count, Report, Reports }
 
 pub data Previous { contests: Map<Text, Results> = Map() }
@@ -57,36 +57,8 @@ pub fn parse(text: Str) -> Previous {
   previous
 }
 
-// Returns the ids that can never be compared, because they aren't areas of this geography.
-pub fn Previous.unmatched_areas(self, geography: Geography) -> List<Text> {
-  var unmatched = Set<Text>()
-  for _, results in @contests {
-    for id, _ in results.reports {
-      if not (geography.find(id) is some(place) and geography.is_area(place)) { unmatched.add(id) }
-    }
-  }
-
-  unmatched.keys()
-}
-
-// Returns each contest and area that has results, if the feed hasn't declared that contest there.
-// It leaves out the ids that `unmatched_areas` returns.
-pub fn Previous.unheld_contests(
-  self,
-  geography: Geography,
-  election: Election,
-) -> List<(Text, Text)> {
-  var unheld = List<(Text, Text)>()
-  for contest, results in @contests {
-    held_in = election.contests.get(contest)?.region
-    for id, _ in results.reports {
-      place = geography.find(id) else continue
-      is_held = held_in is some(region) and geography.is_within(place, region)
-      if geography.is_area(place) and not is_held { unheld.push((contest, id)) }
-    }
-  }
-
-  unheld
+pub fn Previous.listed(self) -> Listed {
+  Map.of_pairs(@contests.map((contest, results) => (contest, results.reports.keys())))
 }
 
 // Returns each party that's standing in a contest whose results lack it, with the first such

@@ -1,3 +1,4 @@
+import ./geography
 import ./samples { riverton }
 
 const header = "contest,area,party,votes\n"
@@ -19,5 +20,5 @@ test "a count that's blank or out of range is refused" {
 
 test "an abolished area and a region's own total don't match" {
   last = parse(header + "mayor,n1,Green,1\nmayor,n9,Green,1\nmayor,north,Green,2\njudge,n9,Blue,1")
-  expect last.unmatched_areas(geography.parse(riverton)) == ["n9", "north"]
+  expect unused_rows.unmatched_areas(last.listed(), geography.parse(riverton)) == ["n9", "north"]
 }
