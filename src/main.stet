@@ -113,7 +113,7 @@ fn read_night(feed: Path, places: Geography, tables: Path) -> Night {
 
 fn run(options: Options) -> Night {
   // The tables are never replaced by a run that has lost one of their files.
-  claim before publish.save(_, _, _, _) { Baseline.first_lost_file returned none }
+  claim before publish.save(_, _, _, _, _) { Baseline.first_lost_file returned none }
 
   places = read_geography(options.geography)
   last = if options.previous is some(file) { read_previous(file) } else { Previous {} }
@@ -136,7 +136,7 @@ fn run(options: Options) -> Night {
   }
 
   if options.expected is some(file) { warn_of_unused_rows(file, turnout.listed(), places, night) }
-  publish.save(tables, places, last, night) catch e {
+  publish.save(tables, places, last, turnout, night) catch e {
     fail Failure.write_failed("couldn't write the tables: {e}")
   }
 

@@ -548,7 +548,7 @@ test "the example with a misspelled party" with scenarios {
       stderr: no_past("Green", "mayor"),
     }
 
-    expect rows_of("contests.csv")[0].ends_with(",Green,63.33,80,26.67,1,,0")
+    expect rows_of("contests.csv")[0].ends_with(",Green,63.33,80,26.67,1,,0,800,27.27,open")
     expect rows_of("mayor/change.csv")[..2]
       == ["city,city,Green,1,120,0,60.00,0.00,", "city,city,Blue,1,80,110,40.00,55.00,-15.00"]
   })

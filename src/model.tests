@@ -148,11 +148,24 @@ data View {
   areas: Int,
   reported: Int,  // including those that are partial
   partial: Int,
+  out: Int?,
   compared: Int,
   votes: List<Vote>,
   now: List<Vote>,
   before: List<nights.Past>,
   past_parties: List<Text>,
+}
+
+fn Model.out_in(self, contest: Str, area: Str) -> Int? {
+  if @latest(contest, area) is some(report) {
+    if not report.is_partial() { return 0 }
+    if report.left is some(left) { return left }
+  }
+
+  past = @night.past.filter(row => row.contest == contest and row.area == area and row.votes > 0)
+  desks = @night.estimates.first_where(row => row.contest == contest and row.area == area)
+  if desks is none and past.is_empty() { return none }
+  desks?.votes else past.sum(row => row.votes)
 }
 
 fn Model.views(self, race: Race) -> List<View> {
@@ -167,6 +180,7 @@ fn Model.views(self, race: Race) -> List<View> {
         and past.any(row => row.area == area and row.votes > 0)
     })
 
+    known = areas.filter_map(area => @out_in(race.id, area))
     View {
       race,
       spot,
@@ -174,6 +188,7 @@ fn Model.views(self, race: Race) -> List<View> {
       areas: areas.size,
       reported: reported.size,
       partial: partial.size,
+      out: if known.size == areas.size { known.sum() } else { none },
       compared: common.size,
       votes: reported.flat_map(area => @current(race.id, area) else []),
       now: common.flat_map(area => @current(race.id, area) else []),
@@ -201,7 +216,26 @@ fn Swing.points(self) -> Int? {
   if @is_known { (try @share_now) - (try @share_before) } else { none }
 }
 
-fn View.map_line(self) -> Text { "{@count_cells()},{@partial}" }
+// Returns the candidate who'd still be ahead if any rival got `extra` more votes.
+fn View.ahead_despite(self, extra: Int) -> Text? {
+  @runners.first_where(runner => {
+    spare = votes_for(@votes, runner.id) - extra
+    spare > 0 and @runners.all(rival => rival == runner or votes_for(@votes, rival.id) < spare)
+  })?.id
+}
+
+fn View.outlook(self) -> Text {
+  if @reported == @areas and @partial == 0 { return "final" }
+  if @ahead_despite(@out else return "unknown") is none { "open" } else { "safe" }
+}
+
+fn View.map_line(self) -> Text {
+  start = "{@count_cells()},{@partial}"
+  out = @out else return "{start},,,{@outlook()}"
+  all = total(@votes) + out
+  counted = if all == 0 { "" } else { shown(total(@votes) * 10_000 / all) }
+  "{start},{out},{counted},{@outlook()}"
+}
 
 fn View.count_cells(self) -> Text {
   done = @reported - @partial
@@ -240,7 +274,7 @@ fn View.change_lines(self) -> List<Text> {
   })
 }
 
-const command = "feed --geography places.csv --previous last.csv --out out"
+const command = "feed --geography places.csv --previous last.csv --expected expected.csv --out out"
 
 // A table that wasn't written has no rows.
 fn written(name: Str) -> List<Text> {
@@ -267,12 +301,12 @@ fn Model.check_figures(self) {
   }
 }
 
-// Each row of the last election will be compared once its area has reported.
+fn Model.is_held_in(self, contest: Str, area: Str) -> Bool {
+  @races().any(race => race.id == contest and areas_under(@night.spots, race.region).has(area))
+}
+
 fn Model.uses_all_of_the_past(self) -> Bool {
-  @night.past.all(row => {
-    @races()
-      .any(race => race.id == row.contest and areas_under(@night.spots, race.region).has(row.area))
-  })
+  @night.past.all(row => @is_held_in(row.contest, row.area))
 }
 
 // Each party that has no past in a contest is named once, with one such contest.
@@ -309,6 +343,8 @@ fn check_night(night: Night) {
     of_parties = warnings.filter(line => line.contains("has no row for"))
     expect (warnings.size > of_parties.size) == not model.uses_all_of_the_past()
     model.check_party_warnings(of_parties)
+    expect outcome.stderr.contains("expected.csv has ")
+      == night.estimates.any(row => not model.is_held_in(row.contest, row.area))
     expect outcome.exit_code == model.exit_code()
     model.check_figures()
     expect written_alerts() == model.alerts
@@ -326,9 +362,9 @@ test "every table matches the model" (seed: Int) with scenarios {
 }
 
 // With a single row, no other row's warning can pass for its own.
-test "a row of the last election has a warning just if it's left out" (seed: Int) with scenarios {
+test "a past result or an estimate has a warning just if it's left out" (seed: Int) with scenarios {
   night = nights.generate(seed)
-  check_night(Night { ..night, past: night.past[..1] })
+  check_night(Night { ..night, past: night.past[..1], estimates: night.estimates[..1] })
 }
 
 // An alert from a file about a count. A blank figure is 0.
@@ -441,6 +477,10 @@ test "the fixed nights have every case that they're meant to" {
   views = models.flat_map(model => model.races().flat_map(race => model.views(race)))
   for status in ["waiting", "no_votes", "tied", "leading"] {
     expect views.any(view => view.map_line().contains(",{status},"))
+  }
+
+  for outlook in ["final", "safe", "open", "unknown"] {
+    expect views.any(view => view.areas > 1 and view.outlook() == outlook)
   }
 
   expect views.any(view => 0 < view.compared < view.reported < view.areas)

@@ -1,10 +1,12 @@
-// Makes up whole nights for model.tests: a geography, the last election, and a feed with mistakes.
+// Makes up whole nights for model.tests: a geography, the last election, estimates, and a feed with
+// mistakes.
 import random { Rng }
 import server/scenarios { remove_file, write_file }
 import ./samples { feed_file }
 
 pub data Spot { id: Text, level: Text, parent: Text }  // The parent is empty at the top.
 pub data Past { contest: Text, area: Text, party: Text, votes: Int }
+pub data Estimate { contest: Text, area: Text, votes: Int }
 pub data Vote { candidate: Text, count: Int }
 
 pub type Content =
@@ -18,7 +20,7 @@ pub type Fate = arrives | wrong_line_count | wrong_vote_sum | missing | doubled
 pub data Sent { messages: List<Message>, fate: Fate }
 
 // File 1 is `files[0]`.
-pub data Night { spots: List<Spot>, past: List<Past>, files: List<Sent> }
+pub data Night { spots: List<Spot>, past: List<Past>, estimates: List<Estimate>, files: List<Sent> }
 
 // These are few, so that messages often meet. Both contests use the same ids for their candidates.
 const contests: List<Text> = ["mayor", "judge"]
@@ -58,6 +60,19 @@ fn make_past(edit rng: Rng, spots: [Spot]) -> List<Past> {
     party: pick(edit rng, parties + ["Gone"]),
     votes: rng.below(5),
   })
+}
+
+// These too may be for a region or an abolished area, but none is repeated.
+fn make_estimates(edit rng: Rng, spots: [Spot]) -> List<Estimate> {
+  ids = spots.map(spot => spot.id) + ["abolished"]
+  all = contests.flat_map(contest => ids.map(area => Estimate {
+    contest,
+    area,
+    votes: rng.below(4),
+  }))
+
+  count = rng.between(1, all.size)
+  rng.sample(all, count)
 }
 
 fn make_candidate(edit rng: Rng, id: Str) -> Content {
@@ -129,7 +144,8 @@ pub fn generate(seed: Int) -> Night {
     })
   }
 
-  Night { spots, past: make_past(edit rng, spots), files }
+  past = make_past(edit rng, spots)
+  Night { spots, past, estimates: make_estimates(edit rng, spots), files }
 }
 
 fn Message.lines(self) -> List<Text> {
@@ -162,12 +178,14 @@ fn Sent.deliver(self, number: Int) {
   }
 }
 
-// Writes places.csv, last.csv and the folder feed on the simulated machine.
+// Writes places.csv, last.csv, expected.csv and the folder feed on the simulated machine.
 pub fn Night.deliver(self) {
   places = @spots.map(spot => "{spot.id},Place {spot.id},{spot.level},{spot.parent}\n")
   write_file("places.csv", "id,name,level,parent\n" + places.join(""))
   past = @past.map(row => "{row.contest},{row.area},{row.party},{row.votes}\n")
   write_file("last.csv", "contest,area,party,votes\n" + past.join(""))
+  estimates = @estimates.map(row => "{row.contest},{row.area},{row.votes}\n")
+  write_file("expected.csv", "contest,area,votes\n" + estimates.join(""))
   write_file("feed/.keep", "")
   for at, sent in @files { sent.deliver(at + 1) }
 }

@@ -23,19 +23,18 @@ pub fn share(part: Int, whole: Int) -> Percent? {
   Percent.units(try part.mul_div(10_000, whole, :half_up))
 }
 
-pub spec fn is_progress(shown: Percent, reported: Int, areas: Int) -> Bool {
-  areas > 0
-    and shown.units == reported * 10_000 / areas
-    and (shown.units == 10_000) == (reported == areas)
+pub spec fn is_progress(shown: Percent, done: Int, whole: Int) -> Bool {
+  whole > 0 and shown.units == done * 10_000 / whole and (shown.units == 10_000) == (done == whole)
 }
 
-// Rounds down, so that a count never looks finished while an area is still out.
-pub fn progress(reported: Int, areas: Int) -> Percent {
-  require 0 <= reported <= areas, areas > 0
-  claim is_progress(result, reported, areas)
+// Rounds down, so that a count never looks finished while an area or a vote is still out.
+pub fn progress(done: Int, whole: Int) -> Percent {
+  require 0 <= done <= whole, whole > 0
+  claim is_progress(result, done, whole)
 
-  Percent.units(reported * 10_000 / areas)
+  Percent.units(done.mul_div(10_000, whole, :floor) else panic("it's at most 10,000"))
 }
 
 expect share(2, 3) == 66.67 and share(1, 20_000) == 0.01 and share(0, 0) is none
 expect progress(2, 3) == 66.66 and progress(99_999, 100_000) == 99.99
+expect progress(7_000_000_000_000_000, 7_000_000_000_000_001) == 99.99

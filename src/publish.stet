@@ -4,6 +4,7 @@ import file_trees
 import io
 import system
 import ./baseline { Baseline }
+import ./expected { Expected }
 import ./geography { Geography }
 import ./inbox { Night }
 import ./previous { Previous }
@@ -26,7 +27,7 @@ pub fn read_baseline(folder: Path) -> Baseline {
   Baseline.decode(saved) else Baseline.lost()
 }
 
-pub fn save(folder: Path, geography: Geography, last: Previous, night: Night) {
+pub fn save(folder: Path, geography: Geography, last: Previous, expected: Expected, night: Night) {
   options = system.TreeOptions {
     max_total_bytes: Size.largest(),
     max_entries: Size.largest(),
@@ -37,10 +38,12 @@ pub fn save(folder: Path, geography: Geography, last: Previous, night: Night) {
   file_trees.save_tree_with(folder, options, (edit tree) => {
     tree.add_file(baseline_name, fill: write => write(Baseline.of(night).encode()))
     add(edit tree, "", tables.alerts(night.alerts))
-    add(edit tree, "", tables.contests(geography, last, night.election))
+    add(edit tree, "", tables.contests(geography, last, expected, night.election))
     for id, contest in night.election.contests {
       tree.add_folder(id)
-      for table in tables.for_contest(geography, last, contest) { add(edit tree, "{id}/", table) }
+      for table in tables.for_contest(geography, last, expected, contest) {
+        add(edit tree, "{id}/", table)
+      }
     }
   })
 }

@@ -14,6 +14,7 @@ pub spec fn Rows.are_right(
   self,
   contest: Contest,
   previous: Reports,
+  turnout: Turnout,
   place: Place,
   areas: [Text],
 ) -> Bool {
@@ -22,6 +23,9 @@ pub spec fn Rows.are_right(
     and @map.shows_progress(contest, areas)
     and @map.shows_lead(contest, areas)
     and @map.shows_change(contest, previous, common)
+    and is_votes_out(@map.votes_out, contest.reports, turnout, previous, areas)
+    and @map.shows_percent_counted()
+    and @map.shows_outlook(contest, areas)
     and @has_each_candidate_once(contest)
     and @has_each_party_once(contest, previous, common)
     and (every row in @candidates { row.counts(contest, areas) })
@@ -113,6 +117,37 @@ spec fn is_margin(margin: Int, contest: Contest, areas: [Text], leader: Text) ->
     and (second == 0 or any other: Text {
       other != leader and votes_over(contest.reports, areas, other) == second
     })
+}
+
+spec fn MapRow.shows_percent_counted(self) -> Bool {
+  votes = @votes else 0
+  out = @votes_out else return @percent_counted is none
+  shown = @percent_counted else return votes + out == 0
+  is_progress(shown, votes, votes + out)
+}
+
+spec fn MapRow.shows_outlook(self, contest: Contest, areas: [Text]) -> Bool {
+  if every area in areas { is_final_in(contest.reports, area) } { return @outlook is :final }
+  out = @votes_out else return @outlook is :unknown
+  if @margin_votes is some(margin) and margin > out { @outlook is :safe } else { @outlook is :open }
+}
+
+spec fn is_out_of_reach(
+  contest: Contest,
+  previous: Reports,
+  turnout: Turnout,
+  areas: [Text],
+  leader: Text,
+) -> Bool {
+  out = areas.sum(area => still_out(contest.reports, turnout, previous, area) else 0)
+  (every area in areas {
+    still_out(contest.reports, turnout, previous, area) is not none
+  })
+    and every rival: Text {
+      rival == leader
+        or votes_over(contest.reports, areas, rival) + out
+          < votes_over(contest.reports, areas, leader)
+    }
 }
 
 spec fn MapRow.shows_change(self, contest: Contest, previous: Reports, common: [Text]) -> Bool {

@@ -2,7 +2,9 @@
 import csv
 import ./comparison { Comparison, compare, is_comparable }
 import ./election { Contest }
+import ./expected { Turnout }
 import ./geography { Place }
+import ./outlook { Outlook, is_votes_out, still_out }
 import ./percent { Percent, hundredths, is_progress, is_share, progress, share }
 import ./previous { Results, has_row }
 import ./tally { Tally, add_up, is_on_a_report, total_over, votes_over }
@@ -31,6 +33,9 @@ pub data MapRow {
   areas_compared: Int = 0,
   leader_change_points: Percent? = none,
   areas_partial: Int,
+  votes_out: Int?,
+  percent_counted: Percent?,
+  outlook: Outlook,
 }
 
 pub data CandidateRow {
@@ -63,8 +68,14 @@ pub ChangeRow is csv.Csv
 pub data Rows { map: MapRow, candidates: List<CandidateRow>, changes: List<ChangeRow> }
 
 // `areas` are the ids of the areas inside the place.
-pub fn for_place(contest: Contest, last: Results, place: Place, areas: [Text]) -> Rows {
-  claim result.are_right(contest, last.reports, place, areas)
+pub fn for_place(
+  contest: Contest,
+  last: Results,
+  turnout: Turnout,
+  place: Place,
+  areas: [Text],
+) -> Rows {
+  claim result.are_right(contest, last.reports, turnout, place, areas)
 
   // Nothing about a place with no report can be charted as a number of votes, a share or a change.
   claim if every area in areas { not contest.reports.has(area) } {
@@ -75,6 +86,19 @@ pub fn for_place(contest: Contest, last: Results, place: Place, areas: [Text]) -
       and every row in result.changes {
         row.votes is none and row.percent is none and row.change_points is none
       }
+  }
+
+  // A safe leader would still be ahead if any one rival got every vote that's out.
+  claim if result.map.outlook is :safe {
+    result.map.leader is some(leader)
+      and is_out_of_reach(contest, last.reports, turnout, areas, leader)
+  }
+
+  // A place isn't shown as finished while the feed says that it has ballots left.
+  claim if any area in areas { contest.reports.get(area)?.left is some(left) and left > 0 } {
+    result.map.outlook is not :final
+      and result.map.areas_reported < result.map.areas
+      and result.map.areas_compared < result.map.areas
   }
 
   tally = add_up(contest.reports, areas)
@@ -98,7 +122,12 @@ pub fn for_place(contest: Contest, last: Results, place: Place, areas: [Text]) -
     if leads(contest, areas, id) { tally is some(counted) and counted.is_ahead(id) }
   }
 
-  Rows { map: map_row(contest, last, place, areas.size, tally, both), candidates, changes }
+  votes_out = outlook.votes_out(contest.reports, turnout, last.reports, areas)
+  Rows {
+    map: map_row(contest, last, place, areas.size, tally, both, votes_out),
+    candidates,
+    changes,
+  }
 }
 
 // Those that are standing now, and then any others that stood in the areas compared.
@@ -155,6 +184,11 @@ fn leader_change(contest: Contest, last: Results, party: Str, both: Comparison?)
   (try both).for_party(party, contest.candidates).points()
 }
 
+fn percent_counted(votes: Int, votes_out: Int?) -> Percent? {
+  whole = votes + (try votes_out)
+  if whole == 0 { none } else { progress(votes, whole) }
+}
+
 fn map_row(
   contest: Contest,
   last: Results,
@@ -162,8 +196,10 @@ fn map_row(
   areas: Int,
   tally: Tally?,
   both: Comparison?,
+  votes_out: Int?,
 ) -> MapRow {
   areas_reported = tally?.areas_final else 0
+  is_final = areas_reported == areas
   var row = MapRow {
     contest: contest.id,
     contest_name: contest.name,
@@ -175,6 +211,9 @@ fn map_row(
     status: :waiting,
     areas_compared: both?.areas.size else 0,
     areas_partial: tally?.areas_partial else 0,
+    votes_out,
+    percent_counted: percent_counted(tally?.total else 0, votes_out),
+    outlook: Outlook(is_final, none, votes_out),
   }
 
   counted = tally else return row
@@ -192,5 +231,6 @@ fn map_row(
     margin_votes: lead.margin,
     margin_points: share(lead.margin, counted.total),
     leader_change_points: leader_change(contest, last, leader.party, both),
+    outlook: Outlook(is_final, lead.margin, votes_out),
   }
 }

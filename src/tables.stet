@@ -2,21 +2,28 @@
 import csv
 import ./alert { Alert }
 import ./election { Contest, Election }
+import ./expected { Expected, Turnout }
 import ./geography { Geography, Position }
 import ./previous { Previous, Results }
 import ./rows { CandidateRow, ChangeRow, MapRow, Rows }
 
 const no_results = Results()
+const no_turnout: Turnout = Map()
 
 pub data Table { name: Text, text: Text }
 
 // Returns a map table for each level inside the contest's region, the candidates' votes, and the
 // parties' change if the contest was held last time.
-pub fn for_contest(geography: Geography, last: Previous, contest: Contest) -> List<Table> {
+pub fn for_contest(
+  geography: Geography,
+  last: Previous,
+  expected: Expected,
+  contest: Contest,
+) -> List<Table> {
   var maps = Map<Text, csv.Writer>(), candidates = start_table<CandidateRow>()
   var changes = start_table<ChangeRow>()
   for position in geography.places_in(contest.region) {
-    found = rows_at(geography, last, contest, position)
+    found = rows_at(geography, last, expected, contest, position)
     edit map = maps.get_or_insert_by(geography.places[position].level, () => start_table<MapRow>())
     add_row(edit map, found.map)
     for row in found.candidates { add_row(edit candidates, row) }
@@ -36,10 +43,15 @@ pub fn for_contest(geography: Geography, last: Previous, contest: Contest) -> Li
 }
 
 // Has one map row for each contest, for the whole of its region.
-pub fn contests(geography: Geography, last: Previous, election: Election) -> Table {
+pub fn contests(
+  geography: Geography,
+  last: Previous,
+  expected: Expected,
+  election: Election,
+) -> Table {
   var writer = start_table<MapRow>()
   for _, contest in election.contests {
-    add_row(edit writer, rows_at(geography, last, contest, contest.region).map)
+    add_row(edit writer, rows_at(geography, last, expected, contest, contest.region).map)
   }
 
   Table { name: "contests.csv", text: writer.take_text() }
@@ -51,17 +63,26 @@ pub fn alerts(raised: [Alert]) -> Table {
   Table { name: "alerts.csv", text: writer.take_text() }
 }
 
-fn rows_at(geography: Geography, last: Previous, contest: Contest, position: Position) -> Rows {
-  // The rows are of this place's own areas, and of this contest's own last results.
+fn rows_at(
+  geography: Geography,
+  last: Previous,
+  expected: Expected,
+  contest: Contest,
+  position: Position,
+) -> Rows {
+  // The rows are of this place's own areas, and of this contest's own last results and estimates.
   claim result.are_right(
     contest,
     (last.contests.get(contest.id) else no_results).reports,
+    expected.contests.get(contest.id) else no_turnout,
     geography.places[position],
     geography.areas_in(position),
   )
 
   previous = last.contests.get(contest.id) else no_results
-  rows.for_place(contest, previous, geography.places[position], geography.areas_in(position))
+  turnout = expected.contests.get(contest.id) else no_turnout
+  place = geography.places[position]
+  rows.for_place(contest, previous, turnout, place, geography.areas_in(position))
 }
 
 // Names come from outside, so a spreadsheet mustn't run one as a formula. But every column is
