@@ -7,8 +7,11 @@ import ./baseline { Baseline }
 import ./expected { Expected }
 import ./geography { Geography }
 import ./inbox { Night }
+import ./outlook { Outlook }
 import ./previous { Previous }
 import ./publish
+import ./rows { MapRow }
+import ./tables { standings_of }
 import ./unused_rows { Listed, unheld_contests, unmatched_areas }
 
 // Folds a folder of numbered election returns into chart-ready tables.
@@ -30,6 +33,9 @@ Options is cli.Cli {
 
 // The ways that a run can end without new tables. Each holds the message for the user.
 type Failure = bad_input(Text) | write_failed(Text)
+
+// What a run has published. `standings` are the rows of contests.csv.
+data Published { night: Night, standings: List<MapRow> }
 
 fn read_geography(file: cli.File) -> Geography {
   text = io.read_text(file.path()) catch e { fail Failure.bad_input(e.unquoted()) }
@@ -111,9 +117,9 @@ fn read_night(feed: Path, places: Geography, tables: Path) -> Night {
   night
 }
 
-fn run(options: Options) -> Night {
+fn run(options: Options) -> Published {
   // The tables are never replaced by a run that has lost one of their files.
-  claim before publish.save(_, _, _, _, _) { Baseline.first_lost_file returned none }
+  claim before publish.save(_, _, _, _, _, _) { Baseline.first_lost_file returned none }
 
   places = read_geography(options.geography)
   last = if options.previous is some(file) { read_previous(file) } else { Previous {} }
@@ -136,11 +142,12 @@ fn run(options: Options) -> Night {
   }
 
   if options.expected is some(file) { warn_of_unused_rows(file, turnout.listed(), places, night) }
-  publish.save(tables, places, last, turnout, night) catch e {
+  standings = standings_of(places, last, turnout, night.election)
+  publish.save(tables, places, last, turnout, night, standings) catch e {
     fail Failure.write_failed("couldn't write the tables: {e}")
   }
 
-  night
+  Published { night, standings }
 }
 
 fn as_line(message: Str) -> LogLine { "returns: {system.unquoted_line(message)}" }
@@ -150,9 +157,17 @@ fn describe(left_out: Alert) -> Text {
   "{left_out.file} was left out: {left_out.detail}"
 }
 
+fn count_outlooks(standings: [MapRow]) -> Text {
+  counts = Outlook.all.map(each => {
+    "{standings.count(row => row.outlook == each).with_commas()} {each.name}"
+  })
+
+  counts.join(", ")
+}
+
 fn main() -> u8 {
   options = cli.read<Options>("returns") catch e { return cli.report(e) }
-  night = run(options) catch failure {
+  Published { night, standings } = run(options) catch failure {
     return match failure {
       :bad_input(message) => io.report(2, as_line(message))
       :write_failed(message) => io.report(3, as_line(message))
@@ -164,5 +179,6 @@ fn main() -> u8 {
   files = night.applied.size.with_noun("file", "files")
   contests = night.election.contests.size.with_noun("contest", "contests")
   Console.print("{files} applied, {contests}, {night.alerts.size.with_noun("alert", "alerts")}")
+  Console.print("outlook: {count_outlooks(standings)}")
   if left_out.is_empty() { 0 } else { 1 }
 }

@@ -22,13 +22,24 @@ fn rows_of(name: Str) -> List<Text> {
 
 fn city_votes() -> Text { rows_of("contests.csv")[0].split(',').list()[8] }
 
+fn summary(
+  first_line: Str,
+  final: Int = 0,
+  safe: Int = 0,
+  open: Int = 0,
+  unknown: Int = 0,
+) -> Text {
+  "{first_line}\noutlook: {final} final, {safe} safe, {open} open, {unknown} unknown\n"
+}
+
 fn refused(message: Str) -> CommandResult {
   CommandResult { exit_code: 2, stderr: "returns: {message}\n" }
 }
 
 test "a night of reports, a correction and a withdrawal" with scenarios {
   with_tool(() => {
-    expect run_command(command) == CommandResult { stdout: "1 file applied, 1 contest, 0 alerts\n" }
+    expect run_command(command)
+      == CommandResult { stdout: summary("1 file applied, 1 contest, 0 alerts", unknown: 1) }
     expect city_votes() == "15" and rows_of("alerts.csv").is_empty()
     write_file("feed/0002.txt", feed_file(2, "AREA|mayor|s1; VOTE|ng|100; VOTE|roy|200"))
     write_file("feed/0003.txt", feed_file(3, "AREA|mayor|s1; VOTE|ng|100; VOTE|roy|20"))
@@ -39,13 +50,32 @@ test "a night of reports, a correction and a withdrawal" with scenarios {
   })
 }
 
+test "the summary has commas in thousands" {
+  row = MapRow {
+    contest: "mayor",
+    contest_name: "Mayor",
+    place: "n1",
+    place_name: "North 1",
+    areas_reported: 0,
+    areas: 1,
+    percent_reported: 0.00,
+    status: :waiting,
+    areas_partial: 0,
+    votes_out: none,
+    percent_counted: none,
+    outlook: :unknown,
+  }
+
+  expect count_outlooks(List.filled(1200, row)) == "0 final, 0 safe, 0 open, 1,200 unknown"
+}
+
 test "files go by number, and a gap is an alert until it's filled" with scenarios {
   with_tool(() => {
     write_file("feed/10.txt", feed_file(10, "AREA|mayor|n1; VOTE|ng|90; VOTE|roy|9"))
     write_file("feed/8.txt", feed_file(8, "AREA|mayor|n1; VOTE|ng|70; VOTE|roy|7"))
     expect run_command(command) == CommandResult {
       exit_code: 1,
-      stdout: "3 files applied, 1 contest, 2 alerts\n",
+      stdout: summary("3 files applied, 1 contest, 2 alerts", unknown: 1),
       stderr: "returns: files 2 to 7 haven't arrived\nreturns: file 9 hasn't arrived\n",
     }
 
@@ -176,7 +206,8 @@ test "any byte is a change, even one that means nothing" with scenarios {
   with_tool(() => {
     _ = alerts_after(2, "")
     write_file("feed/2.txt", feed_file(2, "") + "\n")
-    expect run_command(command) == CommandResult { stdout: "2 files applied, 1 contest, 1 alert\n" }
+    expect run_command(command)
+      == CommandResult { stdout: summary("2 files applied, 1 contest, 1 alert", unknown: 1) }
     expect rows_of("alerts.csv") == [changed("2.txt")]
   })
 }
@@ -221,7 +252,7 @@ test "a report that goes with its file has an alert, which doesn't show it as ze
     _ = alerts_after(2, "AREA|mayor|s1; VOTE|ng|500")
     blank_out(2)
     expect run_command(command)
-      == CommandResult { stdout: "2 files applied, 1 contest, 2 alerts\n" }
+      == CommandResult { stdout: summary("2 files applied, 1 contest, 2 alerts", unknown: 1) }
     expect rows_of("alerts.csv") == [changed("2.txt"), unexplained("s1,ng,500,")]
       and city_votes() == "15"
   })
@@ -327,7 +358,7 @@ test "the last election is compared, and its ids that match no area are pointed 
   with_tool(() => {
     write_file("last.csv", "contest,area,party,votes\nmayor,n1,Green,1\nmayor,n9,Blue,1\n")
     expect run_command("{command} --previous last.csv") == CommandResult {
-      stdout: "1 file applied, 1 contest, 0 alerts\n",
+      stdout: summary("1 file applied, 1 contest, 0 alerts", unknown: 1),
       stderr: "returns: last.csv has 1 id that isn't among the geography's areas, such as n9\n",
     }
 
@@ -346,7 +377,7 @@ test "a party with no past is named once, and only for a contest that was held" 
     write_file("feed/2.txt", feed_file(2, "{judge}; {clerk}"))
     write_file("last.csv", "contest,area,party,votes\nmayor,n1,Blue,1\njudge,n1,Gone,1\n")
     expect run_command("{command} --previous last.csv") == CommandResult {
-      stdout: "2 files applied, 3 contests, 0 alerts\n",
+      stdout: summary("2 files applied, 3 contests, 0 alerts", unknown: 3),
       stderr: no_past("Green", "mayor") + no_past("Blue", "judge"),
     }
   })
@@ -358,7 +389,7 @@ test "a row of the last election whose contest is blank or misspelled is pointed
     id = each("", "Mayor", "mayr")
     write_file("last.csv", "contest,area,party,votes\nmayor,n1,Green,1\n{id},n1,Blue,1\n")
     expect run_command("{command} --previous last.csv") == CommandResult {
-      stdout: "1 file applied, 1 contest, 0 alerts\n",
+      stdout: summary("1 file applied, 1 contest, 0 alerts", unknown: 1),
       stderr: "returns: last.csv has 1 result whose contest the feed hasn't declared in its area,"
         + " such as \"{id}\" in n1\n"
         + no_past("Blue", "mayor"),
@@ -492,7 +523,7 @@ test "the README's example" with scenarios {
   with_tool(() => {
     write_example()
     expect run_command("{command} --previous last.csv")
-      == CommandResult { stdout: "2 files applied, 1 contest, 2 alerts\n" }
+      == CommandResult { stdout: summary("2 files applied, 1 contest, 2 alerts", open: 1) }
     expect rows_of("mayor/change.csv")[0] == "city,city,Green,1,120,90,60.00,45.00,15.00"
   })
 }
@@ -507,7 +538,8 @@ test "the example's night, with files that are lost, put back and overwritten" w
     third = feed_file(3, "AREA|mayor|n2; VOTE|ng|70; VOTE|roy|30")
     write_example()
     write_file("feed/0002.txt", withdrawal)
-    expect run_example() == CommandResult { stdout: "2 files applied, 1 contest, 1 alert\n" }
+    expect run_example()
+      == CommandResult { stdout: summary("2 files applied, 1 contest, 1 alert", unknown: 1) }
     before = written_files()
 
     write_file("shorter/0001.txt", example_first)
@@ -523,18 +555,20 @@ test "the example's night, with files that are lost, put back and overwritten" w
     write_file("feed/0003.txt", third.replace("END|3|100", "END|3|101"))
     expect run_example() == CommandResult {
       exit_code: 1,
-      stdout: "2 files applied, 1 contest, 2 alerts\n",
+      stdout: summary("2 files applied, 1 contest, 2 alerts", unknown: 1),
       stderr: "returns: 0003.txt was left out: line 5: the trailer counts 101 votes, but there"
         + " are 100\n",
     }
 
     write_file("feed/0002.txt", "FILE|2\nEND|0|0\n")
     write_file("feed/0003.txt", third)
-    expect run_example() == CommandResult { stdout: "3 files applied, 1 contest, 1 alert\n" }
+    expect run_example()
+      == CommandResult { stdout: summary("3 files applied, 1 contest, 1 alert", final: 1) }
     expect rows_of("alerts.csv") == [changed("0002.txt")]
 
     write_file("feed/0002.txt", withdrawal)
-    expect run_example() == CommandResult { stdout: "3 files applied, 1 contest, 2 alerts\n" }
+    expect run_example()
+      == CommandResult { stdout: summary("3 files applied, 1 contest, 2 alerts", open: 1) }
     expect rows_of("alerts.csv") == ["0002.txt,withdrawn,mayor,n1,,920,,", changed("0002.txt")]
   })
 }
@@ -544,7 +578,7 @@ test "the example with a misspelled party" with scenarios {
     write_example()
     write_file("last.csv", example_last.replace("Green", "green"))
     expect run_example() == CommandResult {
-      stdout: "2 files applied, 1 contest, 2 alerts\n",
+      stdout: summary("2 files applied, 1 contest, 2 alerts", open: 1),
       stderr: no_past("Green", "mayor"),
     }
 

@@ -8,6 +8,7 @@ import ./expected { Expected }
 import ./geography { Geography }
 import ./inbox { Night }
 import ./previous { Previous }
+import ./rows { MapRow }
 import ./tables { Table }
 
 // It's saved among the tables, so that even after a crash it's of the run that they're from.
@@ -27,7 +28,14 @@ pub fn read_baseline(folder: Path) -> Baseline {
   Baseline.decode(saved) else Baseline.lost()
 }
 
-pub fn save(folder: Path, geography: Geography, last: Previous, expected: Expected, night: Night) {
+pub fn save(
+  folder: Path,
+  geography: Geography,
+  last: Previous,
+  expected: Expected,
+  night: Night,
+  standings: [MapRow],
+) {
   options = system.TreeOptions {
     max_total_bytes: Size.largest(),
     max_entries: Size.largest(),
@@ -38,7 +46,7 @@ pub fn save(folder: Path, geography: Geography, last: Previous, expected: Expect
   file_trees.save_tree_with(folder, options, (edit tree) => {
     tree.add_file(baseline_name, fill: write => write(Baseline.of(night).encode()))
     add(edit tree, "", tables.alerts(night.alerts))
-    add(edit tree, "", tables.contests(geography, last, expected, night.election))
+    add(edit tree, "", tables.contests(standings))
     for id, contest in night.election.contests {
       tree.add_folder(id)
       for table in tables.for_contest(geography, last, expected, contest) {

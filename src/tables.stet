@@ -42,18 +42,21 @@ pub fn for_contest(
   tables
 }
 
-// Has one map row for each contest, for the whole of its region.
-pub fn contests(
+// Returns one map row for each contest, for the whole of its region.
+pub fn standings_of(
   geography: Geography,
   last: Previous,
   expected: Expected,
   election: Election,
-) -> Table {
-  var writer = start_table<MapRow>()
-  for _, contest in election.contests {
-    add_row(edit writer, rows_at(geography, last, expected, contest, contest.region).map)
-  }
+) -> List<MapRow> {
+  election.contests.map((_, contest) => {
+    rows_at(geography, last, expected, contest, contest.region).map
+  })
+}
 
+pub fn contests(standings: [MapRow]) -> Table {
+  var writer = start_table<MapRow>()
+  for row in standings { add_row(edit writer, row) }
   Table { name: "contests.csv", text: writer.take_text() }
 }
 

@@ -24,7 +24,7 @@ fn tables_after(
   }
 
   all = for_contest(city, last, turnout, current.contests["mayor"])
-    + [contests(city, last, turnout, current)]
+    + [contests(standings_of(city, last, turnout, current))]
   Map.of(all, table => (table.name, unquoted_rows(table.text)))
 }
 
