@@ -27,6 +27,7 @@ pub table Kind        | leaves_out_a_file: Bool | is_carried_over: Bool {
   baseline_lost       | false                   | true
   file_changed        | false                   | true
   reopened            | false                   | false
+  lead_undone         | false                   | true
 }
 
 pub Alert is csv.Csv

@@ -5,13 +5,18 @@ import crc
 import ./alert { Alert }
 import ./election { Contest, Election }
 import ./inbox { Digest, Night, Sources, file_number }
+import ./rows { MapRow }
 import ./votes { Count }
 
 pub type Baseline {
   contests: List<ContestCounts>,
   alerts: List<Alert>,
   files: Map<Int, Digest> = Map(),  // those that were applied, by number
+  leads: List<FirmLead> = [],
 }
+
+// A lead that contests.csv showed as safe or final, so the desk may have published a winner.
+data FirmLead { contest: Text, candidate: Text }
 
 // Each area has a count for each candidate, in order, which takes far less room than its report.
 data ContestCounts { id: Text, candidates: List<Text>, areas: List<AreaCounts> }
@@ -27,9 +32,9 @@ pub fn Baseline.empty() -> Baseline { Baseline { contests: [], alerts: [] } }
 
 // For tables whose baseline can't be found. The night goes on, but the desk has to know.
 pub fn Baseline.lost() -> Baseline {
-  detail = "the last run's baseline was missing or damaged, so a fall or a lost or changed file"
-    + " since then may have no alert, and the earlier lasting alerts (unexplained_fall,"
-    + " file_changed and baseline_lost) have gone with it"
+  detail = "the last run's baseline was missing or damaged, so a fall, an undone lead or a lost or"
+    + " changed file since then may have no alert, and the earlier lasting alerts"
+    + " (unexplained_fall, file_changed, lead_undone and baseline_lost) have gone with it"
   Baseline { contests: [], alerts: [Alert { file: "", kind: :baseline_lost, detail }] }
 }
 
@@ -61,7 +66,7 @@ spec fn Baseline.shows(self, contest: Text, area: Text, candidate: Text, count: 
   any each in @contests { each.id == contest and each.shows(area, candidate, count) }
 }
 
-pub fn Baseline.of(night: Night) -> Baseline {
+pub fn Baseline.of(night: Night, standings: [MapRow]) -> Baseline {
   // It has the count of each candidate in each area that has reported, and no others.
   claim every contest: Text, area: Text, candidate: Text, count: Int {
     result.shows(contest, area, candidate, count)
@@ -74,10 +79,27 @@ pub fn Baseline.of(night: Night) -> Baseline {
     result.files.get(number) == night.applied.get(number)?.digest
   }
 
+  claim every lead: FirmLead { result.leads.has(lead) == is_shown(lead, standings) }
+
   contests = night.election.contests.map((id, contest) => counts_of(id, contest, night.sources))
   var files = Map<Int, Digest>()
   for number, file in night.applied { files[number] = file.digest }
-  Baseline { contests, alerts: night.alerts, files }
+  Baseline { contests, alerts: night.alerts, files, leads: firm_leads(standings) }
+}
+
+spec fn is_shown(lead: FirmLead, standings: [MapRow]) -> Bool {
+  any row in standings {
+    row.contest == lead.contest and row.leader == lead.candidate and row.outlook is :safe | :final
+  }
+}
+
+fn firm_leads(standings: [MapRow]) -> List<FirmLead> {
+  claim every lead: FirmLead { result.has(lead) == is_shown(lead, standings) }
+
+  standings.filter_map(row => {
+    if row.outlook is not :safe | :final { return none }
+    some(FirmLead { contest: row.contest, candidate: try row.leader })
+  })
 }
 
 spec fn has_count(contest: Contest, area: Text, candidate: Text, count: Int) -> Bool {
@@ -115,22 +137,69 @@ pub fn Baseline.first_lost_file(self, night: Night) -> Int? {
 }
 
 // Returns the alerts to add to those of the feed: what earlier runs found, then the files that have
-// newly changed, and then the new falls.
-pub fn Baseline.alerts_for(self, night: Night) -> List<Alert> {
+// newly changed, the new falls, and the leads that have newly come undone.
+pub fn Baseline.alerts_for(self, night: Night, standings: [MapRow]) -> List<Alert> {
   require every number, file in night.applied { file_number(file.name) == number }
   claim @has_no_silent_fall(night, result)
   claim @has_no_silent_change(night, result)
+  claim every lead in @leads {
+    is_shown(lead, standings) or any raised in result { tells_of_undoing(raised, lead) }
+  }
+
   claim every raised in result {
-    @alerts.has(raised) or @is_new_change(raised, night) or @is_true(raised, night.election)
+    @alerts.has(raised)
+      or @is_new_change(raised, night)
+      or @is_true(raised, night.election)
+      or @is_new_undoing(raised, standings)
   }
 
   claim every raised in @alerts {
-    if raised.kind is :unexplained_fall | :baseline_lost | :file_changed { result.has(raised) }
+    if raised.kind is :unexplained_fall | :baseline_lost | :file_changed | :lead_undone {
+      result.has(raised)
+    }
   }
 
   @alerts.filter(raised => raised.kind.is_carried_over)
     + @changed_files(night)
     + @unexplained_falls(night)
+    + @undone_leads(standings)
+}
+
+spec fn tells_of_undoing(raised: Alert, lead: FirmLead) -> Bool {
+  raised.kind is :lead_undone
+    and raised.contest == lead.contest
+    and raised.candidate == lead.candidate
+}
+
+spec fn Baseline.is_new_undoing(self, raised: Alert, standings: [MapRow]) -> Bool {
+  any lead in @leads {
+    tells_of_undoing(raised, lead)
+      and not is_shown(lead, standings)
+      and not any seen in @alerts { tells_of_undoing(seen, lead) }
+  }
+}
+
+// A lead gets only one alert, even if it has come back since.
+fn Baseline.undone_leads(self, standings: [MapRow]) -> List<Alert> {
+  claim every lead in @leads {
+    is_shown(lead, standings)
+      or (any seen in @alerts { tells_of_undoing(seen, lead) })
+      or any raised in result { tells_of_undoing(raised, lead) }
+  }
+
+  claim every raised in result { @is_new_undoing(raised, standings) }
+
+  holding = Set.of(firm_leads(standings))
+  earlier = @alerts.filter(raised => raised.kind is :lead_undone)
+  told =
+    Set.of(earlier.map(raised => FirmLead { contest: raised.contest, candidate: raised.candidate }))
+  @leads.filter(lead => not holding.has(lead) and not told.has(lead)).map(lead => Alert {
+    file: "",
+    kind: :lead_undone,
+    contest: lead.contest,
+    candidate: lead.candidate,
+    detail: "one run showed this lead as safe or final and the next didn't",
+  })
 }
 
 spec fn Baseline.is_altered(self, night: Night, number: Int) -> Bool {

@@ -34,7 +34,7 @@ Options is cli.Cli {
 // The ways that a run can end without new tables. Each holds the message for the user.
 type Failure = bad_input(Text) | write_failed(Text)
 
-// What a run has published. `standings` are the rows of contests.csv.
+// What a run publishes. `standings` are the rows of contests.csv.
 data Published { night: Night, standings: List<MapRow> }
 
 fn read_geography(file: cli.File) -> Geography {
@@ -102,7 +102,13 @@ fn check_folders(options: Options, tables: Path) {
 }
 
 // Folds the feed, and adds the alerts that come from comparing it with the last run's tables.
-fn read_night(feed: Path, places: Geography, tables: Path) -> Night {
+fn read_night(
+  feed: Path,
+  places: Geography,
+  last: Previous,
+  turnout: Expected,
+  tables: Path,
+) -> Published {
   var night = inbox.read(feed, places)
   shown = publish.read_baseline(tables)
   if shown.first_lost_file(night) is some(number) {
@@ -112,9 +118,10 @@ fn read_night(feed: Path, places: Geography, tables: Path) -> Night {
     )
   }
 
-  since_last_run = shown.alerts_for(night)
+  standings = standings_of(places, last, turnout, night.election)
+  since_last_run = shown.alerts_for(night, standings)
   night.alerts.append(since_last_run)
-  night
+  Published { night, standings }
 }
 
 fn run(options: Options) -> Published {
@@ -132,7 +139,10 @@ fn run(options: Options) -> Published {
   io.make_folders(out) catch e { fail Failure.write_failed(e.unquoted()) }
   _lock = io.lock("{out}/") catch e { fail Failure.write_failed(e.unquoted()) }
   publish.recover(out) catch e { fail Failure.write_failed(e.unquoted()) }
-  night = read_night(options.feed.path(), places, tables) catch io.Error(e) {
+  feed = options.feed.path()
+  Published { night, standings } = read_night(
+    feed, places, last, turnout, tables,
+  ) catch io.Error(e) {
     fail Failure.bad_input(e.unquoted())
   }
 
@@ -142,7 +152,6 @@ fn run(options: Options) -> Published {
   }
 
   if options.expected is some(file) { warn_of_unused_rows(file, turnout.listed(), places, night) }
-  standings = standings_of(places, last, turnout, night.election)
   publish.save(tables, places, last, turnout, night, standings) catch e {
     fail Failure.write_failed("couldn't write the tables: {e}")
   }

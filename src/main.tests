@@ -311,6 +311,59 @@ test "a withdrawal of fewer votes than the tables showed doesn't explain a fall"
   })
 }
 
+fn undone(candidate: Str) -> Text {
+  ",lead_undone,mayor,,{candidate},,,one run showed this lead as safe or final and the next didn't"
+}
+
+// Ng leads by 5 in North, which is final, and South 1 has only votes for Roy.
+fn rest_of_city(roy: Int, left: Int) -> Text {
+  "AREA|mayor|n2|0; VOTE|ng|0; AREA|mayor|s1|{left}; VOTE|roy|{roy}"
+}
+
+test "a lead that comes undone has one lasting alert for each candidate" with scenarios {
+  with_tool(() => {
+    expect alerts_after(2, rest_of_city(roy: 0, left: 4)).is_empty()
+    expect alerts_after(3, rest_of_city(roy: 0, left: 5)) == [undone("ng")]
+    expect alerts_after(4, rest_of_city(roy: 0, left: 4)) == [undone("ng")]
+    expect alerts_after(5, rest_of_city(roy: 9, left: 1)) == [undone("ng")]
+    expect alerts_after(6, rest_of_city(roy: 9, left: 4)) == [undone("ng"), undone("roy")]
+    remove_tables()
+    expect alerts_after(7, "").is_empty()
+  })
+}
+
+test "a safe lead holds if it becomes final, but not if it ends in a tie or a loss" with scenarios {
+  with_tool(() => {
+    _ = alerts_after(2, rest_of_city(roy: 0, left: 4))
+    roy = each(4, 5, 6)
+    expect alerts_after(3, rest_of_city(roy, left: 0)) == if roy == 4 { [] } else { [undone("ng")] }
+  })
+}
+
+test "a final lead comes undone if the city gains an area, or the contest goes" with scenarios {
+  with_tool(() => {
+    _ = alerts_after(2, rest_of_city(roy: 0, left: 0))
+    if each(true, false) {
+      write_file("places.csv", riverton + "\ns2,South 2,ward,south")
+    } else {
+      write_file("feed/0001.txt", feed_file(1, ""))
+      blank_out(2)
+    }
+
+    expect alerts_after(3, "").last() == undone("ng")
+  })
+}
+
+test "a safe lead comes undone without its estimates, even after a run that stops" with scenarios {
+  with_tool(() => {
+    write_file("expected.csv", "contest,area,votes\nmayor,n2,2\nmayor,s1,2\n")
+    _ = run_command("{command} --expected expected.csv")
+    write_file("empty/.keep", "")
+    expect run_command("empty --geography places.csv --out out").exit_code == 2
+    expect alerts_after(2, "") == [undone("ng")]
+  })
+}
+
 test "a lost baseline is an alert, and the next run has one again" with scenarios {
   with_tool(() => {
     _ = run_command(command)
@@ -568,8 +621,9 @@ test "the example's night, with files that are lost, put back and overwritten" w
 
     write_file("feed/0002.txt", withdrawal)
     expect run_example()
-      == CommandResult { stdout: summary("3 files applied, 1 contest, 2 alerts", open: 1) }
-    expect rows_of("alerts.csv") == ["0002.txt,withdrawn,mayor,n1,,920,,", changed("0002.txt")]
+      == CommandResult { stdout: summary("3 files applied, 1 contest, 3 alerts", open: 1) }
+    expect rows_of("alerts.csv")
+      == ["0002.txt,withdrawn,mayor,n1,,920,,", changed("0002.txt"), undone("roy")]
   })
 }
 

@@ -331,11 +331,32 @@ fn Model.exit_code(self) -> Int {
   if @alerts.any(line => line.contains(",file_")) { 1 } else { 0 }
 }
 
+// The contest and the candidate of each lead that's safe or final.
+fn Model.winners(self) -> List<(Text, Text)> {
+  @races().filter_map(race => {
+    whole = @views(race)[0]
+    if whole.outlook() is "open" | "unknown" { return none }
+    some((race.id, try whole.ahead_despite(0)))
+  })
+}
+
+fn Model.undone_since(self, earlier: Model) -> List<Text> {
+  earlier.winners()
+    .filter(winner => not @winners().has(winner))
+    .map(((contest, candidate)) => ",lead_undone,{contest},,{candidate},,")
+}
+
+fn Model.halfway(self) -> Model {
+  Model(Night { ..@night, files: @night.files[..@night.files.size / 2] })
+}
+
 fn check_night(night: Night) {
   model = Model(night)
   scenarios.run(main.main, autostart: false, () => {
-    // A run partway through the night makes no difference to the last one.
-    Night { ..model.night, files: model.night.files[..model.night.files.size / 2] }.deliver()
+    // A run partway through the night makes no difference to the last one, but for the leads it
+    // showed.
+    halfway = model.halfway()
+    halfway.night.deliver()
     _ = run_command(command)
     model.night.deliver()
     outcome = run_command(command)
@@ -347,7 +368,7 @@ fn check_night(night: Night) {
       == night.estimates.any(row => not model.is_held_in(row.contest, row.area))
     expect outcome.exit_code == model.exit_code()
     model.check_figures()
-    expect written_alerts() == model.alerts
+    expect written_alerts() == model.alerts + model.undone_since(halfway)
   })
 }
 
@@ -457,7 +478,8 @@ test "a file that's changed between two runs hides no fall" (seed: Int, pick: u8
     _ = run_command(command)
     later = earlier.run_past_losses(night)
     later.check_figures()
-    since = later.changed_since(earlier) + later.unexplained_since(earlier)
+    since =
+      later.changed_since(earlier) + later.unexplained_since(earlier) + later.undone_since(earlier)
     expect written_alerts().sorted() == (later.alerts + since).sorted()
   })
 }
@@ -474,6 +496,7 @@ test "the fixed nights have every case that they're meant to" {
     expect models.any(model => model.alerts.any(line => line.contains(",{kind},")))
   }
 
+  expect models.any(model => not model.undone_since(model.halfway()).is_empty())
   views = models.flat_map(model => model.races().flat_map(race => model.views(race)))
   for status in ["waiting", "no_votes", "tied", "leading"] {
     expect views.any(view => view.map_line().contains(",{status},"))

@@ -44,7 +44,7 @@ pub fn save(
   }
 
   file_trees.save_tree_with(folder, options, (edit tree) => {
-    tree.add_file(baseline_name, fill: write => write(Baseline.of(night).encode()))
+    tree.add_file(baseline_name, fill: write => write(Baseline.of(night, standings).encode()))
     add(edit tree, "", tables.alerts(night.alerts))
     add(edit tree, "", tables.contests(standings))
     for id, contest in night.election.contests {
