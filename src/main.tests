@@ -1,4 +1,5 @@
 // These tests run the real main on a simulated machine.
+import codec
 import server/scenarios {
   CommandResult, check_all_or_nothing, check_concurrent, main_host, read_file, remove_file,
   run_command, write_file,
@@ -639,5 +640,98 @@ test "the example with a misspelled party" with scenarios {
     expect rows_of("contests.csv")[0].ends_with(",Green,63.33,80,26.67,1,,0,800,27.27,open")
     expect rows_of("mayor/change.csv")[..2]
       == ["city,city,Green,1,120,0,60.00,0.00,", "city,city,Blue,1,80,110,40.00,55.00,-15.00"]
+  })
+}
+
+// The example's baseline.bin in base64, from the last build that had no outlook.
+const older_baseline = """
+  vnAqT6m1Y42Dd366s3P+ZAFYIGWPSSFgJBCK8aB3SbTZYQMwe8ZHovIQg32J6Q8GR6ZlAlggabozkJdnhNv5uYLGYv+Y4c5H
+  j9g/ePuTfw2PnEvTD8aiCKA4UDu9ZKdmSJpLunvHqf1AwFThRW1heW9yGFBDcm95Qm4xGSADSDAwMDIudHh0QMCWYUVtYXlv
+  cuBAQnMxGGRIMDAwMi50eHShA0QGMSjYXaIDFzLYXXriAkJuMUJ4UAJCbjJCRh5iQm5nQ3JveUVtYXlvcg==
+  """
+
+test "a baseline from before the outlook is still read" with scenarios {
+  with_tool(() => {
+    write_example()
+    _ = run_example()
+    before = written_files()
+    saved = codec.from_base64(older_baseline.replace("\n", "")) else panic("it's base64")
+    write_file("out/tables/baseline.bin", saved)
+    expect run_example().exit_code == 0 and written_files() == before
+  })
+}
+
+fn run_with_estimates() -> CommandResult {
+  run_command("{command} --previous last.csv --expected expected.csv")
+}
+
+fn summary_after(number: Int, body: Str) -> Text {
+  write_file("feed/{number.zero_pad(4)}.txt", feed_file(number, body))
+  outcome = run_with_estimates()
+  expect outcome.exit_code == 0 and outcome.stderr == ""
+  outcome.stdout
+}
+
+fn mayors_row() -> Text {
+  rows_of("contests.csv")[0].trim_prefix("mayor,Mayor,city,Riverton,")
+}
+
+const first_ward = "{ballot}; AREA|mayor|n1; VOTE|ng|120; VOTE|roy|80"
+
+test "a night of partial counts, whose lead is safe, undone and then final" with scenarios {
+  with_tool(() => {
+    write_file("last.csv", example_last)
+    write_file("feed/0001.txt", feed_file(1, first_ward))
+    expect run_example()
+      == CommandResult { stdout: summary("1 file applied, 1 contest, 0 alerts", unknown: 1) }
+    expect mayors_row().ends_with(",0,,,unknown")
+
+    write_file("expected.csv", "contest,area,votes\nmayor,n2,100\n")
+    expect summary_after(2, "AREA|mayor|s1|100; VOTE|ng|430; VOTE|roy|270")
+      == summary("2 files applied, 1 contest, 0 alerts", open: 1)
+    expect mayors_row()
+      == "1,3,33.33,leading,900,ng,Alice Ng,Green,61.11,200,22.22,1,15.00,1,200,81.81,open"
+
+    expect summary_after(3, "AREA|mayor|s1|99; VOTE|ng|430; VOTE|roy|270")
+      == summary("3 files applied, 1 contest, 0 alerts", safe: 1)
+    expect mayors_row().ends_with(",1,199,81.89,safe")
+
+    expect summary_after(4, "AREA|mayor|n1|1; VOTE|ng|120; VOTE|roy|80")
+      == summary("4 files applied, 1 contest, 2 alerts", open: 1)
+    expect mayors_row().ends_with(",0,,2,200,81.81,open")
+    expect rows_of("alerts.csv") == ["0004.txt,reopened,mayor,n1,,,,", undone("ng")]
+
+    finals = "AREA|mayor|n1|0; VOTE|ng|120; VOTE|roy|81; AREA|mayor|s1; VOTE|ng|480; VOTE|roy|319"
+      + "; AREA|mayor|n2|0; VOTE|ng|0; VOTE|roy|0"
+    expect summary_after(5, finals) == summary("5 files applied, 1 contest, 2 alerts", final: 1)
+    expect mayors_row().ends_with(",21.00,0,0,100.00,final")
+
+    write_file("feed/0006.txt", "FILE|6\nAREA|mayor|n2|40\nVOTE|ng|5\nVOTE|roy|5\nEND|3|10\n")
+    expect run_with_estimates() == CommandResult {
+      exit_code: 1,
+      stdout: summary("5 files applied, 1 contest, 3 alerts", final: 1),
+      stderr: "returns: 0006.txt was left out: line 5: the trailer counts 10 votes, but there"
+        + " are 50, including 40 left to count\n",
+    }
+
+    expect mayors_row().ends_with(",21.00,0,0,100.00,final")
+
+    before = written_files()
+    write_file("expected.csv", "contest,area,votes\nmayor,n2,100\nmayor,n2,150\n")
+    expect run_with_estimates() == refused(`expected.csv: "n2" is listed twice for mayor`)
+    expect written_files() == before
+  })
+}
+
+test "each contest has its own estimates, and a placeholder's votes are still out" with scenarios {
+  with_tool(() => {
+    write_file("last.csv", example_last)
+    write_file("expected.csv", "contest,area,votes\nmayor,s1,39\nmayor,n2,0\nclerk,n2,500\n")
+    clerk = "CONTEST|clerk|Clerk|north; CANDIDATE|clerk|li|Li|Green; CANDIDATE|clerk|oz|Oz|Blue"
+      + "; AREA|clerk|n1; VOTE|li|150; VOTE|oz|50; AREA|clerk|n2; VOTE|li|0; VOTE|oz|0"
+    expect summary_after(1, "{first_ward}; {clerk}")
+      == summary("1 file applied, 2 contests, 0 alerts", safe: 1, open: 1)
+    expect mayors_row().ends_with(",0,39,83.68,safe")
+    expect rows_of("contests.csv")[1].ends_with(",1,500,28.57,open")
   })
 }

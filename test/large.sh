@@ -12,12 +12,12 @@ function declare(contest, region,  k) {
   for (k = 0; k < 4; k++) line("CANDIDATE|" contest "|k" k "|Candidate " k "|Party " k)
 }
 function report(contest, p, is_last_word,  k, n) {
-  line("AREA|" contest "|p" p)
+  if (p % 60 == 3) { line("AREA|" contest "|p" p "|25"); sum += 25 } else line("AREA|" contest "|p" p)
   for (k = 0; k < 4; k++) {
     n = int(rand() * 400); sum += n; line("VOTE|k" k "|" n)
     if (contest == "president" && is_last_word) {
       total += n
-      if (k == 0 && p % 7) compared += n
+      if (k == 0 && p % 7 && p % 60 != 3) compared += n
     }
   }
 }
@@ -25,6 +25,7 @@ BEGIN {
   srand(1)
   print "id,name,level,parent\nus,Nation,nation," > "places.csv"
   print "contest,area,party,votes" > "last.csv"
+  print "contest,area,votes" > "turnout.csv"
   start(1); declare("president", "us")
   for (s = 0; s < 50; s++) { print "s" s ",State,state,us" > "places.csv"; declare("senate-" s, "s" s) }
   finish()
@@ -34,22 +35,26 @@ BEGIN {
     for (p = c * 60; p < c * 60 + 60; p++) {
       print "p" p ",Precinct,precinct,c" c > "places.csv"
       # Every seventh precinct is new. In each county, the first is later withdrawn, the second is
-      # later corrected and the third never reports.
+      # later corrected, the third never reports and the fourth is partial.
+      print "senate-" c % 50 ",p" p ",700" > "turnout.csv"
+      if (p % 7 == 0) print "president,p" p ",700" > "turnout.csv"
+      if (p % 60 == 0 || p % 60 == 2) out += p % 7 ? 400 : 700
+      if (p % 60 == 3) out += 25
       if (p % 7) for (k = 0; k < 4; k++) print "president,p" p ",Party " k ",100" > "last.csv"
       if (p % 60 != 2) { report("president", p, p % 60 > 2); report("senate-" c % 50, p, 1) }
-      if (p % 60 != 0 && p % 60 != 2 && p % 7) common++
+      if (p % 60 != 0 && p % 60 != 2 && p % 60 != 3 && p % 7) common++
     }
     finish()
   }
   start(3002)
   for (c = 0; c < 3000; c++) { line("WITHDRAW|president|p" c * 60); report("president", c * 60 + 1, 1) }
   finish()
-  printf "174000,180000,%d\n%d,%d,%d\n", total, common, compared, common * 100 > "expected"
+  printf "171000,180000,%d,3000,%d\n%d,%d,%d\n", total, out, common, compared, common * 100 > "expected"
 }'
 
-"$PROGRAM" feed --geography places.csv --previous last.csv --out out
+"$PROGRAM" feed --geography places.csv --previous last.csv --expected turnout.csv --out out
 {
-  sed -n 2p out/tables/contests.csv | tr -d '"' | cut -d, -f5,6,9
+  sed -n 2p out/tables/contests.csv | tr -d '"' | cut -d, -f5,6,9,18,19
   sed -n 2p out/tables/president/change.csv | tr -d '"' | cut -d, -f4,5,6
 } > actual
 diff expected actual
@@ -57,7 +62,7 @@ test "$(grep -c ',waiting,,' out/tables/president/map-precinct.csv)" = 6000
 
 # A second run compares with the first one's counts, and finds that none has fallen.
 cp out/tables/alerts.csv first-alerts.csv
-"$PROGRAM" feed --geography places.csv --previous last.csv --out out
+"$PROGRAM" feed --geography places.csv --previous last.csv --expected turnout.csv --out out
 cmp first-alerts.csv out/tables/alerts.csv
 
 # An empty feed stops the run, and leaves the tables.
