@@ -2,7 +2,7 @@
 import ./feed { Candidate }
 import ./percent { Percent, share }
 import ./tally { Tally, add_up, reported_total }
-import ./votes { Reports, is_final_in }
+import ./votes { Reports, is_final_in, is_partial_in }
 
 // `now` is by candidate, and `before` is by party.
 pub data Comparison { areas: List<Text>, now: Tally, before: Tally }
@@ -19,7 +19,7 @@ pub spec fn is_comparable(current: Reports, previous: Reports, area: Text) -> Bo
 }
 
 fn has_final_votes(reports: Reports, area: Str) -> Bool {
-  reports.get(area) is some(report) and report.is_final() and report.total() > 0
+  reports.get(area) is some(report) and report.is_final() and report.has_votes()
 }
 
 // Returns none if no area can be compared.
@@ -36,6 +36,11 @@ pub fn compare(current: Reports, previous: Reports, areas: [Text]) -> Comparison
   }
 
   common = areas.filter(area => has_final_votes(previous, area) and has_final_votes(current, area))
+  prove every area in common { is_final_in(current, area) and is_final_in(previous, area) }
+  prove common.count(area => is_final_in(current, area)) == common.size
+  prove common.count(area => is_final_in(previous, area)) == common.size
+  prove common.count(area => is_partial_in(current, area)) == 0
+
   now = try add_up(current, common)
   before = try add_up(previous, common)
   Comparison { areas: common, now, before }

@@ -15,6 +15,12 @@ pub data Report { figures: Figures = Map(), left: Count? = none }
 
 pub fn Report.total(self) -> Int { @figures.values().sum() }
 
+pub fn Report.has_votes(self) -> Bool {
+  claim result == (@figures.values().sum() > 0)
+
+  @figures.any((_, count) => count > 0)
+}
+
 pub spec fn is_partial(report: Report) -> Bool {
   (report.left else 0) > 0 or (report.left is none and report.figures.values().sum() == 0)
 }
@@ -23,7 +29,7 @@ pub spec fn is_partial(report: Report) -> Bool {
 pub fn Report.is_final(self) -> Bool {
   claim result == not is_partial(self)
 
-  if @left is some(left) { left == 0 } else { @total() > 0 }
+  if @left is some(left) { left == 0 } else { @has_votes() }
 }
 
 // One contest's reports, by area. An area that hasn't reported has no entry.
