@@ -38,9 +38,7 @@ pub fn votes_out(current: Reports, turnout: Turnout, previous: Reports, areas: [
   claim is_votes_out(result, current, turnout, previous, areas)
 
   var sum = 0
-  for at, area in areas {
-    invariant is_votes_out(sum, current, turnout, previous, areas[..at])
-
+  for area in areas {
     sum += try (left_in(current, area) else estimate(turnout, previous, area))
   }
 

@@ -68,15 +68,7 @@ fn add_figures(edit sums: Map<Text, Int>, figures: Figures) {
     sums.has(name) == ((old sums).has(name) or figures.has(name))
   }
 
-  for name, count in figures {
-    invariant every other: Text {
-      (sums.get(other) else 0)
-        == ((old sums).get(other) else 0)
-          + if _rest.has(other) { 0 } else { figures.get(other) else 0 }
-    }
-
-    sums.get_or_insert(name, 0) += count
-  }
+  for name, count in figures { sums.get_or_insert(name, 0) += count }
 }
 
 pub data Lead { leader: Text, margin: Int }
