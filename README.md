@@ -1,18 +1,23 @@
 # returns
 
 Folds a folder of numbered election returns into chart-ready CSV tables: leaders, reporting progress,
-change since the last election, and alerts for counts that fell.
+the vote still out, change since the last election, and alerts for counts that fell and leads that came
+undone.
 
     stet release -o out/returns
     out/returns example/feed --geography example/places.csv --previous example/last.csv --out tmp/night
 
-That prints `2 files applied, 1 contest, 2 alerts`, and writes tmp/night/tables. Run it again whenever
-files arrive. Each run works out every figure afresh, from the whole feed in number order. A night of
-180,000 precincts and 3,000 files takes about 2 seconds and 400 MB.
+That writes tmp/night/tables, and prints a summary, whose second line counts the contests:
+
+    2 files applied, 1 contest, 2 alerts
+    outlook: 0 final, 0 safe, 1 open, 0 unknown
+
+Run it again whenever files arrive. Each run works out every figure afresh, from the whole feed in
+number order. A night of 180,000 precincts and 3,000 files takes 2 to 4 seconds and about 450 MB.
 
 | Exit code | Meaning |
 |-|-|
-| 0 | The tables were written, from every file. There may be alerts about counts. |
+| 0 | The tables were written, from every file. There may be alerts about counts and leads. |
 | 1 | The tables were written, but a file was refused, ignored or missing. |
 | 2 | An option or an input is wrong or can't be read, or a file that was applied earlier is lost. The old tables stay. |
 | 3 | The tables couldn't be saved. |
@@ -30,8 +35,12 @@ and party names. Rows whose contest or area matches nothing get a warning.
 
 If this file has a contest, but no row in it for a party that's standing now, the party may be new or
 just spelled differently. So its `change_points` and `leader_change_points` are blank, and standard
-error names it. To show a new party's change from zero, give it a row of 0 votes in an area that has
-other rows. Independents need no row.
+error names it. To show a new party's change from zero, give it a row of 0 votes. Independents need no
+row.
+
+**The expected turnout** (optional, `--expected`) is a CSV file of `contest,area,votes`. Rows that match
+nothing get the same warnings, and a repeated contest and area stops the run. An area's *estimate* is
+its row here, or else its total in that contest last time if that's above 0, or else unknown.
 
 **The feed** is a folder of files named `0001.txt`, `0002.txt` and so on, with these lines:
 
@@ -41,12 +50,16 @@ other rows. Independents need no row.
 | `CONTEST\|id\|name\|region` | Declares a contest over one place of the geography. |
 | `CANDIDATE\|contest\|id\|name\|party` | Declares a candidate. An independent's party is blank. |
 | `AREA\|contest\|area` | Begins a report, which replaces any earlier one for that area. |
+| `AREA\|contest\|area\|left` | The same, with the number of ballots still uncounted there. |
 | `VOTE\|candidate\|count` | A count in the report above it. A report needs at least one. |
 | `WITHDRAW\|contest\|area` | Removes the area's report. |
-| `END\|lines\|votes` | The trailer: the number of lines between FILE and END, and the sum of their counts. |
+| `END\|lines\|votes` | The trailer: the number of lines between FILE and END, and the sum of every `count` and `left`. |
 
 Blank lines are skipped, and aren't counted. A contest or a candidate has to be declared before it's
 used, in that file or an earlier one. A file with any mistake is refused whole.
+
+A report is *partial* if `left` is above 0, and *final* if it's 0. Without `left` it's final, unless it
+has no votes: that's a placeholder, and is partial.
 
 ## What it writes
 The folder `tables`, inside `--out`, is replaced whole, so keep nothing of your own in it. On a disk
@@ -56,19 +69,37 @@ back if it was copied or opened to other users. The next run then starts afresh,
 
 | File | One row for each | With |
 |-|-|-|
-| `CONTEST/map-LEVEL.csv` | place at that level | areas reported, status, votes, leader, margin, and the change for the leader's party |
+| `CONTEST/map-LEVEL.csv` | place at that level | areas reported, status, votes, leader, margin, the change for the leader's party, and the vote still out |
 | `CONTEST/candidates.csv` | place and candidate | votes and percent |
 | `CONTEST/change.csv` | place and party | votes and percent in both elections, and the change in points. It's only written for a contest in `--previous`. |
 | `contests.csv` | contest | the map row for its whole region |
-| `alerts.csv` | alert | `count_fell`, `withdrawn`, `nothing_to_withdraw`, `file_refused`, `file_missing`, `file_ignored`, `file_changed`, `unexplained_fall` or `baseline_lost` |
+| `alerts.csv` | alert | `count_fell`, `reopened`, `withdrawn`, `nothing_to_withdraw`, `file_refused`, `file_missing`, `file_ignored`, `file_changed`, `unexplained_fall`, `lead_undone` or `baseline_lost` |
 
-A status is `waiting`, `no_votes`, `tied` or `leading`. A place that's waiting has blank votes. Change
-covers only the `areas_compared`, which are those that have reported in both elections, so the votes
-in change.csv can be fewer than those in candidates.csv.
+A status is `waiting`, `no_votes`, `tied` or `leading`. A place that's waiting has blank votes. Partial
+reports count in votes, shares and leaders, but `areas_reported` and `percent_reported` count only final
+ones. A partial report that replaces a final one raises `reopened`.
 
-## If the feed loses or changes a file
-`tables` has one more file, baseline.bin, which records the files that were applied and the counts that
-are shown. The next run to the same `--out` compares the feed with it.
+Change covers only the `areas_compared`, which are those that are final and have votes in both
+elections, so the votes in change.csv can be fewer than those in candidates.csv.
+
+## The vote still out
+An area's *votes out* are 0 if it's final, its `left` if its report has one, and otherwise its estimate.
+Each map table and contests.csv ends with these columns:
+
+| Column | Meaning |
+|-|-|
+| `areas_partial` | The number of areas whose report is partial. |
+| `votes_out` | The sum over the place's areas, or blank if any is unknown. |
+| `percent_counted` | Votes as a share of votes plus `votes_out`, rounded down. It's blank if that sum is unknown or 0. |
+| `outlook` | The first that fits of `final` (every area is final), `unknown` (`votes_out` is blank), `safe` (the leader's `margin_votes` exceeds `votes_out`) and `open`. |
+
+**`safe` rests on estimates, so a safe leader can still lose.** More people may have voted than were
+expected or than did last time, and the feed may raise a `left` or correct a count. Likewise, if a feed
+sends early figures without `left`, they're taken as final.
+
+## From one run to the next
+`tables` has one more file, baseline.bin, which records the files that were applied, the counts that are
+shown, and each contest's safe or final lead. The next run to the same `--out` compares with it.
 
 - **If an applied file is now missing, doubled or refused,** the run exits with 2, prints no summary
   and leaves `tables` as it is. Standard error gives the lowest such number and what's wrong. Put the
@@ -78,10 +109,12 @@ are shown. The next run to the same `--out` compares the feed with it.
   `file_changed`, once for each number. Renaming 0002.txt to 2.txt isn't a change.
 - **If a count is lower,** it raises `unexplained_fall`, unless a new correction or withdrawal accounts
   for it.
+- **If contests.csv showed a leader with `safe` or `final`,** and for any reason no longer shows that
+  leader with either, it raises `lead_undone`, once for each contest and candidate.
 - **If baseline.bin is missing, fails its checksum or is from a build that wrote none,** it makes none
   of these checks, and raises `baseline_lost`.
 
-Those three alerts last until `tables` is removed or the baseline is lost. To start afresh, as after a
+Those four alerts last until `tables` is removed or the baseline is lost. To start afresh, as after a
 rehearsal, remove `tables` or use another `--out`.
 
 ## What's proved, and what's tested
@@ -94,33 +127,37 @@ that a good geography is accepted, are only tested.
 **A place's rows** are proved to be taken over that list:
 - Its vote counts are blank exactly when none of those areas has reported. Otherwise its total, and
   each candidate's, is the sum of their current reports, and each share is of that total.
-- It shows 100% reported exactly when all of them have reported.
+- `areas_reported` counts just those that are final, and `areas_partial` those that are partial. It
+  shows 100% reported, and `final`, exactly when all of them are final.
+- `votes_out`, `percent_counted` and `outlook` follow the rules above, from that contest's estimates. If
+  a lead is `safe`, every area's votes out are known, and no rival would draw level by getting them all.
 - It has a leader exactly when someone has votes, and more than everyone else. The margin is over the
   runner-up.
 - A party's votes and shares, now and last time, and its change in points are all taken over the same
-  areas: all that have reported in both elections. If there are none, they're blank. The map's
-  `areas_compared` and `leader_change_points` are of those areas too.
+  areas: all that are final and have votes in both elections. If there are none, they're blank. The
+  map's `areas_compared` and `leader_change_points` are of those areas too.
 - A named party's change in points is blank, on the map too, exactly when it has no row in that
-  contest last time, or one side has no votes in those areas.
+  contest last time, or no area is compared.
 - It has one row for each candidate, and one for each party that's standing now or that stood in the
   areas compared.
 
-Reading the last election, the warnings about it, and getting each place's rows into the right CSV
-file, are only tested.
+Reading the last election and the expected turnout, the warnings about them, the summary, and getting
+each place's rows into the right CSV file, are only tested.
 
 **A feed file,** once it has been read from the disk:
 - It's applied exactly when its header has its number, its lines are well formed and agree with its
   trailer, and its entries fit the geography and what has been declared, with no area named twice in
-  a contest. The votes that are taken from it add up to the trailer's sum.
+  a contest. The votes and ballots left that are taken from it add up to the trailer's sum.
 - If it's refused, it changes nothing, and an alert names it.
 - If it's applied, each area that it reports or withdraws has that report or none, and every other
   area is as it was.
 - Its name and the SHA-256 of its bytes are recorded exactly when it's applied.
-- Each count that it lowers has an alert. Each of its alerts has that area's real `before` and
+- It raises `reopened` for just the areas whose final report it replaces with a partial one.
+- Each count that it lowers has an alert. Each alert about votes has that area's real `before` and
   `after`, and a `count_fell` is for a count that did fall.
 
-Only tested: that each count is read under the area and candidate that its lines name, what a
-declaration changes, that no alert is repeated, the order of the files, and missing, doubled or
+Only tested: that each count and `left` is read under the area and candidate that its lines name, what
+a declaration changes, that no alert is repeated, the order of the files, and missing, doubled or
 ignored ones.
 
 **Between runs.** A baseline has each declared candidate's count in each area that has reported. Any
@@ -140,11 +177,17 @@ Only tested: that the check is given this feed and the last tables' baseline, th
 of a run that it stops, that such a run leaves every byte of the tables, and that the checksum catches
 a changed bit.
 
+**Leads that come undone.** A baseline has just the safe or final leads of the rows that it's given. Each
+that the next run's rows don't show as safe or final has a `lead_undone`. A new one is only raised for
+such a lead, and only if the baseline has none for it. Earlier ones are kept. Only tested: that those
+rows are the ones in contests.csv, and that the alert gets into alerts.csv.
+
 **Checked at run time:** no share's part is negative or larger than its whole, and each applied file
 is recorded under the number in its name.
 
 **The tests** run generated nights through the whole command, and compare the tables and the exit
 code with a separate model. Each night has its own geography. Among them are independents, candidates
-who are declared late or again or left out of a report, and files that are damaged, missing, doubled
-or changed between two runs. Simulated crashes and simultaneous runs check that the tables and their
-baseline are all old or all new, and that no fall is hidden on a disk that can't swap two folders.
+who are declared late or again or left out of a report, partial reports, placeholders, estimates, and
+files that are damaged, missing, doubled or changed between two runs. Simulated crashes and simultaneous
+runs check that the tables and their baseline are all old or all new, and that no fall is hidden on a
+disk that can't swap two folders.
