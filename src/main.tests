@@ -735,3 +735,18 @@ test "each contest has its own estimates, and a placeholder's votes are still ou
     expect rows_of("contests.csv")[1].ends_with(",1,500,28.57,open")
   })
 }
+
+test "a placeholder leaves every table as it was" with scenarios {
+  with_tool(() => {
+    write_example()
+    _ = run_example()
+    names = ["contests", "mayor/map-district", "mayor/map-ward", "mayor/candidates", "mayor/change"]
+    before = names.map(name => rows_of("{name}.csv"))
+    write_file("feed/0003.txt", feed_file(3, "AREA|mayor|s1; VOTE|ng|0; VOTE|roy|0"))
+    expect run_example()
+      == CommandResult { stdout: summary("3 files applied, 1 contest, 2 alerts", open: 1) }
+    expect rows_of("mayor/map-ward.csv")[2]
+      == "mayor,Mayor of Riverton,s1,South 1,0,1,0.00,waiting,,,,,,,,0,,0,800,0.00,open"
+    expect names.map(name => rows_of("{name}.csv")) == before
+  })
+}
