@@ -42,8 +42,11 @@ fn Model.runners(self, contest: Str) -> List<Runner> {
 
 data Return { votes: List<Vote>, left: Int? }
 
-fn Return.is_partial(self) -> Bool {
-  (@left else 0) > 0 or (@left is none and @votes.all(vote => vote.count == 0))
+type Stage = placeholder | partial | final
+
+fn Return.stage(self) -> Stage {
+  if @votes.all(vote => vote.count == 0) and @left != 0 { return :placeholder }
+  if (@left else 0) > 0 { :partial } else { :final }
 }
 
 fn Model.latest(self, contest: Str, wanted: Str) -> Return? {
@@ -89,8 +92,8 @@ fn Model.alerts_for(self, file: Str, message: Message) -> List<Text> {
         "{file},count_fell,{about},{vote.candidate},{vote.count},{votes_for(after, vote.candidate)}"
       })
 
-      was_final = @latest(message.contest, area)?.is_partial() == false
-      is_reopened = was_final and Return { votes: after, left }.is_partial()
+      was_final = @latest(message.contest, area)?.stage() == :final
+      is_reopened = was_final and Return { votes: after, left }.stage() is not :final
       if is_reopened { falls + ["{file},reopened,{about},,,"] } else { falls }
     }
     (some(before), :withdraw(_)) => ["{file},withdrawn,{about},,{total(before)},"]
@@ -146,7 +149,7 @@ data View {
   spot: Spot,
   runners: List<Runner>,
   areas: Int,
-  reported: Int,  // including those that are partial
+  reported: Int,  // including those that are partial, but not placeholders
   partial: Int,
   out: Int?,
   compared: Int,
@@ -158,7 +161,7 @@ data View {
 
 fn Model.out_in(self, contest: Str, area: Str) -> Int? {
   if @latest(contest, area) is some(report) {
-    if not report.is_partial() { return 0 }
+    if report.stage() is :final { return 0 }
     if report.left is some(left) { return left }
   }
 
@@ -172,8 +175,8 @@ fn Model.views(self, race: Race) -> List<View> {
   past = @night.past.filter(row => row.contest == race.id)
   under(@night.spots, race.region).map(spot => {
     areas = areas_under(@night.spots, spot.id)
-    reported = areas.filter(area => @current(race.id, area) is not none)
-    partial = areas.filter(area => @latest(race.id, area)?.is_partial() else false)
+    reported = areas.filter(area => @latest(race.id, area)?.stage() is some(:partial | :final))
+    partial = areas.filter(area => @latest(race.id, area)?.stage() == :partial)
     common = reported.filter(area => {
       not partial.has(area)
         and total(@current(race.id, area) else []) > 0
@@ -505,6 +508,12 @@ test "the fixed nights have every case that they're meant to" {
   for outlook in ["final", "safe", "open", "unknown"] {
     expect views.any(view => view.areas > 1 and view.outlook() == outlook)
   }
+
+  // Some placeholders last to the end of their night, both with `left` and without.
+  returns =
+    models.flat_map(model => model.night.spots.filter_map(spot => model.latest("mayor", spot.id)))
+  placeholders = returns.filter(report => report.stage() is :placeholder)
+  expect 0 < placeholders.count(report => report.left is none) < placeholders.size
 
   expect views.any(view => 0 < view.compared < view.reported < view.areas)
   expect views.any(view => view.compared > 0 and view.partial > 0)

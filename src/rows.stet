@@ -88,6 +88,11 @@ pub fn for_place(
       }
   }
 
+  // A total is only shown as zero if one of its areas says that it has nothing left to count.
+  claim if result.map.votes == 0 or result.map.status is :no_votes {
+    any area in areas { contest.reports.get(area)?.left == 0 }
+  }
+
   // A safe leader would still be ahead if any one rival got every vote that's out.
   claim if result.map.outlook is :safe {
     result.map.leader is some(leader)
