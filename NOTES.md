@@ -1,14 +1,12 @@
 # Notes
 
 ## Open questions
-- Should a placeholder be shown as zero votes? The ticket makes it a partial report and keeps `status`
-  as it was, so its area shows `no_votes` and 0. If it means "hasn't reported", rule 1 would want
-  `waiting` and a blank.
 - Should a lead that comes undone a second time get a second alert? The ticket says once for each
   contest and candidate, so the first alert stays and nothing new appears.
 
 ## Rules that must always hold
-1. An area that hasn't reported is never shown as zero votes.
+1. An area that hasn't reported is never shown as zero votes, and one with a placeholder hasn't
+   reported. A place's total is shown as zero votes only if a final report says so.
 2. Every regional total equals the sum of its current reports.
 3. Change since the last election is calculated over the same set of areas on both sides.
 4. A correction replaces an area's figures and a withdrawal removes them. No other area changes.
@@ -23,14 +21,18 @@
 10. A changed bit in baseline.bin raises `baseline_lost`, and never hides or invents a fall.
 11. No lead is shown as safe if the votes out could tie or overturn it, and an unknown is never counted
     as zero.
-12. No partial report is shown as final or compared with last time.
+12. No partial report or placeholder is shown as final or compared with last time.
 13. While the baseline is intact, no contest's safe or final lead comes undone without an alert.
 
 ## Other rules that a user would notice
 - A blank `left`, as in `AREA|mayor|n1|`, refuses the file. It's never read as 0 or as left out.
 - An estimate of 0 is known. So a place can be 100.00 counted, and `safe`, before it's `final`.
-- `reopened` comes after its report's `count_fell` alerts. A partial report that follows a withdrawal
-  doesn't raise it, and nor does overwriting the final report's own file, which is a `file_changed`.
+- A region whose only counted areas are final with no votes shows `no_votes` and 0, even while its other
+  areas are waiting.
+- In alerts.csv a placeholder is a report of 0 votes: a count falls to 0 in it, and withdrawing it raises
+  `withdrawn` with a `before` of 0.
+- `reopened` comes after its report's `count_fell` alerts. A report that follows a withdrawal doesn't
+  raise it, and nor does overwriting the final report's own file, which is a `file_changed`.
 - `lead_undone` compares one run's tables with the next's, so a lead that comes and goes between two
   runs raises nothing. A change to the estimates or the geography can raise it, as can a contest that
   leaves the feed. It stays even if the lead comes back.

@@ -58,8 +58,8 @@ its row here, or else its total in that contest last time if that's above 0, or 
 Blank lines are skipped, and aren't counted. A contest or a candidate has to be declared before it's
 used, in that file or an earlier one. A file with any mistake is refused whole.
 
-A report is *partial* if `left` is above 0, and *final* if it's 0. Without `left` it's final, unless it
-has no votes: that's a placeholder, and is partial.
+A report with votes is *partial* if `left` is above 0, and otherwise *final*. One with no votes is final
+if `left` is 0, and otherwise a *placeholder*: the tables show its area as one that hasn't reported.
 
 ## What it writes
 The folder `tables`, inside `--out`, is replaced whole, so keep nothing of your own in it. On a disk
@@ -75,9 +75,10 @@ back if it was copied or opened to other users. The next run then starts afresh,
 | `contests.csv` | contest | the map row for its whole region |
 | `alerts.csv` | alert | `count_fell`, `reopened`, `withdrawn`, `nothing_to_withdraw`, `file_refused`, `file_missing`, `file_ignored`, `file_changed`, `unexplained_fall`, `lead_undone` or `baseline_lost` |
 
-A status is `waiting`, `no_votes`, `tied` or `leading`. A place that's waiting has blank votes. Partial
-reports count in votes, shares and leaders, but `areas_reported` and `percent_reported` count only final
-ones. A partial report that replaces a final one raises `reopened`.
+A status is `waiting`, `no_votes`, `tied` or `leading`. A place with no reports, or only placeholders,
+is waiting, and has blank votes. Partial reports count in votes, shares and leaders, but `areas_reported`
+and `percent_reported` count only final ones. A partial report or a placeholder that replaces a final
+report raises `reopened`.
 
 Change covers only the `areas_compared`, which are those that are final and have votes in both
 elections, so the votes in change.csv can be fewer than those in candidates.csv.
@@ -88,7 +89,7 @@ Each map table and contests.csv ends with these columns:
 
 | Column | Meaning |
 |-|-|
-| `areas_partial` | The number of areas whose report is partial. |
+| `areas_partial` | The number of areas whose report is partial. Placeholders don't count. |
 | `votes_out` | The sum over the place's areas, or blank if any is unknown. |
 | `percent_counted` | Votes as a share of votes plus `votes_out`, rounded down. It's blank if that sum is unknown or 0. |
 | `outlook` | The first that fits of `final` (every area is final), `unknown` (`votes_out` is blank), `safe` (the leader's `margin_votes` exceeds `votes_out`) and `open`. |
@@ -125,8 +126,9 @@ has each area whose parents lead to that place exactly once, and nothing else. R
 that a good geography is accepted, are only tested.
 
 **A place's rows** are proved to be taken over that list:
-- Its vote counts are blank exactly when none of those areas has reported. Otherwise its total, and
-  each candidate's, is the sum of their current reports, and each share is of that total.
+- Its vote counts are blank exactly when none of those areas has a partial or final report. Otherwise
+  its total, and each candidate's, is the sum of their current reports, and each share is of that total.
+- Its total is 0, or its status `no_votes`, only if one of them has a report whose `left` is 0.
 - `areas_reported` counts just those that are final, and `areas_partial` those that are partial. It
   shows 100% reported, and `final`, exactly when all of them are final.
 - `votes_out`, `percent_counted` and `outlook` follow the rules above, from that contest's estimates. If
@@ -152,7 +154,7 @@ each place's rows into the right CSV file, are only tested.
 - If it's applied, each area that it reports or withdraws has that report or none, and every other
   area is as it was.
 - Its name and the SHA-256 of its bytes are recorded exactly when it's applied.
-- It raises `reopened` for just the areas whose final report it replaces with a partial one.
+- It raises `reopened` for just the areas whose final report it replaces with one that isn't final.
 - Each count that it lowers has an alert. Each alert about votes has that area's real `before` and
   `after`, and a `count_fell` is for a count that did fall.
 

@@ -3,7 +3,7 @@ import ./alert { Alert }
 import ./feed { Candidate, Entry, Refusal }
 import ./geography { Geography, Position }
 import ./slug { Slug }
-import ./votes { Figures, Report, Reports, is_partial }
+import ./votes { Figures, Report, Reports, is_unfinished }
 
 pub data Contest {
   id: Slug,
@@ -68,7 +68,10 @@ pub spec fn warns_of_every_fall(alerts: [Alert], before: Election, after: Electi
 }
 
 spec fn reopens(earlier: Report?, later: Report?) -> Bool {
-  earlier is some(before) and later is some(after) and not is_partial(before) and is_partial(after)
+  earlier is some(before)
+    and later is some(after)
+    and not is_unfinished(before)
+    and is_unfinished(after)
 }
 
 pub spec fn warns_of_every_reopening(alerts: [Alert], before: Election, after: Election) -> Bool {

@@ -59,6 +59,16 @@ test "a withdrawn area hasn't reported, until it reports again" {
   expect election.contests["mayor"].reports.has("n1")
 }
 
+test "a placeholder is a report when it replaces one, is replaced or is withdrawn" {
+  placeholder = "AREA|mayor|n1{each("", "|7")}; VOTE|ng|0"
+  var election = started()
+  expect election.receive(placeholder) == [fell("ng", 10, 0), fell("roy", 5, 0), reopened]
+  expect election.receive("AREA|mayor|n1|0; VOTE|ng|0").is_empty()
+  expect election.receive(placeholder) == [reopened]
+  expect election.receive("WITHDRAW|mayor|n1")
+    == [Alert { file: "f", kind: :withdrawn, contest: "mayor", area: "n1", before: 0 }]
+}
+
 test "declaring a contest or a candidate again corrects the names, and keeps the votes" {
   var election = started()
   _ = election.receive("CONTEST|mayor|Lord Mayor|city; CANDIDATE|mayor|ng|Alys Ng|Red")

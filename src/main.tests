@@ -732,7 +732,7 @@ test "each contest has its own estimates, and a placeholder's votes are still ou
     expect summary_after(1, "{first_ward}; {clerk}")
       == summary("1 file applied, 2 contests, 0 alerts", safe: 1, open: 1)
     expect mayors_row().ends_with(",0,39,83.68,safe")
-    expect rows_of("contests.csv")[1].ends_with(",1,500,28.57,open")
+    expect rows_of("contests.csv")[1].ends_with(",0,500,28.57,open")
   })
 }
 

@@ -7,7 +7,7 @@ spec fn in_both(contest: Contest, previous: Reports, areas: [Text]) -> [Text] {
 }
 
 spec fn is_waiting(contest: Contest, areas: [Text]) -> Bool {
-  every area in areas { not contest.reports.has(area) }
+  every area in areas { not has_reported(contest.reports, area) }
 }
 
 pub spec fn Rows.are_right(

@@ -8,7 +8,7 @@ import ./outlook { Outlook, is_votes_out, still_out }
 import ./percent { Percent, hundredths, is_progress, is_share, progress, share }
 import ./previous { Results, has_row }
 import ./tally { Tally, add_up, is_on_a_report, total_over, votes_over }
-import ./votes { Reports, is_final_in, is_partial_in }
+import ./votes { Reports, has_reported, is_final_in, is_partial_in }
 
 part row_rules
 
@@ -77,8 +77,8 @@ pub fn for_place(
 ) -> Rows {
   claim result.are_right(contest, last.reports, turnout, place, areas)
 
-  // Nothing about a place with no report can be charted as a number of votes, a share or a change.
-  claim if every area in areas { not contest.reports.has(area) } {
+  // Nothing about a place that hasn't reported can be charted as votes, a share or a change.
+  claim if every area in areas { not has_reported(contest.reports, area) } {
     result.map.votes is none
       and result.map.leader is none
       and result.map.leader_change_points is none
@@ -128,11 +128,18 @@ pub fn for_place(
   }
 
   votes_out = outlook.votes_out(contest.reports, turnout, last.reports, areas)
-  Rows {
-    map: map_row(contest, last, place, areas.size, tally, both, votes_out),
-    candidates,
-    changes,
+  map = map_row(contest, last, place, areas.size, tally, both, votes_out)
+  prove map.shows_progress(contest, areas)
+  prove map.shows_lead(contest, areas)
+  prove map.shows_outlook(contest, areas)
+  prove map.shows_percent_counted()
+  prove map.shows_change(contest, last.reports, in_both(contest, last.reports, areas))
+  prove every row in candidates { row.counts(contest, areas) }
+  prove every row in changes {
+    row.compares(contest, last.reports, in_both(contest, last.reports, areas))
   }
+
+  Rows { map, candidates, changes }
 }
 
 // Those that are standing now, and then any others that stood in the areas compared.

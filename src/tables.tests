@@ -54,10 +54,11 @@ test "votes are totaled up the geography, and a place with no report is blank" {
 }
 
 test "a tie, a count of zero and no report can be told apart" {
-  tables = tables_after("{ballot}; AREA|mayor|n1; VOTE|ng|4; VOTE|roy|4; AREA|mayor|n2; VOTE|ng|0")
+  tables =
+    tables_after("{ballot}; AREA|mayor|n1; VOTE|ng|4; VOTE|roy|4; AREA|mayor|n2|0; VOTE|ng|0")
   expect tables["map-ward.csv"][1..] == [
     "mayor,Mayor,n1,North 1,1,1,100.00,tied,8,,,,,,,0,,0,0,100.00,final",
-    "mayor,Mayor,n2,North 2,0,1,0.00,no_votes,0,,,,,,,0,,1,,,unknown",
+    "mayor,Mayor,n2,North 2,1,1,100.00,no_votes,0,,,,,,,0,,0,0,,final",
     "mayor,Mayor,s1,South 1,0,1,0.00,waiting,,,,,,,,0,,0,,,unknown",
   ]
 }
@@ -158,9 +159,9 @@ table Ward        | report: Str       | estimate: Str | last_time: Str | ending:
   as_last_time    | ""                | ""            | "80"           | "0,80,0.00,open"
   estimated       | ""                | "50"          | "80"           | "0,50,0.00,open"
   nobody_expected | ""                | "0"           | "80"           | "0,0,,open"
-  placeholder     | "s1; VOTE|ng|0"   | "50"          | ""             | "1,50,0.00,open"
+  placeholder     | "s1; VOTE|ng|0"   | "50"          | ""             | "0,50,0.00,open"
   nobody_voted    | "s1|0; VOTE|ng|0" | "50"          | ""             | "0,0,,final"
-  none_counted    | "s1|7; VOTE|ng|0" | "50"          | ""             | "1,7,0.00,open"
+  none_counted    | "s1|7; VOTE|ng|0" | "50"          | ""             | "0,7,0.00,open"
   could_tie       | "s1|2; VOTE|ng|2" | "0"           | ""             | "1,2,50.00,open"
   out_of_reach    | "s1|1; VOTE|ng|2" | "50"          | ""             | "1,1,66.66,safe"
   all_counted     | "s1; VOTE|ng|2"   | "50"          | "80"           | "0,0,100.00,final"

@@ -1,5 +1,5 @@
 // Adds up the reports of a set of areas, and finds who leads.
-import ./votes { Figures, Reports, is_final_in, is_partial_in }
+import ./votes { Figures, Reports, has_reported, is_final_in, is_partial_in }
 
 // The votes of at least one area, by candidate or by party.
 pub data Tally { areas_final: Int, areas_partial: Int, total: Int, votes: Map<Text, Int> }
@@ -27,7 +27,7 @@ pub spec fn total_over(reports: Reports, areas: [Text]) -> Int {
 
 pub spec fn is_on_a_report(reports: Reports, areas: [Text], name: Text) -> Bool {
   any area in areas {
-    reports.get(area) is some(report) and report.figures.has(name)
+    has_reported(reports, area) and reports.get(area) is some(report) and report.figures.has(name)
   }
 }
 
@@ -43,14 +43,18 @@ pub spec fn Tally.is_sum_of(self, reports: Reports, areas: [Text]) -> Bool {
 
 // Returns none if no area has reported, so that a caller has no zero to show by mistake.
 pub fn add_up(reports: Reports, areas: [Text]) -> Tally? {
-  claim (result is none) == every area in areas { not reports.has(area) }
+  claim (result is none) == every area in areas { not has_reported(reports, area) }
   claim if result is some(tally) { tally.is_sum_of(reports, areas) }
+  claim if result?.total == 0 {
+    any area in areas { reports.get(area)?.left == 0 }
+  }
 
   var tally = Tally { areas_final: 0, areas_partial: 0, total: 0, votes: Map() }
   for at, area in areas {
     invariant tally.is_sum_of(reports, areas[..at])
 
     report = reports.get(area) else continue
+    if report.is_placeholder() { continue }
     if report.is_final() { tally.areas_final += 1 } else { tally.areas_partial += 1 }
     tally.total += report.total()
     add_figures(edit tally.votes, report.figures)

@@ -4,7 +4,9 @@ fn reports() -> Reports {
   Map.of_pairs([
     ("a", Report { figures: Map.of_pairs([("ng", 10), ("roy", 5)]) }),
     ("b", Report { figures: Map.of_pairs([("roy", 5), ("li", 2)]) }),
-    ("empty", Report { figures: Map.of_pairs([("ng", 0)]) }),
+    ("empty", Report { figures: Map.of_pairs([("ng", 0)]), left: 0 }),
+    ("placeholder", Report { figures: Map.of_pairs([("ng", 0)]) }),
+    ("none counted", Report { figures: Map.of_pairs([("ng", 0)]), left: 7 }),
   ])
 }
 
@@ -16,9 +18,16 @@ test "a tally adds up the areas that have reported" {
     == Tally { areas_final: 2, areas_partial: 0, total: 22, votes }
 }
 
-test "no report is different from a report of no votes" {
+test "no report is different from a final report of no votes" {
   expect add_up(reports(), ["silent"]) is none and add_up(reports(), []) is none
   expect add_up(reports(), ["empty"]) is some(tally) and tally.total == 0
+}
+
+test "a placeholder is the same as no report" {
+  area = each("placeholder", "none counted")
+  expect add_up(reports(), [area]) is none
+  other = each("b", "empty")
+  expect add_up(reports(), [area, other]) == add_up(reports(), [other])
 }
 
 test "the margin is over the runner-up, and nobody leads a tie or an empty count" {

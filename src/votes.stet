@@ -21,24 +21,40 @@ pub fn Report.has_votes(self) -> Bool {
   @figures.any((_, count) => count > 0)
 }
 
-pub spec fn is_partial(report: Report) -> Bool {
-  (report.left else 0) > 0 or (report.left is none and report.figures.values().sum() == 0)
+spec fn is_placeholder(report: Report) -> Bool {
+  report.figures.values().sum() == 0 and (report.left is none or (report.left else 0) > 0)
 }
 
-// Feeds send zeros as a placeholder, so a report of no votes is only final if it says so.
+// It's partial, or a placeholder.
+pub spec fn is_unfinished(report: Report) -> Bool {
+  (report.left else 0) > 0 or is_placeholder(report)
+}
+
+// Feeds send zeros before they've counted anything, so no votes only means that nobody voted if the
+// report says that no ballots are left.
+pub fn Report.is_placeholder(self) -> Bool {
+  claim result == is_placeholder(self)
+
+  not @has_votes() and @left != 0
+}
+
 pub fn Report.is_final(self) -> Bool {
-  claim result == not is_partial(self)
+  claim result == not is_unfinished(self)
 
   if @left is some(left) { left == 0 } else { @has_votes() }
 }
 
-// One contest's reports, by area. An area that hasn't reported has no entry.
+// One contest's reports, by area. An area that hasn't reported has no entry, or has a placeholder.
 pub type Reports = Map<Text, Report>
 
-pub spec fn is_partial_in(reports: Reports, area: Text) -> Bool {
-  reports.get(area) is some(report) and is_partial(report)
+pub spec fn has_reported(reports: Reports, area: Text) -> Bool {
+  reports.get(area) is some(report) and not is_placeholder(report)
 }
 
 pub spec fn is_final_in(reports: Reports, area: Text) -> Bool {
-  reports.has(area) and not is_partial_in(reports, area)
+  reports.get(area) is some(report) and not is_unfinished(report)
+}
+
+pub spec fn is_partial_in(reports: Reports, area: Text) -> Bool {
+  has_reported(reports, area) and not is_final_in(reports, area)
 }
