@@ -750,3 +750,64 @@ test "a placeholder leaves every table as it was" with scenarios {
     expect names.map(name => rows_of("{name}.csv")) == before
   })
 }
+
+// Sends a file about South 1, and returns the summary.
+fn send_south(number: Int, ng: Int, roy: Int, left: Int? = none) -> Text {
+  body = "AREA|mayor|s1{left.map(count => "|{count}") else ""}; VOTE|ng|{ng}; VOTE|roy|{roy}"
+  write_file("feed/{number.zero_pad(4)}.txt", feed_file(number, body))
+  outcome = run_example()
+  expect outcome.exit_code == 0 and outcome.stderr == ""
+  outcome.stdout
+}
+
+// South 1's status and votes, and the last four cells of its row.
+fn south_cells() -> Text {
+  cells = rows_of("mayor/map-ward.csv")[2].split(',').list()
+  "{cells[7..9].join(",")} {cells[17..].join(",")}"
+}
+
+fn undone_candidates() -> List<Text> {
+  rows_of("alerts.csv")
+    .filter_map(row => some((try row.strip_prefix(",lead_undone,mayor,,")).cut(',').0))
+}
+
+test "the example's night, whose winner changes after her lead has once come undone"
+    with scenarios {
+  with_tool(() => {
+    write_example()
+    expect send_south(3, ng: 0, roy: 0) == summary("3 files applied, 1 contest, 2 alerts", open: 1)
+    expect south_cells() == "waiting, 0,800,0.00,open" and undone_candidates().is_empty()
+
+    expect send_south(4, ng: 0, roy: 0, left: 79)
+      == summary("4 files applied, 1 contest, 2 alerts", safe: 1)
+    expect south_cells() == "waiting, 0,79,0.00,open" and undone_candidates().is_empty()
+
+    expect send_south(5, ng: 10, roy: 10, left: 90)
+      == summary("5 files applied, 1 contest, 3 alerts", open: 1)
+    expect south_cells() == "tied,20 1,90,18.18,open" and undone_candidates() == ["ng"]
+
+    expect send_south(6, ng: 50, roy: 60, left: 0)
+      == summary("6 files applied, 1 contest, 3 alerts", final: 1)
+    expect south_cells() == "leading,110 0,0,100.00,final" and undone_candidates() == ["ng"]
+
+    // The second run finds nothing new.
+    for _ in 0..2 {
+      expect send_south(7, ng: 50, roy: 600, left: 0)
+        == summary("7 files applied, 1 contest, 4 alerts", final: 1)
+      expect south_cells() == "leading,650 0,0,100.00,final" and undone_candidates() == ["ng", "ng"]
+    }
+
+    expect send_south(8, ng: 0, roy: 0) == summary("8 files applied, 1 contest, 8 alerts", open: 1)
+    expect south_cells() == "waiting, 0,800,0.00,open"
+      and undone_candidates() == ["ng", "ng", "roy"]
+    expect rows_of("alerts.csv")[2..5] == [
+      "0008.txt,count_fell,mayor,s1,ng,50,0,",
+      "0008.txt,count_fell,mayor,s1,roy,600,0,",
+      "0008.txt,reopened,mayor,s1,,,,",
+    ]
+
+    expect send_south(9, ng: 0, roy: 0, left: 0)
+      == summary("9 files applied, 1 contest, 8 alerts", final: 1)
+    expect south_cells() == "no_votes,0 0,0,,final" and undone_candidates() == ["ng", "ng", "roy"]
+  })
+}
