@@ -142,10 +142,7 @@ pub fn Baseline.alerts_for(self, night: Night, standings: [MapRow]) -> List<Aler
   require every number, file in night.applied { file_number(file.name) == number }
   claim @has_no_silent_fall(night, result)
   claim @has_no_silent_change(night, result)
-  claim every lead in @leads {
-    is_shown(lead, standings) or any raised in result { tells_of_undoing(raised, lead) }
-  }
-
+  claim @has_no_silent_undoing(standings, result)
   claim every raised in result {
     @alerts.has(raised)
       or @is_new_change(raised, night)
@@ -169,6 +166,14 @@ spec fn tells_of_undoing(raised: Alert, lead: FirmLead) -> Bool {
   raised.kind is :lead_undone
     and raised.contest == lead.contest
     and raised.candidate == lead.candidate
+}
+
+// An alert that the last tables already had tells the desk nothing.
+spec fn Baseline.has_no_silent_undoing(self, standings: [MapRow], alerts: [Alert]) -> Bool {
+  every lead in @leads {
+    is_shown(lead, standings)
+      or any raised in alerts { tells_of_undoing(raised, lead) and not @alerts.has(raised) }
+  }
 }
 
 spec fn Baseline.is_new_undoing(self, raised: Alert, standings: [MapRow]) -> Bool {

@@ -130,3 +130,44 @@ test "a changed bit raises baseline_lost in place of the lasting alerts" (pick: 
     expect lost.kind is :baseline_lost and lost.detail.contains("lasting alerts")
   })
 }
+
+// The report of a contest's only area.
+data Standing { ng: Int, roy: Int, left: Int }
+
+fn Standing.winner(self) -> Text? {
+  if @ng > @roy + @left { return "ng" }
+  if @roy > @ng + @left { "roy" } else { none }
+}
+
+// Runs after each file of a night. Its two contests have the same ids for their candidates.
+fn check_leads(seed: Int) {
+  var rng = random.new(seed)
+  contests: List<Text> = ["mayor", "judge"]
+  ballots = contests.map(id => ballot.replace("mayor", id).replace("city", "n1"))
+  scenarios.run(main.main, autostart: false, () => {
+    write_file("places.csv", riverton)
+    write_file("feed/1.txt", feed_file(1, ballots.join("\n")))
+    var latest = Map<Text, Standing>(), undone = List<(Text, Text)>(), seen = List<Alert>()
+    for number in 2..14 {
+      var reports = List<Text>()
+      for id in contests {
+        if rng.chance(0.2) { continue }
+        now = Standing { ng: rng.below(4), roy: rng.below(4), left: rng.below(2) }
+        reports.push("AREA|{id}|n1|{now.left}; VOTE|ng|{now.ng}; VOTE|roy|{now.roy}")
+        if latest.put(id, now)?.winner() is some(winner) and now.winner() != winner {
+          undone.push((id, winner))
+        }
+      }
+
+      write_file("feed/{number}.txt", feed_file(number, reports.join("; ")))
+      told = run_with([]).filter(raised => raised.kind is :lead_undone)
+      expect told.map(raised => (raised.contest, raised.candidate)) == undone
+      expect told[..seen.size] == seen and Set.of(told).size == told.size
+      seen = told
+    }
+  })
+}
+
+test "each time that a lead comes undone has its own lasting alert" (seed: Int) with scenarios {
+  check_leads(seed)
+}
