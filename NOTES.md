@@ -1,9 +1,5 @@
 # Notes
 
-## Open questions
-- Should a lead that comes undone a second time get a second alert? The ticket says once for each
-  contest and candidate, so the first alert stays and nothing new appears.
-
 ## Rules that must always hold
 1. An area that hasn't reported is never shown as zero votes, and one with a placeholder hasn't
    reported. A place's total is shown as zero votes only if a final report says so.
@@ -22,7 +18,8 @@
 11. No lead is shown as safe if the votes out could tie or overturn it, and an unknown is never counted
     as zero.
 12. No partial report or placeholder is shown as final or compared with last time.
-13. While the baseline is intact, no contest's safe or final lead comes undone without an alert.
+13. While the baseline is intact, each time a contest's safe or final lead comes undone there's an
+    alert that the last tables didn't have.
 
 ## Other rules that a user would notice
 - A blank `left`, as in `AREA|mayor|n1|`, refuses the file. It's never read as 0 or as left out.
@@ -36,6 +33,8 @@
 - `lead_undone` compares one run's tables with the next's, so a lead that comes and goes between two
   runs raises nothing. A change to the estimates or the geography can raise it, as can a contest that
   leaves the feed. It stays even if the lead comes back.
+- The time in a `lead_undone`'s detail counts the alerts that its contest and candidate have. So it
+  starts again with a lost baseline, and leaves out any undoing that an older build didn't tell of.
 - An area is matched with the last election by its id, so one whose boundary moved needs a new id.
 - Moving an area to another region in the geography raises no alert.
 - A candidate who isn't in an area's report has zero votes there, even one who was declared later.

@@ -111,7 +111,8 @@ shown, and each contest's safe or final lead. The next run to the same `--out` c
 - **If a count is lower,** it raises `unexplained_fall`, unless a new correction or withdrawal accounts
   for it.
 - **If contests.csv showed a leader with `safe` or `final`,** and for any reason no longer shows that
-  leader with either, it raises `lead_undone`, once for each contest and candidate.
+  leader with either, it raises `lead_undone`, each time that happens. From a candidate's second in a
+  contest, its `detail` ends with `(time 2)`, `(time 3)` and so on.
 - **If baseline.bin is missing, fails its checksum or is from a build that wrote none,** it makes none
   of these checks, and raises `baseline_lost`.
 
@@ -162,7 +163,7 @@ Only tested: that each count and `left` is read under the area and candidate tha
 a declaration changes, that no alert is repeated, the order of the files, and missing, doubled or
 ignored ones.
 
-**Between runs.** A baseline has each declared candidate's count in each area that has reported. Any
+**Between runs.** A baseline has each declared candidate's count in each area that has a report. Any
 of those that's now lower has a new alert, about that count or its area's withdrawal, whose `before` is
 at least that count. The figures in a new `unexplained_fall` are right, and earlier ones are kept. Only
 tested: that the new alerts account for all the lost votes and aren't about an older report, that a
@@ -180,9 +181,10 @@ of a run that it stops, that such a run leaves every byte of the tables, and tha
 a changed bit.
 
 **Leads that come undone.** A baseline has just the safe or final leads of the rows that it's given. Each
-that the next run's rows don't show as safe or final has a `lead_undone`. A new one is only raised for
-such a lead, and only if the baseline has none for it. Earlier ones are kept. Only tested: that those
-rows are the ones in contests.csv, and that the alert gets into alerts.csv.
+that the next run's rows don't show as safe or final has a `lead_undone` that differs from every alert
+that the last tables had. A new one is only raised for such a lead. Earlier ones are kept. Only tested:
+that those rows are the ones in contests.csv, that an undoing gets no more than one alert, the time in
+its `detail`, and that it gets into alerts.csv.
 
 **Checked at run time:** no share's part is negative or larger than its whole, and each applied file
 is recorded under the number in its name.

@@ -177,34 +177,33 @@ spec fn Baseline.has_no_silent_undoing(self, standings: [MapRow], alerts: [Alert
 }
 
 spec fn Baseline.is_new_undoing(self, raised: Alert, standings: [MapRow]) -> Bool {
-  any lead in @leads {
-    tells_of_undoing(raised, lead)
-      and not is_shown(lead, standings)
-      and not any seen in @alerts { tells_of_undoing(seen, lead) }
+  not @alerts.has(raised) and any lead in @leads {
+    tells_of_undoing(raised, lead) and not is_shown(lead, standings)
   }
 }
 
-// A lead gets only one alert, even if it has come back since.
 fn Baseline.undone_leads(self, standings: [MapRow]) -> List<Alert> {
-  claim every lead in @leads {
-    is_shown(lead, standings)
-      or (any seen in @alerts { tells_of_undoing(seen, lead) })
-      or any raised in result { tells_of_undoing(raised, lead) }
-  }
-
+  claim @has_no_silent_undoing(standings, result)
   claim every raised in result { @is_new_undoing(raised, standings) }
 
   holding = Set.of(firm_leads(standings))
-  earlier = @alerts.filter(raised => raised.kind is :lead_undone)
-  told =
-    Set.of(earlier.map(raised => FirmLead { contest: raised.contest, candidate: raised.candidate }))
-  @leads.filter(lead => not holding.has(lead) and not told.has(lead)).map(lead => Alert {
-    file: "",
-    kind: :lead_undone,
-    contest: lead.contest,
-    candidate: lead.candidate,
-    detail: "one run showed this lead as safe or final and the next didn't",
-  })
+  earlier = Set.of(@alerts.filter(raised => raised.kind is :lead_undone))
+  @leads.filter(lead => not holding.has(lead)).map(lead => lead.next_undoing(earlier))
+}
+
+// Each earlier time has its alert, so this is the first that has none.
+fn FirmLead.next_undoing(self, earlier: Set<Alert>) -> Alert {
+  claim tells_of_undoing(result, self) and not earlier.has(result)
+
+  var time = 1
+  while earlier.has(@undoing(time)) { time += 1 }
+  @undoing(time)
+}
+
+fn FirmLead.undoing(self, time: Int) -> Alert {
+  var detail = "one run showed this lead as safe or final and the next didn't"
+  if time > 1 { detail.add(" (time {time})") }
+  Alert { file: "", kind: :lead_undone, contest: @contest, candidate: @candidate, detail }
 }
 
 spec fn Baseline.is_altered(self, night: Night, number: Int) -> Bool {

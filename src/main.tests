@@ -316,20 +316,26 @@ fn undone(candidate: Str) -> Text {
   ",lead_undone,mayor,,{candidate},,,one run showed this lead as safe or final and the next didn't"
 }
 
+fn undone_again(candidate: Str, time: Int) -> Text { "{undone(candidate)} (time {time})" }
+
 // Ng leads by 5 in North, which is final, and South 1 has only votes for Roy.
 fn rest_of_city(roy: Int, left: Int) -> Text {
   "AREA|mayor|n2|0; VOTE|ng|0; AREA|mayor|s1|{left}; VOTE|roy|{roy}"
 }
 
-test "a lead that comes undone has one lasting alert for each candidate" with scenarios {
+test "a lead that comes undone has a lasting alert each time, which says which time it is"
+    with scenarios {
   with_tool(() => {
     expect alerts_after(2, rest_of_city(roy: 0, left: 4)).is_empty()
     expect alerts_after(3, rest_of_city(roy: 0, left: 5)) == [undone("ng")]
     expect alerts_after(4, rest_of_city(roy: 0, left: 4)) == [undone("ng")]
-    expect alerts_after(5, rest_of_city(roy: 9, left: 1)) == [undone("ng")]
-    expect alerts_after(6, rest_of_city(roy: 9, left: 4)) == [undone("ng"), undone("roy")]
+    twice: List<Text> = [undone("ng"), undone_again("ng", 2)]
+    expect alerts_after(5, rest_of_city(roy: 9, left: 1)) == twice
+    expect alerts_after(6, rest_of_city(roy: 9, left: 4)) == twice + [undone("roy")]
+    expect alerts_after(7, rest_of_city(roy: 0, left: 4)).last() == undone("roy")
+    expect alerts_after(8, rest_of_city(roy: 0, left: 5)).last() == undone_again("ng", 3)
     remove_tables()
-    expect alerts_after(7, "").is_empty()
+    expect alerts_after(9, "") == ["7.txt,count_fell,mayor,s1,roy,9,0,"]
   })
 }
 
@@ -643,6 +649,11 @@ test "the example with a misspelled party" with scenarios {
   })
 }
 
+fn write_baseline(base64: Str) {
+  saved = codec.from_base64(base64.replace("\n", "")) else panic("it's base64")
+  write_file("out/tables/baseline.bin", saved)
+}
+
 // The example's baseline.bin in base64, from the last build that had no outlook.
 const older_baseline = """
   vnAqT6m1Y42Dd366s3P+ZAFYIGWPSSFgJBCK8aB3SbTZYQMwe8ZHovIQg32J6Q8GR6ZlAlggabozkJdnhNv5uYLGYv+Y4c5H
@@ -655,8 +666,7 @@ test "a baseline from before the outlook is still read" with scenarios {
     write_example()
     _ = run_example()
     before = written_files()
-    saved = codec.from_base64(older_baseline.replace("\n", "")) else panic("it's base64")
-    write_file("out/tables/baseline.bin", saved)
+    write_baseline(older_baseline)
     expect run_example().exit_code == 0 and written_files() == before
   })
 }
@@ -809,5 +819,29 @@ test "the example's night, whose winner changes after her lead has once come und
     expect send_south(9, ng: 0, roy: 0, left: 0)
       == summary("9 files applied, 1 contest, 8 alerts", final: 1)
     expect south_cells() == "no_votes,0 0,0,,final" and undone_candidates() == ["ng", "ng", "roy"]
+  })
+}
+
+// That night's baseline.bin after file 6, from the last build that gave a lead only one alert.
+const baseline_with_lead = """
+  VfllvB9QKryEd366s0L0c/5sAVggZY9JIWAkEIrxoHdJtNlhAzB7xkei8hCDfYnpDwZHpmUCWCBpujOQl2eE2/m5gsZi/5jh
+  zkeP2D94+5N/DY+cS9MPxgNYINp31/DYXEw1JN+jwXblCdRdDr8uBHnjcGn0qbyrj0c2BFggxpMEzhCr1wSbwymzPedbMiZ+
+  bCScQ7hHVnPkp7ikJLsFWCAzbnSOo+kLnPl9CwAVOFwYAK5AhfYZrdFUVNUhPwSLBgZYIDkd9cNSeH1g39Z/yBmpdZk1h1B9
+  TEORwABuc3kUZGYbowigOFA7vWSnZkiaS7p7x6n9QMBU4UVtYXlvchhQQ3JveUJuMRkgA0gwMDAyLnR4dEDAlmFFbWF5b3Lg
+  QEJzMRhkSDAwMDIudHh0WD1vbmUgcnVuIHNob3dlZCB0aGlzIGxlYWQgYXMgc2FmZSBvciBmaW5hbCBhbmQgdGhlIG5leHQg
+  ZGlkbid0wH7PRW1heW9y4EJuZ0DgQKECvWRImkVtYXlvckJuZ6EDRAYxKNhdowMXMthdeuICQm4xQnhQAkJuMkJGHgZCczFC
+  MjxiQm5nQ3JveUVtYXlvcg==
+  """
+
+test "a baseline from before undoings were numbered keeps its alert and its lead" with scenarios {
+  with_tool(() => {
+    write_example()
+    _ = send_south(3, ng: 0, roy: 0)
+    _ = send_south(4, ng: 0, roy: 0, left: 79)
+    _ = send_south(5, ng: 10, roy: 10, left: 90)
+    _ = send_south(6, ng: 50, roy: 60, left: 0)
+    write_baseline(baseline_with_lead)
+    _ = send_south(7, ng: 50, roy: 600, left: 0)
+    expect rows_of("alerts.csv")[2..] == [undone("ng"), undone_again("ng", 2)]
   })
 }
