@@ -35,13 +35,14 @@ BEGIN {
     for (p = c * 60; p < c * 60 + 60; p++) {
       print "p" p ",Precinct,precinct,c" c > "places.csv"
       # Every seventh precinct is new. In each county, the first is later withdrawn, the second is
-      # later corrected, the third never reports and the fourth is partial.
+      # later corrected, the third has at most a placeholder and the fourth is partial.
       print "senate-" c % 50 ",p" p ",700" > "turnout.csv"
       if (p % 7 == 0) print "president,p" p ",700" > "turnout.csv"
       if (p % 60 == 0 || p % 60 == 2) out += p % 7 ? 400 : 700
       if (p % 60 == 3) out += 25
       if (p % 7) for (k = 0; k < 4; k++) print "president,p" p ",Party " k ",100" > "last.csv"
       if (p % 60 != 2) { report("president", p, p % 60 > 2); report("senate-" c % 50, p, 1) }
+      if (p % 120 == 2) { line("AREA|president|p" p); line("VOTE|k0|0") }
       if (p % 60 != 0 && p % 60 != 2 && p % 60 != 3 && p % 7) common++
     }
     finish()
