@@ -129,6 +129,8 @@ pub fn for_place(
 
   votes_out = outlook.votes_out(contest.reports, turnout, last.reports, areas)
   map = map_row(contest, last, place, areas.size, tally, both, votes_out)
+
+  // The rules are much quicker to prove one at a time.
   prove map.shows_progress(contest, areas)
   prove map.shows_lead(contest, areas)
   prove map.shows_outlook(contest, areas)
