@@ -1,5 +1,15 @@
 # Notes
 
+## Open questions
+- **Should going back with `--through` raise alerts?** The ticket says that a held-back file raises
+  none, but doesn't cover one that an earlier run to the same `--out` applied. The run goes ahead, since
+  that's how charts are held at the last good file, and rules 6, 8 and 13 still hold:
+  - Each count that's now lower has an `unexplained_fall`, and each safe or final lead that goes has a
+    `lead_undone`. They last, and there may be thousands. Another `--out` avoids them.
+  - If such a file has gone from the feed, it's lost and stops the run, though it's above N.
+  - If it's there, it isn't read. Any change, damage or double is told of by the first run that no
+    longer holds it back.
+
 ## Rules that must always hold
 1. An area that hasn't reported is never shown as zero votes, and one with a placeholder hasn't
    reported. A place's total is shown as zero votes only if a final report says so.
@@ -20,6 +30,7 @@
 12. No partial report or placeholder is shown as final or compared with last time.
 13. While the baseline is intact, each time a contest's safe or final lead comes undone there's an
     alert that the last tables didn't have.
+14. Nothing in a file that `--through` holds back changes any figure.
 
 ## Other rules that a user would notice
 - A blank `left`, as in `AREA|mayor|n1|`, refuses the file. It's never read as 0 or as left out.
@@ -45,10 +56,15 @@
 - Numbers start at 1, and leading zeros don't matter. Two files with one number are both refused.
 - A name in the feed's folder that starts with a dot is skipped. Any other that isn't a plain
   numbered file, even a link to one, is ignored with an alert.
-- A feed file or a baseline that the machine can't read stops the run, and the old tables stay.
-- A file is lost if the last tables applied its number and this run can't, for any reason. That
-  includes one that has become a link, and one that's refused only because the geography or an earlier
-  file has changed. A damaged or missing file that was never applied holds nothing up.
+- A number above 9,223,372,036,854,775,807 isn't a file's number, in a name or after `--through`.
+- A baseline that the machine can't read stops the run, as does a feed file that isn't held back. The
+  old tables stay.
+- A file is lost if an earlier run to this `--out` applied its number, and this run neither applies it
+  nor holds it back, for any reason. That includes one that has become a link, and one that's refused
+  only because the geography or an earlier file has changed. A damaged or missing file that was never
+  applied holds nothing up.
+- Holding a file back takes away the alerts that the feed raises from it, but not a lasting one, such as
+  its `file_changed`.
 - The alert for a correction or a withdrawal stays as long as the feed tells of it, as does a
   `reopened`. One about a refused, missing or ignored file goes once that's put right.
 - `unexplained_fall`, `file_changed`, `lead_undone` and `baseline_lost` are lasting alerts, which stay
