@@ -20,17 +20,22 @@ pub data Night {
   alerts: List<Alert> = [],
   applied: Map<Int, AppliedFile> = Map(),  // by number
   sources: Sources = Map(),
+  held_back: Map<Int, Int> = Map(),  // how many files have each number that's above --through
 }
 
-// A file that can't be read fails the run, since that's a fault of this machine and not of the
-// feed.
-pub fn read(folder: Path, geography: Geography) -> Night {
+// Holds back the files whose numbers are above `through`. Any other that can't be read fails the
+// run, since that's a fault of this machine and not of the feed.
+pub fn read(folder: Path, geography: Geography, through: Int) -> Night {
   var night = Night { election: Election() }
   var numbered = List<(Int, Text)>()
   for entry in io.list(folder) {
     if entry.name.starts_with(".") { continue }
     if entry.stat.kind is :file and file_number(entry.name) is some(number) {
-      numbered.push((number, entry.name))
+      if number <= through {
+        numbered.push((number, entry.name))
+      } else {
+        night.held_back.increment(number)
+      }
     } else {
       night.raise(entry.name, :file_ignored, "it isn't a plain file with a name such as 0001.txt")
     }
@@ -49,11 +54,18 @@ pub fn read(folder: Path, geography: Geography) -> Night {
     }
   }
 
+  // A file that's held back still shows that those before it were sent.
+  if not night.held_back.is_empty() and gap_between(last, through + 1) is some(gap) {
+    night.raise("", :file_missing, gap)
+  }
+
   night
 }
 
-pub fn file_number(name: Str) -> Int? {
-  number = try (try name.strip_suffix(".txt")).parse_digits(10)
+pub fn file_number(name: Str) -> Int? { parse_number(try name.strip_suffix(".txt")) }
+
+pub fn parse_number(digits: Str) -> Int? {
+  number = try digits.parse_digits(10)
   if number >= 1 { number } else { none }
 }
 

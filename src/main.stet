@@ -20,6 +20,7 @@ data Options {
   geography: cli.File,  // a CSV file with the columns id, name, level and parent
   previous: cli.File?,  // last time's results: a CSV file of contest, area, party and votes
   expected: cli.File?,  // the turnout that's expected: a CSV file of contest, area and votes
+  through: Through?,    // use only the files numbered 1 to N, and hold back the rest
   out: cli.File,        // the tables are written to FOLDER/tables
 }
 
@@ -28,7 +29,21 @@ Options is cli.Cli {
   geography as "--geography FILE",
   previous as "--previous FILE",
   expected as "--expected FILE",
+  through as "--through N",
   out as "--out FOLDER"
+}
+
+// The number of the last file to use. It's written as in a file's name, so unlike an Int it can't
+// have a sign.
+data Through { number: Int }
+
+Through is Shown {
+  fn text(self) -> Text { "{@number}" }
+}
+
+Through is FromText {
+  misfit = "must be a file's number, such as 2 or 0002"
+  fn read(text: Str) -> Through? { Through { number: try inbox.parse_number(text) } }
 }
 
 // The ways that a run can end without new tables. Each holds the message for the user.
@@ -104,12 +119,13 @@ fn check_folders(options: Options, tables: Path) {
 // Folds the feed, and adds the alerts that come from comparing it with the last run's tables.
 fn read_night(
   feed: Path,
+  through: Int,
   places: Geography,
   last: Previous,
   turnout: Expected,
   tables: Path,
 ) -> Published {
-  var night = inbox.read(feed, places)
+  var night = inbox.read(feed, places, through)
   shown = publish.read_baseline(tables)
   if shown.first_lost_file(night) is some(number) {
     fail Failure.bad_input(
@@ -140,8 +156,9 @@ fn run(options: Options) -> Published {
   _lock = io.lock("{out}/") catch e { fail Failure.write_failed(e.unquoted()) }
   publish.recover(out) catch e { fail Failure.write_failed(e.unquoted()) }
   feed = options.feed.path()
+  through = options.through?.number else Int.max_value()
   Published { night, standings } = read_night(
-    feed, places, last, turnout, tables,
+    feed, through, places, last, turnout, tables,
   ) catch io.Error(e) {
     fail Failure.bad_input(e.unquoted())
   }
@@ -189,5 +206,10 @@ fn main() -> u8 {
   contests = night.election.contests.size.with_noun("contest", "contests")
   Console.print("{files} applied, {contests}, {night.alerts.size.with_noun("alert", "alerts")}")
   Console.print("outlook: {count_outlooks(standings)}")
+  if options.through is some(through) {
+    later = night.held_back.values().sum().with_noun("later file", "later files")
+    Console.print("through file {through.number.with_commas()}: {later} held back")
+  }
+
   if left_out.is_empty() { 0 } else { 1 }
 }

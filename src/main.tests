@@ -1,5 +1,6 @@
 // These tests run the real main on a simulated machine.
 import codec
+import file_details
 import server/scenarios {
   CommandResult, check_all_or_nothing, check_concurrent, main_host, read_file, remove_file,
   run_command, write_file,
@@ -843,5 +844,118 @@ test "a baseline from before undoings were numbered keeps its alert and its lead
     write_baseline(baseline_with_lead)
     _ = send_south(7, ng: 50, roy: 600, left: 0)
     expect rows_of("alerts.csv")[2..] == [undone("ng"), undone_again("ng", 2)]
+  })
+}
+
+fn run_through(number: Str) -> CommandResult {
+  run_command("{command} --previous last.csv --through {number}")
+}
+
+fn votes_and_leader() -> Text {
+  rows_of("contests.csv")[0].split(',').list()[8..10].join(" ")
+}
+
+const south_again = "AREA|mayor|s1; VOTE|ng|50; VOTE|roy|60"
+
+// Roy leads after file 1, and Ng after file 2. After file 3 her lead is final.
+fn write_three_files() {
+  write_example()
+  write_file("feed/0003.txt", feed_file(3, south_again))
+}
+
+test "--through shows the night as it stood at each file" with scenarios {
+  with_tool(() => {
+    write_three_files()
+    expect run_through("1") == CommandResult {
+      stdout: summary("1 file applied, 1 contest, 0 alerts", unknown: 1)
+        + "through file 1: 2 later files held back\n",
+    }
+
+    expect votes_and_leader() == "1020 roy"
+
+    expect run_through("0002") == CommandResult {
+      stdout: summary("2 files applied, 1 contest, 2 alerts", open: 1)
+        + "through file 2: 1 later file held back\n",
+    }
+
+    expect votes_and_leader() == "300 ng"
+
+    whole = summary("3 files applied, 1 contest, 2 alerts", final: 1)
+    expect run_example() == CommandResult { stdout: whole } and votes_and_leader() == "410 ng"
+    before = written_files()
+    for (number, shown) in [
+      ("1000", "1,000"),
+      ("9223372036854775807", "9,223,372,036,854,775,807"),
+    ] {
+      expect run_through(number)
+        == CommandResult { stdout: whole + "through file {shown}: 0 later files held back\n" }
+      expect written_files() == before
+    }
+  })
+}
+
+test "damage, doubles and gaps are told of only up to --through" with scenarios {
+  with_tool(() => {
+    write_example()
+    write_file("feed/0003.txt", feed_file(3, south_again).replace("END|3|110", "END|3|111"))
+    sixth = feed_file(6, "AREA|mayor|s1; VOTE|ng|50; VOTE|roy|600")
+    for name in ["0006.txt", "6.txt"] { write_file("feed/{name}", sixth) }
+    expect run_through("2") == CommandResult {
+      stdout: summary("2 files applied, 1 contest, 2 alerts", open: 1)
+        + "through file 2: 3 later files held back\n",
+    }
+
+    expect votes_and_leader() == "300 ng"
+
+    third =
+      "returns: 0003.txt was left out: line 5: the trailer counts 111 votes, but there are 110\n"
+    expect run_through("4") == CommandResult {
+      exit_code: 1,
+      stdout: summary("2 files applied, 1 contest, 4 alerts", open: 1)
+        + "through file 4: 2 later files held back\n",
+      stderr: third + "returns: file 4 hasn't arrived\n",
+    }
+
+    expect votes_and_leader() == "300 ng"
+    expect run_through("5").stderr == third + "returns: files 4 to 5 haven't arrived\n"
+  })
+}
+
+test "what isn't a numbered file is ignored, and not held back" with scenarios {
+  with_tool(() => {
+    write_example()
+    write_file("feed/0003.part", "FILE|3\n")
+    expect run_through("1") == CommandResult {
+      exit_code: 1,
+      stdout: summary("1 file applied, 1 contest, 1 alert", unknown: 1)
+        + "through file 1: 1 later file held back\n",
+      stderr: "returns: 0003.part was left out: it isn't a plain file with a name such as 0001.txt\n",
+    }
+  })
+}
+
+test "a file that's held back isn't read" with scenarios {
+  with_tool(() => {
+    write_three_files()
+    file_details.chmod("feed/0003.txt", 0)
+    expect run_example() == refused("feed/0003.txt: access is denied")
+    expect run_through("2").exit_code == 0
+  })
+}
+
+test "the count of files held back has commas in thousands" with scenarios {
+  with_tool(() => {
+    for number in 2..=1001 { write_file("feed/{number}.txt", "") }
+    expect run_command("{command} --through 1").stdout.lines().last()
+      == "through file 1: 1,000 later files held back"
+  })
+}
+
+test "a --through that isn't a file's number writes nothing" with scenarios {
+  with_tool(() => {
+    number = each("0", "000", "-1", "+2", "2.txt", "2.0", "1,000", "1_0", "9223372036854775808", "")
+    outcome = run_command("{command} --through={number}")
+    expect outcome.exit_code == 2 and outcome.stdout == "" and outcome.stderr.contains("--through")
+    expect not main_host().edit_disk(disk => disk.is_folder("out"))
   })
 }
