@@ -11,7 +11,7 @@ import ./votes { Count }
 pub type Baseline {
   contests: List<ContestCounts>,
   alerts: List<Alert>,
-  files: Map<Int, Digest> = Map(),  // those that were applied, by number
+  files: Map<Int, Digest> = Map(),  // those that were applied, even if now held back, by number
   leads: List<FirmLead> = [],
 }
 
@@ -66,7 +66,8 @@ spec fn Baseline.shows(self, contest: Text, area: Text, candidate: Text, count: 
   any each in @contests { each.id == contest and each.shows(area, candidate, count) }
 }
 
-pub fn Baseline.of(night: Night, standings: [MapRow]) -> Baseline {
+// `set_aside` has the files that an earlier run applied and this night holds back.
+pub fn Baseline.of(night: Night, standings: [MapRow], set_aside: Map<Int, Digest>) -> Baseline {
   // It has the count of each candidate in each area that has reported, and no others.
   claim every contest: Text, area: Text, candidate: Text, count: Int {
     result.shows(contest, area, candidate, count)
@@ -76,13 +77,13 @@ pub fn Baseline.of(night: Night, standings: [MapRow]) -> Baseline {
 
   claim result.alerts == night.alerts
   claim every number: Int {
-    result.files.get(number) == night.applied.get(number)?.digest
+    result.files.get(number) == (night.applied.get(number)?.digest else set_aside.get(number))
   }
 
   claim every lead: FirmLead { result.leads.has(lead) == is_shown(lead, standings) }
 
   contests = night.election.contests.map((id, contest) => counts_of(id, contest, night.sources))
-  var files = Map<Int, Digest>()
+  var files = copy set_aside
   for number, file in night.applied { files[number] = file.digest }
   Baseline { contests, alerts: night.alerts, files, leads: firm_leads(standings) }
 }
@@ -124,16 +125,35 @@ fn counts_of(id: Str, contest: Contest, sources: Sources) -> ContestCounts {
   ContestCounts { id, candidates, areas }
 }
 
-// Returns the lowest number that the last tables applied and this night doesn't.
+spec fn is_lost(number: Int, night: Night) -> Bool {
+  not night.applied.has(number) and not night.held_back.has(number)
+}
+
+// Returns the lowest number that was applied earlier, and that this night neither applies nor holds
+// back.
 pub fn Baseline.first_lost_file(self, night: Night) -> Int? {
-  claim (result is none) == every number, _ in @files { night.applied.has(number) }
+  claim (result is none) == every number, _ in @files { not is_lost(number, night) }
   claim if result is some(lost) {
     @files.has(lost)
-      and not night.applied.has(lost)
-      and every number, _ in @files { number >= lost or night.applied.has(number) }
+      and is_lost(lost, night)
+      and every number, _ in @files { number >= lost or not is_lost(number, night) }
   }
 
-  @files.keys().filter(number => not night.applied.has(number)).min()
+  @files.keys()
+    .filter(number => not (night.applied.has(number) or night.held_back.has(number)))
+    .min()
+}
+
+// Returns the files that were applied earlier and are now held back. They aren't read, so the next
+// baseline has to keep them, or they could be lost or changed in the meantime without a word.
+pub fn Baseline.set_aside_by(self, night: Night) -> Map<Int, Digest> {
+  claim every number: Int {
+    result.get(number) == if night.held_back.has(number) { @files.get(number) } else { none }
+  }
+
+  var files = copy @files
+  files.retain((number, _) => night.held_back.has(number))
+  files
 }
 
 // Returns the alerts to add to those of the feed: what earlier runs found, then the files that have

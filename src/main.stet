@@ -6,7 +6,7 @@ import ./alert { Alert }
 import ./baseline { Baseline }
 import ./expected { Expected }
 import ./geography { Geography }
-import ./inbox { Night }
+import ./inbox { Digest, Night }
 import ./outlook { Outlook }
 import ./previous { Previous }
 import ./publish
@@ -49,8 +49,9 @@ Through is FromText {
 // The ways that a run can end without new tables. Each holds the message for the user.
 type Failure = bad_input(Text) | write_failed(Text)
 
-// What a run publishes. `standings` are the rows of contests.csv.
-data Published { night: Night, standings: List<MapRow> }
+// What a run publishes. `standings` are the rows of contests.csv, and `set_aside` has the files
+// that an earlier run applied and this one holds back.
+data Published { night: Night, standings: List<MapRow>, set_aside: Map<Int, Digest> }
 
 fn read_geography(file: cli.File) -> Geography {
   text = io.read_text(file.path()) catch e { fail Failure.bad_input(e.unquoted()) }
@@ -137,12 +138,13 @@ fn read_night(
   standings = standings_of(places, last, turnout, night.election)
   since_last_run = shown.alerts_for(night, standings)
   night.alerts.append(since_last_run)
-  Published { night, standings }
+  set_aside = shown.set_aside_by(night)
+  Published { night, standings, set_aside }
 }
 
 fn run(options: Options) -> Published {
   // The tables are never replaced by a run that has lost one of their files.
-  claim before publish.save(_, _, _, _, _, _) { Baseline.first_lost_file returned none }
+  claim before publish.save(_, _, _, _, _, _, _) { Baseline.first_lost_file returned none }
 
   places = read_geography(options.geography)
   last = if options.previous is some(file) { read_previous(file) } else { Previous {} }
@@ -157,7 +159,7 @@ fn run(options: Options) -> Published {
   publish.recover(out) catch e { fail Failure.write_failed(e.unquoted()) }
   feed = options.feed.path()
   through = options.through?.number else Int.max_value()
-  Published { night, standings } = read_night(
+  Published { night, standings, set_aside } = read_night(
     feed, through, places, last, turnout, tables,
   ) catch io.Error(e) {
     fail Failure.bad_input(e.unquoted())
@@ -169,11 +171,11 @@ fn run(options: Options) -> Published {
   }
 
   if options.expected is some(file) { warn_of_unused_rows(file, turnout.listed(), places, night) }
-  publish.save(tables, places, last, turnout, night, standings) catch e {
+  publish.save(tables, places, last, turnout, night, standings, set_aside) catch e {
     fail Failure.write_failed("couldn't write the tables: {e}")
   }
 
-  Published { night, standings }
+  Published { night, standings, set_aside }
 }
 
 fn as_line(message: Str) -> LogLine { "returns: {system.unquoted_line(message)}" }
@@ -193,7 +195,7 @@ fn count_outlooks(standings: [MapRow]) -> Text {
 
 fn main() -> u8 {
   options = cli.read<Options>("returns") catch e { return cli.report(e) }
-  Published { night, standings } = run(options) catch failure {
+  Published { night, standings, .. } = run(options) catch failure {
     return match failure {
       :bad_input(message) => io.report(2, as_line(message))
       :write_failed(message) => io.report(3, as_line(message))

@@ -959,3 +959,83 @@ test "a --through that isn't a file's number writes nothing" with scenarios {
     expect not main_host().edit_disk(disk => disk.is_folder("out"))
   })
 }
+
+// Applies three files, and then goes back to the second.
+fn with_third_set_aside(scene: fn()) {
+  with_tool(() => {
+    write_three_files()
+    _ = run_example()
+    expect run_through("2") == CommandResult {
+      stdout: summary("2 files applied, 1 contest, 5 alerts", open: 1)
+        + "through file 2: 1 later file held back\n",
+    }
+
+    scene()
+  })
+}
+
+test "going back has lasting alerts for the counts and leads that it takes away" with scenarios {
+  with_third_set_aside(() => {
+    told = rows_of("alerts.csv")
+    expect told[2..] == [unexplained("s1,ng,50,"), unexplained("s1,roy,60,"), undone("ng")]
+    expect votes_and_leader() == "300 ng"
+    expect run_example().exit_code == 0 and votes_and_leader() == "410 ng"
+    expect rows_of("alerts.csv") == told
+  })
+}
+
+test "a file that changes while it's held back has an alert once it's applied again"
+    with scenarios {
+  with_third_set_aside(() => {
+    before = written_files()
+    write_file("feed/0003.txt", feed_file(3, "AREA|mayor|s1; VOTE|ng|50; VOTE|roy|600"))
+    expect run_through("2").exit_code == 0 and written_files() == before
+    expect run_through("1").exit_code == 0
+    expect run_through("3").exit_code == 0 and votes_and_leader() == "950 roy"
+    expect rows_of("alerts.csv").filter(row => row.contains("file_changed"))
+      == [changed("0003.txt")]
+  })
+}
+
+test "a file that's damaged or doubled while it's held back stops the run that reaches it"
+    with scenarios {
+  with_third_set_aside(() => {
+    before = written_files()
+    (name, problem) =
+      each(("0003.txt", "it's empty or cut short"), ("3.txt", "another file also has the number 3"))
+
+    write_file("feed/{name}", "")
+    expect run_through("2").exit_code == 0 and written_files() == before
+    expect run_example() == stopped_for(3, "{name} is refused: {problem}")
+    expect written_files() == before
+  })
+}
+
+test "an applied file that has gone stops the run, even if it's above --through" with scenarios {
+  with_third_set_aside(() => {
+    if each(true, false) { _ = run_example() }
+    before = written_files()
+    remove_file("feed/0003.txt")
+    expect run_through(each("2", "3")) == stopped_for(3, "it's missing")
+    expect written_files() == before
+  })
+}
+
+test "a file that has only ever been held back may change or go" with scenarios {
+  with_tool(() => {
+    write_three_files()
+    _ = run_through("2")
+    told = rows_of("alerts.csv")
+    remove_file("feed/0003.txt")
+    if each(true, false) { blank_out(3) }
+    expect run_example().exit_code == 0 and rows_of("alerts.csv") == told
+  })
+}
+
+test "a run that goes back and one that goes on act as if one ran after the other" with scenarios {
+  set_time_limit(120s)
+  with_tool(() => {
+    write_file("feed/2.txt", feed_file(2, south_again))
+    check_concurrent("{command} --through 1", command)
+  })
+}

@@ -6,7 +6,7 @@ import system
 import ./baseline { Baseline }
 import ./expected { Expected }
 import ./geography { Geography }
-import ./inbox { Night }
+import ./inbox { Digest, Night }
 import ./previous { Previous }
 import ./rows { MapRow }
 import ./tables { Table }
@@ -35,6 +35,7 @@ pub fn save(
   expected: Expected,
   night: Night,
   standings: [MapRow],
+  set_aside: Map<Int, Digest>,
 ) {
   options = system.TreeOptions {
     max_total_bytes: Size.largest(),
@@ -44,7 +45,10 @@ pub fn save(
   }
 
   file_trees.save_tree_with(folder, options, (edit tree) => {
-    tree.add_file(baseline_name, fill: write => write(Baseline.of(night, standings).encode()))
+    tree.add_file(
+      baseline_name,
+      fill: write => write(Baseline.of(night, standings, set_aside).encode()),
+    )
     add(edit tree, "", tables.alerts(night.alerts))
     add(edit tree, "", tables.contests(standings))
     for id, contest in night.election.contests {
