@@ -12,6 +12,7 @@ data Model {
   applied: List<Int> = [],
   heard: List<Message> = [],
   alerts: List<Text> = [],
+  held_back: Int = 0,
 }
 
 data Race { id: Text, name: Text, region: Text }
@@ -129,6 +130,20 @@ fn Model.new(night: Night) -> Model {
     } else {
       model.alerts.push("{file},file_refused,,,,,")
     }
+  }
+
+  model
+}
+
+// The night as of one of its files.
+fn Model.through(night: Night, number: Int) -> Model {
+  early = night.files.first_items(number)
+  later = night.files[early.size..]
+  var model = Model(Night { ..night, files: early })
+  model.held_back =
+    later.count(sent => sent.fate is not :missing) + later.count(sent => sent.fate is :doubled)
+  if model.held_back > 0 and early[number - 1].fate is :missing {
+    model.alerts.push(",file_missing,,,,,")
   }
 
   model
@@ -487,6 +502,38 @@ test "a file that's changed between two runs hides no fall" (seed: Int, pick: u8
   })
 }
 
+// Moves back and forth through a night, with one --out.
+fn check_steps(night: Night, numbers: [Int]) {
+  scenarios.run(main.main, autostart: false, () => {
+    night.deliver()
+    var shown = Model(Night { ..night, files: [] }), lasting = List<Text>()
+    for number in numbers {
+      model = Model.through(night, number)
+      outcome = run_command("{command} --through {number}")
+      expect outcome.exit_code == model.exit_code()
+      files = if model.held_back == 1 { "file" } else { "files" }
+      expect outcome.stdout.lines()[2..]
+        == ["through file {number}: {model.held_back} later {files} held back"]
+      model.check_figures()
+      lasting += model.unexplained_since(shown) + model.undone_since(shown)
+      expect written_alerts().sorted() == (model.alerts + lasting).sorted()
+      shown = model
+    }
+  })
+}
+
+test "--through matches the model, at each file of the fixed nights and back again" with scenarios {
+  set_time_limit(120s)
+  night = nights.generate(each(0..fixed_nights))
+  forward = List.filled_by(night.files.size + 1, at => at + 1)
+  check_steps(night, forward + forward.reversed()[2..])
+}
+
+test "--through matches the model" (seed: Int, picks: [u8; 3]) with scenarios {
+  night = nights.generate(seed)
+  check_steps(night, picks.map(pick => 1 + Int(pick) % (night.files.size + 1)))
+}
+
 test "the fixed nights have every case that they're meant to" {
   models = List.filled_by(fixed_nights, seed => Model(nights.generate(seed)))
   for fate in Fate.all {
@@ -500,6 +547,12 @@ test "the fixed nights have every case that they're meant to" {
   }
 
   expect models.any(model => not model.undone_since(model.halfway()).is_empty())
+
+  // Going back takes away counts and leads, and some nights are held at a file that's missing.
+  expect models.any(model => not Model.through(model.night, 1).unexplained_since(model).is_empty())
+  expect models.any(model => not Model.through(model.night, 1).undone_since(model).is_empty())
+  expect models.any(model => Model.through(model.night, 2).alerts.last() == ",file_missing,,,,,")
+
   views = models.flat_map(model => model.races().flat_map(race => model.views(race)))
   for status in ["waiting", "no_votes", "tied", "leading"] {
     expect views.any(view => view.map_line().contains(",{status},"))
