@@ -26,9 +26,24 @@ pub data Night {
 // Holds back the files whose numbers are above `through`. Any other that can't be read fails the
 // run, since that's a fault of this machine and not of the feed.
 pub fn read(folder: Path, geography: Geography, through: Int) -> Night {
+  // Only a file that's numbered up to `through` is opened, so no other can change a figure.
+  claim before read_file(_, name) { file_number(name) is some(number) and number <= through }
+  claim never uses files except [io.list, read_file]
+
+  // Nothing above `through` is applied, and nothing else is held back.
+  claim if succeeds {
+    every number, _ in result.applied { number <= through }
+  }
+
+  claim if succeeds {
+    every number, _ in result.held_back { number > through }
+  }
+
   var night = Night { election: Election() }
   var numbered = List<(Int, Text)>()
   for entry in io.list(folder) {
+    invariant every file in numbered { file_number(file.1) == file.0 and file.0 <= through }
+
     if entry.name.starts_with(".") { continue }
     if entry.stat.kind is :file and file_number(entry.name) is some(number) {
       if number <= through {
@@ -43,13 +58,15 @@ pub fn read(folder: Path, geography: Geography, through: Int) -> Night {
 
   var last = 0
   for number, files in numbered.sorted().group_by(file => file.0) {
+    invariant every applied, _ in night.applied { applied <= through }
+
     if gap_between(last, number) is some(gap) { night.raise("", :file_missing, gap) }
     last = number
     for (_, name) in files {
       if files.size > 1 {
         night.raise(name, :file_refused, "another file also has the number {number}")
       } else {
-        night.receive(geography, number, name, io.read("{folder}/{name}"))
+        night.receive(geography, number, name, read_file(folder, name))
       }
     }
   }
@@ -61,6 +78,8 @@ pub fn read(folder: Path, geography: Geography, through: Int) -> Night {
 
   night
 }
+
+fn read_file(folder: Path, name: Str) -> List<u8> { io.read("{folder}/{name}") }
 
 pub fn file_number(name: Str) -> Int? { parse_number(try name.strip_suffix(".txt")) }
 
