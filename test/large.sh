@@ -74,3 +74,17 @@ code=0
 test "$code" = 2
 grep -q 'file 1 was applied earlier' err
 diff -r before out/tables
+
+# Going back to mid-night gives the figures of a feed that ends there, and tells of the falls.
+run() { "$PROGRAM" "$@" --geography places.csv --previous last.csv --expected turnout.csv; }
+mkdir half
+cp $(seq -f feed/%g.txt 1500) half
+run half --out half-out
+run feed --out out --through 1500 > summary
+test "$(sed -n 3p summary)" = 'through file 1,500: 1,502 later files held back'
+diff -r -x alerts.csv -x baseline.bin half-out/tables out/tables
+grep -q '^,unexplained_fall,president,p179999,' out/tables/alerts.csv
+
+# Going on again brings every figure back.
+run feed --out out
+diff -r -x alerts.csv -x baseline.bin before out/tables
