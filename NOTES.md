@@ -5,7 +5,8 @@
   none, but doesn't cover one that an earlier run to the same `--out` applied. The run goes ahead, since
   that's how charts are held at the last good file, and rules 6, 8 and 13 still hold:
   - Each count that's now lower has an `unexplained_fall`, and each safe or final lead that goes has a
-    `lead_undone`. They last, and there may be thousands. Another `--out` avoids them.
+    `lead_undone`. They last, and going halfway back on a national night raises 700,000. Another
+    `--out` avoids them.
   - If such a file has gone from the feed, it's lost and stops the run, though it's above N.
   - If it's there, it isn't read. Any change, damage or double is told of by the first run that no
     longer holds it back.

@@ -17,7 +17,7 @@ number order. A night of 180,000 precincts and 3,000 files takes 2 to 4 seconds 
 
 | Exit code | Meaning |
 |-|-|
-| 0 | The tables were written, from every file. There may be alerts about counts and leads. |
+| 0 | The tables were written, from every file that isn't held back. There may be alerts about counts and leads. |
 | 1 | The tables were written, but a file was refused, ignored or missing. |
 | 2 | An option or an input is wrong or can't be read, or a file that was applied earlier is lost. The old tables stay. |
 | 3 | The tables couldn't be saved. |
@@ -100,7 +100,8 @@ sends early figures without `left`, they're taken as final.
 
 ## From one run to the next
 `tables` has one more file, baseline.bin, which records the files that were applied, the counts that are
-shown, and each contest's safe or final lead. The next run to the same `--out` compares with it.
+shown, and each contest's safe or final lead. The next run to the same `--out` compares with it, apart
+from any file that `--through` holds back.
 
 - **If an applied file is now missing, doubled or refused,** the run exits with 2, prints no summary
   and leaves `tables` as it is. Standard error gives the lowest such number and what's wrong. Put the
@@ -118,6 +119,32 @@ shown, and each contest's safe or final lead. The next run to the same `--out` c
 
 Those four alerts last until `tables` is removed or the baseline is lost. To start afresh, as after a
 rehearsal, remove `tables` or use another `--out`.
+
+## The night as it stood at a file
+`--through N` writes the tables from the files numbered 1 to N only, and adds a line to the summary:
+
+    out/returns example/feed --geography example/places.csv --out tmp/earlier --through 1
+
+    1 file applied, 1 contest, 0 alerts
+    outlook: 0 final, 0 safe, 0 open, 1 unknown
+    through file 1: 1 later file held back
+
+- N is written like a file's number, so `0002` is 2. It may be above the highest file. Anything else,
+  such as `0`, `-1` or `2.txt`, exits with 2 and writes nothing.
+- A numbered file above N is *held back*. It isn't read, raises no alert and doesn't change the exit
+  code, even if it's damaged or doubled. Two files with one number count as two.
+- A number up to N that has no file is missing if any higher one is there, even one that's held back.
+  A gap above N raises nothing.
+- Anything that isn't a plain numbered file is still ignored with an alert.
+
+**Going back in the same `--out`,** to before a file that its tables have used, takes votes off the
+charts. So each count that's now lower raises `unexplained_fall`, and each safe or final lead that goes
+raises `lead_undone`. Those alerts last, and add up: on a national night, going halfway back raises
+700,000, and memory use doubles. To chart the night or rehearse, use another `--out` and work upward.
+
+The baseline remembers an applied file while it's held back. Leave it in the feed, or the run stops as
+it does for any lost file. If it's changed, damaged or doubled in the meantime, you're told by the first
+run that no longer holds it back.
 
 ## What's proved, and what's tested
 The proofs cover calls that return, so they don't rule out a panic.
@@ -163,6 +190,10 @@ Only tested: that each count and `left` is read under the area and candidate tha
 a declaration changes, that no alert is repeated, the order of the files, and missing, doubled or
 ignored ones.
 
+**Files that are held back.** The feed's reader opens and applies no file whose number is above the N
+that it's given, and holds back no other. Only tested: reading N from the command line, that every file
+up to N is considered, the gap just before a held-back file, and the summary's third line.
+
 **Between runs.** A baseline has each declared candidate's count in each area that has a report. Any
 of those that's now lower has a new alert, about that count or its area's withdrawal, whose `before` is
 at least that count. The figures in a new `unexplained_fall` are right, and earlier ones are kept. Only
@@ -170,15 +201,16 @@ tested: that the new alerts account for all the lost votes and aren't about an o
 fall which the feed explains gets no second alert, saving the baseline and reading it back, and getting
 the alerts into alerts.csv.
 
-**Lost and changed files.** A baseline has the number and SHA-256 of each file that was applied.
-- The check for lost files finds the lowest of those that isn't applied now, if there is one, and a run
-  saves no tables unless that check has found none.
+**Lost and changed files.** A baseline has the number and SHA-256 of each file that was applied, and
+of each that it's given as set aside: those of the last baseline that are now held back.
+- The check for lost files finds the lowest of those that's now neither applied nor held back, if there
+  is one, and a run saves no tables unless that check has found none.
 - Each that's applied again with another SHA-256 has a `file_changed`. A new one is only raised for such
   a file, and only if its number has none yet. Earlier ones are kept.
 
 Only tested: that the check is given this feed and the last tables' baseline, the message and exit code
-of a run that it stops, that such a run leaves every byte of the tables, and that the checksum catches
-a changed bit.
+of a run that it stops, that such a run leaves every byte of the tables, that the files set aside reach
+the next baseline, and that the checksum catches a changed bit.
 
 **Leads that come undone.** A baseline has just the safe or final leads of the rows that it's given. Each
 that the next run's rows don't show as safe or final has a `lead_undone` that differs from every alert
@@ -192,6 +224,6 @@ is recorded under the number in its name.
 **The tests** run generated nights through the whole command, and compare the tables and the exit
 code with a separate model. Each night has its own geography. Among them are independents, candidates
 who are declared late or again or left out of a report, partial reports, placeholders, estimates, and
-files that are damaged, missing, doubled or changed between two runs. Simulated crashes and simultaneous
-runs check that the tables and their baseline are all old or all new, and that no fall is hidden on a
-disk that can't swap two folders.
+files that are damaged, missing, doubled or changed between two runs. Some move back and forth with
+`--through`. Simulated crashes and simultaneous runs check that the tables and their baseline are all
+old or all new, and that no fall is hidden on a disk that can't swap two folders.
