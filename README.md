@@ -147,18 +147,18 @@ it does for any lost file. If it's changed, damaged or doubled in the meantime, 
 run that no longer holds it back.
 
 ## What's proved, and what's tested
-The proofs cover calls that return, so they don't rule out a panic.
+These rules are proved, apart from what's marked as only tested. The proofs don't rule out a crash.
 
 **The geography.** If it's accepted, it has just the places that were listed. A place's list of areas
 has each area whose parents lead to that place exactly once, and nothing else. Reading the CSV, and
 that a good geography is accepted, are only tested.
 
-**A place's rows** are proved to be taken over that list:
+**A place's rows** are worked out from that list of areas:
 - Its vote counts are blank exactly when none of those areas has a partial or final report. Otherwise
   its total, and each candidate's, is the sum of their current reports, and each share is of that total.
 - Its total is 0, or its status `no_votes`, only if one of them has a report whose `left` is 0.
-- `areas_reported` counts just those that are final, and `areas_partial` those that are partial. It
-  shows 100% reported, and `final`, exactly when all of them are final.
+- `areas_reported` counts just the areas that are final, and `areas_partial` those that are partial.
+  The place shows 100% reported, and `final`, exactly when all its areas are final.
 - `votes_out`, `percent_counted` and `outlook` follow the rules above, from that contest's estimates. If
   a lead is `safe`, every area's votes out are known, and no rival would draw level by getting them all.
 - It has a leader exactly when someone has votes, and more than everyone else. The margin is over the
@@ -186,37 +186,35 @@ each place's rows into the right CSV file, are only tested.
 - Each count that it lowers has an alert. Each alert about votes has that area's real `before` and
   `after`, and a `count_fell` is for a count that did fall.
 
-Only tested: that each count and `left` is read under the area and candidate that its lines name, what
-a declaration changes, that no alert is repeated, the order of the files, and missing, doubled or
-ignored ones.
+Only tested: that each line is read as it's written, with the right contest, area, candidate and count.
+That goes for withdrawals and declarations as well as reports. What a declaration changes, and that a
+file raises no alert twice, are also only tested.
 
-**Files that are held back.** The feed's reader opens and applies no file whose number is above the N
-that it's given, and holds back no other. Only tested: reading N from the command line, that every file
-up to N is considered, the gap just before a held-back file, and the summary's third line.
+**Which files are used.** No file numbered above `--through` is opened or applied, and no other is held
+back. Only tested: reading the number from a file's name or from `--through`, that every file is found
+and taken in order, which numbers are noted as held back, and missing, doubled or ignored files.
 
-**Between runs.** A baseline has each declared candidate's count in each area that has a report. Any
-of those that's now lower has a new alert, about that count or its area's withdrawal, whose `before` is
-at least that count. The figures in a new `unexplained_fall` are right, and earlier ones are kept. Only
-tested: that the new alerts account for all the lost votes and aren't about an older report, that a
-fall which the feed explains gets no second alert, saving the baseline and reading it back, and getting
-the alerts into alerts.csv.
+**From one run to the next.** A new baseline has each candidate's count in each area that has a report,
+the number and SHA-256 of each applied file, and just the leads that are safe or final. When a run is
+compared with an intact baseline:
+- **Lost files.** The check finds the lowest number that was applied before and is now neither applied
+  nor held back. No tables are saved unless it finds none.
+- **Changed files.** A file that's applied again with another SHA-256 gets a `file_changed`, unless its
+  number already has one. No other file gets one.
+- **Falls.** Each count that's now lower has an alert, about that count or its area's withdrawal, whose
+  `before` is at least the old count. The figures in a new `unexplained_fall` are right.
+- **Leads.** Each safe or final lead that's now neither gets a `lead_undone` that the last tables didn't
+  have. No other lead gets one.
+- **Lasting alerts** from earlier runs are kept.
 
-**Lost and changed files.** A baseline has the number and SHA-256 of each file that was applied, and
-of each that it's given as set aside: those of the last baseline that are now held back.
-- The check for lost files finds the lowest of those that's now neither applied nor held back, if there
-  is one, and a run saves no tables unless that check has found none.
-- Each that's applied again with another SHA-256 has a `file_changed`. A new one is only raised for such
-  a file, and only if its number has none yet. Earlier ones are kept.
-
-Only tested: that the check is given this feed and the last tables' baseline, the message and exit code
-of a run that it stops, that such a run leaves every byte of the tables, that the files set aside reach
-the next baseline, and that the checksum catches a changed bit.
-
-**Leads that come undone.** A baseline has just the safe or final leads of the rows that it's given. Each
-that the next run's rows don't show as safe or final has a `lead_undone` that differs from every alert
-that the last tables had. A new one is only raised for such a lead. Earlier ones are kept. Only tested:
-that those rows are the ones in contests.csv, that an undoing gets no more than one alert, the time in
-its `detail`, and that it gets into alerts.csv.
+Only tested, from one run to the next:
+- That the baseline is of the tables that were written, that it's saved and read back, that its checksum
+  catches a changed bit, and that it remembers an applied file while that's held back.
+- That each run is compared with the last one's baseline, and that the alerts reach alerts.csv.
+- That a fall's alert is new even if the same fall has happened before, and isn't about an older report.
+  That the alerts account for all the lost votes.
+- That an explained fall or an undone lead gets no second alert, and the `(time 2)` in a `lead_undone`.
+- The message and exit code for a lost file, and that such a run leaves the tables as they were.
 
 **Checked at run time:** no share's part is negative or larger than its whole, and each applied file
 is recorded under the number in its name.
@@ -226,4 +224,5 @@ code with a separate model. Each night has its own geography. Among them are ind
 who are declared late or again or left out of a report, partial reports, placeholders, estimates, and
 files that are damaged, missing, doubled or changed between two runs. Some move back and forth with
 `--through`. Simulated crashes and simultaneous runs check that the tables and their baseline are all
-old or all new, and that no fall is hidden on a disk that can't swap two folders.
+old or all new, and that no fall is hidden on a disk that can't swap two folders. They don't cover a CSV
+input that's edited while a run waits its turn, which can leave outdated figures: see REVIEWS.md.
