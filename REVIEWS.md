@@ -86,3 +86,89 @@ A scratch copy with all of these slips still had its 122 claims proved. The prog
 - A held-back file is noted under the wrong number, which the check for lost files then relies on.
 - A fall gets no new alert if the last tables had one just like it.
 - The alerts from comparing two runs are all dropped.
+
+## 2027-01-08, second review, of 3f85417
+Two more bugs, both of which need unlucky timing. Neither gives a wrong figure. The code is as the
+first review saw it, so that review's bugs and questions are still open.
+
+Each case starts from a fresh copy of example/, with:
+
+    R='returns feed --geography places.csv --previous last.csv --out o'
+
+### Bugs
+**1. A run that starts just as another replaces the tables can exit with 2 instead of waiting, so the
+newest files don't reach the charts.** Here `strace` only pauses each run, to make the timing certain:
+
+    $R
+    strace -o /dev/null -e inject=renameat2:delay_enter=2s $R &
+    sleep 1; printf 'FILE|3\nAREA|mayor|s1\nVOTE|roy|900\nEND|2|900\n' > feed/0003.txt
+    strace -o /dev/null -e inject=getdents64:delay_enter=2s:when=1 $R
+    tail -1 o/tables/contests.csv
+
+- **Right:** the last run exits with 0, and Roy is the `final` leader. Every input is sound, and NOTES.md
+  says that "A second run on the same `--out` waits."
+- **Seen:** exit code 2 and `o/tables: no such file or folder`. The tables show Ng ahead and `open` until
+  someone runs again, which may not happen if file 3 was the night's last.
+- It doesn't need `strace`, but it's rare. With six loops starting `$R` at random moments on a busy
+  machine, 6 of 11,091 runs failed. One of them said, falsely, `o/tables holds other files, so it wasn't
+  replaced`. With four loops on an idle machine, none of 16,706 failed, but 19 of 10,523 did when the
+  disk was made to refuse swaps, as below.
+
+**2. On a disk that can't swap two folders, removing `tables` after a killed run can bring older tables
+back.** Here `strace` refuses the swap, as NFS would, and kills the run once its new tables are in place.
+No real disk of that kind was tried.
+
+    $R
+    strace -o /dev/null -e inject=renameat2:error=EINVAL:when=1 -e inject=fsync:signal=KILL:when=15 $R
+    rm -r o/tables feed/0002.txt; $R
+
+- **Right:** exit code 0 and `1 file applied`. README.md says "To start afresh, as after a rehearsal,
+  remove `tables`", and the killed run hadn't left that folder missing.
+- **Seen:** the tables from before the killed run are back on the charts. The run exits with 2, says that
+  `file 2 was applied earlier`, and advises removing o/tables, which works the second time. If no file
+  is lost, it exits with 0 and keeps comparing with the old baseline, so it can raise `file_changed`.
+
+### For the owner to decide
+Each of these was seen, and no rule forbids it, but it could hurt the desk.
+
+1. **Should waiting runs go in the order that they were started?** Add a file 3 with 9000 for roy in s1.
+   While `flock o sleep 2` holds the lock, start `$R` and then `$R --through 2`. In 9 of 12 tries the
+   earlier run went last, so the doubtful file stayed on the charts, with Roy `final`.
+2. **Should a map's `final` winner be able to change with no alert?** North is `final` for Ng. Correct
+   n1 to 120 for ng and 300 for roy, and it's `final` for Roy. No count fell, and `lead_undone` covers
+   only contests.csv. In a national contest, that's a state changing hands unannounced.
+3. **Should slips in `--previous` be pointed out?** Each of these exits with 0 and gives no warning:
+   - With s1 reported as 300 for ng and 500 for roy, writing `blue` in just s1's row turns the city's
+     change from -3.00 to 47.00. A party counts as known if any one row spells it right.
+   - Repeating the row `mayor,n1,Green,90` turns the change from 15.00 to -2.07.
+   - Adding `mayor,n1,Total,200` makes it 37.50.
+   - Other columns are ignored, so a file with a `year` column has its years added together.
+4. **Should a change to the geography be told of?** Moving a ward that hasn't reported out of a
+   contest's region can make that contest `final`. Moving s1 to north makes the emptied south an area,
+   so the city has 4 areas, and can't become `final`. Neither warns.
+5. **Should `tables` keep or repair its permissions?** After one run under `umask 077`, the folder stays
+   at mode 700 through every later run, so a web server can't read it, and nothing says so. If it's given
+   to another owner, or to another group with mode 750, runs exit with 3, even as root.
+6. **Should the advice for a lost file allow for declarations?** Replacing file 1 with only its header
+   and trailer, as the message advises, makes file 2 lost in turn, since its contest is now undeclared.
+7. **Should a spreadsheet's blank row, `,,,`, be skipped everywhere?** It is in the geography, but one
+   stops the run in `--previous` or `--expected`.
+
+### Tried, with nothing wrong
+- An I/O error, a full disk and a kill at each file call of one run, with and without swaps: 2,742 runs.
+  The tables were never a mix of old and new, and apart from bug 2 the next run was right. If the disk
+  fails just after the swap, the exit code is 3 though the new tables are there.
+- 47,000 runs with stray bytes, quotes, huge numbers and long fields put into the feed and the three CSV
+  files. None panicked, and every table was well-formed CSV.
+- Every one-bit change to the example's baseline.bin, every way of cutting it short, and zeroed ones.
+  Baselines written by the builds of d6a8f66, 6175fd1, b3a2961 and 06730ca.
+- Zeroing every count between two runs, with 180,000 areas and 20 candidates, 2,000 areas and 1,100
+  candidates, or up to 2,000 contests over the same areas. The slowest run took 14 seconds. The largest
+  took 3.3 GB, for 3,780,000 alerts.
+- Renaming a feed file or removing `tables` during a run, which stops with an error. A `tables` that's a
+  file, a dangling link or a link within `--out`, and a link inside it. Few open files, a file size
+  limit, and closed or full standard streams.
+- Options in any order, contest ids such as `con` and `--`, and estimates such as `1.000` and `1e3`,
+  which are refused.
+
+README.md's part on proofs wasn't checked again.
