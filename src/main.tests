@@ -1,9 +1,10 @@
 // These tests run the real main on a simulated machine.
 import codec
 import file_details
+import io
 import server/scenarios {
   CommandResult, check_all_or_nothing, check_concurrent, main_host, read_file, remove_file,
-  run_command, write_file,
+  run_command, start_command, write_file,
 }
 import ./samples { ballot, feed_file, riverton, unquoted_rows, written_files }
 
@@ -1037,5 +1038,30 @@ test "a run that goes back and one that goes on act as if one ran after the othe
   with_tool(() => {
     write_file("feed/2.txt", feed_file(2, south_again))
     check_concurrent("{command} --through 1", command)
+  })
+}
+
+// Starts a run while another has --out, and lets it have its turn after `meanwhile`.
+fn run_after_waiting(arguments: Str, meanwhile: fn()) -> Int? {
+  lock = io.lock("out/")
+  waiting = start_command(arguments)
+  expect waiting.wait_for_exit(1s) is none
+  meanwhile()
+  _ = take lock
+  waiting.wait_for_exit(1m)
+}
+
+const with_every_input = "{command} --previous last.csv --expected expected.csv"
+
+test "an estimate that's mended while a run waits doesn't leave a false safe" with scenarios {
+  with_tool(() => {
+    write_example()
+    _ = run_example()
+    write_file("expected.csv", "contest,area,votes\nmayor,s1,8\n")
+    exit_code = run_after_waiting(with_every_input, () => {
+      write_file("expected.csv", "contest,area,votes\nmayor,s1,800\n")
+    })
+
+    expect exit_code == 0 and mayors_row().ends_with(",800,27.27,open")
   })
 }
