@@ -146,6 +146,10 @@ fn run(options: Options) -> Published {
   // The tables are never replaced by a run that has lost one of their files.
   claim before publish.save(_, _, _, _, _, _, _) { Baseline.first_lost_file returned none }
 
+  // Whatever a run read before its turn could be out of date by then.
+  claim before io.read_text(_, _) { io.lock returned _ }
+  claim before io.read(_, _) { io.lock returned _ }
+
   places = read_geography(options.geography)
   last = if options.previous is some(file) { read_previous(file) } else { Previous {} }
   turnout = if options.expected is some(file) { read_expected(file) } else { Expected {} }

@@ -673,9 +673,9 @@ test "a baseline from before the outlook is still read" with scenarios {
   })
 }
 
-fn run_with_estimates() -> CommandResult {
-  run_command("{command} --previous last.csv --expected expected.csv")
-}
+const with_every_input = "{command} --previous last.csv --expected expected.csv"
+
+fn run_with_estimates() -> CommandResult { run_command(with_every_input) }
 
 fn summary_after(number: Int, body: Str) -> Text {
   write_file("feed/{number.zero_pad(4)}.txt", feed_file(number, body))
@@ -1051,8 +1051,6 @@ fn run_after_waiting(arguments: Str, meanwhile: fn()) -> Int? {
   waiting.wait_for_exit(1m)
 }
 
-const with_every_input = "{command} --previous last.csv --expected expected.csv"
-
 test "an estimate that's mended while a run waits doesn't leave a false safe" with scenarios {
   with_tool(() => {
     write_example()
@@ -1063,5 +1061,35 @@ test "an estimate that's mended while a run waits doesn't leave a false safe" wi
     })
 
     expect exit_code == 0 and mayors_row().ends_with(",800,27.27,open")
+  })
+}
+
+test "a waiting run uses each input as it stands when its turn comes" with scenarios {
+  with_tool(() => {
+    write_example()
+    write_file("expected.csv", "contest,area,votes\nmayor,s1,8\n")
+    _ = run_with_estimates()
+    before = written_files()
+    (path, edited) = each(
+      ("places.csv", riverton + "\ns2,South 2,ward,south"),
+      ("last.csv", example_last.utf8_lossy().replace("110", "1100")),
+      ("expected.csv", "contest,area,votes\nmayor,s1,800\n"),
+      ("feed/0002.txt", feed_file(2, south_again)),
+    )
+
+    // The run may start before the input is there at all.
+    if each(true, false) { remove_file(path) }
+    is_sound = each(true, false)
+    exit_code = run_after_waiting(with_every_input, () => {
+      write_file(path, if is_sound { edited } else { "damaged" })
+    })
+
+    after = written_files()
+    if is_sound {
+      expect exit_code == 0 and after != before
+      expect run_with_estimates().exit_code == 0 and written_files() == after
+    } else {
+      expect exit_code == 2 and after == before
+    }
   })
 }
