@@ -32,6 +32,8 @@
 13. While the baseline is intact, each time a contest's safe or final lead comes undone there's an
     alert that the last tables didn't have.
 14. Nothing in a file that `--through` holds back changes any figure.
+15. Overlapping runs give what the same runs would give one after another. Each uses its inputs as they
+    stand when its turn comes.
 
 ## Other rules that a user would notice
 - A blank `left`, as in `AREA|mayor|n1|`, refuses the file. It's never read as 0 or as left out.
@@ -94,4 +96,4 @@
 - A name or an id that a spreadsheet would run as a formula, such as `-n2`, gets a ' in front. A row
   with a minus sign may have every cell in quotes.
 - `--out` can't be in the feed's folder. Its `tables` folder isn't replaced if an input is in it, or
-  if it has files but lacks alerts.csv or contests.csv. A second run on the same `--out` waits.
+  if it has files but lacks alerts.csv or contests.csv.

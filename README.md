@@ -24,6 +24,11 @@ number order. A night of 180,000 precincts and 3,000 files takes 2 to 4 seconds 
 
 If the summary can't be printed, it exits with 101 or 141, though the tables were written.
 
+Runs with the same `--out` take turns. Each reads the feed and the CSV files as they stand when its turn
+comes, so a bad input is only reported then, and may leave an empty `--out`. **Waiting runs go in any
+order, so one that was started earlier can undo a later `--through`.** Let the others end first, or run
+it again once they have.
+
 ## What it reads
 Every file is UTF-8. Spaces around a field are dropped, and ids are case-sensitive.
 
@@ -224,5 +229,5 @@ code with a separate model. Each night has its own geography. Among them are ind
 who are declared late or again or left out of a report, partial reports, placeholders, estimates, and
 files that are damaged, missing, doubled or changed between two runs. Some move back and forth with
 `--through`. Simulated crashes and simultaneous runs check that the tables and their baseline are all
-old or all new, and that no fall is hidden on a disk that can't swap two folders. They don't cover a CSV
-input that's edited while a run waits its turn, which can leave outdated figures: see REVIEWS.md.
+old or all new, and that no fall is hidden on a disk that can't swap two folders. Others change each input
+while a run waits its turn.

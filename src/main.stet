@@ -150,17 +150,16 @@ fn run(options: Options) -> Published {
   claim before io.read_text(_, _) { io.lock returned _ }
   claim before io.read(_, _) { io.lock returned _ }
 
-  places = read_geography(options.geography)
-  last = if options.previous is some(file) { read_previous(file) } else { Previous {} }
-  turnout = if options.expected is some(file) { read_expected(file) } else { Expected {} }
   out = options.out.path()
   tables: Path = "{out}/tables"
   check_folders(options, tables) catch io.Error(e) { fail Failure.bad_input(e.unquoted()) }
 
-  // The feed is read under the lock, or a slow run could overwrite a later run's newer figures.
   io.make_folders(out) catch e { fail Failure.write_failed(e.unquoted()) }
   _lock = io.lock("{out}/") catch e { fail Failure.write_failed(e.unquoted()) }
   publish.recover(out) catch e { fail Failure.write_failed(e.unquoted()) }
+  places = read_geography(options.geography)
+  last = if options.previous is some(file) { read_previous(file) } else { Previous {} }
+  turnout = if options.expected is some(file) { read_expected(file) } else { Expected {} }
   feed = options.feed.path()
   through = options.through?.number else Int.max_value()
   Published { night, standings, set_aside } = read_night(
