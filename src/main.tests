@@ -6,6 +6,7 @@ import server/scenarios {
   CommandResult, check_all_or_nothing, check_concurrent, main_host, read_file, remove_file,
   run_command, start_command, write_file,
 }
+import sim
 import ./samples { ballot, feed_file, riverton, unquoted_rows, written_files }
 
 const command = "feed --geography places.csv --out out"
@@ -1091,5 +1092,31 @@ test "a waiting run uses each input as it stands when its turn comes" with scena
     } else {
       expect exit_code == 2 and after == before
     }
+  })
+}
+
+test "a run that starts just as another replaces the tables waits its turn" with scenarios {
+  with_tool(() => {
+    write_example()
+    _ = run_example()
+    write_file("feed/0003.txt", feed_file(3, "AREA|mayor|s1; VOTE|roy|900"))
+
+    // The test plays the other run, which takes the tables away before each of this one's steps.
+    lock = io.lock("out/")
+    ((waiting, early_exit), _) = sim.pause_at_file_operation(
+      each(1..=40),
+      1m,
+      () => {
+        started = start_command("{command} --previous last.csv")
+        (started, started.wait_for_exit(1s))
+      },
+      _ => io.rename("out/tables", "out/aside") catch e { panic("{e}") },
+    )
+
+    expect early_exit is none
+    io.rename("out/aside", "out/tables")
+    _ = take lock
+    expect waiting.wait_for_exit(1m) == 0
+    expect votes_and_leader() == "1200 roy" and mayors_row().ends_with(",final")
   })
 }
