@@ -146,16 +146,21 @@ fn run(options: Options) -> Published {
   // The tables are never replaced by a run that has lost one of their files.
   claim before publish.save(_, _, _, _, _, _, _) { Baseline.first_lost_file returned none }
 
-  // Whatever a run read before its turn could be out of date by then.
-  claim before io.read_text(_, _) { io.lock returned _ }
-  claim before io.read(_, _) { io.lock returned _ }
+  // Whatever a run read before its turn could be half replaced, or out of date by then.
+  claim before take_turn(_, _) { io.lock returned _ }
+  claim never uses files except [io.is_within, io.make_folders, io.lock, take_turn]
 
   out = options.out.path()
-  tables: Path = "{out}/tables"
-  check_folders(options, tables) catch io.Error(e) { fail Failure.bad_input(e.unquoted()) }
-
+  check_folders(options, "{out}/tables") catch io.Error(e) { fail Failure.bad_input(e.unquoted()) }
   io.make_folders(out) catch e { fail Failure.write_failed(e.unquoted()) }
-  _lock = io.lock("{out}/") catch e { fail Failure.write_failed(e.unquoted()) }
+  lock = io.lock("{out}/") catch e { fail Failure.write_failed(e.unquoted()) }
+  take_turn(options, lock)
+}
+
+// This borrows the lock on --out, so that it's held throughout.
+fn take_turn(options: Options, _lock: io.Lock) -> Published {
+  out = options.out.path()
+  tables: Path = "{out}/tables"
   publish.recover(out) catch e { fail Failure.write_failed(e.unquoted()) }
   places = read_geography(options.geography)
   last = if options.previous is some(file) { read_previous(file) } else { Previous {} }
