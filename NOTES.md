@@ -33,7 +33,7 @@
     alert that the last tables didn't have.
 14. Nothing in a file that `--through` holds back changes any figure.
 15. Overlapping runs give what the same runs would give one after another. Each uses its inputs as they
-    stand when its turn comes.
+    stand when its turn comes, and none fails because another is using its `--out`.
 
 ## Other rules that a user would notice
 - A blank `left`, as in `AREA|mayor|n1|`, refuses the file. It's never read as 0 or as left out.

@@ -96,11 +96,7 @@ fn warn_of_parties_with_no_past(file: cli.File, last: Previous, night: Night) {
 }
 
 // The tables' folder is replaced whole, so it mustn't hold anything but an earlier run's tables.
-fn check_folders(options: Options, tables: Path) {
-  if io.is_within(options.out.path(), options.feed.path()) {
-    fail Failure.bad_input("--out can't be in the feed's folder")
-  }
-
+fn check_replaceable(options: Options, tables: Path) {
   var inputs: List<cli.File> = [options.feed, options.geography]
   if options.previous is some(file) { inputs.push(file) }
   if options.expected is some(file) { inputs.push(file) }
@@ -151,8 +147,19 @@ fn run(options: Options) -> Published {
   claim never uses files except [io.is_within, io.make_folders, io.lock, take_turn]
 
   out = options.out.path()
-  check_folders(options, "{out}/tables") catch io.Error(e) { fail Failure.bad_input(e.unquoted()) }
-  io.make_folders(out) catch e { fail Failure.write_failed(e.unquoted()) }
+  is_in_feed = io.is_within(out, options.feed.path()) catch e {
+    fail Failure.bad_input(e.unquoted())
+  }
+
+  if is_in_feed {
+    fail Failure.bad_input("--out can't be in the feed's folder")
+  }
+
+  io.make_folders(out) catch e {
+    if e.reason is :not_folder { fail Failure.bad_input(e.unquoted()) }
+    fail Failure.write_failed(e.unquoted())
+  }
+
   lock = io.lock("{out}/") catch e { fail Failure.write_failed(e.unquoted()) }
   take_turn(options, lock)
 }
@@ -162,6 +169,7 @@ fn take_turn(options: Options, _lock: io.Lock) -> Published {
   out = options.out.path()
   tables: Path = "{out}/tables"
   publish.recover(out) catch e { fail Failure.write_failed(e.unquoted()) }
+  check_replaceable(options, tables) catch io.Error(e) { fail Failure.bad_input(e.unquoted()) }
   places = read_geography(options.geography)
   last = if options.previous is some(file) { read_previous(file) } else { Previous {} }
   turnout = if options.expected is some(file) { read_expected(file) } else { Expected {} }

@@ -416,6 +416,13 @@ test "the tables never replace an input, or a folder of other files" with scenar
   })
 }
 
+test "an --out that's a file is a wrong option" with scenarios {
+  with_tool(() => {
+    expect run_command("feed --geography places.csv --out places.csv")
+      == refused("places.csv: it isn't a folder")
+  })
+}
+
 test "the last election is compared, and its ids that match no area are pointed out"
     with scenarios {
   with_tool(() => {
