@@ -177,17 +177,14 @@ test "a file that no longer fits the geography is lost" with scenarios {
   })
 }
 
-fn remove_tables() {
-  for path, _ in written_files() { remove_file(path) }
-  main_host()
-    .edit_disk(disk => disk.folders.retain((path, _) => not path.starts_with("out/tables")))
-}
+fn remove_tables() { io.remove_tree("out/tables") }
 
 test "without the tables or their baseline, a lost file stops nothing" with scenarios {
   with_tool(() => {
     _ = alerts_after(2, "AREA|mayor|s1; VOTE|ng|500")
     remove_file("feed/2.txt")
     if each(true, false) { remove_tables() } else { remove_file("out/tables/baseline.bin") }
+    if each(true, false) { io.make_folders("out/tables") }
     expect run_command(command).exit_code == 0 and city_votes() == "15"
   })
 }
@@ -558,6 +555,34 @@ test "a run that can't put the old tables back doesn't go on without them" with 
 
     expect run_command(command).exit_code == 0
     expect rows_of("alerts.csv") == [changed("2.txt"), unexplained("s1,ng,500,")]
+  })
+}
+
+// Applies two files, on a disk that can't swap two folders.
+fn without_swaps(scene: fn()) {
+  with_tool(() => {
+    main_host().edit_disk(disk => { disk.supports_swaps = false })
+    _ = alerts_after(2, "AREA|mayor|s1; VOTE|ng|500")
+    scene()
+  })
+}
+
+// The first of these renames puts the new tables in place.
+fn run_until_rename(call: Int) {
+  simulate(replay: "crash(FileControl.rename_new_in, {call})", () => { _ = run_command(command) })
+}
+
+const fresh_start = CommandResult {
+  stdout: summary("1 file applied, 1 contest, 0 alerts", unknown: 1),
+}
+
+test "removing the tables starts afresh, after a run that's killed once they're in place"
+    with scenarios {
+  without_swaps(() => {
+    run_until_rename(2)
+    remove_tables()
+    remove_file("feed/2.txt")
+    expect run_command(command) == fresh_start
   })
 }
 
