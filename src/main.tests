@@ -586,6 +586,43 @@ test "removing the tables starts afresh, after a run that's killed once they're 
   })
 }
 
+test "whatever fails, missing tables come back just if a run left them missing" with scenarios {
+  set_time_limit(120s)
+  without_swaps(() => {
+    before = written_files()
+
+    // An earlier run may have been killed too, and its leftover folder opened to other users.
+    if each(true, false) {
+      call = each(1, 2)
+      run_until_rename(call)
+      if call == 2 and each(true, false) {
+        file_details.chmod("out/.partial-tree-of-tables", 0o755)
+      }
+    }
+
+    simulate(() => { _ = run_command(command) })
+    was_left_missing = not io.exists("out/tables")
+    remove_tables()
+    remove_file("feed/2.txt")
+    if was_left_missing {
+      expect run_command(command) == stopped_for(2, "it's missing") and written_files() == before
+    } else {
+      expect run_command(command) == fresh_start
+    }
+  })
+}
+
+test "removing the leftover folder too starts afresh, even if a run left the tables missing"
+    with scenarios {
+  without_swaps(() => {
+    run_until_rename(each(1, 2))
+    remove_tables()
+    io.remove_tree("out/.partial-tree-of-tables")
+    remove_file("feed/2.txt")
+    expect run_command(command) == fresh_start
+  })
+}
+
 test "two runs at once act as if one ran after the other" with scenarios {
   set_time_limit(120s)
   with_tool(() => {
