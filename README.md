@@ -122,8 +122,11 @@ from any file that `--through` holds back.
 - **If baseline.bin is missing, fails its checksum or is from a build that wrote none,** it makes none
   of these checks, and raises `baseline_lost`.
 
-Those four alerts last until `tables` is removed or the baseline is lost. To start afresh, as after a
-rehearsal, remove `tables` or use another `--out`.
+Those four alerts last until `tables` is removed or the baseline is lost.
+
+**To start afresh,** as after a rehearsal, use a new `--out`, or remove the whole `--out` folder while no
+run is using it. That always works. Removing just `tables` does too, unless a stopped run had already
+left it missing, in which case the next run puts it back.
 
 ## The night as it stood at a file
 `--through N` writes the tables from the files numbered 1 to N only, and adds a line to the summary:

@@ -612,12 +612,10 @@ test "whatever fails, missing tables come back just if a run left them missing" 
   })
 }
 
-test "removing the leftover folder too starts afresh, even if a run left the tables missing"
-    with scenarios {
+test "removing --out starts afresh, even if a run left the tables missing" with scenarios {
   without_swaps(() => {
     run_until_rename(each(1, 2))
-    remove_tables()
-    io.remove_tree("out/.partial-tree-of-tables")
+    io.remove_tree("out")
     remove_file("feed/2.txt")
     expect run_command(command) == fresh_start
   })

@@ -17,7 +17,28 @@ const baseline_name = "baseline.bin"
 // On a disk that can't swap two folders, a run may have stopped with the old tables set aside. This
 // puts them back, so that the next run doesn't take itself for the night's first.
 pub fn recover(out: Path) {
-  _ = file_trees.remove_stale_trees_in(io.Folder.open_to_edit(out))
+  folder = io.Folder.open_to_edit(out)
+  if not folder.exists("tables") { give_up_replaced_tables(folder) }
+  _ = file_trees.remove_stale_trees_in(folder)
+}
+
+// file_trees builds the new tables in this folder, under some NAME, and sets the old ones aside as
+// NAME-old. If it can't reuse a leftover folder, it makes another of the same name inside it.
+const stage_name = ".partial-tree-of-tables"
+
+// file_trees puts NAME-old back whenever the tables are missing. But if NAME has gone, the new
+// tables did reach their place, and the desk has removed them since. Renamed, the old ones are only
+// litter.
+fn give_up_replaced_tables(parent: io.Folder) {
+  if parent.stat(stage_name)?.kind != :folder { return }
+  stage = parent.subfolder(stage_name)
+  for name in stage.list_names() {
+    if name.strip_suffix("-old") is some(new_name) and not stage.exists(new_name) {
+      stage.rename(name, new_name)
+    }
+  }
+
+  give_up_replaced_tables(stage)
 }
 
 pub fn read_baseline(folder: Path) -> Baseline {
