@@ -1187,3 +1187,43 @@ test "a run that starts just as another replaces the tables waits its turn" with
     expect votes_and_leader() == "1200 roy" and mayors_row().ends_with(",final")
   })
 }
+
+test "spaces beside a quoted field are dropped, in each CSV file and its header" with scenarios {
+  with_tool(() => {
+    write_example()
+    places = example_places.replace("n1,North 1,ward,north", `n1, "North, 1", ward, north`)
+    write_file("places.csv", places.replace("id,name", ` "id" , "name"`))
+    last = example_last.replace("mayor,n1,Green,90", `mayor, n1, "Green", 90`)
+    write_file("last.csv", last.replace("n1,Blue,", `n1,"Blue" ,`).replace("votes", ` "votes" `))
+    write_file("expected.csv", "\"contest\", \"area\", \"votes\"\n \"mayor\" , \"s1\" , \"8\" \n")
+    expect run_with_estimates()
+      == CommandResult { stdout: summary("2 files applied, 1 contest, 2 alerts", safe: 1) }
+    expect rows_of("mayor/map-ward.csv")[0].contains(",n1,North, 1,1,")
+    expect mayors_row().ends_with(",1,15.00,0,8,97.40,safe")
+  })
+}
+
+test "any other misplaced quote stops the run, and its line is named" with scenarios {
+  with_tool(() => {
+    write_example()
+    write_file("expected.csv", "contest,area,votes\nmayor,s1,8\n")
+    (path, header, row) = each(
+      ("places.csv", "id,name,level,parent", "n1,CELL,ward,"),
+      ("last.csv", "contest,area,party,votes", "mayor,n1,CELL,90"),
+      ("expected.csv", "contest,area,votes", "mayor,CELL,8"),
+    )
+
+    (cell, problem) = each(
+      (` "Green" Party`, "there's text after a cell's closing quote"),
+      (` "Green" "Party"`, "there's text after a cell's closing quote"),
+      (` Green "Party" `, "an unquoted cell contains a quote"),
+    )
+
+    // The row before it takes two lines.
+    lines: List<Text> = [header, row.replace("CELL", " \"a\nb\" "), row.replace("CELL", cell)]
+    write_file(path, lines.join(each("\n", "\r\n")))
+    outcome = run_with_estimates()
+    expect outcome.exit_code == 2 and outcome.stdout == ""
+    expect outcome.stderr.starts_with("returns: {path}: {problem}, on line 4 ")
+  })
+}
