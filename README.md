@@ -30,7 +30,8 @@ order, so one that was started earlier can undo a later `--through`.** Let the o
 it again once they have.
 
 ## What it reads
-Every file is UTF-8. Spaces around a field are dropped, and ids are case-sensitive.
+Every file is UTF-8. Spaces around a field are dropped, even around a CSV field's quotes, and ids are
+case-sensitive.
 
 **The geography** is a CSV file of `id,name,level,parent`, in any order. A top-level place has a blank
 parent. A place with nothing inside it is an *area*, and only areas report.

@@ -1,5 +1,6 @@
 // The command: reads the geography and the feed, and writes the tables.
 import cli
+import csv
 import io
 import system
 import ./alert { Alert }
@@ -53,8 +54,15 @@ type Failure = bad_input(Text) | write_failed(Text)
 // that an earlier run applied and this one holds back.
 data Published { night: Night, standings: List<MapRow>, set_aside: Map<Int, Digest> }
 
-fn read_geography(file: cli.File) -> Geography {
+// The parsers trim each field, but would refuse a space outside its quotes. Dropping those here
+// changes no line's number.
+fn read_csv(file: cli.File) -> Text {
   text = io.read_text(file.path()) catch e { fail Failure.bad_input(e.unquoted()) }
+  csv.repair(text, ',', csv.Leniency { trim_around_quotes: true })
+}
+
+fn read_geography(file: cli.File) -> Geography {
+  text = read_csv(file)
   geography.parse(text) catch e {
     reason = if e is geography.Problem(problem) { problem.message() } else { "{e}" }
     fail Failure.bad_input("{file.text()}: {reason}")
@@ -62,12 +70,12 @@ fn read_geography(file: cli.File) -> Geography {
 }
 
 fn read_previous(file: cli.File) -> Previous {
-  text = io.read_text(file.path()) catch e { fail Failure.bad_input(e.unquoted()) }
+  text = read_csv(file)
   previous.parse(text) catch e { fail Failure.bad_input("{file.text()}: {e}") }
 }
 
 fn read_expected(file: cli.File) -> Expected {
-  text = io.read_text(file.path()) catch e { fail Failure.bad_input(e.unquoted()) }
+  text = read_csv(file)
   expected.parse(text) catch e { fail Failure.bad_input("{file.text()}: {e}") }
 }
 
