@@ -586,20 +586,25 @@ test "removing the tables starts afresh, after a run that's killed once they're 
   })
 }
 
+// What an earlier run may have left. Others can read a leftover folder that has been `opened`.
+type Leftover = nothing | tables_missing | tables_replaced | opened
+
+// This can't use `run_until_rename`, since a test that replays a fault tries no others.
+fn leave_behind(leftover: Leftover) {
+  for _ in 0..2 { FileControl.rename_new_in.answer_next(:failed(:other)) }
+  expect run_command(command).exit_code == 3 and not io.exists("out/tables")
+  if leftover is :tables_missing { return }
+  stage: Path = "out/.partial-tree-of-tables"
+  io.rename("{stage}/{io.list_names(stage)[0]}", "out/tables")
+  if leftover is :opened { file_details.chmod(stage, 0o755) }
+}
+
 test "whatever fails, missing tables come back just if a run left them missing" with scenarios {
   set_time_limit(120s)
   without_swaps(() => {
     before = written_files()
-
-    // An earlier run may have been killed too, and its leftover folder opened to other users.
-    if each(true, false) {
-      call = each(1, 2)
-      run_until_rename(call)
-      if call == 2 and each(true, false) {
-        file_details.chmod("out/.partial-tree-of-tables", 0o755)
-      }
-    }
-
+    leftover = each(Leftover.all)
+    if leftover is not :nothing { leave_behind(leftover) }
     simulate(() => { _ = run_command(command) })
     was_left_missing = not io.exists("out/tables")
     remove_tables()
