@@ -1058,6 +1058,54 @@ test "going back has lasting alerts for the counts and leads that it takes away"
   })
 }
 
+fn held_back(figures: Str, number: Int) -> Text {
+  ",held_back,mayor,{figures},the higher count came from file {number} and that file is held back"
+}
+
+fn falls_between_runs() -> List<Text> {
+  rows_of("alerts.csv")
+    .filter(row => row.starts_with(",held_back,") or row.starts_with(",unexplained_fall,"))
+}
+
+test "going back and on again leaves only the real falls" with scenarios {
+  with_tool(() => {
+    write_three_files()
+    expect run_example()
+      == CommandResult { stdout: summary("3 files applied, 1 contest, 2 alerts", final: 1) }
+
+    expect run_through("1") == CommandResult {
+      stdout: summary("1 file applied, 1 contest, 4 alerts", unknown: 1)
+        + "through file 1: 2 later files held back\n",
+    }
+
+    south = held_back("s1,roy,60,30", 3)
+    expect falls_between_runs() == [held_back("n2,ng,70,", 2), held_back("n2,roy,30,", 2), south]
+
+    third_held = "through file 2: 1 later file held back\n"
+    expect run_through("2") == CommandResult {
+      stdout: summary("2 files applied, 1 contest, 4 alerts", open: 1) + third_held,
+    }
+
+    expect falls_between_runs() == [south]
+
+    expect run_example()
+      == CommandResult { stdout: summary("3 files applied, 1 contest, 3 alerts", final: 1) }
+    expect falls_between_runs().is_empty()
+
+    write_file("feed/0002.txt", example_second.replace("ng|70", "ng|60").replace("|300", "|290"))
+    expect run_through("2") == CommandResult {
+      stdout: summary("2 files applied, 1 contest, 8 alerts", open: 1) + third_held,
+    }
+
+    real = unexplained("n2,ng,70,60")
+    expect falls_between_runs() == [real, held_back("s1,ng,50,", 3), held_back("s1,roy,60,", 3)]
+
+    expect run_example()
+      == CommandResult { stdout: summary("3 files applied, 1 contest, 6 alerts", final: 1) }
+    expect falls_between_runs() == [real]
+  })
+}
+
 test "a file that changes while it's held back has an alert once it's applied again"
     with scenarios {
   with_third_set_aside(() => {
