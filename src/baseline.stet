@@ -166,7 +166,7 @@ pub fn Baseline.alerts_for(self, night: Night, standings: [MapRow]) -> List<Aler
   claim every raised in result {
     @alerts.has(raised)
       or @is_new_change(raised, night)
-      or @is_true(raised, night.election)
+      or @is_true(raised, night)
       or @is_new_undoing(raised, standings)
   }
 
@@ -286,23 +286,23 @@ spec fn Baseline.has_no_silent_fall(self, night: Night, added: [Alert]) -> Bool 
 
 fn Baseline.unexplained_falls(self, night: Night) -> List<Alert> {
   claim @has_no_silent_fall(night, result)
-  claim every raised in result { @is_true(raised, night.election) }
+  claim every raised in result { @is_true(raised, night) }
 
   news = @news_by_area(night.alerts)
   @contests.flat_map(contest => contest.areas.flat_map(area => {
-    unexplained_in(contest, area, night.election, news.get(area.id) else [])
+    unexplained_in(contest, area, night, news.get(area.id) else [])
   }))
 }
 
 fn unexplained_in(
   contest: ContestCounts,
   area: AreaCounts,
-  election: Election,
+  night: Night,
   news: [Alert],
 ) -> List<Alert> {
   claim every at, candidate in contest.candidates {
     if area.counts.get(at) is some(count)
-        and election.count(contest.id, area.id, candidate) < count {
+        and night.election.count(contest.id, area.id, candidate) < count {
       (any raised in result { covers(raised, contest.id, area.id, candidate, count) })
         or any raised in news {
           area.precedes(raised) and covers(raised, contest.id, area.id, candidate, count)
@@ -310,15 +310,14 @@ fn unexplained_in(
     }
   }
 
-  claim every raised in result { contest.is_true(area, raised, election) }
+  claim every raised in result { contest.is_true(area, raised, night) }
 
   since = news.filter(raised => raised.contest == contest.id and area.precedes(raised))
 
   // A withdrawal's alert has only a total, so it's compared with the total that was shown.
   accounts_for_all = since.sum(raised => raised.votes_lost()) >= area.counts.sum()
   reasons = since.filter(raised => raised.kind is not :withdrawn or accounts_for_all)
-  falls_in(contest, area, election)
-    .filter(fall => not reasons.any(raised => explains(raised, fall)))
+  falls_in(contest, area, night).filter(fall => not reasons.any(raised => explains(raised, fall)))
 }
 
 // An alert from an earlier file is about figures that these counts had already replaced.
@@ -346,16 +345,17 @@ spec fn covers(raised: Alert, contest: Text, area: Text, candidate: Text, count:
     and before >= count
 }
 
-spec fn Baseline.is_true(self, raised: Alert, election: Election) -> Bool {
-  raised.before is some(before)
-    and @shows(raised.contest, raised.area, raised.candidate, before)
-    and ends_lower(raised, election)
+spec fn Baseline.is_true(self, raised: Alert, night: Night) -> Bool {
+  any contest in @contests {
+    any area in contest.areas { contest.is_true(area, raised, night) }
+  }
 }
 
-spec fn ContestCounts.is_true(self, area: AreaCounts, raised: Alert, election: Election) -> Bool {
+spec fn ContestCounts.is_true(self, area: AreaCounts, raised: Alert, night: Night) -> Bool {
   raised.contest == @id
     and raised.area == area.id
-    and ends_lower(raised, election)
+    and ends_lower(raised, night.election)
+    and (raised.kind is :unexplained_fall) == not night.held_back.has(area.source)
     and any at, id in @candidates {
       id == raised.candidate and area.counts.get(at) is some(shown) and raised.before == shown
     }
@@ -381,19 +381,19 @@ fn explains(raised: Alert, fall: Alert) -> Bool {
 }
 
 // `after` is blank, and not zero, if the area no longer has a report.
-fn falls_in(contest: ContestCounts, area: AreaCounts, election: Election) -> List<Alert> {
+fn falls_in(contest: ContestCounts, area: AreaCounts, night: Night) -> List<Alert> {
   require area.counts.size == contest.candidates.size
   claim every at, candidate in contest.candidates {
-    if election.count(contest.id, area.id, candidate) < area.counts[at] {
+    if night.election.count(contest.id, area.id, candidate) < area.counts[at] {
       any raised in result {
         covers(raised, contest.id, area.id, candidate, area.counts[at])
       }
     }
   }
 
-  claim every raised in result { contest.is_true(area, raised, election) }
+  claim every raised in result { contest.is_true(area, raised, night) }
 
-  current = election.contests.get(contest.id)?.reports.get(area.id)
+  current = night.election.contests.get(contest.id)?.reports.get(area.id)
   var falls = List<Alert>()
   for at, candidate in contest.candidates {
     after: Int? = if current is some(report) { report.figures.get(candidate) else 0 } else { none }

@@ -409,14 +409,16 @@ test "a past result or an estimate has a warning just if it's left out" (seed: I
 // An alert from a file about a count. A blank figure is 0.
 data Told { file: Int, is_withdrawal: Bool, candidate: Text, before: Int, after: Int }
 
+// The number of the file that an area's current report came in.
+fn Model.source_of(self, contest: Str, area: Str) -> Int {
+  @applied.last_where(number => {
+    @night.files[number - 1].messages.any(sent => sent.contest == contest and sent.area() == area)
+  }) else panic("it has a report")
+}
+
 // The new alerts about an area, from the file that last named it in `earlier` or from a later one.
 fn Model.told_since(self, earlier: Model, contest: Str, area: Str) -> List<Told> {
-  source = earlier.applied.last_where(number => {
-    earlier.night.files[number - 1].messages.any(
-      sent => sent.contest == contest and sent.area() == area
-    )
-  }) else return []
-
+  source = earlier.source_of(contest, area)
   news =
     @alerts.filter(line => line.contains(",{contest},{area},") and not earlier.alerts.has(line))
   told = news.map(line => {
@@ -433,9 +435,14 @@ fn Model.told_since(self, earlier: Model, contest: Str, area: Str) -> List<Told>
   told.filter(alert => alert.file >= source)
 }
 
-// The falls since `earlier` that no new alert accounts for.
-fn Model.unexplained_since(self, earlier: Model) -> List<Text> {
-  var lines = List<Text>()
+// `source` is the file that had the higher count, and `cells` are those after an alert's kind.
+data Fall { source: Int, cells: Text }
+
+fn as_alerts(kind: Str, falls: [Fall]) -> List<Text> { falls.map(fall => ",{kind},{fall.cells}") }
+
+// The falls since `earlier` that no new alert from the feed accounts for.
+fn Model.falls_since(self, earlier: Model) -> List<Fall> {
+  var falls = List<Fall>()
   for race in earlier.races() {
     for area in areas_under(earlier.night.spots, race.region) {
       report = earlier.current(race.id, area) else continue
@@ -450,13 +457,14 @@ fn Model.unexplained_since(self, earlier: Model) -> List<Text> {
         })
 
         if (after else 0) < vote.count and not is_explained {
-          lines.push(",unexplained_fall,{about},{vote.count},{after.map(n => "{n}") else ""}")
+          cells = "{about},{vote.count},{after.map(n => "{n}") else ""}"
+          falls.push(Fall { source: earlier.source_of(race.id, area), cells })
         }
       }
     }
   }
 
-  lines
+  falls
 }
 
 fn Model.changed_since(self, earlier: Model) -> List<Text> {
@@ -496,8 +504,9 @@ test "a file that's changed between two runs hides no fall" (seed: Int, pick: u8
     _ = run_command(command)
     later = earlier.run_past_losses(night)
     later.check_figures()
-    since =
-      later.changed_since(earlier) + later.unexplained_since(earlier) + later.undone_since(earlier)
+    since = later.changed_since(earlier)
+      + as_alerts("unexplained_fall", later.falls_since(earlier))
+      + later.undone_since(earlier)
     expect written_alerts().sorted() == (later.alerts + since).sorted()
   })
 }
@@ -506,7 +515,7 @@ test "a file that's changed between two runs hides no fall" (seed: Int, pick: u8
 fn check_steps(night: Night, numbers: [Int]) {
   scenarios.run(main.main, autostart: false, () => {
     night.deliver()
-    var shown = Model(Night { ..night, files: [] }), lasting = List<Text>()
+    var shown = Model(Night { ..night, files: [] }), lasting = List<Text>(), held = List<Fall>()
     for number in numbers {
       model = Model.through(night, number)
       outcome = run_command("{command} --through {number}")
@@ -515,8 +524,12 @@ fn check_steps(night: Night, numbers: [Int]) {
       expect outcome.stdout.lines()[2..]
         == ["through file {number}: {model.held_back} later {files} held back"]
       model.check_figures()
-      lasting += model.unexplained_since(shown) + model.undone_since(shown)
-      expect written_alerts().sorted() == (model.alerts + lasting).sorted()
+      lasting += model.undone_since(shown)
+
+      // No file changes, so every fall is from one that's held back, and none is unexplained.
+      held = held.filter(fall => fall.source > number) + model.falls_since(shown)
+      expect written_alerts().sorted()
+        == (model.alerts + lasting + as_alerts("held_back", held)).sorted()
       shown = model
     }
   })
@@ -549,7 +562,7 @@ test "the fixed nights have every case that they're meant to" {
   expect models.any(model => not model.undone_since(model.halfway()).is_empty())
 
   // Going back takes away counts and leads, and some nights are held at a file that's missing.
-  expect models.any(model => not Model.through(model.night, 1).unexplained_since(model).is_empty())
+  expect models.any(model => not Model.through(model.night, 1).falls_since(model).is_empty())
   expect models.any(model => not Model.through(model.night, 1).undone_since(model).is_empty())
   expect models.any(model => Model.through(model.night, 2).alerts.last() == ",file_missing,,,,,")
 
