@@ -1,15 +1,9 @@
 # Notes
 
 ## Open questions
-- **Should going back with `--through` raise alerts?** The ticket says that a held-back file raises
-  none, but doesn't cover one that an earlier run to the same `--out` applied. The run goes ahead, since
-  that's how charts are held at the last good file, and rules 6, 8 and 13 still hold:
-  - Each count that's now lower has an `unexplained_fall`, and each safe or final lead that goes has a
-    `lead_undone`. They last, and going halfway back on a national night raises 700,000. Another
-    `--out` avoids them.
-  - If such a file has gone from the feed, it's lost and stops the run, though it's above N.
-  - If it's there, it isn't read. Any change, damage or double is told of by the first run that no
-    longer holds it back.
+- **Should a `held_back` alert go even if its votes don't come back?** If a file's counts are lowered
+  while it's held back, the run that applies it again drops those alerts, as the owner asked. The count
+  is no lower than the last tables showed, so only the file's one `file_changed` tells of it.
 
 ## Rules that must always hold
 1. An area that hasn't reported is never shown as zero votes, and one with a placeholder hasn't
@@ -31,7 +25,8 @@
 12. No partial report or placeholder is shown as final or compared with last time.
 13. While the baseline is intact, each time a contest's safe or final lead comes undone there's an
     alert that the last tables didn't have.
-14. Nothing in a file that `--through` holds back changes any figure.
+14. Nothing in a file that `--through` holds back changes any figure, and holding a file back never by
+    itself raises `unexplained_fall`.
 15. Overlapping runs give what the same runs would give one after another. Each uses its inputs as they
     stand when its turn comes, and none fails because another is using its `--out`.
 
@@ -68,18 +63,20 @@
   applied holds nothing up.
 - Holding a file back takes away the alerts that the feed raises from it, but not a lasting one, such as
   its `file_changed`.
+- An `unexplained_fall` that an older build raised for going back stays one, and lasts.
 - The alert for a correction or a withdrawal stays as long as the feed tells of it, as does a
   `reopened`. One about a refused, missing or ignored file goes once that's put right.
 - `unexplained_fall`, `file_changed`, `lead_undone` and `baseline_lost` are lasting alerts, which stay
   until `tables` is removed. They're kept in the baseline, so they go with a lost baseline, and the new
   `baseline_lost` says so. A baseline from a build that wrote no checksum counts as lost. One from a
   build that had a checksum but no `outlook` is read, as of tables that showed no safe or final lead.
-- An `unexplained_fall`, a `lead_undone` or a `baseline_lost` names no file. A `file_changed` keeps the
-  name that the file had when its change was first seen, and stays even if the old bytes come back.
+- An `unexplained_fall`, a `held_back`, a `lead_undone` or a `baseline_lost` has a blank `file`. A
+  `file_changed` keeps the name that the file had when its change was first seen, and stays even if the
+  old bytes come back.
 - A fall between runs is explained only by an alert that's new, that's from the file of the report
   that the tables showed or a later one, and whose `before` is at least the count that they showed. If
   it's a withdrawal, those alerts also have to add up to the area's whole total.
-- An `unexplained_fall` has a blank `after` if the area no longer has a report.
+- An `unexplained_fall` or a `held_back` has a blank `after` if the area no longer has a report.
 - A withdrawal's alert gives the total that was removed. The area's next report starts afresh, and
   isn't compared with the withdrawn one.
 - A count has at most ten digits. A contest's id and a level are 1 to 100 of a-z, 0-9, - and _, since

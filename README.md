@@ -79,7 +79,7 @@ back if it was copied or opened to other users. The next run then starts afresh,
 | `CONTEST/candidates.csv` | place and candidate | votes and percent |
 | `CONTEST/change.csv` | place and party | votes and percent in both elections, and the change in points. It's only written for a contest in `--previous`. |
 | `contests.csv` | contest | the map row for its whole region |
-| `alerts.csv` | alert | `count_fell`, `reopened`, `withdrawn`, `nothing_to_withdraw`, `file_refused`, `file_missing`, `file_ignored`, `file_changed`, `unexplained_fall`, `lead_undone` or `baseline_lost` |
+| `alerts.csv` | alert | `count_fell`, `reopened`, `withdrawn`, `nothing_to_withdraw`, `file_refused`, `file_missing`, `file_ignored`, `file_changed`, `unexplained_fall`, `held_back`, `lead_undone` or `baseline_lost` |
 
 A status is `waiting`, `no_votes`, `tied` or `leading`. A place with no reports, or only placeholders,
 is waiting, and has blank votes. Partial reports count in votes, shares and leaders, but `areas_reported`
@@ -116,7 +116,7 @@ from any file that `--through` holds back.
 - **If an applied file's bytes differ,** the run follows the feed as it stands, and raises
   `file_changed`, once for each number. Renaming 0002.txt to 2.txt isn't a change.
 - **If a count is lower,** it raises `unexplained_fall`, unless a new correction or withdrawal accounts
-  for it.
+  for it, or its report came from a file that's now held back (see below).
 - **If contests.csv showed a leader with `safe` or `final`,** and for any reason no longer shows that
   leader with either, it raises `lead_undone`, each time that happens. From a candidate's second in a
   contest, its `detail` ends with `(time 2)`, `(time 3)` and so on.
@@ -140,16 +140,18 @@ left it missing, in which case the next run puts it back.
 
 - N is written like a file's number, so `0002` is 2. It may be above the highest file. Anything else,
   such as `0`, `-1` or `2.txt`, exits with 2 and writes nothing.
-- A numbered file above N is *held back*. It isn't read, raises no alert and doesn't change the exit
-  code, even if it's damaged or doubled. Two files with one number count as two.
+- A numbered file above N is *held back*. It isn't read, so even if it's damaged or doubled, that raises
+  no alert and doesn't change the exit code. Two files with one number count as two.
 - A number up to N that has no file is missing if any higher one is there, even one that's held back.
   A gap above N raises nothing.
 - Anything that isn't a plain numbered file is still ignored with an alert.
 
 **Going back in the same `--out`,** to before a file that its tables have used, takes votes off the
-charts. So each count that's now lower raises `unexplained_fall`, and each safe or final lead that goes
-raises `lead_undone`. Those alerts last, and add up: on a national night, going halfway back raises
-700,000, and memory use doubles. To chart the night or rehearse, use another `--out` and work upward.
+charts. Each count that's now lower, and whose report came from a held-back file, raises `held_back`,
+with that file's number in its `detail`. The alert stays, unchanged, while runs hold that file back. It
+goes at the first run that writes tables without doing so, or with a lost baseline. Each safe or final
+lead that goes raises `lead_undone`, which lasts. On a national night, going halfway back raises 700,000
+alerts, and memory use doubles. To chart the night or rehearse, use another `--out` and work upward.
 
 The baseline remembers an applied file while it's held back. Leave it in the feed, or the run stops as
 it does for any lost file. If it's changed, damaged or doubled in the meantime, you're told by the first
@@ -214,14 +216,18 @@ compared with an intact baseline:
 - **Changed files.** A file that's applied again with another SHA-256 gets a `file_changed`, unless its
   number already has one. No other file gets one.
 - **Falls.** Each count that's now lower has an alert, about that count or its area's withdrawal, whose
-  `before` is at least the old count. The figures in a new `unexplained_fall` are right.
+  `before` is at least the old count. The figures in a new `unexplained_fall` or `held_back` are right,
+  and it's a `held_back` exactly when the file that the baseline names for that report is held back.
 - **Leads.** Each safe or final lead that's now neither gets a `lead_undone` that the last tables didn't
   have. No other lead gets one.
-- **Lasting alerts** from earlier runs are kept.
+- **Lasting alerts** from earlier runs are kept. A `held_back` is kept exactly when its file is still
+  held back.
 
 Only tested, from one run to the next:
 - That the baseline is of the tables that were written, that it's saved and read back, that its checksum
   catches a changed bit, and that it remembers an applied file while that's held back.
+- That the baseline names the right file for each report, that a `held_back`'s `detail` gives it, and
+  that going on again raises no `unexplained_fall`.
 - That each run is compared with the last one's baseline, and that the alerts reach alerts.csv.
 - That a fall's alert is new even if the same fall has happened before, and isn't about an older report.
   That the alerts account for all the lost votes.

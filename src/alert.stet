@@ -1,3 +1,4 @@
+import bytes { Bytes }
 import csv
 
 // Something that the desk should look into. Each is a row of alerts.csv.
@@ -10,6 +11,7 @@ pub data Alert {
   before: Int? = none,
   after: Int? = none,
   detail: Text = "",
+  held_file: Int? = none,  // A held_back alert lasts while the file with this number is held back.
 }
 
 // This is 0 for an alert that isn't about votes.
@@ -28,6 +30,8 @@ pub table Kind        | leaves_out_a_file: Bool | is_carried_over: Bool {
   file_changed        | false                   | true
   reopened            | false                   | false
   lead_undone         | false                   | true
+  held_back           | false                   | true
 }
 
-pub Alert is csv.Csv
+pub Alert is csv.Csv { skip held_file }
+pub Alert is Bytes

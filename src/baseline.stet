@@ -176,10 +176,22 @@ pub fn Baseline.alerts_for(self, night: Night, standings: [MapRow]) -> List<Aler
     }
   }
 
-  @alerts.filter(raised => raised.kind.is_carried_over)
+  // A held_back alert stays for just as long as its file is held back.
+  claim every raised in @alerts {
+    if raised.kind is :held_back {
+      result.has(raised) == (raised.held_file is some(number) and night.held_back.has(number))
+    }
+  }
+
+  @alerts.filter(raised => lasts_into(night, raised))
     + @changed_files(night)
     + @unexplained_falls(night)
     + @undone_leads(standings)
+}
+
+fn lasts_into(night: Night, raised: Alert) -> Bool {
+  if raised.kind is not :held_back { return raised.kind.is_carried_over }
+  raised.held_file is some(number) and night.held_back.has(number)
 }
 
 spec fn tells_of_undoing(raised: Alert, lead: FirmLead) -> Bool {
@@ -284,6 +296,7 @@ spec fn Baseline.has_no_silent_fall(self, night: Night, added: [Alert]) -> Bool 
   }
 }
 
+// The falls that none of the feed's own alerts explains, including those from held-back files.
 fn Baseline.unexplained_falls(self, night: Night) -> List<Alert> {
   claim @has_no_silent_fall(night, result)
   claim every raised in result { @is_true(raised, night) }
@@ -340,7 +353,8 @@ spec fn covers(raised: Alert, contest: Text, area: Text, candidate: Text, count:
   raised.contest == contest
     and raised.area == area
     and (raised.kind is :withdrawn
-      or (raised.kind is :count_fell | :unexplained_fall and raised.candidate == candidate))
+      or (raised.kind is :count_fell | :unexplained_fall | :held_back
+        and raised.candidate == candidate))
     and raised.before is some(before)
     and before >= count
 }
@@ -355,16 +369,24 @@ spec fn ContestCounts.is_true(self, area: AreaCounts, raised: Alert, night: Nigh
   raised.contest == @id
     and raised.area == area.id
     and ends_lower(raised, night.election)
-    and (raised.kind is :unexplained_fall) == not night.held_back.has(area.source)
+    and gives_cause(raised, area.source, night)
     and any at, id in @candidates {
       id == raised.candidate and area.counts.get(at) is some(shown) and raised.before == shown
     }
 }
 
+// `source` is the number of the file that had the higher count.
+spec fn gives_cause(raised: Alert, source: Int, night: Night) -> Bool {
+  if night.held_back.has(source) {
+    raised.kind is :held_back and raised.held_file == source
+  } else {
+    raised.kind is :unexplained_fall
+  }
+}
+
 spec fn ends_lower(raised: Alert, election: Election) -> Bool {
   now = election.count(raised.contest, raised.area, raised.candidate)
-  raised.kind is :unexplained_fall
-    and (raised.after is none) == (election.report(raised.contest, raised.area) is none)
+  (raised.after is none) == (election.report(raised.contest, raised.area) is none)
     and (raised.after else 0) == now
     and now < (raised.before else 0)
 }
@@ -399,17 +421,26 @@ fn falls_in(contest: ContestCounts, area: AreaCounts, night: Night) -> List<Aler
     after: Int? = if current is some(report) { report.figures.get(candidate) else 0 } else { none }
     if (after else 0) < area.counts[at] {
       falls.push(Alert {
-        file: "",
-        kind: :unexplained_fall,
+        ..area.cause_of_fall(night),
         contest: contest.id,
         area: area.id,
         candidate,
         before: area.counts[at],
         after,
-        detail: "the last tables showed more and no new correction says why",
       })
     }
   }
 
   falls
+}
+
+// Returns the alert for a fall from these counts, without its ids and figures.
+fn AreaCounts.cause_of_fall(self, night: Night) -> Alert {
+  if night.held_back.has(@source) {
+    detail = "the higher count came from file {@source} and that file is held back"
+    Alert { file: "", kind: :held_back, detail, held_file: @source }
+  } else {
+    detail = "the last tables showed more and no new correction says why"
+    Alert { file: "", kind: :unexplained_fall, detail }
+  }
 }

@@ -1048,13 +1048,42 @@ fn with_third_set_aside(scene: fn()) {
   })
 }
 
-test "going back has lasting alerts for the counts and leads that it takes away" with scenarios {
+test "going back has alerts for its counts until they're back, and a lasting one for a lead"
+    with scenarios {
   with_third_set_aside(() => {
     told = rows_of("alerts.csv")
-    expect told[2..] == [unexplained("s1,ng,50,"), unexplained("s1,roy,60,"), undone("ng")]
+    expect told[2..] == [held_back("s1,ng,50,", 3), held_back("s1,roy,60,", 3), undone("ng")]
     expect votes_and_leader() == "300 ng"
     expect run_example().exit_code == 0 and votes_and_leader() == "410 ng"
-    expect rows_of("alerts.csv") == told
+    expect rows_of("alerts.csv") == told[..2] + [undone("ng")]
+  })
+}
+
+test "held_back alerts go with a lost baseline" with scenarios {
+  with_third_set_aside(() => {
+    remove_file("out/tables/baseline.bin")
+    expect run_through("2").exit_code == 0 and falls_between_runs().is_empty()
+  })
+}
+
+// The baseline.bin of `with_third_set_aside`, from the last build that had no held_back alerts.
+const baseline_after_going_back = """
+  PYeLoocLmMWEd366s0L0c/5mA1ggs4TaOzdEnSIAgIjktnrRETIgeRg+4WB9XgSOWINCdlYBWCBlj0khYCQQivGgd0m02WED
+  MHvGR6LyEIN9iekPBkemZQJYIGm6M5CXZ4Tb+bmCxmL/mOHOR4/YP3j7k38Nj5xL0w/GpQigOFA7vWSnZkiaS7p7x6n9QMBU
+  4UVtYXlvchhQQ3JveUJuMRkgA0gwMDAyLnR4dEDAlmFFbWF5b3LgQEJzMRhkSDAwMDIudHh0WDp0aGUgbGFzdCB0YWJsZXMg
+  c2hvd2VkIG1vcmUgYW5kIG5vIG5ldyBjb3JyZWN0aW9uIHNheXMgd2h5wHbSRW1heW9y4EJuZ0JzMRgyQFg6dGhlIGxhc3Qg
+  dGFibGVzIHNob3dlZCBtb3JlIGFuZCBubyBuZXcgY29ycmVjdGlvbiBzYXlzIHdoecB20kVtYXlvcuBDcm95QnMxGDxAWD1v
+  bmUgcnVuIHNob3dlZCB0aGlzIGxlYWQgYXMgc2FmZSBvciBmaW5hbCBhbmQgdGhlIG5leHQgZGlkbid0wH7PRW1heW9y4EJu
+  Z0DgQGChA0QGMSjYXaIDFzLYXXriAkJuMUJ4UAJCbjJCRh5iQm5nQ3JveUVtYXlvcg==
+  """
+
+test "a baseline from before held_back keeps the alerts that going back raised" with scenarios {
+  with_third_set_aside(() => {
+    write_baseline(baseline_after_going_back)
+    kept: List<Text> = [unexplained("s1,ng,50,"), unexplained("s1,roy,60,"), undone("ng")]
+    expect run_through("1").exit_code == 0
+    expect rows_of("alerts.csv") == kept + [held_back("n2,ng,70,", 2), held_back("n2,roy,30,", 2)]
+    expect run_example().exit_code == 0 and rows_of("alerts.csv")[2..] == kept
   })
 }
 

@@ -83,8 +83,9 @@ run half --out half-out
 run feed --out out --through 1500 > summary
 test "$(sed -n 3p summary)" = 'through file 1,500: 1,502 later files held back'
 diff -r -x alerts.csv -x baseline.bin half-out/tables out/tables
-grep -q '^,unexplained_fall,president,p179999,' out/tables/alerts.csv
+grep -q '^,held_back,president,p179999,.* file 3001 ' out/tables/alerts.csv
 
-# Going on again brings every figure back.
+# Going on again brings every figure back, and leaves no alert about those falls.
 run feed --out out
 diff -r -x alerts.csv -x baseline.bin before out/tables
+grep -v '^,lead_undone,' out/tables/alerts.csv | cmp first-alerts.csv -
