@@ -205,8 +205,8 @@ file raises no alert twice, are also only tested.
 back. Only tested: reading the number from a file's name or from `--through`, that every file is found
 and taken in order, which numbers are noted as held back, and missing, doubled or ignored files.
 
-**Taking turns.** Until it has locked `--out`, a run reads and writes nothing, apart from working out
-where its folders are and making `--out`. That the lock makes other runs wait is only tested.
+**Taking turns.** Except while it holds its lock, a run reads, lists and writes no file. It only
+compares paths and makes folders. That the lock is on `--out`, and makes other runs wait, is only tested.
 
 **From one run to the next.** A new baseline has each candidate's count in each area that has a report,
 the number and SHA-256 of each applied file, and just the leads that are safe or final. When a run is
@@ -243,4 +243,5 @@ who are declared late or again or left out of a report, partial reports, placeho
 files that are damaged, missing, doubled or changed between two runs. Some move back and forth with
 `--through`. Simulated crashes and simultaneous runs check that the tables and their baseline are all
 old or all new, and that no fall is hidden on a disk that can't swap two folders. Others change each input
-while a run waits its turn, or take the tables away as it starts.
+while a run waits its turn, take the tables away as it starts, or remove them after each fault that a
+run can have.
