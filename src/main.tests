@@ -10,6 +10,8 @@ import sim
 import ./samples { ballot, feed_file, riverton, unquoted_rows, written_files }
 
 const command = "feed --geography places.csv --out out"
+const with_previous = "{command} --previous last.csv"
+const with_every_input = "{with_previous} --expected expected.csv"
 
 // Starts with one file in the feed, in which North 1 reports 10 for Ng and 5 for Roy.
 fn with_tool(scene: fn()) {
@@ -45,9 +47,9 @@ test "a night of reports, a correction and a withdrawal" with scenarios {
     expect run_command(command)
       == CommandResult { stdout: summary("1 file applied, 1 contest, 0 alerts", unknown: 1) }
     expect city_votes() == "15" and rows_of("alerts.csv").is_empty()
-    write_file("feed/0002.txt", feed_file(2, "AREA|mayor|s1; VOTE|ng|100; VOTE|roy|200"))
-    write_file("feed/0003.txt", feed_file(3, "AREA|mayor|s1; VOTE|ng|100; VOTE|roy|20"))
-    write_file("feed/0004.txt", feed_file(4, "WITHDRAW|mayor|n1"))
+    send(2, "AREA|mayor|s1; VOTE|ng|100; VOTE|roy|200")
+    send(3, "AREA|mayor|s1; VOTE|ng|100; VOTE|roy|20")
+    send(4, "WITHDRAW|mayor|n1")
     expect run_command(command).exit_code == 0 and city_votes() == "120"
     expect rows_of("alerts.csv")
       == ["0003.txt,count_fell,mayor,s1,roy,200,20,", "0004.txt,withdrawn,mayor,n1,,15,,"]
@@ -117,15 +119,24 @@ fn changed(name: Str) -> Text {
   "{name},file_changed,,,,,,its contents changed after an earlier run had applied it"
 }
 
-// Writes a file of the feed, runs the command and returns the alerts.
-fn alerts_after(number: Int, body: Str) -> List<Text> {
-  write_file("feed/{number}.txt", feed_file(number, body))
-  expect run_command(command).exit_code == 0
-  rows_of("alerts.csv")
+// Puts a sound file in the feed, in place of any with that number.
+fn send(number: Int, body: Str) {
+  write_file("feed/{number.zero_pad(4)}.txt", feed_file(number, body))
+}
+
+// What a run printed, and the rows of its alerts.csv.
+data Output { summary: Text, alerts: List<Text> }
+
+// Sends a file and runs the command, which has to succeed with no warning.
+fn run_after(number: Int, body: Str, arguments: Str = command) -> Output {
+  send(number, body)
+  outcome = run_command(arguments)
+  expect outcome.exit_code == 0 and outcome.stderr == ""
+  Output { summary: outcome.stdout, alerts: rows_of("alerts.csv") }
 }
 
 // Leaves only the header and the trailer, which is how the desk gives up a lost file.
-fn blank_out(number: Int) { write_file("feed/{number}.txt", feed_file(number, "")) }
+fn blank_out(number: Int) { send(number, "") }
 
 fn stopped_for(number: Int, problem: Str) -> CommandResult {
   refused(
@@ -137,21 +148,21 @@ fn stopped_for(number: Int, problem: Str) -> CommandResult {
 test "a lost file stops the run, which changes nothing" with scenarios {
   with_tool(() => {
     withdrawal = "WITHDRAW|mayor|n1"
-    _ = alerts_after(2, withdrawal)
+    _ = run_after(2, withdrawal)
     before = written_files()
-    remove_file("feed/2.txt")
+    remove_file("feed/0002.txt")
     expect run_command(command) == stopped_for(2, "it's missing") and written_files() == before
 
-    write_file("feed/2.txt", "FILE|2\n")
-    expect run_command(command) == stopped_for(2, "2.txt is refused: it's empty or cut short")
+    write_file("feed/0002.txt", "FILE|2\n")
+    expect run_command(command) == stopped_for(2, "0002.txt is refused: it's empty or cut short")
     expect written_files() == before
 
-    for name in ["2.txt", "02.txt"] { write_file("feed/{name}", feed_file(2, withdrawal)) }
+    for name in ["0002.txt", "2.txt"] { write_file("feed/{name}", feed_file(2, withdrawal)) }
     expect run_command(command)
       == stopped_for(2, "2.txt is refused: another file also has the number 2")
     expect written_files() == before
 
-    remove_file("feed/02.txt")
+    remove_file("feed/2.txt")
     expect run_command(command).exit_code == 0 and written_files() == before
   })
 }
@@ -159,7 +170,7 @@ test "a lost file stops the run, which changes nothing" with scenarios {
 test "the lowest lost file is named, and not one that was never applied" with scenarios {
   with_tool(() => {
     write_file("feed/2.txt", "damaged")
-    for number in [9, 10] { blank_out(number) }
+    for number in [9, 10] { write_file("feed/{number}.txt", feed_file(number, "")) }
     expect run_command(command).exit_code == 1
     remove_file("feed/2.txt")
     expect run_command(command).exit_code == 1
@@ -181,8 +192,8 @@ fn remove_tables() { io.remove_tree("out/tables") }
 
 test "without the tables or their baseline, a lost file stops nothing" with scenarios {
   with_tool(() => {
-    _ = alerts_after(2, "AREA|mayor|s1; VOTE|ng|500")
-    remove_file("feed/2.txt")
+    _ = run_after(2, "AREA|mayor|s1; VOTE|ng|500")
+    remove_file("feed/0002.txt")
     if each(true, false) { remove_tables() } else { remove_file("out/tables/baseline.bin") }
     if each(true, false) { io.make_folders("out/tables") }
     expect run_command(command).exit_code == 0 and city_votes() == "15"
@@ -192,120 +203,121 @@ test "without the tables or their baseline, a lost file stops nothing" with scen
 test "an overwritten file has one alert, whatever its name, until the tables are removed"
     with scenarios {
   with_tool(() => {
-    _ = alerts_after(2, "WITHDRAW|mayor|n1")
-    expect alerts_after(2, "") == [changed("2.txt")] and city_votes() == "15"
-    remove_file("feed/2.txt")
+    _ = run_after(2, "WITHDRAW|mayor|n1")
+    expect run_after(2, "").alerts == [changed("0002.txt")] and city_votes() == "15"
+    remove_file("feed/0002.txt")
     write_file("feed/02.txt", feed_file(2, "AREA|mayor|s1; VOTE|ng|1"))
-    expect alerts_after(3, "") == [changed("2.txt")] and city_votes() == "16"
-    expect alerts_after(3, "AREA|mayor|n2; VOTE|ng|1") == [changed("2.txt"), changed("3.txt")]
+    expect run_after(3, "").alerts == [changed("0002.txt")] and city_votes() == "16"
+    expect run_after(3, "AREA|mayor|n2; VOTE|ng|1").alerts
+      == [changed("0002.txt"), changed("0003.txt")]
     remove_tables()
-    expect alerts_after(3, "").is_empty()
+    expect run_after(3, "").alerts.is_empty()
   })
 }
 
 test "any byte is a change, even one that means nothing" with scenarios {
   with_tool(() => {
-    _ = alerts_after(2, "")
-    write_file("feed/2.txt", feed_file(2, "") + "\n")
+    _ = run_after(2, "")
+    write_file("feed/0002.txt", feed_file(2, "") + "\n")
     expect run_command(command)
       == CommandResult { stdout: summary("2 files applied, 1 contest, 1 alert", unknown: 1) }
-    expect rows_of("alerts.csv") == [changed("2.txt")]
+    expect rows_of("alerts.csv") == [changed("0002.txt")]
   })
 }
 
 test "renaming a file isn't a change, nor is mending one that was never applied" with scenarios {
   with_tool(() => {
-    write_file("feed/0002.txt", feed_file(2, ""))
-    write_file("feed/3.txt", "damaged")
+    send(2, "")
+    write_file("feed/0003.txt", "damaged")
     expect run_command(command).exit_code == 1
     remove_file("feed/0002.txt")
-    blank_out(2)
-    expect alerts_after(3, "AREA|mayor|s1; VOTE|ng|1").is_empty()
+    write_file("feed/2.txt", feed_file(2, ""))
+    expect run_after(3, "AREA|mayor|s1; VOTE|ng|1").alerts.is_empty()
   })
 }
 
 test "a run that stops for one file doesn't hide a change to another" with scenarios {
   with_tool(() => {
     blank_out(3)
-    _ = alerts_after(2, "WITHDRAW|mayor|n1")
+    _ = run_after(2, "WITHDRAW|mayor|n1")
     blank_out(2)
-    remove_file("feed/3.txt")
+    remove_file("feed/0003.txt")
     expect run_command(command).exit_code == 2
-    expect alerts_after(3, "") == [changed("2.txt")]
+    expect run_after(3, "").alerts == [changed("0002.txt")]
   })
 }
 
 test "a count that falls because its file was overwritten has an alert, which stays"
     with scenarios {
   with_tool(() => {
-    expect alerts_after(2, "AREA|mayor|s1; VOTE|ng|500").is_empty()
+    expect run_after(2, "AREA|mayor|s1; VOTE|ng|500").alerts.is_empty()
     fall = unexplained("s1,ng,500,50")
-    told: List<Text> = [changed("2.txt"), fall]
-    expect alerts_after(2, "AREA|mayor|s1; VOTE|ng|50") == told and city_votes() == "65"
-    expect alerts_after(2, "AREA|mayor|s1; VOTE|ng|50") == told
-    expect alerts_after(2, "AREA|mayor|s1; VOTE|ng|500") == told
-    expect alerts_after(2, "AREA|mayor|s1; VOTE|ng|50") == told + [fall]
+    told: List<Text> = [changed("0002.txt"), fall]
+    expect run_after(2, "AREA|mayor|s1; VOTE|ng|50").alerts == told and city_votes() == "65"
+    expect run_after(2, "AREA|mayor|s1; VOTE|ng|50").alerts == told
+    expect run_after(2, "AREA|mayor|s1; VOTE|ng|500").alerts == told
+    expect run_after(2, "AREA|mayor|s1; VOTE|ng|50").alerts == told + [fall]
   })
 }
 
 test "a report that goes with its file has an alert, which doesn't show it as zero" with scenarios {
   with_tool(() => {
-    _ = alerts_after(2, "AREA|mayor|s1; VOTE|ng|500")
+    _ = run_after(2, "AREA|mayor|s1; VOTE|ng|500")
     blank_out(2)
     expect run_command(command)
       == CommandResult { stdout: summary("2 files applied, 1 contest, 2 alerts", unknown: 1) }
-    expect rows_of("alerts.csv") == [changed("2.txt"), unexplained("s1,ng,500,")]
+    expect rows_of("alerts.csv") == [changed("0002.txt"), unexplained("s1,ng,500,")]
       and city_votes() == "15"
   })
 }
 
 test "an alert that the desk has already seen doesn't explain a new fall" with scenarios {
   with_tool(() => {
-    seen = alerts_after(2, "AREA|mayor|n1; VOTE|ng|1; VOTE|roy|5")
-    expect alerts_after(3, "AREA|mayor|n1; VOTE|ng|9; VOTE|roy|5") == seen
-    expect alerts_after(3, "AREA|mayor|n1; VOTE|ng|2; VOTE|roy|5")
-      == seen + [changed("3.txt"), unexplained("n1,ng,9,2")]
+    seen = run_after(2, "AREA|mayor|n1; VOTE|ng|1; VOTE|roy|5").alerts
+    expect run_after(3, "AREA|mayor|n1; VOTE|ng|9; VOTE|roy|5").alerts == seen
+    expect run_after(3, "AREA|mayor|n1; VOTE|ng|2; VOTE|roy|5").alerts
+      == seen + [changed("0003.txt"), unexplained("n1,ng,9,2")]
   })
 }
 
 test "a small correction doesn't explain a large fall" with scenarios {
   with_tool(() => {
-    _ = alerts_after(2, "AREA|mayor|n1; VOTE|ng|500; VOTE|roy|5")
-    expect alerts_after(2, "AREA|mayor|n1; VOTE|ng|9; VOTE|roy|5")
-      == ["2.txt,count_fell,mayor,n1,ng,10,9,", changed("2.txt"), unexplained("n1,ng,500,9")]
+    _ = run_after(2, "AREA|mayor|n1; VOTE|ng|500; VOTE|roy|5")
+    expect run_after(2, "AREA|mayor|n1; VOTE|ng|9; VOTE|roy|5").alerts
+      == ["0002.txt,count_fell,mayor,n1,ng,10,9,", changed("0002.txt"), unexplained("n1,ng,500,9")]
   })
 }
 
 test "a late file's correction of an earlier report doesn't explain a fall" with scenarios {
   with_tool(() => {
     for number, count in Map.of_pairs([(3, 8), (4, 1), (5, 7)]) {
-      write_file("feed/{number}.txt", feed_file(number, "AREA|mayor|n1; VOTE|ng|{count}"))
+      send(number, "AREA|mayor|n1; VOTE|ng|{count}")
     }
 
     _ = run_command(command)
     blank_out(5)
-    expect alerts_after(2, "AREA|mayor|n1; VOTE|ng|9").last() == unexplained("n1,ng,7,1")
+    expect run_after(2, "AREA|mayor|n1; VOTE|ng|9").alerts.last() == unexplained("n1,ng,7,1")
   })
 }
 
 test "the withdrawal of an earlier report doesn't explain a fall" with scenarios {
   with_tool(() => {
-    write_file("feed/3.txt", feed_file(3, "WITHDRAW|mayor|n1"))
-    write_file("feed/4.txt", feed_file(4, "AREA|mayor|n1; VOTE|ng|400"))
+    send(3, "WITHDRAW|mayor|n1")
+    send(4, "AREA|mayor|n1; VOTE|ng|400")
     _ = run_command(command)
-    write_file("feed/4.txt", feed_file(4, "AREA|mayor|n1; VOTE|ng|40"))
-    expect alerts_after(2, "AREA|mayor|n1; VOTE|ng|650; VOTE|roy|5")
-      == ["3.txt,withdrawn,mayor,n1,,655,,", changed("4.txt"), unexplained("n1,ng,400,40")]
+    send(4, "AREA|mayor|n1; VOTE|ng|40")
+    expect run_after(2, "AREA|mayor|n1; VOTE|ng|650; VOTE|roy|5").alerts
+      == ["0003.txt,withdrawn,mayor,n1,,655,,", changed("0004.txt"), unexplained("n1,ng,400,40")]
   })
 }
 
 test "a withdrawal of fewer votes than the tables showed doesn't explain a fall" with scenarios {
   with_tool(() => {
-    _ = alerts_after(2, "AREA|mayor|s1; VOTE|ng|500; VOTE|roy|500")
-    write_file("feed/3.txt", feed_file(3, "WITHDRAW|mayor|s1"))
-    expect alerts_after(2, "AREA|mayor|s1; VOTE|ng|5; VOTE|roy|500") == [
-      "3.txt,withdrawn,mayor,s1,,505,,",
-      changed("2.txt"),
+    _ = run_after(2, "AREA|mayor|s1; VOTE|ng|500; VOTE|roy|500")
+    send(3, "WITHDRAW|mayor|s1")
+    expect run_after(2, "AREA|mayor|s1; VOTE|ng|5; VOTE|roy|500").alerts == [
+      "0003.txt,withdrawn,mayor,s1,,505,,",
+      changed("0002.txt"),
       unexplained("s1,ng,500,"),
       unexplained("s1,roy,500,"),
     ]
@@ -326,38 +338,39 @@ fn rest_of_city(roy: Int, left: Int) -> Text {
 test "a lead that comes undone has a lasting alert each time, which says which time it is"
     with scenarios {
   with_tool(() => {
-    expect alerts_after(2, rest_of_city(roy: 0, left: 4)).is_empty()
-    expect alerts_after(3, rest_of_city(roy: 0, left: 5)) == [undone("ng")]
-    expect alerts_after(4, rest_of_city(roy: 0, left: 4)) == [undone("ng")]
+    expect run_after(2, rest_of_city(roy: 0, left: 4)).alerts.is_empty()
+    expect run_after(3, rest_of_city(roy: 0, left: 5)).alerts == [undone("ng")]
+    expect run_after(4, rest_of_city(roy: 0, left: 4)).alerts == [undone("ng")]
     twice: List<Text> = [undone("ng"), undone_again("ng", 2)]
-    expect alerts_after(5, rest_of_city(roy: 9, left: 1)) == twice
-    expect alerts_after(6, rest_of_city(roy: 9, left: 4)) == twice + [undone("roy")]
-    expect alerts_after(7, rest_of_city(roy: 0, left: 4)).last() == undone("roy")
-    expect alerts_after(8, rest_of_city(roy: 0, left: 5)).last() == undone_again("ng", 3)
+    expect run_after(5, rest_of_city(roy: 9, left: 1)).alerts == twice
+    expect run_after(6, rest_of_city(roy: 9, left: 4)).alerts == twice + [undone("roy")]
+    expect run_after(7, rest_of_city(roy: 0, left: 4)).alerts.last() == undone("roy")
+    expect run_after(8, rest_of_city(roy: 0, left: 5)).alerts.last() == undone_again("ng", 3)
     remove_tables()
-    expect alerts_after(9, "") == ["7.txt,count_fell,mayor,s1,roy,9,0,"]
+    expect run_after(9, "").alerts == ["0007.txt,count_fell,mayor,s1,roy,9,0,"]
   })
 }
 
 test "a safe lead holds if it becomes final, but not if it ends in a tie or a loss" with scenarios {
   with_tool(() => {
-    _ = alerts_after(2, rest_of_city(roy: 0, left: 4))
+    _ = run_after(2, rest_of_city(roy: 0, left: 4))
     roy = each(4, 5, 6)
-    expect alerts_after(3, rest_of_city(roy, left: 0)) == if roy == 4 { [] } else { [undone("ng")] }
+    expect run_after(3, rest_of_city(roy, left: 0)).alerts
+      == if roy == 4 { [] } else { [undone("ng")] }
   })
 }
 
 test "a final lead comes undone if the city gains an area, or the contest goes" with scenarios {
   with_tool(() => {
-    _ = alerts_after(2, rest_of_city(roy: 0, left: 0))
+    _ = run_after(2, rest_of_city(roy: 0, left: 0))
     if each(true, false) {
       write_file("places.csv", riverton + "\ns2,South 2,ward,south")
     } else {
-      write_file("feed/0001.txt", feed_file(1, ""))
+      send(1, "")
       blank_out(2)
     }
 
-    expect alerts_after(3, "").last() == undone("ng")
+    expect run_after(3, "").alerts.last() == undone("ng")
   })
 }
 
@@ -367,7 +380,7 @@ test "a safe lead comes undone without its estimates, even after a run that stop
     _ = run_command("{command} --expected expected.csv")
     write_file("empty/.keep", "")
     expect run_command("empty --geography places.csv --out out").exit_code == 2
-    expect alerts_after(2, "") == [undone("ng")]
+    expect run_after(2, "").alerts == [undone("ng")]
   })
 }
 
@@ -376,17 +389,17 @@ test "a lost baseline is an alert, and the next run has one again" with scenario
     _ = run_command(command)
     path = "out/tables/baseline.bin"
     if each(true, false) { remove_file(path) } else { write_file(path, each("", "damaged")) }
-    [lost] = alerts_after(2, "AREA|mayor|s1; VOTE|ng|500") else panic("expected one alert")
+    [lost] = run_after(2, "AREA|mayor|s1; VOTE|ng|500").alerts else panic("expected one alert")
     expect lost.starts_with(",baseline_lost,") and city_votes() == "515"
-    expect alerts_after(2, "AREA|mayor|s1; VOTE|ng|50")
-      == [lost, changed("2.txt"), unexplained("s1,ng,500,50")]
+    expect run_after(2, "AREA|mayor|s1; VOTE|ng|50").alerts
+      == [lost, changed("0002.txt"), unexplained("s1,ng,500,50")]
   })
 }
 
 test "a contest that has left the feed leaves no table behind" with scenarios {
   with_tool(() => {
     _ = run_command(command)
-    write_file("feed/0001.txt", feed_file(1, "CONTEST|judge|Judge|city"))
+    send(1, "CONTEST|judge|Judge|city")
     expect run_command(command).exit_code == 0
     expect read_file("out/tables/mayor/candidates.csv") is none
   })
@@ -441,7 +454,7 @@ test "a party with no past is named once, and only for a contest that was held" 
   with_tool(() => {
     judge = "CONTEST|judge|Judge|city; CANDIDATE|judge|li|Li|Green; CANDIDATE|judge|oz|Oz|Blue"
     clerk = "CONTEST|clerk|Clerk|city; CANDIDATE|clerk|wu|Wu|Red"
-    write_file("feed/2.txt", feed_file(2, "{judge}; {clerk}"))
+    send(2, "{judge}; {clerk}")
     write_file("last.csv", "contest,area,party,votes\nmayor,n1,Blue,1\njudge,n1,Gone,1\n")
     expect run_command("{command} --previous last.csv") == CommandResult {
       stdout: summary("2 files applied, 3 contests, 0 alerts", unknown: 3),
@@ -504,7 +517,7 @@ test "whatever fails, the tables are all old or all new" with scenarios {
   set_time_limit(120s)
   with_tool(() => {
     if each(true, false) { _ = run_command(command) }
-    write_file("feed/0002.txt", feed_file(2, "AREA|mayor|n1; VOTE|ng|9; VOTE|roy|50"))
+    send(2, "AREA|mayor|n1; VOTE|ng|9; VOTE|roy|50")
     check_all_or_nothing(command)
   })
 }
@@ -512,7 +525,7 @@ test "whatever fails, the tables are all old or all new" with scenarios {
 test "whatever fails, a fall between runs gets just one alert" with scenarios {
   set_time_limit(120s)
   with_tool(() => {
-    _ = alerts_after(2, "AREA|mayor|s1; VOTE|ng|500")
+    _ = run_after(2, "AREA|mayor|s1; VOTE|ng|500")
     blank_out(2)
     check_all_or_nothing(command)
   })
@@ -522,20 +535,20 @@ test "on a disk that can't swap two folders, no failure hides a fall" with scena
   set_time_limit(120s)
   with_tool(() => {
     main_host().edit_disk(disk => { disk.supports_swaps = false })
-    _ = alerts_after(2, "AREA|mayor|s1; VOTE|ng|500")
+    _ = run_after(2, "AREA|mayor|s1; VOTE|ng|500")
     blank_out(2)
     simulate(() => { _ = run_command(command) })
     expect run_command(command).exit_code == 0
-    expect rows_of("alerts.csv") == [changed("2.txt"), unexplained("s1,ng,500,")]
+    expect rows_of("alerts.csv") == [changed("0002.txt"), unexplained("s1,ng,500,")]
       and city_votes() == "15"
   })
 }
 
 test "whatever fails, a run that has lost a file leaves the tables" with scenarios {
   with_tool(() => {
-    _ = alerts_after(2, "WITHDRAW|mayor|n1")
+    _ = run_after(2, "WITHDRAW|mayor|n1")
     before = written_files()
-    remove_file("feed/2.txt")
+    remove_file("feed/0002.txt")
     simulate(() => { _ = run_command(command) })
     expect run_command(command) == stopped_for(2, "it's missing") and written_files() == before
   })
@@ -544,7 +557,7 @@ test "whatever fails, a run that has lost a file leaves the tables" with scenari
 test "a run that can't put the old tables back doesn't go on without them" with scenarios {
   with_tool(() => {
     main_host().edit_disk(disk => { disk.supports_swaps = false })
-    _ = alerts_after(2, "AREA|mayor|s1; VOTE|ng|500")
+    _ = run_after(2, "AREA|mayor|s1; VOTE|ng|500")
     blank_out(2)
 
     // The first run can move neither folder into place, and the second fails to recover.
@@ -554,7 +567,7 @@ test "a run that can't put the old tables back doesn't go on without them" with 
     })
 
     expect run_command(command).exit_code == 0
-    expect rows_of("alerts.csv") == [changed("2.txt"), unexplained("s1,ng,500,")]
+    expect rows_of("alerts.csv") == [changed("0002.txt"), unexplained("s1,ng,500,")]
   })
 }
 
@@ -562,7 +575,7 @@ test "a run that can't put the old tables back doesn't go on without them" with 
 fn without_swaps(scene: fn()) {
   with_tool(() => {
     main_host().edit_disk(disk => { disk.supports_swaps = false })
-    _ = alerts_after(2, "AREA|mayor|s1; VOTE|ng|500")
+    _ = run_after(2, "AREA|mayor|s1; VOTE|ng|500")
     scene()
   })
 }
@@ -581,7 +594,7 @@ test "removing the tables starts afresh, after a run that's killed once they're 
   without_swaps(() => {
     run_until_rename(2)
     remove_tables()
-    remove_file("feed/2.txt")
+    remove_file("feed/0002.txt")
     expect run_command(command) == fresh_start
   })
 }
@@ -608,7 +621,7 @@ test "whatever fails, missing tables come back just if a run left them missing" 
     simulate(() => { _ = run_command(command) })
     was_left_missing = not io.exists("out/tables")
     remove_tables()
-    remove_file("feed/2.txt")
+    remove_file("feed/0002.txt")
     if was_left_missing {
       expect run_command(command) == stopped_for(2, "it's missing") and written_files() == before
     } else {
@@ -621,7 +634,7 @@ test "removing --out starts afresh, even if a run left the tables missing" with 
   without_swaps(() => {
     run_until_rename(each(1, 2))
     io.remove_tree("out")
-    remove_file("feed/2.txt")
+    remove_file("feed/0002.txt")
     expect run_command(command) == fresh_start
   })
 }
@@ -629,7 +642,7 @@ test "removing --out starts afresh, even if a run left the tables missing" with 
 test "two runs at once act as if one ran after the other" with scenarios {
   set_time_limit(120s)
   with_tool(() => {
-    write_file("later/1.txt", feed_file(1, "{ballot}; AREA|mayor|s1; VOTE|ng|9"))
+    write_file("later/0001.txt", feed_file(1, "{ballot}; AREA|mayor|s1; VOTE|ng|9"))
     check_concurrent(command, "later --geography places.csv --out out")
   })
 }
@@ -663,32 +676,31 @@ test "the README's example" with scenarios {
   })
 }
 
-fn run_example(feed: Str = "feed") -> CommandResult {
-  run_command("{feed} --geography places.csv --previous last.csv --out out")
-}
-
 test "the example's night, with files that are lost, put back and overwritten" with scenarios {
   with_tool(() => {
     withdrawal = "FILE|2\nWITHDRAW|mayor|n1\nEND|1|0\n"
     third = feed_file(3, "AREA|mayor|n2; VOTE|ng|70; VOTE|roy|30")
     write_example()
     write_file("feed/0002.txt", withdrawal)
-    expect run_example()
+    expect run_command(with_previous)
       == CommandResult { stdout: summary("2 files applied, 1 contest, 1 alert", unknown: 1) }
     before = written_files()
 
+    options = "--geography places.csv --previous last.csv --out out"
     write_file("shorter/0001.txt", example_first)
-    expect run_example("shorter") == stopped_for(2, "it's missing") and written_files() == before
+    expect run_command("shorter {options}") == stopped_for(2, "it's missing")
+    expect written_files() == before
     write_file("empty/.keep", "")
-    expect run_example("empty") == stopped_for(1, "it's missing") and written_files() == before
+    expect run_command("empty {options}") == stopped_for(1, "it's missing")
+    expect written_files() == before
     write_file("feed/0001.txt", example_first.cut_bytes("AREA|mayor|s1").0)
     cut_short = "line 7: expected END|lines|votes as the last line, so it may be cut short"
-    expect run_example() == stopped_for(1, "0001.txt is refused: {cut_short}")
+    expect run_command(with_previous) == stopped_for(1, "0001.txt is refused: {cut_short}")
     expect written_files() == before
 
     write_file("feed/0001.txt", example_first)
     write_file("feed/0003.txt", third.replace("END|3|100", "END|3|101"))
-    expect run_example() == CommandResult {
+    expect run_command(with_previous) == CommandResult {
       exit_code: 1,
       stdout: summary("2 files applied, 1 contest, 2 alerts", unknown: 1),
       stderr: "returns: 0003.txt was left out: line 5: the trailer counts 101 votes, but there"
@@ -697,12 +709,12 @@ test "the example's night, with files that are lost, put back and overwritten" w
 
     write_file("feed/0002.txt", "FILE|2\nEND|0|0\n")
     write_file("feed/0003.txt", third)
-    expect run_example()
+    expect run_command(with_previous)
       == CommandResult { stdout: summary("3 files applied, 1 contest, 1 alert", final: 1) }
     expect rows_of("alerts.csv") == [changed("0002.txt")]
 
     write_file("feed/0002.txt", withdrawal)
-    expect run_example()
+    expect run_command(with_previous)
       == CommandResult { stdout: summary("3 files applied, 1 contest, 3 alerts", open: 1) }
     expect rows_of("alerts.csv")
       == ["0002.txt,withdrawn,mayor,n1,,920,,", changed("0002.txt"), undone("roy")]
@@ -713,7 +725,7 @@ test "the example with a misspelled party" with scenarios {
   with_tool(() => {
     write_example()
     write_file("last.csv", example_last.replace("Green", "green"))
-    expect run_example() == CommandResult {
+    expect run_command(with_previous) == CommandResult {
       stdout: summary("2 files applied, 1 contest, 2 alerts", open: 1),
       stderr: no_past("Green", "mayor"),
     }
@@ -739,22 +751,11 @@ const older_baseline = """
 test "a baseline from before the outlook is still read" with scenarios {
   with_tool(() => {
     write_example()
-    _ = run_example()
+    _ = run_command(with_previous)
     before = written_files()
     write_baseline(older_baseline)
-    expect run_example().exit_code == 0 and written_files() == before
+    expect run_command(with_previous).exit_code == 0 and written_files() == before
   })
-}
-
-const with_every_input = "{command} --previous last.csv --expected expected.csv"
-
-fn run_with_estimates() -> CommandResult { run_command(with_every_input) }
-
-fn summary_after(number: Int, body: Str) -> Text {
-  write_file("feed/{number.zero_pad(4)}.txt", feed_file(number, body))
-  outcome = run_with_estimates()
-  expect outcome.exit_code == 0 and outcome.stderr == ""
-  outcome.stdout
 }
 
 fn mayors_row() -> Text {
@@ -766,33 +767,34 @@ const first_ward = "{ballot}; AREA|mayor|n1; VOTE|ng|120; VOTE|roy|80"
 test "a night of partial counts, whose lead is safe, undone and then final" with scenarios {
   with_tool(() => {
     write_file("last.csv", example_last)
-    write_file("feed/0001.txt", feed_file(1, first_ward))
-    expect run_example()
+    send(1, first_ward)
+    expect run_command(with_previous)
       == CommandResult { stdout: summary("1 file applied, 1 contest, 0 alerts", unknown: 1) }
     expect mayors_row().ends_with(",0,,,unknown")
 
     write_file("expected.csv", "contest,area,votes\nmayor,n2,100\n")
-    expect summary_after(2, "AREA|mayor|s1|100; VOTE|ng|430; VOTE|roy|270")
+    expect run_after(2, "AREA|mayor|s1|100; VOTE|ng|430; VOTE|roy|270", with_every_input).summary
       == summary("2 files applied, 1 contest, 0 alerts", open: 1)
     expect mayors_row()
       == "1,3,33.33,leading,900,ng,Alice Ng,Green,61.11,200,22.22,1,15.00,1,200,81.81,open"
 
-    expect summary_after(3, "AREA|mayor|s1|99; VOTE|ng|430; VOTE|roy|270")
+    expect run_after(3, "AREA|mayor|s1|99; VOTE|ng|430; VOTE|roy|270", with_every_input).summary
       == summary("3 files applied, 1 contest, 0 alerts", safe: 1)
     expect mayors_row().ends_with(",1,199,81.89,safe")
 
-    expect summary_after(4, "AREA|mayor|n1|1; VOTE|ng|120; VOTE|roy|80")
+    expect run_after(4, "AREA|mayor|n1|1; VOTE|ng|120; VOTE|roy|80", with_every_input).summary
       == summary("4 files applied, 1 contest, 2 alerts", open: 1)
     expect mayors_row().ends_with(",0,,2,200,81.81,open")
     expect rows_of("alerts.csv") == ["0004.txt,reopened,mayor,n1,,,,", undone("ng")]
 
     finals = "AREA|mayor|n1|0; VOTE|ng|120; VOTE|roy|81; AREA|mayor|s1; VOTE|ng|480; VOTE|roy|319"
       + "; AREA|mayor|n2|0; VOTE|ng|0; VOTE|roy|0"
-    expect summary_after(5, finals) == summary("5 files applied, 1 contest, 2 alerts", final: 1)
+    expect run_after(5, finals, with_every_input).summary
+      == summary("5 files applied, 1 contest, 2 alerts", final: 1)
     expect mayors_row().ends_with(",21.00,0,0,100.00,final")
 
     write_file("feed/0006.txt", "FILE|6\nAREA|mayor|n2|40\nVOTE|ng|5\nVOTE|roy|5\nEND|3|10\n")
-    expect run_with_estimates() == CommandResult {
+    expect run_command(with_every_input) == CommandResult {
       exit_code: 1,
       stdout: summary("5 files applied, 1 contest, 3 alerts", final: 1),
       stderr: "returns: 0006.txt was left out: line 5: the trailer counts 10 votes, but there"
@@ -803,7 +805,7 @@ test "a night of partial counts, whose lead is safe, undone and then final" with
 
     before = written_files()
     write_file("expected.csv", "contest,area,votes\nmayor,n2,100\nmayor,n2,150\n")
-    expect run_with_estimates() == refused(`expected.csv: "n2" is listed twice for mayor`)
+    expect run_command(with_every_input) == refused(`expected.csv: "n2" is listed twice for mayor`)
     expect written_files() == before
   })
 }
@@ -814,7 +816,7 @@ test "each contest has its own estimates, and a placeholder's votes are still ou
     write_file("expected.csv", "contest,area,votes\nmayor,s1,39\nmayor,n2,0\nclerk,n2,500\n")
     clerk = "CONTEST|clerk|Clerk|north; CANDIDATE|clerk|li|Li|Green; CANDIDATE|clerk|oz|Oz|Blue"
       + "; AREA|clerk|n1; VOTE|li|150; VOTE|oz|50; AREA|clerk|n2; VOTE|li|0; VOTE|oz|0"
-    expect summary_after(1, "{first_ward}; {clerk}")
+    expect run_after(1, "{first_ward}; {clerk}", with_every_input).summary
       == summary("1 file applied, 2 contests, 0 alerts", safe: 1, open: 1)
     expect mayors_row().ends_with(",0,39,83.68,safe")
     expect rows_of("contests.csv")[1].ends_with(",0,500,28.57,open")
@@ -824,11 +826,11 @@ test "each contest has its own estimates, and a placeholder's votes are still ou
 test "a placeholder leaves every table as it was" with scenarios {
   with_tool(() => {
     write_example()
-    _ = run_example()
+    _ = run_command(with_previous)
     names = ["contests", "mayor/map-district", "mayor/map-ward", "mayor/candidates", "mayor/change"]
     before = names.map(name => rows_of("{name}.csv"))
-    write_file("feed/0003.txt", feed_file(3, "AREA|mayor|s1; VOTE|ng|0; VOTE|roy|0"))
-    expect run_example()
+    send(3, "AREA|mayor|s1; VOTE|ng|0; VOTE|roy|0")
+    expect run_command(with_previous)
       == CommandResult { stdout: summary("3 files applied, 1 contest, 2 alerts", open: 1) }
     expect rows_of("mayor/map-ward.csv")[2]
       == "mayor,Mayor of Riverton,s1,South 1,0,1,0.00,waiting,,,,,,,,0,,0,800,0.00,open"
@@ -836,13 +838,8 @@ test "a placeholder leaves every table as it was" with scenarios {
   })
 }
 
-// Sends a file about South 1, and returns the summary.
-fn send_south(number: Int, ng: Int, roy: Int, left: Int? = none) -> Text {
-  body = "AREA|mayor|s1{left.map(count => "|{count}") else ""}; VOTE|ng|{ng}; VOTE|roy|{roy}"
-  write_file("feed/{number.zero_pad(4)}.txt", feed_file(number, body))
-  outcome = run_example()
-  expect outcome.exit_code == 0 and outcome.stderr == ""
-  outcome.stdout
+fn south_report(ng: Int, roy: Int, left: Int? = none) -> Text {
+  "AREA|mayor|s1{left.map(count => "|{count}") else ""}; VOTE|ng|{ng}; VOTE|roy|{roy}"
 }
 
 // South 1's status and votes, and the last four cells of its row.
@@ -860,29 +857,31 @@ test "the example's night, whose winner changes after her lead has once come und
     with scenarios {
   with_tool(() => {
     write_example()
-    expect send_south(3, ng: 0, roy: 0) == summary("3 files applied, 1 contest, 2 alerts", open: 1)
+    expect run_after(3, south_report(ng: 0, roy: 0), with_previous).summary
+      == summary("3 files applied, 1 contest, 2 alerts", open: 1)
     expect south_cells() == "waiting, 0,800,0.00,open" and undone_candidates().is_empty()
 
-    expect send_south(4, ng: 0, roy: 0, left: 79)
+    expect run_after(4, south_report(ng: 0, roy: 0, left: 79), with_previous).summary
       == summary("4 files applied, 1 contest, 2 alerts", safe: 1)
     expect south_cells() == "waiting, 0,79,0.00,open" and undone_candidates().is_empty()
 
-    expect send_south(5, ng: 10, roy: 10, left: 90)
+    expect run_after(5, south_report(ng: 10, roy: 10, left: 90), with_previous).summary
       == summary("5 files applied, 1 contest, 3 alerts", open: 1)
     expect south_cells() == "tied,20 1,90,18.18,open" and undone_candidates() == ["ng"]
 
-    expect send_south(6, ng: 50, roy: 60, left: 0)
+    expect run_after(6, south_report(ng: 50, roy: 60, left: 0), with_previous).summary
       == summary("6 files applied, 1 contest, 3 alerts", final: 1)
     expect south_cells() == "leading,110 0,0,100.00,final" and undone_candidates() == ["ng"]
 
     // The second run finds nothing new.
     for _ in 0..2 {
-      expect send_south(7, ng: 50, roy: 600, left: 0)
+      expect run_after(7, south_report(ng: 50, roy: 600, left: 0), with_previous).summary
         == summary("7 files applied, 1 contest, 4 alerts", final: 1)
       expect south_cells() == "leading,650 0,0,100.00,final" and undone_candidates() == ["ng", "ng"]
     }
 
-    expect send_south(8, ng: 0, roy: 0) == summary("8 files applied, 1 contest, 8 alerts", open: 1)
+    expect run_after(8, south_report(ng: 0, roy: 0), with_previous).summary
+      == summary("8 files applied, 1 contest, 8 alerts", open: 1)
     expect south_cells() == "waiting, 0,800,0.00,open"
       and undone_candidates() == ["ng", "ng", "roy"]
     expect rows_of("alerts.csv")[2..5] == [
@@ -891,7 +890,7 @@ test "the example's night, whose winner changes after her lead has once come und
       "0008.txt,reopened,mayor,s1,,,,",
     ]
 
-    expect send_south(9, ng: 0, roy: 0, left: 0)
+    expect run_after(9, south_report(ng: 0, roy: 0, left: 0), with_previous).summary
       == summary("9 files applied, 1 contest, 8 alerts", final: 1)
     expect south_cells() == "no_votes,0 0,0,,final" and undone_candidates() == ["ng", "ng", "roy"]
   })
@@ -911,18 +910,14 @@ const baseline_with_lead = """
 test "a baseline from before undoings were numbered keeps its alert and its lead" with scenarios {
   with_tool(() => {
     write_example()
-    _ = send_south(3, ng: 0, roy: 0)
-    _ = send_south(4, ng: 0, roy: 0, left: 79)
-    _ = send_south(5, ng: 10, roy: 10, left: 90)
-    _ = send_south(6, ng: 50, roy: 60, left: 0)
+    _ = run_after(3, south_report(ng: 0, roy: 0), with_previous)
+    _ = run_after(4, south_report(ng: 0, roy: 0, left: 79), with_previous)
+    _ = run_after(5, south_report(ng: 10, roy: 10, left: 90), with_previous)
+    _ = run_after(6, south_report(ng: 50, roy: 60, left: 0), with_previous)
     write_baseline(baseline_with_lead)
-    _ = send_south(7, ng: 50, roy: 600, left: 0)
+    _ = run_after(7, south_report(ng: 50, roy: 600, left: 0), with_previous)
     expect rows_of("alerts.csv")[2..] == [undone("ng"), undone_again("ng", 2)]
   })
-}
-
-fn run_through(number: Str) -> CommandResult {
-  run_command("{command} --previous last.csv --through {number}")
 }
 
 fn votes_and_leader() -> Text {
@@ -934,20 +929,20 @@ const south_again = "AREA|mayor|s1; VOTE|ng|50; VOTE|roy|60"
 // Roy leads after file 1, and Ng after file 2. After file 3 her lead is final.
 fn write_three_files() {
   write_example()
-  write_file("feed/0003.txt", feed_file(3, south_again))
+  send(3, south_again)
 }
 
 test "--through shows the night as it stood at each file" with scenarios {
   with_tool(() => {
     write_three_files()
-    expect run_through("1") == CommandResult {
+    expect run_command("{with_previous} --through 1") == CommandResult {
       stdout: summary("1 file applied, 1 contest, 0 alerts", unknown: 1)
         + "through file 1: 2 later files held back\n",
     }
 
     expect votes_and_leader() == "1020 roy"
 
-    expect run_through("0002") == CommandResult {
+    expect run_command("{with_previous} --through 0002") == CommandResult {
       stdout: summary("2 files applied, 1 contest, 2 alerts", open: 1)
         + "through file 2: 1 later file held back\n",
     }
@@ -955,13 +950,14 @@ test "--through shows the night as it stood at each file" with scenarios {
     expect votes_and_leader() == "300 ng"
 
     whole = summary("3 files applied, 1 contest, 2 alerts", final: 1)
-    expect run_example() == CommandResult { stdout: whole } and votes_and_leader() == "410 ng"
+    expect run_command(with_previous) == CommandResult { stdout: whole }
+      and votes_and_leader() == "410 ng"
     before = written_files()
     for (number, shown) in [
       ("1000", "1,000"),
       ("9223372036854775807", "9,223,372,036,854,775,807"),
     ] {
-      expect run_through(number)
+      expect run_command("{with_previous} --through {number}")
         == CommandResult { stdout: whole + "through file {shown}: 0 later files held back\n" }
       expect written_files() == before
     }
@@ -974,7 +970,7 @@ test "damage, doubles and gaps are told of only up to --through" with scenarios 
     write_file("feed/0003.txt", feed_file(3, south_again).replace("END|3|110", "END|3|111"))
     sixth = feed_file(6, "AREA|mayor|s1; VOTE|ng|50; VOTE|roy|600")
     for name in ["0006.txt", "6.txt"] { write_file("feed/{name}", sixth) }
-    expect run_through("2") == CommandResult {
+    expect run_command("{with_previous} --through 2") == CommandResult {
       stdout: summary("2 files applied, 1 contest, 2 alerts", open: 1)
         + "through file 2: 3 later files held back\n",
     }
@@ -983,7 +979,7 @@ test "damage, doubles and gaps are told of only up to --through" with scenarios 
 
     third =
       "returns: 0003.txt was left out: line 5: the trailer counts 111 votes, but there are 110\n"
-    expect run_through("4") == CommandResult {
+    expect run_command("{with_previous} --through 4") == CommandResult {
       exit_code: 1,
       stdout: summary("2 files applied, 1 contest, 4 alerts", open: 1)
         + "through file 4: 2 later files held back\n",
@@ -991,7 +987,8 @@ test "damage, doubles and gaps are told of only up to --through" with scenarios 
     }
 
     expect votes_and_leader() == "300 ng"
-    expect run_through("5").stderr == third + "returns: files 4 to 5 haven't arrived\n"
+    expect run_command("{with_previous} --through 5").stderr
+      == third + "returns: files 4 to 5 haven't arrived\n"
   })
 }
 
@@ -999,7 +996,7 @@ test "what isn't a numbered file is ignored, and not held back" with scenarios {
   with_tool(() => {
     write_example()
     write_file("feed/0003.part", "FILE|3\n")
-    expect run_through("1") == CommandResult {
+    expect run_command("{with_previous} --through 1") == CommandResult {
       exit_code: 1,
       stdout: summary("1 file applied, 1 contest, 1 alert", unknown: 1)
         + "through file 1: 1 later file held back\n",
@@ -1012,8 +1009,8 @@ test "a file that's held back isn't read" with scenarios {
   with_tool(() => {
     write_three_files()
     file_details.chmod("feed/0003.txt", 0)
-    expect run_example() == refused("feed/0003.txt: access is denied")
-    expect run_through("2").exit_code == 0
+    expect run_command(with_previous) == refused("feed/0003.txt: access is denied")
+    expect run_command("{with_previous} --through 2").exit_code == 0
   })
 }
 
@@ -1038,8 +1035,8 @@ test "a --through that isn't a file's number writes nothing" with scenarios {
 fn with_third_set_aside(scene: fn()) {
   with_tool(() => {
     write_three_files()
-    _ = run_example()
-    expect run_through("2") == CommandResult {
+    _ = run_command(with_previous)
+    expect run_command("{with_previous} --through 2") == CommandResult {
       stdout: summary("2 files applied, 1 contest, 5 alerts", open: 1)
         + "through file 2: 1 later file held back\n",
     }
@@ -1054,7 +1051,7 @@ test "going back has alerts for its counts until they're back, and a lasting one
     told = rows_of("alerts.csv")
     expect told[2..] == [held_back("s1,ng,50,", 3), held_back("s1,roy,60,", 3), undone("ng")]
     expect votes_and_leader() == "300 ng"
-    expect run_example().exit_code == 0 and votes_and_leader() == "410 ng"
+    expect run_command(with_previous).exit_code == 0 and votes_and_leader() == "410 ng"
     expect rows_of("alerts.csv") == told[..2] + [undone("ng")]
   })
 }
@@ -1062,7 +1059,8 @@ test "going back has alerts for its counts until they're back, and a lasting one
 test "held_back alerts go with a lost baseline" with scenarios {
   with_third_set_aside(() => {
     remove_file("out/tables/baseline.bin")
-    expect run_through("2").exit_code == 0 and falls_between_runs().is_empty()
+    expect run_command("{with_previous} --through 2").exit_code == 0
+      and falls_between_runs().is_empty()
   })
 }
 
@@ -1081,9 +1079,9 @@ test "a baseline from before held_back keeps the alerts that going back raised" 
   with_third_set_aside(() => {
     write_baseline(baseline_after_going_back)
     kept: List<Text> = [unexplained("s1,ng,50,"), unexplained("s1,roy,60,"), undone("ng")]
-    expect run_through("1").exit_code == 0
+    expect run_command("{with_previous} --through 1").exit_code == 0
     expect rows_of("alerts.csv") == kept + [held_back("n2,ng,70,", 2), held_back("n2,roy,30,", 2)]
-    expect run_example().exit_code == 0 and rows_of("alerts.csv")[2..] == kept
+    expect run_command(with_previous).exit_code == 0 and rows_of("alerts.csv")[2..] == kept
   })
 }
 
@@ -1099,10 +1097,10 @@ fn falls_between_runs() -> List<Text> {
 test "going back and on again leaves only the real falls" with scenarios {
   with_tool(() => {
     write_three_files()
-    expect run_example()
+    expect run_command(with_previous)
       == CommandResult { stdout: summary("3 files applied, 1 contest, 2 alerts", final: 1) }
 
-    expect run_through("1") == CommandResult {
+    expect run_command("{with_previous} --through 1") == CommandResult {
       stdout: summary("1 file applied, 1 contest, 4 alerts", unknown: 1)
         + "through file 1: 2 later files held back\n",
     }
@@ -1111,25 +1109,25 @@ test "going back and on again leaves only the real falls" with scenarios {
     expect falls_between_runs() == [held_back("n2,ng,70,", 2), held_back("n2,roy,30,", 2), south]
 
     third_held = "through file 2: 1 later file held back\n"
-    expect run_through("2") == CommandResult {
+    expect run_command("{with_previous} --through 2") == CommandResult {
       stdout: summary("2 files applied, 1 contest, 4 alerts", open: 1) + third_held,
     }
 
     expect falls_between_runs() == [south]
 
-    expect run_example()
+    expect run_command(with_previous)
       == CommandResult { stdout: summary("3 files applied, 1 contest, 3 alerts", final: 1) }
     expect falls_between_runs().is_empty()
 
     write_file("feed/0002.txt", example_second.replace("ng|70", "ng|60").replace("|300", "|290"))
-    expect run_through("2") == CommandResult {
+    expect run_command("{with_previous} --through 2") == CommandResult {
       stdout: summary("2 files applied, 1 contest, 8 alerts", open: 1) + third_held,
     }
 
     real = unexplained("n2,ng,70,60")
     expect falls_between_runs() == [real, held_back("s1,ng,50,", 3), held_back("s1,roy,60,", 3)]
 
-    expect run_example()
+    expect run_command(with_previous)
       == CommandResult { stdout: summary("3 files applied, 1 contest, 6 alerts", final: 1) }
     expect falls_between_runs() == [real]
   })
@@ -1139,10 +1137,11 @@ test "a file that changes while it's held back has an alert once it's applied ag
     with scenarios {
   with_third_set_aside(() => {
     before = written_files()
-    write_file("feed/0003.txt", feed_file(3, "AREA|mayor|s1; VOTE|ng|50; VOTE|roy|600"))
-    expect run_through("2").exit_code == 0 and written_files() == before
-    expect run_through("1").exit_code == 0
-    expect run_through("3").exit_code == 0 and votes_and_leader() == "950 roy"
+    send(3, "AREA|mayor|s1; VOTE|ng|50; VOTE|roy|600")
+    expect run_command("{with_previous} --through 2").exit_code == 0 and written_files() == before
+    expect run_command("{with_previous} --through 1").exit_code == 0
+    expect run_command("{with_previous} --through 3").exit_code == 0
+      and votes_and_leader() == "950 roy"
     expect rows_of("alerts.csv").filter(row => row.contains("file_changed"))
       == [changed("0003.txt")]
   })
@@ -1156,18 +1155,19 @@ test "a file that's damaged or doubled while it's held back stops the run that r
       each(("0003.txt", "it's empty or cut short"), ("3.txt", "another file also has the number 3"))
 
     write_file("feed/{name}", "")
-    expect run_through("2").exit_code == 0 and written_files() == before
-    expect run_example() == stopped_for(3, "{name} is refused: {problem}")
+    expect run_command("{with_previous} --through 2").exit_code == 0 and written_files() == before
+    expect run_command(with_previous) == stopped_for(3, "{name} is refused: {problem}")
     expect written_files() == before
   })
 }
 
 test "an applied file that has gone stops the run, even if it's above --through" with scenarios {
   with_third_set_aside(() => {
-    if each(true, false) { _ = run_example() }
+    if each(true, false) { _ = run_command(with_previous) }
     before = written_files()
     remove_file("feed/0003.txt")
-    expect run_through(each("2", "3")) == stopped_for(3, "it's missing")
+    expect run_command("{with_previous} --through {each("2", "3")}")
+      == stopped_for(3, "it's missing")
     expect written_files() == before
   })
 }
@@ -1175,18 +1175,18 @@ test "an applied file that has gone stops the run, even if it's above --through"
 test "a file that has only ever been held back may change or go" with scenarios {
   with_tool(() => {
     write_three_files()
-    _ = run_through("2")
+    _ = run_command("{with_previous} --through 2")
     told = rows_of("alerts.csv")
     remove_file("feed/0003.txt")
     if each(true, false) { blank_out(3) }
-    expect run_example().exit_code == 0 and rows_of("alerts.csv") == told
+    expect run_command(with_previous).exit_code == 0 and rows_of("alerts.csv") == told
   })
 }
 
 test "a run that goes back and one that goes on act as if one ran after the other" with scenarios {
   set_time_limit(120s)
   with_tool(() => {
-    write_file("feed/2.txt", feed_file(2, south_again))
+    send(2, south_again)
     check_concurrent("{command} --through 1", command)
   })
 }
@@ -1204,7 +1204,7 @@ fn run_after_waiting(arguments: Str, meanwhile: fn()) -> Int? {
 test "an estimate that's mended while a run waits doesn't leave a false safe" with scenarios {
   with_tool(() => {
     write_example()
-    _ = run_example()
+    _ = run_command(with_previous)
     write_file("expected.csv", "contest,area,votes\nmayor,s1,8\n")
     exit_code = run_after_waiting(with_every_input, () => {
       write_file("expected.csv", "contest,area,votes\nmayor,s1,800\n")
@@ -1218,7 +1218,7 @@ test "a waiting run uses each input as it stands when its turn comes" with scena
   with_tool(() => {
     write_example()
     write_file("expected.csv", "contest,area,votes\nmayor,s1,8\n")
-    _ = run_with_estimates()
+    _ = run_command(with_every_input)
     before = written_files()
     (path, edited) = each(
       ("places.csv", riverton + "\ns2,South 2,ward,south"),
@@ -1237,7 +1237,7 @@ test "a waiting run uses each input as it stands when its turn comes" with scena
     after = written_files()
     if is_sound {
       expect exit_code == 0 and after != before
-      expect run_with_estimates().exit_code == 0 and written_files() == after
+      expect run_command(with_every_input).exit_code == 0 and written_files() == after
     } else {
       expect exit_code == 2 and after == before
     }
@@ -1247,8 +1247,8 @@ test "a waiting run uses each input as it stands when its turn comes" with scena
 test "a run that starts just as another replaces the tables waits its turn" with scenarios {
   with_tool(() => {
     write_example()
-    _ = run_example()
-    write_file("feed/0003.txt", feed_file(3, "AREA|mayor|s1; VOTE|roy|900"))
+    _ = run_command(with_previous)
+    send(3, "AREA|mayor|s1; VOTE|roy|900")
 
     // The test plays the other run, which takes the tables away before each of this one's steps.
     lock = io.lock("out/")
@@ -1278,7 +1278,7 @@ test "spaces beside a quoted field are dropped, in each CSV file and its header"
     last = example_last.replace("mayor,n1,Green,90", `mayor, n1, "Green", 90`)
     write_file("last.csv", last.replace("n1,Blue,", `n1,"Blue" ,`).replace("votes", ` "votes" `))
     write_file("expected.csv", "\"contest\", \"area\", \"votes\"\n \"mayor\" , \"s1\" , \"8\" \n")
-    expect run_with_estimates()
+    expect run_command(with_every_input)
       == CommandResult { stdout: summary("2 files applied, 1 contest, 2 alerts", safe: 1) }
     expect rows_of("mayor/map-ward.csv")[0].contains(",n1,North, 1,1,")
     expect mayors_row().ends_with(",1,15.00,0,8,97.40,safe")
@@ -1304,7 +1304,7 @@ test "any other misplaced quote stops the run, and its line is named" with scena
     // The row before it takes two lines.
     lines: List<Text> = [header, row.replace("CELL", " \"a\nb\" "), row.replace("CELL", cell)]
     write_file(path, lines.join(each("\n", "\r\n")))
-    outcome = run_with_estimates()
+    outcome = run_command(with_every_input)
     expect outcome.exit_code == 2 and outcome.stdout == ""
     expect outcome.stderr.starts_with("returns: {path}: {problem}, on line 4 ")
   })
