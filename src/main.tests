@@ -1,5 +1,6 @@
 // These tests run the real main on a simulated machine.
 import codec
+import csv
 import file_details
 import io
 import server/scenarios {
@@ -20,13 +21,28 @@ fn with_tool(scene: fn()) {
   scenarios.run(main, autostart: false, files: files, scene)
 }
 
-// Returns a table's rows, without its header.
-fn rows_of(name: Str) -> List<Text> {
-  text = read_file("out/tables/{name}") else panic("{name} wasn't written")
-  copy unquoted_rows(text)[1..]
+fn table_text(name: Str) -> Text {
+  read_file("out/tables/{name}") else panic("{name} wasn't written")
 }
 
-fn city_votes() -> Text { rows_of("contests.csv")[0].split(',').list()[8] }
+// Returns a table's rows, without its header.
+fn rows_of(name: Str) -> List<Text> { copy unquoted_rows(table_text(name))[1..] }
+
+// Returns cells of a place's first row in a table. Commas separate both the columns and the cells.
+fn cells_of(name: Str, place: Str, columns: Str) -> Text {
+  rows = csv.rows(table_text(name), ',')
+  row = rows.first_where(each => each[position_of("place", rows[0])] == place)
+    else panic("{name} has no row for {place}")
+  columns.split(',').map(column => row[position_of(column, rows[0])]).join(",")
+}
+
+fn position_of(column: Str, header: [Text]) -> Int {
+  header.find(column) else panic("no column is called {column}")
+}
+
+fn city_cells(columns: Str) -> Text { cells_of("contests.csv", "city", columns) }
+
+const still_out = "areas_partial,votes_out,percent_counted,outlook"
 
 fn summary(
   first_line: Str,
@@ -46,11 +62,11 @@ test "a night of reports, a correction and a withdrawal" with scenarios {
   with_tool(() => {
     expect run_command(command)
       == CommandResult { stdout: summary("1 file applied, 1 contest, 0 alerts", unknown: 1) }
-    expect city_votes() == "15" and rows_of("alerts.csv").is_empty()
+    expect city_cells("votes") == "15" and rows_of("alerts.csv").is_empty()
     send(2, "AREA|mayor|s1; VOTE|ng|100; VOTE|roy|200")
     send(3, "AREA|mayor|s1; VOTE|ng|100; VOTE|roy|20")
     send(4, "WITHDRAW|mayor|n1")
-    expect run_command(command).exit_code == 0 and city_votes() == "120"
+    expect run_command(command).exit_code == 0 and city_cells("votes") == "120"
     expect rows_of("alerts.csv")
       == ["0003.txt,count_fell,mayor,s1,roy,200,20,", "0004.txt,withdrawn,mayor,n1,,15,,"]
   })
@@ -89,7 +105,7 @@ test "files go by number, and a gap is an alert until it's filled" with scenario
       write_file("feed/{number}.txt", feed_file(number, "AREA|mayor|n1; VOTE|ng|70; VOTE|roy|7"))
     }
 
-    expect run_command(command).exit_code == 0 and city_votes() == "99"
+    expect run_command(command).exit_code == 0 and city_cells("votes") == "99"
   })
 }
 
@@ -101,7 +117,7 @@ test "a file that can't be trusted is left out, and later ones are applied" with
     write_file("feed/4.txt", feed_file(4, "AREA|mayor|s1; VOTE|ng|1"))
     write_file("feed/5.TXT", feed_file(5, "WITHDRAW|mayor|s1"))
     write_file("feed/.upload", "")
-    expect run_command(command).exit_code == 1 and city_votes() == "16"
+    expect run_command(command).exit_code == 1 and city_cells("votes") == "16"
     expect rows_of("alerts.csv") == [
       "5.TXT,file_ignored,,,,,,it isn't a plain file with a name such as 0001.txt",
       "2.txt,file_refused,,,,,,line 4: the trailer counts 90 votes, but there are 900",
@@ -196,7 +212,7 @@ test "without the tables or their baseline, a lost file stops nothing" with scen
     remove_file("feed/0002.txt")
     if each(true, false) { remove_tables() } else { remove_file("out/tables/baseline.bin") }
     if each(true, false) { io.make_folders("out/tables") }
-    expect run_command(command).exit_code == 0 and city_votes() == "15"
+    expect run_command(command).exit_code == 0 and city_cells("votes") == "15"
   })
 }
 
@@ -204,10 +220,10 @@ test "an overwritten file has one alert, whatever its name, until the tables are
     with scenarios {
   with_tool(() => {
     _ = run_after(2, "WITHDRAW|mayor|n1")
-    expect run_after(2, "").alerts == [changed("0002.txt")] and city_votes() == "15"
+    expect run_after(2, "").alerts == [changed("0002.txt")] and city_cells("votes") == "15"
     remove_file("feed/0002.txt")
     write_file("feed/02.txt", feed_file(2, "AREA|mayor|s1; VOTE|ng|1"))
-    expect run_after(3, "").alerts == [changed("0002.txt")] and city_votes() == "16"
+    expect run_after(3, "").alerts == [changed("0002.txt")] and city_cells("votes") == "16"
     expect run_after(3, "AREA|mayor|n2; VOTE|ng|1").alerts
       == [changed("0002.txt"), changed("0003.txt")]
     remove_tables()
@@ -253,7 +269,7 @@ test "a count that falls because its file was overwritten has an alert, which st
     expect run_after(2, "AREA|mayor|s1; VOTE|ng|500").alerts.is_empty()
     fall = unexplained("s1,ng,500,50")
     told: List<Text> = [changed("0002.txt"), fall]
-    expect run_after(2, "AREA|mayor|s1; VOTE|ng|50").alerts == told and city_votes() == "65"
+    expect run_after(2, "AREA|mayor|s1; VOTE|ng|50").alerts == told and city_cells("votes") == "65"
     expect run_after(2, "AREA|mayor|s1; VOTE|ng|50").alerts == told
     expect run_after(2, "AREA|mayor|s1; VOTE|ng|500").alerts == told
     expect run_after(2, "AREA|mayor|s1; VOTE|ng|50").alerts == told + [fall]
@@ -267,7 +283,7 @@ test "a report that goes with its file has an alert, which doesn't show it as ze
     expect run_command(command)
       == CommandResult { stdout: summary("2 files applied, 1 contest, 2 alerts", unknown: 1) }
     expect rows_of("alerts.csv") == [changed("0002.txt"), unexplained("s1,ng,500,")]
-      and city_votes() == "15"
+      and city_cells("votes") == "15"
   })
 }
 
@@ -390,7 +406,7 @@ test "a lost baseline is an alert, and the next run has one again" with scenario
     path = "out/tables/baseline.bin"
     if each(true, false) { remove_file(path) } else { write_file(path, each("", "damaged")) }
     [lost] = run_after(2, "AREA|mayor|s1; VOTE|ng|500").alerts else panic("expected one alert")
-    expect lost.starts_with(",baseline_lost,") and city_votes() == "515"
+    expect lost.starts_with(",baseline_lost,") and city_cells("votes") == "515"
     expect run_after(2, "AREA|mayor|s1; VOTE|ng|50").alerts
       == [lost, changed("0002.txt"), unexplained("s1,ng,500,50")]
   })
@@ -410,7 +426,7 @@ test "a bad geography leaves the old tables" with scenarios {
     _ = run_command(command)
     write_file("places.csv", riverton + "\nn1,Again,ward,south")
     expect run_command(command) == refused("places.csv: n1 is listed twice")
-    expect city_votes() == "15"
+    expect city_cells("votes") == "15"
   })
 }
 
@@ -531,16 +547,23 @@ test "whatever fails, a fall between runs gets just one alert" with scenarios {
   })
 }
 
-test "on a disk that can't swap two folders, no failure hides a fall" with scenarios {
-  set_time_limit(120s)
+// Applies two files, on a disk that can't swap two folders.
+fn without_swaps(scene: fn()) {
   with_tool(() => {
     main_host().edit_disk(disk => { disk.supports_swaps = false })
     _ = run_after(2, "AREA|mayor|s1; VOTE|ng|500")
+    scene()
+  })
+}
+
+test "on a disk that can't swap two folders, no failure hides a fall" with scenarios {
+  set_time_limit(120s)
+  without_swaps(() => {
     blank_out(2)
     simulate(() => { _ = run_command(command) })
     expect run_command(command).exit_code == 0
     expect rows_of("alerts.csv") == [changed("0002.txt"), unexplained("s1,ng,500,")]
-      and city_votes() == "15"
+      and city_cells("votes") == "15"
   })
 }
 
@@ -555,9 +578,7 @@ test "whatever fails, a run that has lost a file leaves the tables" with scenari
 }
 
 test "a run that can't put the old tables back doesn't go on without them" with scenarios {
-  with_tool(() => {
-    main_host().edit_disk(disk => { disk.supports_swaps = false })
-    _ = run_after(2, "AREA|mayor|s1; VOTE|ng|500")
+  without_swaps(() => {
     blank_out(2)
 
     // The first run can move neither folder into place, and the second fails to recover.
@@ -568,15 +589,6 @@ test "a run that can't put the old tables back doesn't go on without them" with 
 
     expect run_command(command).exit_code == 0
     expect rows_of("alerts.csv") == [changed("0002.txt"), unexplained("s1,ng,500,")]
-  })
-}
-
-// Applies two files, on a disk that can't swap two folders.
-fn without_swaps(scene: fn()) {
-  with_tool(() => {
-    main_host().edit_disk(disk => { disk.supports_swaps = false })
-    _ = run_after(2, "AREA|mayor|s1; VOTE|ng|500")
-    scene()
   })
 }
 
@@ -758,10 +770,6 @@ test "a baseline from before the outlook is still read" with scenarios {
   })
 }
 
-fn mayors_row() -> Text {
-  rows_of("contests.csv")[0].trim_prefix("mayor,Mayor,city,Riverton,")
-}
-
 const first_ward = "{ballot}; AREA|mayor|n1; VOTE|ng|120; VOTE|roy|80"
 
 test "a night of partial counts, whose lead is safe, undone and then final" with scenarios {
@@ -770,28 +778,28 @@ test "a night of partial counts, whose lead is safe, undone and then final" with
     send(1, first_ward)
     expect run_command(with_previous)
       == CommandResult { stdout: summary("1 file applied, 1 contest, 0 alerts", unknown: 1) }
-    expect mayors_row().ends_with(",0,,,unknown")
+    expect city_cells(still_out) == "0,,,unknown"
 
     write_file("expected.csv", "contest,area,votes\nmayor,n2,100\n")
     expect run_after(2, "AREA|mayor|s1|100; VOTE|ng|430; VOTE|roy|270", with_every_input).summary
       == summary("2 files applied, 1 contest, 0 alerts", open: 1)
-    expect mayors_row()
-      == "1,3,33.33,leading,900,ng,Alice Ng,Green,61.11,200,22.22,1,15.00,1,200,81.81,open"
+    expect rows_of("contests.csv")[0]
+      == "mayor,Mayor,city,Riverton,1,3,33.33,leading,900,ng,Alice Ng,Green,61.11,200,22.22,1,15.00,1,200,81.81,open"
 
     expect run_after(3, "AREA|mayor|s1|99; VOTE|ng|430; VOTE|roy|270", with_every_input).summary
       == summary("3 files applied, 1 contest, 0 alerts", safe: 1)
-    expect mayors_row().ends_with(",1,199,81.89,safe")
+    expect city_cells(still_out) == "1,199,81.89,safe"
 
     expect run_after(4, "AREA|mayor|n1|1; VOTE|ng|120; VOTE|roy|80", with_every_input).summary
       == summary("4 files applied, 1 contest, 2 alerts", open: 1)
-    expect mayors_row().ends_with(",0,,2,200,81.81,open")
+    expect city_cells("areas_compared,leader_change_points,{still_out}") == "0,,2,200,81.81,open"
     expect rows_of("alerts.csv") == ["0004.txt,reopened,mayor,n1,,,,", undone("ng")]
 
     finals = "AREA|mayor|n1|0; VOTE|ng|120; VOTE|roy|81; AREA|mayor|s1; VOTE|ng|480; VOTE|roy|319"
       + "; AREA|mayor|n2|0; VOTE|ng|0; VOTE|roy|0"
     expect run_after(5, finals, with_every_input).summary
       == summary("5 files applied, 1 contest, 2 alerts", final: 1)
-    expect mayors_row().ends_with(",21.00,0,0,100.00,final")
+    expect city_cells("leader_change_points,{still_out}") == "21.00,0,0,100.00,final"
 
     write_file("feed/0006.txt", "FILE|6\nAREA|mayor|n2|40\nVOTE|ng|5\nVOTE|roy|5\nEND|3|10\n")
     expect run_command(with_every_input) == CommandResult {
@@ -801,7 +809,7 @@ test "a night of partial counts, whose lead is safe, undone and then final" with
         + " are 50, including 40 left to count\n",
     }
 
-    expect mayors_row().ends_with(",21.00,0,0,100.00,final")
+    expect city_cells("leader_change_points,{still_out}") == "21.00,0,0,100.00,final"
 
     before = written_files()
     write_file("expected.csv", "contest,area,votes\nmayor,n2,100\nmayor,n2,150\n")
@@ -818,8 +826,8 @@ test "each contest has its own estimates, and a placeholder's votes are still ou
       + "; AREA|clerk|n1; VOTE|li|150; VOTE|oz|50; AREA|clerk|n2; VOTE|li|0; VOTE|oz|0"
     expect run_after(1, "{first_ward}; {clerk}", with_every_input).summary
       == summary("1 file applied, 2 contests, 0 alerts", safe: 1, open: 1)
-    expect mayors_row().ends_with(",0,39,83.68,safe")
-    expect rows_of("contests.csv")[1].ends_with(",0,500,28.57,open")
+    expect city_cells(still_out) == "0,39,83.68,safe"
+    expect cells_of("contests.csv", "north", "contest,{still_out}") == "clerk,0,500,28.57,open"
   })
 }
 
@@ -842,10 +850,8 @@ fn south_report(ng: Int, roy: Int, left: Int? = none) -> Text {
   "AREA|mayor|s1{left.map(count => "|{count}") else ""}; VOTE|ng|{ng}; VOTE|roy|{roy}"
 }
 
-// South 1's status and votes, and the last four cells of its row.
 fn south_cells() -> Text {
-  cells = rows_of("mayor/map-ward.csv")[2].split(',').list()
-  "{cells[7..9].join(",")} {cells[17..].join(",")}"
+  cells_of("mayor/map-ward.csv", "s1", "status,votes,{still_out}")
 }
 
 fn undone_candidates() -> List<Text> {
@@ -859,30 +865,30 @@ test "the example's night, whose winner changes after her lead has once come und
     write_example()
     expect run_after(3, south_report(ng: 0, roy: 0), with_previous).summary
       == summary("3 files applied, 1 contest, 2 alerts", open: 1)
-    expect south_cells() == "waiting, 0,800,0.00,open" and undone_candidates().is_empty()
+    expect south_cells() == "waiting,,0,800,0.00,open" and undone_candidates().is_empty()
 
     expect run_after(4, south_report(ng: 0, roy: 0, left: 79), with_previous).summary
       == summary("4 files applied, 1 contest, 2 alerts", safe: 1)
-    expect south_cells() == "waiting, 0,79,0.00,open" and undone_candidates().is_empty()
+    expect south_cells() == "waiting,,0,79,0.00,open" and undone_candidates().is_empty()
 
     expect run_after(5, south_report(ng: 10, roy: 10, left: 90), with_previous).summary
       == summary("5 files applied, 1 contest, 3 alerts", open: 1)
-    expect south_cells() == "tied,20 1,90,18.18,open" and undone_candidates() == ["ng"]
+    expect south_cells() == "tied,20,1,90,18.18,open" and undone_candidates() == ["ng"]
 
     expect run_after(6, south_report(ng: 50, roy: 60, left: 0), with_previous).summary
       == summary("6 files applied, 1 contest, 3 alerts", final: 1)
-    expect south_cells() == "leading,110 0,0,100.00,final" and undone_candidates() == ["ng"]
+    expect south_cells() == "leading,110,0,0,100.00,final" and undone_candidates() == ["ng"]
 
     // The second run finds nothing new.
     for _ in 0..2 {
       expect run_after(7, south_report(ng: 50, roy: 600, left: 0), with_previous).summary
         == summary("7 files applied, 1 contest, 4 alerts", final: 1)
-      expect south_cells() == "leading,650 0,0,100.00,final" and undone_candidates() == ["ng", "ng"]
+      expect south_cells() == "leading,650,0,0,100.00,final" and undone_candidates() == ["ng", "ng"]
     }
 
     expect run_after(8, south_report(ng: 0, roy: 0), with_previous).summary
       == summary("8 files applied, 1 contest, 8 alerts", open: 1)
-    expect south_cells() == "waiting, 0,800,0.00,open"
+    expect south_cells() == "waiting,,0,800,0.00,open"
       and undone_candidates() == ["ng", "ng", "roy"]
     expect rows_of("alerts.csv")[2..5] == [
       "0008.txt,count_fell,mayor,s1,ng,50,0,",
@@ -892,7 +898,7 @@ test "the example's night, whose winner changes after her lead has once come und
 
     expect run_after(9, south_report(ng: 0, roy: 0, left: 0), with_previous).summary
       == summary("9 files applied, 1 contest, 8 alerts", final: 1)
-    expect south_cells() == "no_votes,0 0,0,,final" and undone_candidates() == ["ng", "ng", "roy"]
+    expect south_cells() == "no_votes,0,0,0,,final" and undone_candidates() == ["ng", "ng", "roy"]
   })
 }
 
@@ -920,10 +926,6 @@ test "a baseline from before undoings were numbered keeps its alert and its lead
   })
 }
 
-fn votes_and_leader() -> Text {
-  rows_of("contests.csv")[0].split(',').list()[8..10].join(" ")
-}
-
 const south_again = "AREA|mayor|s1; VOTE|ng|50; VOTE|roy|60"
 
 // Roy leads after file 1, and Ng after file 2. After file 3 her lead is final.
@@ -940,18 +942,18 @@ test "--through shows the night as it stood at each file" with scenarios {
         + "through file 1: 2 later files held back\n",
     }
 
-    expect votes_and_leader() == "1020 roy"
+    expect city_cells("votes,leader") == "1020,roy"
 
     expect run_command("{with_previous} --through 0002") == CommandResult {
       stdout: summary("2 files applied, 1 contest, 2 alerts", open: 1)
         + "through file 2: 1 later file held back\n",
     }
 
-    expect votes_and_leader() == "300 ng"
+    expect city_cells("votes,leader") == "300,ng"
 
     whole = summary("3 files applied, 1 contest, 2 alerts", final: 1)
     expect run_command(with_previous) == CommandResult { stdout: whole }
-      and votes_and_leader() == "410 ng"
+      and city_cells("votes,leader") == "410,ng"
     before = written_files()
     for (number, shown) in [
       ("1000", "1,000"),
@@ -975,7 +977,7 @@ test "damage, doubles and gaps are told of only up to --through" with scenarios 
         + "through file 2: 3 later files held back\n",
     }
 
-    expect votes_and_leader() == "300 ng"
+    expect city_cells("votes,leader") == "300,ng"
 
     third =
       "returns: 0003.txt was left out: line 5: the trailer counts 111 votes, but there are 110\n"
@@ -986,7 +988,7 @@ test "damage, doubles and gaps are told of only up to --through" with scenarios 
       stderr: third + "returns: file 4 hasn't arrived\n",
     }
 
-    expect votes_and_leader() == "300 ng"
+    expect city_cells("votes,leader") == "300,ng"
     expect run_command("{with_previous} --through 5").stderr
       == third + "returns: files 4 to 5 haven't arrived\n"
   })
@@ -1050,8 +1052,8 @@ test "going back has alerts for its counts until they're back, and a lasting one
   with_third_set_aside(() => {
     told = rows_of("alerts.csv")
     expect told[2..] == [held_back("s1,ng,50,", 3), held_back("s1,roy,60,", 3), undone("ng")]
-    expect votes_and_leader() == "300 ng"
-    expect run_command(with_previous).exit_code == 0 and votes_and_leader() == "410 ng"
+    expect city_cells("votes,leader") == "300,ng"
+    expect run_command(with_previous).exit_code == 0 and city_cells("votes,leader") == "410,ng"
     expect rows_of("alerts.csv") == told[..2] + [undone("ng")]
   })
 }
@@ -1141,7 +1143,7 @@ test "a file that changes while it's held back has an alert once it's applied ag
     expect run_command("{with_previous} --through 2").exit_code == 0 and written_files() == before
     expect run_command("{with_previous} --through 1").exit_code == 0
     expect run_command("{with_previous} --through 3").exit_code == 0
-      and votes_and_leader() == "950 roy"
+      and city_cells("votes,leader") == "950,roy"
     expect rows_of("alerts.csv").filter(row => row.contains("file_changed"))
       == [changed("0003.txt")]
   })
@@ -1210,7 +1212,7 @@ test "an estimate that's mended while a run waits doesn't leave a false safe" wi
       write_file("expected.csv", "contest,area,votes\nmayor,s1,800\n")
     })
 
-    expect exit_code == 0 and mayors_row().ends_with(",800,27.27,open")
+    expect exit_code == 0 and city_cells("votes_out,percent_counted,outlook") == "800,27.27,open"
   })
 }
 
@@ -1266,7 +1268,7 @@ test "a run that starts just as another replaces the tables waits its turn" with
     io.rename("out/aside", "out/tables")
     _ = take lock
     expect waiting.wait_for_exit(1m) == 0
-    expect votes_and_leader() == "1200 roy" and mayors_row().ends_with(",final")
+    expect city_cells("votes,leader,outlook") == "1200,roy,final"
   })
 }
 
@@ -1281,7 +1283,7 @@ test "spaces beside a quoted field are dropped, in each CSV file and its header"
     expect run_command(with_every_input)
       == CommandResult { stdout: summary("2 files applied, 1 contest, 2 alerts", safe: 1) }
     expect rows_of("mayor/map-ward.csv")[0].contains(",n1,North, 1,1,")
-    expect mayors_row().ends_with(",1,15.00,0,8,97.40,safe")
+    expect city_cells("areas_compared,leader_change_points,{still_out}") == "1,15.00,0,8,97.40,safe"
   })
 }
 
