@@ -1,61 +1,19 @@
 // These tests run the real main on a simulated machine.
 import codec
-import csv
 import file_details
 import io
+import sim
 import server/scenarios {
   CommandResult, check_all_or_nothing, check_concurrent, main_host, read_file, remove_file,
   run_command, start_command, write_file,
 }
-import sim
-import ./samples { ballot, feed_file, riverton, unquoted_rows, written_files }
-
-const command = "feed --geography places.csv --out out"
-const with_previous = "{command} --previous last.csv"
-const with_every_input = "{with_previous} --expected expected.csv"
-
-// Starts with one file in the feed, in which North 1 reports 10 for Ng and 5 for Roy.
-fn with_tool(scene: fn()) {
-  first = feed_file(1, "{ballot}; AREA|mayor|n1; VOTE|ng|10; VOTE|roy|5")
-  files: List<(Str, [u8])> = [("places.csv", riverton), ("feed/0001.txt", first)]
-  scenarios.run(main, autostart: false, files: files, scene)
-}
-
-fn table_text(name: Str) -> Text {
-  read_file("out/tables/{name}") else panic("{name} wasn't written")
-}
-
-// Returns a table's rows, without its header.
-fn rows_of(name: Str) -> List<Text> { copy unquoted_rows(table_text(name))[1..] }
-
-// Returns cells of a place's first row in a table. Commas separate both the columns and the cells.
-fn cells_of(name: Str, place: Str, columns: Str) -> Text {
-  rows = csv.rows(table_text(name), ',')
-  row = rows.first_where(each => each[position_of("place", rows[0])] == place)
-    else panic("{name} has no row for {place}")
-  columns.split(',').map(column => row[position_of(column, rows[0])]).join(",")
-}
-
-fn position_of(column: Str, header: [Text]) -> Int {
-  header.find(column) else panic("no column is called {column}")
-}
-
-fn city_cells(columns: Str) -> Text { cells_of("contests.csv", "city", columns) }
-
-const still_out = "areas_partial,votes_out,percent_counted,outlook"
-
-fn summary(
-  first_line: Str,
-  final: Int = 0,
-  safe: Int = 0,
-  open: Int = 0,
-  unknown: Int = 0,
-) -> Text {
-  "{first_line}\noutlook: {final} final, {safe} safe, {open} open, {unknown} unknown\n"
-}
-
-fn refused(message: Str) -> CommandResult {
-  CommandResult { exit_code: 2, stderr: "returns: {message}\n" }
+import ./samples { ballot, feed_file, riverton, written_files }
+import ./command_tests/helpers {
+  blank_out, cells_of, changed, city_cells, command, example_first, example_last, example_places,
+  example_second, falls_between_runs, held_back, refused, remove_tables, rows_of, run_after, send,
+  south_again, south_report, still_out, stopped_for, summary, undone, undone_again, unexplained,
+  with_every_input, with_previous, with_third_held_back, with_tool, write_example,
+  write_three_files,
 }
 
 test "a night of reports, a correction and a withdrawal" with scenarios {
@@ -127,40 +85,6 @@ test "a file that can't be trusted is left out, and later ones are applied" with
   })
 }
 
-fn unexplained(figures: Str) -> Text {
-  ",unexplained_fall,mayor,{figures},the last tables showed more and no new correction says why"
-}
-
-fn changed(name: Str) -> Text {
-  "{name},file_changed,,,,,,its contents changed after an earlier run had applied it"
-}
-
-// Puts a sound file in the feed, in place of any with that number.
-fn send(number: Int, body: Str) {
-  write_file("feed/{number.zero_pad(4)}.txt", feed_file(number, body))
-}
-
-// What a run printed, and the rows of its alerts.csv.
-data Output { summary: Text, alerts: List<Text> }
-
-// Sends a file and runs the command, which has to succeed with no warning.
-fn run_after(number: Int, body: Str, arguments: Str = command) -> Output {
-  send(number, body)
-  outcome = run_command(arguments)
-  expect outcome.exit_code == 0 and outcome.stderr == ""
-  Output { summary: outcome.stdout, alerts: rows_of("alerts.csv") }
-}
-
-// Leaves only the header and the trailer, which is how the desk gives up a lost file.
-fn blank_out(number: Int) { send(number, "") }
-
-fn stopped_for(number: Int, problem: Str) -> CommandResult {
-  refused(
-    "file {number} was applied earlier, but now {problem}. To go on, put it back, replace it with"
-      + " a file of only its header and trailer, or remove out/tables"
-  )
-}
-
 test "a lost file stops the run, which changes nothing" with scenarios {
   with_tool(() => {
     withdrawal = "WITHDRAW|mayor|n1"
@@ -203,8 +127,6 @@ test "a file that no longer fits the geography is lost" with scenarios {
       == stopped_for(1, "0001.txt is refused: line 5: n1 isn't in the geography")
   })
 }
-
-fn remove_tables() { io.remove_tree("out/tables") }
 
 test "without the tables or their baseline, a lost file stops nothing" with scenarios {
   with_tool(() => {
@@ -339,12 +261,6 @@ test "a withdrawal of fewer votes than the tables showed doesn't explain a fall"
     ]
   })
 }
-
-fn undone(candidate: Str) -> Text {
-  ",lead_undone,mayor,,{candidate},,,one run showed this lead as safe or final and the next didn't"
-}
-
-fn undone_again(candidate: Str, time: Int) -> Text { "{undone(candidate)} (time {time})" }
 
 // Ng leads by 5 in North, which is final, and South 1 has only votes for Roy.
 fn rest_of_city(roy: Int, left: Int) -> Text {
@@ -667,18 +583,6 @@ test "a run with a shorter feed can't undo one that's under way" with scenarios 
   })
 }
 
-const example_places: [u8] = embed "../example/places.csv"
-const example_last: [u8] = embed "../example/last.csv"
-const example_first: [u8] = embed "../example/feed/0001.txt"
-const example_second: [u8] = embed "../example/feed/0002.txt"
-
-fn write_example() {
-  write_file("places.csv", example_places)
-  write_file("last.csv", example_last)
-  write_file("feed/0001.txt", example_first)
-  write_file("feed/0002.txt", example_second)
-}
-
 test "the README's example" with scenarios {
   with_tool(() => {
     write_example()
@@ -846,10 +750,6 @@ test "a placeholder leaves every table as it was" with scenarios {
   })
 }
 
-fn south_report(ng: Int, roy: Int, left: Int? = none) -> Text {
-  "AREA|mayor|s1{left.map(count => "|{count}") else ""}; VOTE|ng|{ng}; VOTE|roy|{roy}"
-}
-
 fn south_cells() -> Text {
   cells_of("mayor/map-ward.csv", "s1", "status,votes,{still_out}")
 }
@@ -924,14 +824,6 @@ test "a baseline from before undoings were numbered keeps its alert and its lead
     _ = run_after(7, south_report(ng: 50, roy: 600, left: 0), with_previous)
     expect rows_of("alerts.csv")[2..] == [undone("ng"), undone_again("ng", 2)]
   })
-}
-
-const south_again = "AREA|mayor|s1; VOTE|ng|50; VOTE|roy|60"
-
-// Roy leads after file 1, and Ng after file 2. After file 3 her lead is final.
-fn write_three_files() {
-  write_example()
-  send(3, south_again)
 }
 
 test "--through shows the night as it stood at each file" with scenarios {
@@ -1033,23 +925,9 @@ test "a --through that isn't a file's number writes nothing" with scenarios {
   })
 }
 
-// Applies three files, and then goes back to the second.
-fn with_third_set_aside(scene: fn()) {
-  with_tool(() => {
-    write_three_files()
-    _ = run_command(with_previous)
-    expect run_command("{with_previous} --through 2") == CommandResult {
-      stdout: summary("2 files applied, 1 contest, 5 alerts", open: 1)
-        + "through file 2: 1 later file held back\n",
-    }
-
-    scene()
-  })
-}
-
 test "going back has alerts for its counts until they're back, and a lasting one for a lead"
     with scenarios {
-  with_third_set_aside(() => {
+  with_third_held_back(() => {
     told = rows_of("alerts.csv")
     expect told[2..] == [held_back("s1,ng,50,", 3), held_back("s1,roy,60,", 3), undone("ng")]
     expect city_cells("votes,leader") == "300,ng"
@@ -1059,14 +937,14 @@ test "going back has alerts for its counts until they're back, and a lasting one
 }
 
 test "held_back alerts go with a lost baseline" with scenarios {
-  with_third_set_aside(() => {
+  with_third_held_back(() => {
     remove_file("out/tables/baseline.bin")
     expect run_command("{with_previous} --through 2").exit_code == 0
       and falls_between_runs().is_empty()
   })
 }
 
-// The baseline.bin of `with_third_set_aside`, from the last build that had no held_back alerts.
+// The baseline.bin of `with_third_held_back`, from the last build that had no held_back alerts.
 const baseline_after_going_back = """
   PYeLoocLmMWEd366s0L0c/5mA1ggs4TaOzdEnSIAgIjktnrRETIgeRg+4WB9XgSOWINCdlYBWCBlj0khYCQQivGgd0m02WED
   MHvGR6LyEIN9iekPBkemZQJYIGm6M5CXZ4Tb+bmCxmL/mOHOR4/YP3j7k38Nj5xL0w/GpQigOFA7vWSnZkiaS7p7x6n9QMBU
@@ -1078,22 +956,13 @@ const baseline_after_going_back = """
   """
 
 test "a baseline from before held_back keeps the alerts that going back raised" with scenarios {
-  with_third_set_aside(() => {
+  with_third_held_back(() => {
     write_baseline(baseline_after_going_back)
     kept: List<Text> = [unexplained("s1,ng,50,"), unexplained("s1,roy,60,"), undone("ng")]
     expect run_command("{with_previous} --through 1").exit_code == 0
     expect rows_of("alerts.csv") == kept + [held_back("n2,ng,70,", 2), held_back("n2,roy,30,", 2)]
     expect run_command(with_previous).exit_code == 0 and rows_of("alerts.csv")[2..] == kept
   })
-}
-
-fn held_back(figures: Str, number: Int) -> Text {
-  ",held_back,mayor,{figures},the higher count came from file {number} and that file is held back"
-}
-
-fn falls_between_runs() -> List<Text> {
-  rows_of("alerts.csv")
-    .filter(row => row.starts_with(",held_back,") or row.starts_with(",unexplained_fall,"))
 }
 
 test "going back and on again leaves only the real falls" with scenarios {
@@ -1137,7 +1006,7 @@ test "going back and on again leaves only the real falls" with scenarios {
 
 test "a file that changes while it's held back has an alert once it's applied again"
     with scenarios {
-  with_third_set_aside(() => {
+  with_third_held_back(() => {
     before = written_files()
     send(3, "AREA|mayor|s1; VOTE|ng|50; VOTE|roy|600")
     expect run_command("{with_previous} --through 2").exit_code == 0 and written_files() == before
@@ -1151,7 +1020,7 @@ test "a file that changes while it's held back has an alert once it's applied ag
 
 test "a file that's damaged or doubled while it's held back stops the run that reaches it"
     with scenarios {
-  with_third_set_aside(() => {
+  with_third_held_back(() => {
     before = written_files()
     (name, problem) =
       each(("0003.txt", "it's empty or cut short"), ("3.txt", "another file also has the number 3"))
@@ -1164,7 +1033,7 @@ test "a file that's damaged or doubled while it's held back stops the run that r
 }
 
 test "an applied file that has gone stops the run, even if it's above --through" with scenarios {
-  with_third_set_aside(() => {
+  with_third_held_back(() => {
     if each(true, false) { _ = run_command(with_previous) }
     before = written_files()
     remove_file("feed/0003.txt")
