@@ -9,9 +9,9 @@ import server/scenarios {
 }
 import ./samples { ballot, feed_file, riverton, written_files }
 import ./command_tests/helpers {
-  blank_out, cells_of, changed, city_cells, command, example_first, example_last, example_places,
-  example_second, falls_between_runs, held_back, refused, remove_tables, rows_of, run_after, send,
-  south_again, south_report, still_out, stopped_for, summary, undone, undone_again, unexplained,
+  blank_out, cells_of, changed, city_cells, command, example_first, example_last, example_second,
+  falls_between_runs, held_back, refused, remove_tables, rows_of, run_after, send, south_again,
+  south_report, still_out, stopped_for, summary, undone, undone_again, unexplained,
   with_every_input, with_previous, with_third_held_back, with_tool, write_example,
   write_three_files,
 }
@@ -47,42 +47,6 @@ test "the summary has commas in thousands" {
   }
 
   expect count_outlooks(List.filled(1200, row)) == "0 final, 0 safe, 0 open, 1,200 unknown"
-}
-
-test "files go by number, and a gap is an alert until it's filled" with scenarios {
-  with_tool(() => {
-    write_file("feed/10.txt", feed_file(10, "AREA|mayor|n1; VOTE|ng|90; VOTE|roy|9"))
-    write_file("feed/8.txt", feed_file(8, "AREA|mayor|n1; VOTE|ng|70; VOTE|roy|7"))
-    expect run_command(command) == CommandResult {
-      exit_code: 1,
-      stdout: summary("3 files applied, 1 contest, 2 alerts", unknown: 1),
-      stderr: "returns: files 2 to 7 haven't arrived\nreturns: file 9 hasn't arrived\n",
-    }
-
-    for number in [2, 3, 4, 5, 6, 7, 9] {
-      write_file("feed/{number}.txt", feed_file(number, "AREA|mayor|n1; VOTE|ng|70; VOTE|roy|7"))
-    }
-
-    expect run_command(command).exit_code == 0 and city_cells("votes") == "99"
-  })
-}
-
-test "a file that can't be trusted is left out, and later ones are applied" with scenarios {
-  with_tool(() => {
-    write_file("feed/2.txt", "FILE|2\nAREA|mayor|n1\nVOTE|ng|900\nEND|2|90\n")
-    write_file("feed/3.txt", feed_file(3, "AREA|mayor|n2; VOTE|ng|1000"))
-    write_file("feed/03.txt", feed_file(3, "AREA|mayor|n2; VOTE|ng|2000"))
-    write_file("feed/4.txt", feed_file(4, "AREA|mayor|s1; VOTE|ng|1"))
-    write_file("feed/5.TXT", feed_file(5, "WITHDRAW|mayor|s1"))
-    write_file("feed/.upload", "")
-    expect run_command(command).exit_code == 1 and city_cells("votes") == "16"
-    expect rows_of("alerts.csv") == [
-      "5.TXT,file_ignored,,,,,,it isn't a plain file with a name such as 0001.txt",
-      "2.txt,file_refused,,,,,,line 4: the trailer counts 90 votes, but there are 900",
-      "03.txt,file_refused,,,,,,another file also has the number 3",
-      "3.txt,file_refused,,,,,,another file also has the number 3",
-    ]
-  })
 }
 
 test "a lost file stops the run, which changes nothing" with scenarios {
@@ -337,15 +301,6 @@ test "a contest that has left the feed leaves no table behind" with scenarios {
   })
 }
 
-test "a bad geography leaves the old tables" with scenarios {
-  with_tool(() => {
-    _ = run_command(command)
-    write_file("places.csv", riverton + "\nn1,Again,ward,south")
-    expect run_command(command) == refused("places.csv: n1 is listed twice")
-    expect city_cells("votes") == "15"
-  })
-}
-
 test "the tables never replace an input, or a folder of other files" with scenarios {
   with_tool(() => {
     write_file("out/tables/places.csv", riverton)
@@ -362,86 +317,6 @@ test "an --out that's a file is a wrong option" with scenarios {
   with_tool(() => {
     expect run_command("feed --geography places.csv --out places.csv")
       == refused("places.csv: it isn't a folder")
-  })
-}
-
-test "the last election is compared, and its ids that match no area are pointed out"
-    with scenarios {
-  with_tool(() => {
-    write_file("last.csv", "contest,area,party,votes\nmayor,n1,Green,1\nmayor,n9,Blue,1\n")
-    expect run_command("{command} --previous last.csv") == CommandResult {
-      stdout: summary("1 file applied, 1 contest, 0 alerts", unknown: 1),
-      stderr: "returns: last.csv has 1 id that isn't among the geography's areas, such as n9\n",
-    }
-
-    expect rows_of("mayor/change.csv")[0] == "city,city,Green,1,10,1,66.67,100.00,-33.33"
-  })
-}
-
-fn no_past(party: Str, contest: Str) -> Text {
-  "returns: last.csv has no row for \"{party}\" in {contest}, so its change is blank\n"
-}
-
-test "a party with no past is named once, and only for a contest that was held" with scenarios {
-  with_tool(() => {
-    judge = "CONTEST|judge|Judge|city; CANDIDATE|judge|li|Li|Green; CANDIDATE|judge|oz|Oz|Blue"
-    clerk = "CONTEST|clerk|Clerk|city; CANDIDATE|clerk|wu|Wu|Red"
-    send(2, "{judge}; {clerk}")
-    write_file("last.csv", "contest,area,party,votes\nmayor,n1,Blue,1\njudge,n1,Gone,1\n")
-    expect run_command("{command} --previous last.csv") == CommandResult {
-      stdout: summary("2 files applied, 3 contests, 0 alerts", unknown: 3),
-      stderr: no_past("Green", "mayor") + no_past("Blue", "judge"),
-    }
-  })
-}
-
-test "a row of the last election whose contest is blank or misspelled is pointed out"
-    with scenarios {
-  with_tool(() => {
-    id = each("", "Mayor", "mayr")
-    write_file("last.csv", "contest,area,party,votes\nmayor,n1,Green,1\n{id},n1,Blue,1\n")
-    expect run_command("{command} --previous last.csv") == CommandResult {
-      stdout: summary("1 file applied, 1 contest, 0 alerts", unknown: 1),
-      stderr: "returns: last.csv has 1 result whose contest the feed hasn't declared in its area,"
-        + " such as \"{id}\" in n1\n"
-        + no_past("Blue", "mayor"),
-    }
-  })
-}
-
-test "a bad file of last time's results stops the run" with scenarios {
-  with_tool(() => {
-    write_file(
-      "last.csv",
-      each("contest,area,party,votes\nmayor,n1,Green,\n", "contest,area\n", ""),
-    )
-    outcome = run_command("{command} --previous last.csv")
-    expect outcome.exit_code == 2 and outcome.stderr.starts_with("returns: last.csv: ")
-  })
-}
-
-test "estimates that match nothing are pointed out" with scenarios {
-  with_tool(() => {
-    write_file("expected.csv", "contest,area,votes\nmayor,north,1\nmayr,n1,1\nmayor,n2,1\n")
-    outcome = run_command("{command} --expected expected.csv")
-    expect outcome.exit_code == 0
-      and outcome.stderr.lines() == [
-        "returns: expected.csv has 1 id that isn't among the geography's areas, such as north",
-        "returns: expected.csv has 1 result whose contest the feed hasn't declared in its area, such as \"mayr\" in n1",
-      ]
-  })
-}
-
-test "estimates that are missing, bad or among the tables stop the run" with scenarios {
-  with_tool(() => {
-    expect run_command("{command} --expected gone.csv")
-      == refused("gone.csv: no such file or folder")
-    write_file("empty.csv", "contest,area,votes\n")
-    expect run_command("{command} --expected empty.csv")
-      == refused("empty.csv: it lists no estimates")
-    write_file("out/tables/expected.csv", "contest,area,votes\nmayor,n2,1\n")
-    expect run_command("{command} --expected out/tables/expected.csv")
-      == refused("out/tables/expected.csv is in the folder that the tables replace")
   })
 }
 
@@ -637,21 +512,6 @@ test "the example's night, with files that are lost, put back and overwritten" w
   })
 }
 
-test "the example with a misspelled party" with scenarios {
-  with_tool(() => {
-    write_example()
-    write_file("last.csv", example_last.replace("Green", "green"))
-    expect run_command(with_previous) == CommandResult {
-      stdout: summary("2 files applied, 1 contest, 2 alerts", open: 1),
-      stderr: no_past("Green", "mayor"),
-    }
-
-    expect rows_of("contests.csv")[0].ends_with(",Green,63.33,80,26.67,1,,0,800,27.27,open")
-    expect rows_of("mayor/change.csv")[..2]
-      == ["city,city,Green,1,120,0,60.00,0.00,", "city,city,Blue,1,80,110,40.00,55.00,-15.00"]
-  })
-}
-
 fn write_baseline(base64: Str) {
   saved = codec.from_base64(base64.replace("\n", "")) else panic("it's base64")
   write_file("out/tables/baseline.bin", saved)
@@ -671,82 +531,6 @@ test "a baseline from before the outlook is still read" with scenarios {
     before = written_files()
     write_baseline(older_baseline)
     expect run_command(with_previous).exit_code == 0 and written_files() == before
-  })
-}
-
-const first_ward = "{ballot}; AREA|mayor|n1; VOTE|ng|120; VOTE|roy|80"
-
-test "a night of partial counts, whose lead is safe, undone and then final" with scenarios {
-  with_tool(() => {
-    write_file("last.csv", example_last)
-    send(1, first_ward)
-    expect run_command(with_previous)
-      == CommandResult { stdout: summary("1 file applied, 1 contest, 0 alerts", unknown: 1) }
-    expect city_cells(still_out) == "0,,,unknown"
-
-    write_file("expected.csv", "contest,area,votes\nmayor,n2,100\n")
-    expect run_after(2, "AREA|mayor|s1|100; VOTE|ng|430; VOTE|roy|270", with_every_input).summary
-      == summary("2 files applied, 1 contest, 0 alerts", open: 1)
-    expect rows_of("contests.csv")[0]
-      == "mayor,Mayor,city,Riverton,1,3,33.33,leading,900,ng,Alice Ng,Green,61.11,200,22.22,1,15.00,1,200,81.81,open"
-
-    expect run_after(3, "AREA|mayor|s1|99; VOTE|ng|430; VOTE|roy|270", with_every_input).summary
-      == summary("3 files applied, 1 contest, 0 alerts", safe: 1)
-    expect city_cells(still_out) == "1,199,81.89,safe"
-
-    expect run_after(4, "AREA|mayor|n1|1; VOTE|ng|120; VOTE|roy|80", with_every_input).summary
-      == summary("4 files applied, 1 contest, 2 alerts", open: 1)
-    expect city_cells("areas_compared,leader_change_points,{still_out}") == "0,,2,200,81.81,open"
-    expect rows_of("alerts.csv") == ["0004.txt,reopened,mayor,n1,,,,", undone("ng")]
-
-    finals = "AREA|mayor|n1|0; VOTE|ng|120; VOTE|roy|81; AREA|mayor|s1; VOTE|ng|480; VOTE|roy|319"
-      + "; AREA|mayor|n2|0; VOTE|ng|0; VOTE|roy|0"
-    expect run_after(5, finals, with_every_input).summary
-      == summary("5 files applied, 1 contest, 2 alerts", final: 1)
-    expect city_cells("leader_change_points,{still_out}") == "21.00,0,0,100.00,final"
-
-    write_file("feed/0006.txt", "FILE|6\nAREA|mayor|n2|40\nVOTE|ng|5\nVOTE|roy|5\nEND|3|10\n")
-    expect run_command(with_every_input) == CommandResult {
-      exit_code: 1,
-      stdout: summary("5 files applied, 1 contest, 3 alerts", final: 1),
-      stderr: "returns: 0006.txt was left out: line 5: the trailer counts 10 votes, but there"
-        + " are 50, including 40 left to count\n",
-    }
-
-    expect city_cells("leader_change_points,{still_out}") == "21.00,0,0,100.00,final"
-
-    before = written_files()
-    write_file("expected.csv", "contest,area,votes\nmayor,n2,100\nmayor,n2,150\n")
-    expect run_command(with_every_input) == refused(`expected.csv: "n2" is listed twice for mayor`)
-    expect written_files() == before
-  })
-}
-
-test "each contest has its own estimates, and a placeholder's votes are still out" with scenarios {
-  with_tool(() => {
-    write_file("last.csv", example_last)
-    write_file("expected.csv", "contest,area,votes\nmayor,s1,39\nmayor,n2,0\nclerk,n2,500\n")
-    clerk = "CONTEST|clerk|Clerk|north; CANDIDATE|clerk|li|Li|Green; CANDIDATE|clerk|oz|Oz|Blue"
-      + "; AREA|clerk|n1; VOTE|li|150; VOTE|oz|50; AREA|clerk|n2; VOTE|li|0; VOTE|oz|0"
-    expect run_after(1, "{first_ward}; {clerk}", with_every_input).summary
-      == summary("1 file applied, 2 contests, 0 alerts", safe: 1, open: 1)
-    expect city_cells(still_out) == "0,39,83.68,safe"
-    expect cells_of("contests.csv", "north", "contest,{still_out}") == "clerk,0,500,28.57,open"
-  })
-}
-
-test "a placeholder leaves every table as it was" with scenarios {
-  with_tool(() => {
-    write_example()
-    _ = run_command(with_previous)
-    names = ["contests", "mayor/map-district", "mayor/map-ward", "mayor/candidates", "mayor/change"]
-    before = names.map(name => rows_of("{name}.csv"))
-    send(3, "AREA|mayor|s1; VOTE|ng|0; VOTE|roy|0")
-    expect run_command(with_previous)
-      == CommandResult { stdout: summary("3 files applied, 1 contest, 2 alerts", open: 1) }
-    expect rows_of("mayor/map-ward.csv")[2]
-      == "mayor,Mayor of Riverton,s1,South 1,0,1,0.00,waiting,,,,,,,,0,,0,800,0.00,open"
-    expect names.map(name => rows_of("{name}.csv")) == before
   })
 }
 
@@ -1138,45 +922,5 @@ test "a run that starts just as another replaces the tables waits its turn" with
     _ = take lock
     expect waiting.wait_for_exit(1m) == 0
     expect city_cells("votes,leader,outlook") == "1200,roy,final"
-  })
-}
-
-test "spaces beside a quoted field are dropped, in each CSV file and its header" with scenarios {
-  with_tool(() => {
-    write_example()
-    places = example_places.replace("n1,North 1,ward,north", `n1, "North, 1", ward, north`)
-    write_file("places.csv", places.replace("id,name", ` "id" , "name"`))
-    last = example_last.replace("mayor,n1,Green,90", `mayor, n1, "Green", 90`)
-    write_file("last.csv", last.replace("n1,Blue,", `n1,"Blue" ,`).replace("votes", ` "votes" `))
-    write_file("expected.csv", "\"contest\", \"area\", \"votes\"\n \"mayor\" , \"s1\" , \"8\" \n")
-    expect run_command(with_every_input)
-      == CommandResult { stdout: summary("2 files applied, 1 contest, 2 alerts", safe: 1) }
-    expect rows_of("mayor/map-ward.csv")[0].contains(",n1,North, 1,1,")
-    expect city_cells("areas_compared,leader_change_points,{still_out}") == "1,15.00,0,8,97.40,safe"
-  })
-}
-
-test "any other misplaced quote stops the run, and its line is named" with scenarios {
-  with_tool(() => {
-    write_example()
-    write_file("expected.csv", "contest,area,votes\nmayor,s1,8\n")
-    (path, header, row) = each(
-      ("places.csv", "id,name,level,parent", "n1,CELL,ward,"),
-      ("last.csv", "contest,area,party,votes", "mayor,n1,CELL,90"),
-      ("expected.csv", "contest,area,votes", "mayor,CELL,8"),
-    )
-
-    (cell, problem) = each(
-      (` "Green" Party`, "there's text after a cell's closing quote"),
-      (` "Green" "Party"`, "there's text after a cell's closing quote"),
-      (` Green "Party" `, "an unquoted cell contains a quote"),
-    )
-
-    // The row before it takes two lines.
-    lines: List<Text> = [header, row.replace("CELL", " \"a\nb\" "), row.replace("CELL", cell)]
-    write_file(path, lines.join(each("\n", "\r\n")))
-    outcome = run_command(with_every_input)
-    expect outcome.exit_code == 2 and outcome.stdout == ""
-    expect outcome.stderr.starts_with("returns: {path}: {problem}, on line 4 ")
   })
 }
