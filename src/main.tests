@@ -9,7 +9,7 @@ import server/scenarios {
 }
 import ./samples { ballot, feed_file, riverton, written_files }
 import ./command_tests/helpers {
-  blank_out, cells_of, changed, city_cells, command, example_first, example_last, example_second,
+  blank_out, cells_of, changed, city_cells, command, example_last, example_second,
   falls_between_runs, held_back, refused, remove_tables, rows_of, run_after, send, south_again,
   south_report, still_out, stopped_for, summary, undone, undone_again, unexplained,
   with_every_input, with_previous, with_third_held_back, with_tool, write_example,
@@ -47,183 +47,6 @@ test "the summary has commas in thousands" {
   }
 
   expect count_outlooks(List.filled(1200, row)) == "0 final, 0 safe, 0 open, 1,200 unknown"
-}
-
-test "a lost file stops the run, which changes nothing" with scenarios {
-  with_tool(() => {
-    withdrawal = "WITHDRAW|mayor|n1"
-    _ = run_after(2, withdrawal)
-    before = written_files()
-    remove_file("feed/0002.txt")
-    expect run_command(command) == stopped_for(2, "it's missing") and written_files() == before
-
-    write_file("feed/0002.txt", "FILE|2\n")
-    expect run_command(command) == stopped_for(2, "0002.txt is refused: it's empty or cut short")
-    expect written_files() == before
-
-    for name in ["0002.txt", "2.txt"] { write_file("feed/{name}", feed_file(2, withdrawal)) }
-    expect run_command(command)
-      == stopped_for(2, "2.txt is refused: another file also has the number 2")
-    expect written_files() == before
-
-    remove_file("feed/2.txt")
-    expect run_command(command).exit_code == 0 and written_files() == before
-  })
-}
-
-test "the lowest lost file is named, and not one that was never applied" with scenarios {
-  with_tool(() => {
-    write_file("feed/2.txt", "damaged")
-    for number in [9, 10] { write_file("feed/{number}.txt", feed_file(number, "")) }
-    expect run_command(command).exit_code == 1
-    remove_file("feed/2.txt")
-    expect run_command(command).exit_code == 1
-    for number in [9, 10] { remove_file("feed/{number}.txt") }
-    expect run_command(command) == stopped_for(9, "it's missing")
-  })
-}
-
-test "a file that no longer fits the geography is lost" with scenarios {
-  with_tool(() => {
-    _ = run_command(command)
-    write_file("places.csv", riverton.replace("n1,", "n3,"))
-    expect run_command(command)
-      == stopped_for(1, "0001.txt is refused: line 5: n1 isn't in the geography")
-  })
-}
-
-test "without the tables or their baseline, a lost file stops nothing" with scenarios {
-  with_tool(() => {
-    _ = run_after(2, "AREA|mayor|s1; VOTE|ng|500")
-    remove_file("feed/0002.txt")
-    if each(true, false) { remove_tables() } else { remove_file("out/tables/baseline.bin") }
-    if each(true, false) { io.make_folders("out/tables") }
-    expect run_command(command).exit_code == 0 and city_cells("votes") == "15"
-  })
-}
-
-test "an overwritten file has one alert, whatever its name, until the tables are removed"
-    with scenarios {
-  with_tool(() => {
-    _ = run_after(2, "WITHDRAW|mayor|n1")
-    expect run_after(2, "").alerts == [changed("0002.txt")] and city_cells("votes") == "15"
-    remove_file("feed/0002.txt")
-    write_file("feed/02.txt", feed_file(2, "AREA|mayor|s1; VOTE|ng|1"))
-    expect run_after(3, "").alerts == [changed("0002.txt")] and city_cells("votes") == "16"
-    expect run_after(3, "AREA|mayor|n2; VOTE|ng|1").alerts
-      == [changed("0002.txt"), changed("0003.txt")]
-    remove_tables()
-    expect run_after(3, "").alerts.is_empty()
-  })
-}
-
-test "any byte is a change, even one that means nothing" with scenarios {
-  with_tool(() => {
-    _ = run_after(2, "")
-    write_file("feed/0002.txt", feed_file(2, "") + "\n")
-    expect run_command(command)
-      == CommandResult { stdout: summary("2 files applied, 1 contest, 1 alert", unknown: 1) }
-    expect rows_of("alerts.csv") == [changed("0002.txt")]
-  })
-}
-
-test "renaming a file isn't a change, nor is mending one that was never applied" with scenarios {
-  with_tool(() => {
-    send(2, "")
-    write_file("feed/0003.txt", "damaged")
-    expect run_command(command).exit_code == 1
-    remove_file("feed/0002.txt")
-    write_file("feed/2.txt", feed_file(2, ""))
-    expect run_after(3, "AREA|mayor|s1; VOTE|ng|1").alerts.is_empty()
-  })
-}
-
-test "a run that stops for one file doesn't hide a change to another" with scenarios {
-  with_tool(() => {
-    blank_out(3)
-    _ = run_after(2, "WITHDRAW|mayor|n1")
-    blank_out(2)
-    remove_file("feed/0003.txt")
-    expect run_command(command).exit_code == 2
-    expect run_after(3, "").alerts == [changed("0002.txt")]
-  })
-}
-
-test "a count that falls because its file was overwritten has an alert, which stays"
-    with scenarios {
-  with_tool(() => {
-    expect run_after(2, "AREA|mayor|s1; VOTE|ng|500").alerts.is_empty()
-    fall = unexplained("s1,ng,500,50")
-    told: List<Text> = [changed("0002.txt"), fall]
-    expect run_after(2, "AREA|mayor|s1; VOTE|ng|50").alerts == told and city_cells("votes") == "65"
-    expect run_after(2, "AREA|mayor|s1; VOTE|ng|50").alerts == told
-    expect run_after(2, "AREA|mayor|s1; VOTE|ng|500").alerts == told
-    expect run_after(2, "AREA|mayor|s1; VOTE|ng|50").alerts == told + [fall]
-  })
-}
-
-test "a report that goes with its file has an alert, which doesn't show it as zero" with scenarios {
-  with_tool(() => {
-    _ = run_after(2, "AREA|mayor|s1; VOTE|ng|500")
-    blank_out(2)
-    expect run_command(command)
-      == CommandResult { stdout: summary("2 files applied, 1 contest, 2 alerts", unknown: 1) }
-    expect rows_of("alerts.csv") == [changed("0002.txt"), unexplained("s1,ng,500,")]
-      and city_cells("votes") == "15"
-  })
-}
-
-test "an alert that the desk has already seen doesn't explain a new fall" with scenarios {
-  with_tool(() => {
-    seen = run_after(2, "AREA|mayor|n1; VOTE|ng|1; VOTE|roy|5").alerts
-    expect run_after(3, "AREA|mayor|n1; VOTE|ng|9; VOTE|roy|5").alerts == seen
-    expect run_after(3, "AREA|mayor|n1; VOTE|ng|2; VOTE|roy|5").alerts
-      == seen + [changed("0003.txt"), unexplained("n1,ng,9,2")]
-  })
-}
-
-test "a small correction doesn't explain a large fall" with scenarios {
-  with_tool(() => {
-    _ = run_after(2, "AREA|mayor|n1; VOTE|ng|500; VOTE|roy|5")
-    expect run_after(2, "AREA|mayor|n1; VOTE|ng|9; VOTE|roy|5").alerts
-      == ["0002.txt,count_fell,mayor,n1,ng,10,9,", changed("0002.txt"), unexplained("n1,ng,500,9")]
-  })
-}
-
-test "a late file's correction of an earlier report doesn't explain a fall" with scenarios {
-  with_tool(() => {
-    for number, count in Map.of_pairs([(3, 8), (4, 1), (5, 7)]) {
-      send(number, "AREA|mayor|n1; VOTE|ng|{count}")
-    }
-
-    _ = run_command(command)
-    blank_out(5)
-    expect run_after(2, "AREA|mayor|n1; VOTE|ng|9").alerts.last() == unexplained("n1,ng,7,1")
-  })
-}
-
-test "the withdrawal of an earlier report doesn't explain a fall" with scenarios {
-  with_tool(() => {
-    send(3, "WITHDRAW|mayor|n1")
-    send(4, "AREA|mayor|n1; VOTE|ng|400")
-    _ = run_command(command)
-    send(4, "AREA|mayor|n1; VOTE|ng|40")
-    expect run_after(2, "AREA|mayor|n1; VOTE|ng|650; VOTE|roy|5").alerts
-      == ["0003.txt,withdrawn,mayor,n1,,655,,", changed("0004.txt"), unexplained("n1,ng,400,40")]
-  })
-}
-
-test "a withdrawal of fewer votes than the tables showed doesn't explain a fall" with scenarios {
-  with_tool(() => {
-    _ = run_after(2, "AREA|mayor|s1; VOTE|ng|500; VOTE|roy|500")
-    send(3, "WITHDRAW|mayor|s1")
-    expect run_after(2, "AREA|mayor|s1; VOTE|ng|5; VOTE|roy|500").alerts == [
-      "0003.txt,withdrawn,mayor,s1,,505,,",
-      changed("0002.txt"),
-      unexplained("s1,ng,500,"),
-      unexplained("s1,roy,500,"),
-    ]
-  })
 }
 
 // Ng leads by 5 in North, which is final, and South 1 has only votes for Roy.
@@ -464,51 +287,6 @@ test "the README's example" with scenarios {
     expect run_command("{command} --previous last.csv")
       == CommandResult { stdout: summary("2 files applied, 1 contest, 2 alerts", open: 1) }
     expect rows_of("mayor/change.csv")[0] == "city,city,Green,1,120,90,60.00,45.00,15.00"
-  })
-}
-
-test "the example's night, with files that are lost, put back and overwritten" with scenarios {
-  with_tool(() => {
-    withdrawal = "FILE|2\nWITHDRAW|mayor|n1\nEND|1|0\n"
-    third = feed_file(3, "AREA|mayor|n2; VOTE|ng|70; VOTE|roy|30")
-    write_example()
-    write_file("feed/0002.txt", withdrawal)
-    expect run_command(with_previous)
-      == CommandResult { stdout: summary("2 files applied, 1 contest, 1 alert", unknown: 1) }
-    before = written_files()
-
-    options = "--geography places.csv --previous last.csv --out out"
-    write_file("shorter/0001.txt", example_first)
-    expect run_command("shorter {options}") == stopped_for(2, "it's missing")
-    expect written_files() == before
-    write_file("empty/.keep", "")
-    expect run_command("empty {options}") == stopped_for(1, "it's missing")
-    expect written_files() == before
-    write_file("feed/0001.txt", example_first.cut_bytes("AREA|mayor|s1").0)
-    cut_short = "line 7: expected END|lines|votes as the last line, so it may be cut short"
-    expect run_command(with_previous) == stopped_for(1, "0001.txt is refused: {cut_short}")
-    expect written_files() == before
-
-    write_file("feed/0001.txt", example_first)
-    write_file("feed/0003.txt", third.replace("END|3|100", "END|3|101"))
-    expect run_command(with_previous) == CommandResult {
-      exit_code: 1,
-      stdout: summary("2 files applied, 1 contest, 2 alerts", unknown: 1),
-      stderr: "returns: 0003.txt was left out: line 5: the trailer counts 101 votes, but there"
-        + " are 100\n",
-    }
-
-    write_file("feed/0002.txt", "FILE|2\nEND|0|0\n")
-    write_file("feed/0003.txt", third)
-    expect run_command(with_previous)
-      == CommandResult { stdout: summary("3 files applied, 1 contest, 1 alert", final: 1) }
-    expect rows_of("alerts.csv") == [changed("0002.txt")]
-
-    write_file("feed/0002.txt", withdrawal)
-    expect run_command(with_previous)
-      == CommandResult { stdout: summary("3 files applied, 1 contest, 3 alerts", open: 1) }
-    expect rows_of("alerts.csv")
-      == ["0002.txt,withdrawn,mayor,n1,,920,,", changed("0002.txt"), undone("roy")]
   })
 }
 

@@ -3,6 +3,7 @@
 import csv
 import io
 import server/scenarios { CommandResult, read_file, run_command, write_file }
+import ../alert { Alert }
 import ../main
 import ../samples { ballot, feed_file, riverton, unquoted_rows }
 
@@ -29,9 +30,11 @@ pub fn write_example() {
   write_file("feed/0002.txt", example_second)
 }
 
-// Puts a sound file in the feed, in place of any with that number.
+pub fn file_name(number: Int) -> Text { "{number.zero_pad(4)}.txt" }
+
+// Puts a sound file in the feed, or overwrites the one that was sent with that number.
 pub fn send(number: Int, body: Str) {
-  write_file("feed/{number.zero_pad(4)}.txt", feed_file(number, body))
+  write_file("feed/{file_name(number)}", feed_file(number, body))
 }
 
 // Leaves only the header and the trailer, which is how the desk gives up a lost file.
@@ -99,6 +102,8 @@ pub fn city_cells(columns: Str) -> Text { cells_of("contests.csv", "city", colum
 
 // The columns about the vote still out.
 pub const still_out = "areas_partial,votes_out,percent_counted,outlook"
+
+pub fn written_alerts() -> List<Alert> { csv.decode<Alert>(table_text("alerts.csv"), ',') }
 
 pub fn falls_between_runs() -> List<Text> {
   rows_of("alerts.csv")
