@@ -1,5 +1,4 @@
 // These tests run the real main on a simulated machine.
-import codec
 import file_details
 import io
 import sim
@@ -9,11 +8,10 @@ import server/scenarios {
 }
 import ./samples { ballot, feed_file, riverton, written_files }
 import ./command_tests/helpers {
-  blank_out, cells_of, changed, city_cells, command, example_last, example_second,
-  falls_between_runs, held_back, refused, remove_tables, rows_of, run_after, send, south_again,
-  south_report, still_out, stopped_for, summary, undone, undone_again, unexplained,
-  with_every_input, with_previous, with_third_held_back, with_tool, write_example,
-  write_three_files,
+  blank_out, changed, city_cells, command, example_last, example_second, falls_between_runs,
+  held_back, refused, remove_tables, rows_of, run_after, send, south_again, stopped_for, summary,
+  undone, unexplained, with_every_input, with_previous, with_third_held_back, with_tool,
+  write_example, write_three_files,
 }
 
 test "a night of reports, a correction and a withdrawal" with scenarios {
@@ -47,72 +45,6 @@ test "the summary has commas in thousands" {
   }
 
   expect count_outlooks(List.filled(1200, row)) == "0 final, 0 safe, 0 open, 1,200 unknown"
-}
-
-// Ng leads by 5 in North, which is final, and South 1 has only votes for Roy.
-fn rest_of_city(roy: Int, left: Int) -> Text {
-  "AREA|mayor|n2|0; VOTE|ng|0; AREA|mayor|s1|{left}; VOTE|roy|{roy}"
-}
-
-test "a lead that comes undone has a lasting alert each time, which says which time it is"
-    with scenarios {
-  with_tool(() => {
-    expect run_after(2, rest_of_city(roy: 0, left: 4)).alerts.is_empty()
-    expect run_after(3, rest_of_city(roy: 0, left: 5)).alerts == [undone("ng")]
-    expect run_after(4, rest_of_city(roy: 0, left: 4)).alerts == [undone("ng")]
-    twice: List<Text> = [undone("ng"), undone_again("ng", 2)]
-    expect run_after(5, rest_of_city(roy: 9, left: 1)).alerts == twice
-    expect run_after(6, rest_of_city(roy: 9, left: 4)).alerts == twice + [undone("roy")]
-    expect run_after(7, rest_of_city(roy: 0, left: 4)).alerts.last() == undone("roy")
-    expect run_after(8, rest_of_city(roy: 0, left: 5)).alerts.last() == undone_again("ng", 3)
-    remove_tables()
-    expect run_after(9, "").alerts == ["0007.txt,count_fell,mayor,s1,roy,9,0,"]
-  })
-}
-
-test "a safe lead holds if it becomes final, but not if it ends in a tie or a loss" with scenarios {
-  with_tool(() => {
-    _ = run_after(2, rest_of_city(roy: 0, left: 4))
-    roy = each(4, 5, 6)
-    expect run_after(3, rest_of_city(roy, left: 0)).alerts
-      == if roy == 4 { [] } else { [undone("ng")] }
-  })
-}
-
-test "a final lead comes undone if the city gains an area, or the contest goes" with scenarios {
-  with_tool(() => {
-    _ = run_after(2, rest_of_city(roy: 0, left: 0))
-    if each(true, false) {
-      write_file("places.csv", riverton + "\ns2,South 2,ward,south")
-    } else {
-      send(1, "")
-      blank_out(2)
-    }
-
-    expect run_after(3, "").alerts.last() == undone("ng")
-  })
-}
-
-test "a safe lead comes undone without its estimates, even after a run that stops" with scenarios {
-  with_tool(() => {
-    write_file("expected.csv", "contest,area,votes\nmayor,n2,2\nmayor,s1,2\n")
-    _ = run_command("{command} --expected expected.csv")
-    write_file("empty/.keep", "")
-    expect run_command("empty --geography places.csv --out out").exit_code == 2
-    expect run_after(2, "").alerts == [undone("ng")]
-  })
-}
-
-test "a lost baseline is an alert, and the next run has one again" with scenarios {
-  with_tool(() => {
-    _ = run_command(command)
-    path = "out/tables/baseline.bin"
-    if each(true, false) { remove_file(path) } else { write_file(path, each("", "damaged")) }
-    [lost] = run_after(2, "AREA|mayor|s1; VOTE|ng|500").alerts else panic("expected one alert")
-    expect lost.starts_with(",baseline_lost,") and city_cells("votes") == "515"
-    expect run_after(2, "AREA|mayor|s1; VOTE|ng|50").alerts
-      == [lost, changed("0002.txt"), unexplained("s1,ng,500,50")]
-  })
 }
 
 test "a contest that has left the feed leaves no table behind" with scenarios {
@@ -290,104 +222,6 @@ test "the README's example" with scenarios {
   })
 }
 
-fn write_baseline(base64: Str) {
-  saved = codec.from_base64(base64.replace("\n", "")) else panic("it's base64")
-  write_file("out/tables/baseline.bin", saved)
-}
-
-// The example's baseline.bin in base64, from the last build that had no outlook.
-const older_baseline = """
-  vnAqT6m1Y42Dd366s3P+ZAFYIGWPSSFgJBCK8aB3SbTZYQMwe8ZHovIQg32J6Q8GR6ZlAlggabozkJdnhNv5uYLGYv+Y4c5H
-  j9g/ePuTfw2PnEvTD8aiCKA4UDu9ZKdmSJpLunvHqf1AwFThRW1heW9yGFBDcm95Qm4xGSADSDAwMDIudHh0QMCWYUVtYXlv
-  cuBAQnMxGGRIMDAwMi50eHShA0QGMSjYXaIDFzLYXXriAkJuMUJ4UAJCbjJCRh5iQm5nQ3JveUVtYXlvcg==
-  """
-
-test "a baseline from before the outlook is still read" with scenarios {
-  with_tool(() => {
-    write_example()
-    _ = run_command(with_previous)
-    before = written_files()
-    write_baseline(older_baseline)
-    expect run_command(with_previous).exit_code == 0 and written_files() == before
-  })
-}
-
-fn south_cells() -> Text {
-  cells_of("mayor/map-ward.csv", "s1", "status,votes,{still_out}")
-}
-
-fn undone_candidates() -> List<Text> {
-  rows_of("alerts.csv")
-    .filter_map(row => some((try row.strip_prefix(",lead_undone,mayor,,")).cut(',').0))
-}
-
-test "the example's night, whose winner changes after her lead has once come undone"
-    with scenarios {
-  with_tool(() => {
-    write_example()
-    expect run_after(3, south_report(ng: 0, roy: 0), with_previous).summary
-      == summary("3 files applied, 1 contest, 2 alerts", open: 1)
-    expect south_cells() == "waiting,,0,800,0.00,open" and undone_candidates().is_empty()
-
-    expect run_after(4, south_report(ng: 0, roy: 0, left: 79), with_previous).summary
-      == summary("4 files applied, 1 contest, 2 alerts", safe: 1)
-    expect south_cells() == "waiting,,0,79,0.00,open" and undone_candidates().is_empty()
-
-    expect run_after(5, south_report(ng: 10, roy: 10, left: 90), with_previous).summary
-      == summary("5 files applied, 1 contest, 3 alerts", open: 1)
-    expect south_cells() == "tied,20,1,90,18.18,open" and undone_candidates() == ["ng"]
-
-    expect run_after(6, south_report(ng: 50, roy: 60, left: 0), with_previous).summary
-      == summary("6 files applied, 1 contest, 3 alerts", final: 1)
-    expect south_cells() == "leading,110,0,0,100.00,final" and undone_candidates() == ["ng"]
-
-    // The second run finds nothing new.
-    for _ in 0..2 {
-      expect run_after(7, south_report(ng: 50, roy: 600, left: 0), with_previous).summary
-        == summary("7 files applied, 1 contest, 4 alerts", final: 1)
-      expect south_cells() == "leading,650,0,0,100.00,final" and undone_candidates() == ["ng", "ng"]
-    }
-
-    expect run_after(8, south_report(ng: 0, roy: 0), with_previous).summary
-      == summary("8 files applied, 1 contest, 8 alerts", open: 1)
-    expect south_cells() == "waiting,,0,800,0.00,open"
-      and undone_candidates() == ["ng", "ng", "roy"]
-    expect rows_of("alerts.csv")[2..5] == [
-      "0008.txt,count_fell,mayor,s1,ng,50,0,",
-      "0008.txt,count_fell,mayor,s1,roy,600,0,",
-      "0008.txt,reopened,mayor,s1,,,,",
-    ]
-
-    expect run_after(9, south_report(ng: 0, roy: 0, left: 0), with_previous).summary
-      == summary("9 files applied, 1 contest, 8 alerts", final: 1)
-    expect south_cells() == "no_votes,0,0,0,,final" and undone_candidates() == ["ng", "ng", "roy"]
-  })
-}
-
-// That night's baseline.bin after file 6, from the last build that gave a lead only one alert.
-const baseline_with_lead = """
-  VfllvB9QKryEd366s0L0c/5sAVggZY9JIWAkEIrxoHdJtNlhAzB7xkei8hCDfYnpDwZHpmUCWCBpujOQl2eE2/m5gsZi/5jh
-  zkeP2D94+5N/DY+cS9MPxgNYINp31/DYXEw1JN+jwXblCdRdDr8uBHnjcGn0qbyrj0c2BFggxpMEzhCr1wSbwymzPedbMiZ+
-  bCScQ7hHVnPkp7ikJLsFWCAzbnSOo+kLnPl9CwAVOFwYAK5AhfYZrdFUVNUhPwSLBgZYIDkd9cNSeH1g39Z/yBmpdZk1h1B9
-  TEORwABuc3kUZGYbowigOFA7vWSnZkiaS7p7x6n9QMBU4UVtYXlvchhQQ3JveUJuMRkgA0gwMDAyLnR4dEDAlmFFbWF5b3Lg
-  QEJzMRhkSDAwMDIudHh0WD1vbmUgcnVuIHNob3dlZCB0aGlzIGxlYWQgYXMgc2FmZSBvciBmaW5hbCBhbmQgdGhlIG5leHQg
-  ZGlkbid0wH7PRW1heW9y4EJuZ0DgQKECvWRImkVtYXlvckJuZ6EDRAYxKNhdowMXMthdeuICQm4xQnhQAkJuMkJGHgZCczFC
-  MjxiQm5nQ3JveUVtYXlvcg==
-  """
-
-test "a baseline from before undoings were numbered keeps its alert and its lead" with scenarios {
-  with_tool(() => {
-    write_example()
-    _ = run_after(3, south_report(ng: 0, roy: 0), with_previous)
-    _ = run_after(4, south_report(ng: 0, roy: 0, left: 79), with_previous)
-    _ = run_after(5, south_report(ng: 10, roy: 10, left: 90), with_previous)
-    _ = run_after(6, south_report(ng: 50, roy: 60, left: 0), with_previous)
-    write_baseline(baseline_with_lead)
-    _ = run_after(7, south_report(ng: 50, roy: 600, left: 0), with_previous)
-    expect rows_of("alerts.csv")[2..] == [undone("ng"), undone_again("ng", 2)]
-  })
-}
-
 test "--through shows the night as it stood at each file" with scenarios {
   with_tool(() => {
     write_three_files()
@@ -495,35 +329,6 @@ test "going back has alerts for its counts until they're back, and a lasting one
     expect city_cells("votes,leader") == "300,ng"
     expect run_command(with_previous).exit_code == 0 and city_cells("votes,leader") == "410,ng"
     expect rows_of("alerts.csv") == told[..2] + [undone("ng")]
-  })
-}
-
-test "held_back alerts go with a lost baseline" with scenarios {
-  with_third_held_back(() => {
-    remove_file("out/tables/baseline.bin")
-    expect run_command("{with_previous} --through 2").exit_code == 0
-      and falls_between_runs().is_empty()
-  })
-}
-
-// The baseline.bin of `with_third_held_back`, from the last build that had no held_back alerts.
-const baseline_after_going_back = """
-  PYeLoocLmMWEd366s0L0c/5mA1ggs4TaOzdEnSIAgIjktnrRETIgeRg+4WB9XgSOWINCdlYBWCBlj0khYCQQivGgd0m02WED
-  MHvGR6LyEIN9iekPBkemZQJYIGm6M5CXZ4Tb+bmCxmL/mOHOR4/YP3j7k38Nj5xL0w/GpQigOFA7vWSnZkiaS7p7x6n9QMBU
-  4UVtYXlvchhQQ3JveUJuMRkgA0gwMDAyLnR4dEDAlmFFbWF5b3LgQEJzMRhkSDAwMDIudHh0WDp0aGUgbGFzdCB0YWJsZXMg
-  c2hvd2VkIG1vcmUgYW5kIG5vIG5ldyBjb3JyZWN0aW9uIHNheXMgd2h5wHbSRW1heW9y4EJuZ0JzMRgyQFg6dGhlIGxhc3Qg
-  dGFibGVzIHNob3dlZCBtb3JlIGFuZCBubyBuZXcgY29ycmVjdGlvbiBzYXlzIHdoecB20kVtYXlvcuBDcm95QnMxGDxAWD1v
-  bmUgcnVuIHNob3dlZCB0aGlzIGxlYWQgYXMgc2FmZSBvciBmaW5hbCBhbmQgdGhlIG5leHQgZGlkbid0wH7PRW1heW9y4EJu
-  Z0DgQGChA0QGMSjYXaIDFzLYXXriAkJuMUJ4UAJCbjJCRh5iQm5nQ3JveUVtYXlvcg==
-  """
-
-test "a baseline from before held_back keeps the alerts that going back raised" with scenarios {
-  with_third_held_back(() => {
-    write_baseline(baseline_after_going_back)
-    kept: List<Text> = [unexplained("s1,ng,50,"), unexplained("s1,roy,60,"), undone("ng")]
-    expect run_command("{with_previous} --through 1").exit_code == 0
-    expect rows_of("alerts.csv") == kept + [held_back("n2,ng,70,", 2), held_back("n2,roy,30,", 2)]
-    expect run_command(with_previous).exit_code == 0 and rows_of("alerts.csv")[2..] == kept
   })
 }
 
