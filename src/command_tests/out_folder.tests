@@ -27,6 +27,7 @@ test "the tables never replace an input, or a folder of other files" with scenar
     expect run_command(command) == refused("out/tables holds other files, so it wasn't replaced")
     expect run_command("feed --geography places.csv --out feed/out")
       == refused("--out can't be in the feed's folder")
+    expect not io.exists("feed/out")
     expect read_file("out/tables/places.csv") == riverton
   })
 }

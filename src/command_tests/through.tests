@@ -68,6 +68,20 @@ test "damage, doubles and gaps are told of only up to --through" with scenarios 
   })
 }
 
+test "doubled files are both refused, with the largest --through" with scenarios {
+  with_tool(() => {
+    write_example()
+    write_file("feed/2.txt", example_second)
+    problem = "was left out: another file also has the number 2"
+    expect run_command("{command} --through 9223372036854775807") == CommandResult {
+      exit_code: 1,
+      stdout: summary("1 file applied, 1 contest, 2 alerts", unknown: 1)
+        + "through file 9,223,372,036,854,775,807: 0 later files held back\n",
+      stderr: "returns: 0002.txt {problem}\nreturns: 2.txt {problem}\n",
+    }
+  })
+}
+
 test "what isn't a numbered file is ignored, and not held back" with scenarios {
   with_tool(() => {
     write_example()
