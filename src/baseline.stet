@@ -8,6 +8,8 @@ import ./inbox { Digest, Night, Sources, file_number }
 import ./rows { MapRow }
 import ./votes { Count }
 
+part baseline/rules
+
 pub type Baseline {
   contests: List<ContestCounts>,
   alerts: List<Alert>,
@@ -54,18 +56,6 @@ pub fn Baseline.decode(saved: [u8]) -> Baseline? {
   bytes.try_decode<Baseline>(body)
 }
 
-spec fn ContestCounts.shows(self, area: Text, candidate: Text, count: Int) -> Bool {
-  any each in @areas {
-    each.id == area and any at, id in @candidates {
-      id == candidate and each.counts.get(at) is some(shown) and shown == count
-    }
-  }
-}
-
-spec fn Baseline.shows(self, contest: Text, area: Text, candidate: Text, count: Int) -> Bool {
-  any each in @contests { each.id == contest and each.shows(area, candidate, count) }
-}
-
 // `set_aside` has the files that an earlier run applied and this night holds back.
 pub fn Baseline.of(night: Night, standings: [MapRow], set_aside: Map<Int, Digest>) -> Baseline {
   // It has the count of each candidate in each area that has reported, and no others.
@@ -88,12 +78,6 @@ pub fn Baseline.of(night: Night, standings: [MapRow], set_aside: Map<Int, Digest
   Baseline { contests, alerts: night.alerts, files, leads: firm_leads(standings) }
 }
 
-spec fn is_shown(lead: FirmLead, standings: [MapRow]) -> Bool {
-  any row in standings {
-    row.contest == lead.contest and row.leader == lead.candidate and row.outlook is :safe | :final
-  }
-}
-
 fn firm_leads(standings: [MapRow]) -> List<FirmLead> {
   claim every lead: FirmLead { result.has(lead) == is_shown(lead, standings) }
 
@@ -101,12 +85,6 @@ fn firm_leads(standings: [MapRow]) -> List<FirmLead> {
     if row.outlook is not :safe | :final { return none }
     some(FirmLead { contest: row.contest, candidate: try row.leader })
   })
-}
-
-spec fn has_count(contest: Contest, area: Text, candidate: Text, count: Int) -> Bool {
-  contest.candidates.has(candidate)
-    and contest.reports.get(area) is some(report)
-    and count == (report.figures.get(candidate) else 0)
 }
 
 fn counts_of(id: Str, contest: Contest, sources: Sources) -> ContestCounts {
@@ -123,10 +101,6 @@ fn counts_of(id: Str, contest: Contest, sources: Sources) -> ContestCounts {
   })
 
   ContestCounts { id, candidates, areas }
-}
-
-spec fn is_lost(number: Int, night: Night) -> Bool {
-  not night.applied.has(number) and not night.held_back.has(number)
 }
 
 // Returns the lowest number that was applied earlier, and that this night neither applies nor holds
@@ -194,26 +168,6 @@ fn lasts_into(night: Night, raised: Alert) -> Bool {
   raised.held_file is some(number) and night.held_back.has(number)
 }
 
-spec fn tells_of_undoing(raised: Alert, lead: FirmLead) -> Bool {
-  raised.kind is :lead_undone
-    and raised.contest == lead.contest
-    and raised.candidate == lead.candidate
-}
-
-// An alert that the last tables already had tells the desk nothing.
-spec fn Baseline.has_no_silent_undoing(self, standings: [MapRow], alerts: [Alert]) -> Bool {
-  every lead in @leads {
-    is_shown(lead, standings)
-      or any raised in alerts { tells_of_undoing(raised, lead) and not @alerts.has(raised) }
-  }
-}
-
-spec fn Baseline.is_new_undoing(self, raised: Alert, standings: [MapRow]) -> Bool {
-  not @alerts.has(raised) and any lead in @leads {
-    tells_of_undoing(raised, lead) and not is_shown(lead, standings)
-  }
-}
-
 fn Baseline.undone_leads(self, standings: [MapRow]) -> List<Alert> {
   claim @has_no_silent_undoing(standings, result)
   claim every raised in result { @is_new_undoing(raised, standings) }
@@ -238,31 +192,6 @@ fn FirmLead.undoing(self, time: Int) -> Alert {
   Alert { file: "", kind: :lead_undone, contest: @contest, candidate: @candidate, detail }
 }
 
-spec fn Baseline.is_altered(self, night: Night, number: Int) -> Bool {
-  @files.get(number) is some(digest)
-    and night.applied.get(number) is some(file)
-    and file.digest != digest
-}
-
-spec fn tells_of_change(raised: Alert, number: Int) -> Bool {
-  raised.kind is :file_changed and file_number(raised.file) == number
-}
-
-spec fn Baseline.has_no_silent_change(self, night: Night, alerts: [Alert]) -> Bool {
-  every number: Int {
-    if @is_altered(night, number) {
-      any raised in alerts { tells_of_change(raised, number) }
-    }
-  }
-}
-
-spec fn Baseline.is_new_change(self, raised: Alert, night: Night) -> Bool {
-  raised.kind is :file_changed
-    and file_number(raised.file) is some(number)
-    and @is_altered(night, number)
-    and not any seen in @alerts { tells_of_change(seen, number) }
-}
-
 // A number gets only one alert, even if its file has been renamed since.
 fn Baseline.changed_files(self, night: Night) -> List<Alert> {
   require every number, file in night.applied { file_number(file.name) == number }
@@ -281,19 +210,6 @@ fn Baseline.changed_files(self, night: Night) -> List<Alert> {
     if (try @files.get(number)) == file.digest or told.has(number) { return none }
     some(Alert { file: file.name, kind: :file_changed, detail })
   })
-}
-
-// A count that's lower than the tables showed has an alert in `added`, or a new one from the feed.
-spec fn Baseline.has_no_silent_fall(self, night: Night, added: [Alert]) -> Bool {
-  every contest: Text, area: Text, candidate: Text, count: Int {
-    if @shows(contest, area, candidate, count)
-        and night.election.count(contest, area, candidate) < count {
-      (any raised in added { covers(raised, contest, area, candidate, count) })
-        or any raised in night.alerts {
-          not @alerts.has(raised) and covers(raised, contest, area, candidate, count)
-        }
-    }
-  }
 }
 
 // The falls that none of the feed's own alerts explains, including those from held-back files.
@@ -346,49 +262,6 @@ fn Baseline.news_by_area(self, alerts: [Alert]) -> Map<Text, List<Alert>> {
 
   seen = Set.of(@alerts)
   alerts.filter(raised => not seen.has(raised)).group_by(raised => raised.area)
-}
-
-// The alert tells of a fall from at least this count.
-spec fn covers(raised: Alert, contest: Text, area: Text, candidate: Text, count: Int) -> Bool {
-  raised.contest == contest
-    and raised.area == area
-    and (raised.kind is :withdrawn
-      or (raised.kind is :count_fell | :unexplained_fall | :held_back
-        and raised.candidate == candidate))
-    and raised.before is some(before)
-    and before >= count
-}
-
-spec fn Baseline.is_true(self, raised: Alert, night: Night) -> Bool {
-  any contest in @contests {
-    any area in contest.areas { contest.is_true(area, raised, night) }
-  }
-}
-
-spec fn ContestCounts.is_true(self, area: AreaCounts, raised: Alert, night: Night) -> Bool {
-  raised.contest == @id
-    and raised.area == area.id
-    and ends_lower(raised, night.election)
-    and gives_cause(raised, area.source, night)
-    and any at, id in @candidates {
-      id == raised.candidate and area.counts.get(at) is some(shown) and raised.before == shown
-    }
-}
-
-// `source` is the number of the file that had the higher count.
-spec fn gives_cause(raised: Alert, source: Int, night: Night) -> Bool {
-  if night.held_back.has(source) {
-    raised.kind is :held_back and raised.held_file == source
-  } else {
-    raised.kind is :unexplained_fall
-  }
-}
-
-spec fn ends_lower(raised: Alert, election: Election) -> Bool {
-  now = election.count(raised.contest, raised.area, raised.candidate)
-  (raised.after is none) == (election.report(raised.contest, raised.area) is none)
-    and (raised.after else 0) == now
-    and now < (raised.before else 0)
 }
 
 // An alert that starts from a lower count than the tables showed tells of only part of the fall.
