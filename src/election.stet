@@ -85,7 +85,7 @@ pub spec fn warns_of_every_reopening(alerts: [Alert], before: Election, after: E
 }
 
 // The file did reopen the alert's area, or else lowered its figures just as the alert says.
-pub spec fn is_true(raised: Alert, before: Election, after: Election) -> Bool {
+pub spec fn matches_reports(raised: Alert, before: Election, after: Election) -> Bool {
   earlier = before.report(raised.contest, raised.area)
   later = after.report(raised.contest, raised.area) else return tells_of_withdrawal(raised, earlier)
   if raised.kind is :reopened { return reopens(earlier, later) }
@@ -161,7 +161,9 @@ pub fn Election.apply(edit self, geography: Geography, file: Str, entries: [Entr
   claim succeeds == (old self).can_take(geography, entries)
   claim if fails { identical(self, old self) }
   claim if succeeds {
-    every raised in result { raised.file == file and is_true(raised, old self, self) }
+    every raised in result {
+      raised.file == file and matches_reports(raised, old self, self)
+    }
   }
 
   claim if succeeds { warns_of_every_fall(result, old self, self) }
@@ -175,7 +177,7 @@ pub fn Election.apply(edit self, geography: Geography, file: Str, entries: [Entr
     invariant warns_of_every_reopening(alerts, old self, self)
     invariant every raised in alerts {
       raised.file == file
-        and is_true(raised, old self, self)
+        and matches_reports(raised, old self, self)
         and is_named(entries[..at], raised.contest, raised.area)
     }
 
@@ -269,7 +271,7 @@ fn Election.apply_entry(edit self, geography: Geography, file: Str, entry: Entry
   claim every raised in result {
     raised.file == file
       and names(entry, raised.contest, raised.area)
-      and is_true(raised, old self, self)
+      and matches_reports(raised, old self, self)
   }
 
   claim every contest: Text, area: Text {

@@ -124,7 +124,7 @@ fn Night.receive(edit self, geography: Geography, number: Int, name: Str, conten
     feed.parse(number, contents) returns entries
       and @election.follows_from(old @election, entries)
       and every raised in @alerts[old @alerts.size..] {
-        raised.file == name and election.is_true(raised, old @election, @election)
+        raised.file == name and election.matches_reports(raised, old @election, @election)
       }
   }
 

@@ -11,7 +11,7 @@ pub fn Baseline.alerts_for(self, night: Night, standings: [MapRow]) -> List<Aler
   claim every raised in result {
     @alerts.has(raised)
       or @is_new_change(raised, night)
-      or @is_true(raised, night)
+      or @is_real_fall(raised, night)
       or @is_new_undoing(raised, standings)
   }
 
@@ -30,7 +30,7 @@ pub fn Baseline.alerts_for(self, night: Night, standings: [MapRow]) -> List<Aler
 
   @alerts.filter(raised => lasts_into(night, raised))
     + @changed_files(night)
-    + @unexplained_falls(night)
+    + @untold_falls(night)
     + @undone_leads(standings)
 }
 

@@ -2,14 +2,15 @@
 // why.
 part of baseline
 
-// The falls that none of the feed's own alerts explains, including those from held-back files.
-fn Baseline.unexplained_falls(self, night: Night) -> List<Alert> {
+// Returns a held_back or an unexplained_fall for each fall that the feed's own alerts don't tell
+// of.
+fn Baseline.untold_falls(self, night: Night) -> List<Alert> {
   claim @has_no_silent_fall(night, result)
-  claim every raised in result { @is_true(raised, night) }
+  claim every raised in result { @is_real_fall(raised, night) }
 
   news = @news_by_area(night.alerts)
   @contests.flat_map(contest => contest.areas.flat_map(area => {
-    unexplained_in(contest, area, night, news.get(area.id) else [])
+    untold_falls_in(contest, area, night, news.get(area.id) else [])
   }))
 }
 
@@ -23,7 +24,7 @@ fn Baseline.news_by_area(self, alerts: [Alert]) -> Map<Text, List<Alert>> {
   alerts.filter(raised => not seen.has(raised)).group_by(raised => raised.area)
 }
 
-fn unexplained_in(
+fn untold_falls_in(
   contest: ContestCounts,
   area: AreaCounts,
   night: Night,
@@ -39,7 +40,7 @@ fn unexplained_in(
     }
   }
 
-  claim every raised in result { contest.is_true(area, raised, night) }
+  claim every raised in result { contest.is_real_fall(area, raised, night) }
 
   since = news.filter(raised => raised.contest == contest.id and area.precedes(raised))
 
@@ -76,7 +77,7 @@ fn falls_in(contest: ContestCounts, area: AreaCounts, night: Night) -> List<Aler
     }
   }
 
-  claim every raised in result { contest.is_true(area, raised, night) }
+  claim every raised in result { contest.is_real_fall(area, raised, night) }
 
   current = night.election.contests.get(contest.id)?.reports.get(area.id)
   var falls = List<Alert>()

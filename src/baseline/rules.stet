@@ -82,13 +82,15 @@ spec fn covers(raised: Alert, contest: Text, area: Text, candidate: Text, count:
     and before >= count
 }
 
-spec fn Baseline.is_true(self, raised: Alert, night: Night) -> Bool {
+// The alert goes from a count that the tables showed to the lower one now, and gives the right
+// cause.
+spec fn Baseline.is_real_fall(self, raised: Alert, night: Night) -> Bool {
   any contest in @contests {
-    any area in contest.areas { contest.is_true(area, raised, night) }
+    any area in contest.areas { contest.is_real_fall(area, raised, night) }
   }
 }
 
-spec fn ContestCounts.is_true(self, area: AreaCounts, raised: Alert, night: Night) -> Bool {
+spec fn ContestCounts.is_real_fall(self, area: AreaCounts, raised: Alert, night: Night) -> Bool {
   raised.contest == @id
     and raised.area == area.id
     and ends_lower(raised, night.election)
