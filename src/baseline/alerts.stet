@@ -35,6 +35,9 @@ pub fn Baseline.alerts_for(self, night: Night, standings: [MapRow]) -> List<Aler
 }
 
 fn lasts_into(night: Night, raised: Alert) -> Bool {
-  if raised.kind is not :held_back { return raised.kind.is_carried_over }
-  raised.held_file is some(number) and night.held_back.has(number)
+  match raised.kind.lifetime {
+    :one_run => false
+    :while_held_back => raised.held_file is some(number) and night.held_back.has(number)
+    :lasting => true
+  }
 }
