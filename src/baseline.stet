@@ -11,6 +11,10 @@ import ./votes { Count }
 
 part baseline/alerts, baseline/files, baseline/falls, baseline/leads, baseline/rules
 
+// `files`, `leads` and an area's `source` have defaults because they were added after the first
+// layout in saved/, and every layout there has to stay readable. A baseline with no `leads` still
+// opens, as of tables that showed none. One that lacks either of the others has no checksum, so
+// it's lost.
 pub type Baseline {
   contests: List<ContestCounts>,
   alerts: List<Alert>,
