@@ -62,12 +62,15 @@ spec fn ids_differ(places: [Place]) -> Bool { places.all_distinct(place => place
 
 pub type Problem = no_places | duplicate(id: Text) | unknown_parent(id: Text) | circular(id: Text)
 
-pub fn Problem.message(self) -> Text {
-  match self {
-    :no_places => "it lists no places"
-    :duplicate(id) => "{id} is listed twice"
-    :unknown_parent(id) => "the parent of {id} isn't listed"
-    :circular(id) => "the parents of {id} go round in a circle"
+pub Problem is Shown {
+  // This isn't a LogLine, which would put quotes around an id such as n1.
+  fn text(self) -> Text {
+    match self {
+      :no_places => "it lists no places"
+      :duplicate(id) => "{id} is listed twice"
+      :unknown_parent(id) => "the parent of {id} isn't listed"
+      :circular(id) => "the parents of {id} go round in a circle"
+    }
   }
 }
 

@@ -54,29 +54,13 @@ type Failure = bad_input(Text) | write_failed(Text)
 // that an earlier run applied and this one holds back.
 data Published { night: Night, standings: List<MapRow>, set_aside: Map<Int, Digest> }
 
-// The parsers trim each field, but would refuse a space outside its quotes. Dropping those here
-// changes no line's number.
-fn read_csv(file: cli.File) -> Text {
-  text = io.read_text(file.path()) catch e { fail Failure.bad_input(e.unquoted()) }
-  csv.repair(text, ',', csv.Leniency { trim_around_quotes: true })
-}
+fn read_csv<T: Owned, E: Shown>(file: cli.File, parse: fn(Str) -> T fails E) -> T {
+  var text = io.read_text(file.path()) catch e { fail Failure.bad_input(e.unquoted()) }
 
-fn read_geography(file: cli.File) -> Geography {
-  text = read_csv(file)
-  geography.parse(text) catch e {
-    reason = if e is geography.Problem(problem) { problem.message() } else { "{e}" }
-    fail Failure.bad_input("{file.text()}: {reason}")
-  }
-}
-
-fn read_previous(file: cli.File) -> Previous {
-  text = read_csv(file)
-  previous.parse(text) catch e { fail Failure.bad_input("{file.text()}: {e}") }
-}
-
-fn read_expected(file: cli.File) -> Expected {
-  text = read_csv(file)
-  expected.parse(text) catch e { fail Failure.bad_input("{file.text()}: {e}") }
+  // The parsers trim each field, but would refuse a space outside its quotes. Dropping those here
+  // changes no line's number.
+  text = csv.repair(text, ',', csv.Leniency { trim_around_quotes: true })
+  parse(text) catch e { fail Failure.bad_input("{file.text()}: {e}") }
 }
 
 // A slip in a row's ids leaves it out, which changes an estimate or the other parties' shares.
@@ -178,9 +162,14 @@ fn take_turn(options: Options, _lock: io.Lock) -> Published {
   tables: Path = "{out}/tables"
   publish.recover(out) catch e { fail Failure.write_failed(e.unquoted()) }
   check_replaceable(options, tables) catch io.Error(e) { fail Failure.bad_input(e.unquoted()) }
-  places = read_geography(options.geography)
-  last = if options.previous is some(file) { read_previous(file) } else { Previous {} }
-  turnout = if options.expected is some(file) { read_expected(file) } else { Expected {} }
+  places = read_csv(options.geography, geography.parse)
+  last = if options.previous is some(file) { read_csv(file, previous.parse) } else { Previous {} }
+  turnout = if options.expected is some(file) {
+    read_csv(file, expected.parse)
+  } else {
+    Expected {}
+  }
+
   feed = options.feed.path()
   through = options.through?.number else Int.max_value()
   Published { night, standings, set_aside } = read_night(
