@@ -1,13 +1,13 @@
 // The command: reads the geography and the feed, and writes the tables.
 import cli
-import csv
 import io
-import system
 import ./alert { Alert }
+import ./background { Background }
 import ./baseline { Baseline }
-import ./expected { Expected }
 import ./geography { Geography }
 import ./inbox { Digest, Night }
+import ./messages { Failure, as_line }
+import ./options { Options }
 import ./outlook { Outlook }
 import ./previous { Previous }
 import ./publish
@@ -15,53 +15,9 @@ import ./rows { MapRow }
 import ./tables { standings_of }
 import ./unused_rows { Listed, unheld_contests, unmatched_areas }
 
-// Folds a folder of numbered election returns into chart-ready tables.
-data Options {
-  feed: cli.File,       // the folder of numbered files
-  geography: cli.File,  // a CSV file with the columns id, name, level and parent
-  previous: cli.File?,  // last time's results: a CSV file of contest, area, party and votes
-  expected: cli.File?,  // the turnout that's expected: a CSV file of contest, area and votes
-  through: Through?,    // use only the files numbered 1 to N, and hold back the rest
-  out: cli.File,        // the tables are written to FOLDER/tables
-}
-
-Options is cli.Cli {
-  feed as "FEED",
-  geography as "--geography FILE",
-  previous as "--previous FILE",
-  expected as "--expected FILE",
-  through as "--through N",
-  out as "--out FOLDER"
-}
-
-// The number of the last file to use. It's written as in a file's name, so unlike an Int it can't
-// have a sign.
-data Through { number: Int }
-
-Through is Shown {
-  fn text(self) -> Text { "{@number}" }
-}
-
-Through is FromText {
-  misfit = "must be a file's number, such as 2 or 0002"
-  fn read(text: Str) -> Through? { Through { number: try inbox.parse_number(text) } }
-}
-
-// The ways that a run can end without new tables. Each holds the message for the user.
-type Failure = bad_input(Text) | write_failed(Text)
-
 // What a run publishes. `standings` are the rows of contests.csv, and `set_aside` has the files
 // that an earlier run applied and this one holds back.
 data Published { night: Night, standings: List<MapRow>, set_aside: Map<Int, Digest> }
-
-fn read_csv<T: Owned, E: Shown>(file: cli.File, parse: fn(Str) -> T fails E) -> T {
-  var text = io.read_text(file.path()) catch e { fail Failure.bad_input(e.unquoted()) }
-
-  // The parsers trim each field, but would refuse a space outside its quotes. Dropping those here
-  // changes no line's number.
-  text = csv.repair(text, ',', csv.Leniency { trim_around_quotes: true })
-  parse(text) catch e { fail Failure.bad_input("{file.text()}: {e}") }
-}
 
 // A slip in a row's ids leaves it out, which changes an estimate or the other parties' shares.
 fn warn_of_unused_rows(file: cli.File, listed: Listed, places: Geography, night: Night) {
@@ -106,15 +62,8 @@ fn check_replaceable(options: Options, tables: Path) {
 }
 
 // Folds the feed, and adds the alerts that come from comparing it with the last run's tables.
-fn read_night(
-  feed: Path,
-  through: Int,
-  places: Geography,
-  last: Previous,
-  turnout: Expected,
-  tables: Path,
-) -> Published {
-  var night = inbox.read(feed, places, through)
+fn read_night(feed: Path, through: Int, background: Background, tables: Path) -> Published {
+  var night = inbox.read(feed, background.geography, through)
   shown = publish.read_baseline(tables)
   if shown.first_lost_file(night) is some(number) {
     fail Failure.bad_input(
@@ -123,7 +72,7 @@ fn read_night(
     )
   }
 
-  standings = standings_of(places, last, turnout, night.election)
+  standings = standings_of(background, night.election)
   since_last_run = shown.alerts_for(night, standings)
   night.alerts.append(since_last_run)
   set_aside = shown.set_aside_by(night)
@@ -132,7 +81,7 @@ fn read_night(
 
 fn run(options: Options) -> Published {
   // The tables are never replaced by a run that has lost one of their files.
-  claim before publish.save(_, _, _, _, _, _, _) { Baseline.first_lost_file returned none }
+  claim before publish.save(_, _, _, _, _) { Baseline.first_lost_file returned none }
 
   // Whatever a run read before its turn could be half replaced, or out of date by then.
   claim before take_turn(_, _) { io.lock returned _ }
@@ -162,36 +111,30 @@ fn take_turn(options: Options, _lock: io.Lock) -> Published {
   tables: Path = "{out}/tables"
   publish.recover(out) catch e { fail Failure.write_failed(e.unquoted()) }
   check_replaceable(options, tables) catch io.Error(e) { fail Failure.bad_input(e.unquoted()) }
-  places = read_csv(options.geography, geography.parse)
-  last = if options.previous is some(file) { read_csv(file, previous.parse) } else { Previous {} }
-  turnout = if options.expected is some(file) {
-    read_csv(file, expected.parse)
-  } else {
-    Expected {}
-  }
-
+  background = Background.read(options)
   feed = options.feed.path()
   through = options.through?.number else Int.max_value()
   Published { night, standings, set_aside } = read_night(
-    feed, through, places, last, turnout, tables,
+    feed, through, background, tables,
   ) catch io.Error(e) {
     fail Failure.bad_input(e.unquoted())
   }
 
   if options.previous is some(file) {
-    warn_of_unused_rows(file, last.listed(), places, night)
-    warn_of_parties_with_no_past(file, last, night)
+    warn_of_unused_rows(file, background.previous.listed(), background.geography, night)
+    warn_of_parties_with_no_past(file, background.previous, night)
   }
 
-  if options.expected is some(file) { warn_of_unused_rows(file, turnout.listed(), places, night) }
-  publish.save(tables, places, last, turnout, night, standings, set_aside) catch e {
+  if options.expected is some(file) {
+    warn_of_unused_rows(file, background.expected.listed(), background.geography, night)
+  }
+
+  publish.save(tables, background, night, standings, set_aside) catch e {
     fail Failure.write_failed("couldn't write the tables: {e}")
   }
 
   Published { night, standings, set_aside }
 }
-
-fn as_line(message: Str) -> LogLine { "returns: {system.unquoted_line(message)}" }
 
 fn describe(left_out: Alert) -> Text {
   if left_out.file.is_empty() { return left_out.detail }

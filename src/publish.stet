@@ -3,11 +3,9 @@
 import file_trees
 import io
 import system
+import ./background { Background }
 import ./baseline { Baseline }
-import ./expected { Expected }
-import ./geography { Geography }
 import ./inbox { Digest, Night }
-import ./previous { Previous }
 import ./rows { MapRow }
 import ./tables { Table }
 
@@ -51,9 +49,7 @@ pub fn read_baseline(folder: Path) -> Baseline {
 
 pub fn save(
   folder: Path,
-  geography: Geography,
-  last: Previous,
-  expected: Expected,
+  background: Background,
   night: Night,
   standings: [MapRow],
   set_aside: Map<Int, Digest>,
@@ -74,9 +70,7 @@ pub fn save(
     add(edit tree, "", tables.contests(standings))
     for id, contest in night.election.contests {
       tree.add_folder(id)
-      for table in tables.for_contest(geography, last, expected, contest) {
-        add(edit tree, "{id}/", table)
-      }
+      for table in tables.for_contest(background, contest) { add(edit tree, "{id}/", table) }
     }
   })
 }

@@ -1,10 +1,11 @@
 // Lays the rows out as CSV files.
 import csv
 import ./alert { Alert }
+import ./background { Background }
 import ./election { Contest, Election }
-import ./expected { Expected, Turnout }
-import ./geography { Geography, Position }
-import ./previous { Previous, Results }
+import ./expected { Turnout }
+import ./geography { Position }
+import ./previous { Results }
 import ./rows { CandidateRow, ChangeRow, MapRow, Rows }
 
 const no_results = Results()
@@ -14,24 +15,20 @@ pub data Table { name: Text, text: Text }
 
 // Returns a map table for each level inside the contest's region, the candidates' votes, and the
 // parties' change if the contest was held last time.
-pub fn for_contest(
-  geography: Geography,
-  last: Previous,
-  expected: Expected,
-  contest: Contest,
-) -> List<Table> {
+pub fn for_contest(background: Background, contest: Contest) -> List<Table> {
   var maps = Map<Text, csv.Writer>(), candidates = start_table<CandidateRow>()
   var changes = start_table<ChangeRow>()
-  for position in geography.places_in(contest.region) {
-    found = rows_at(geography, last, expected, contest, position)
-    edit map = maps.get_or_insert_by(geography.places[position].level, () => start_table<MapRow>())
+  for position in background.geography.places_in(contest.region) {
+    found = rows_at(background, contest, position)
+    level = background.geography.places[position].level
+    edit map = maps.get_or_insert_by(level, () => start_table<MapRow>())
     add_row(edit map, found.map)
     for row in found.candidates { add_row(edit candidates, row) }
     for row in found.changes { add_row(edit changes, row) }
   }
 
   var tables: List<Table> = [Table { name: "candidates.csv", text: candidates.take_text() }]
-  if last.contests.has(contest.id) {
+  if background.previous.contests.has(contest.id) {
     tables.push(Table { name: "change.csv", text: changes.take_text() })
   }
 
@@ -43,15 +40,8 @@ pub fn for_contest(
 }
 
 // Returns one map row for each contest, for the whole of its region.
-pub fn standings_of(
-  geography: Geography,
-  last: Previous,
-  expected: Expected,
-  election: Election,
-) -> List<MapRow> {
-  election.contests.map((_, contest) => {
-    rows_at(geography, last, expected, contest, contest.region).map
-  })
+pub fn standings_of(background: Background, election: Election) -> List<MapRow> {
+  election.contests.map((_, contest) => { rows_at(background, contest, contest.region).map })
 }
 
 pub fn contests(standings: [MapRow]) -> Table {
@@ -66,26 +56,20 @@ pub fn alerts(raised: [Alert]) -> Table {
   Table { name: "alerts.csv", text: writer.take_text() }
 }
 
-fn rows_at(
-  geography: Geography,
-  last: Previous,
-  expected: Expected,
-  contest: Contest,
-  position: Position,
-) -> Rows {
+fn rows_at(background: Background, contest: Contest, position: Position) -> Rows {
   // The rows are of this place's own areas, and of this contest's own last results and estimates.
   claim result.are_right(
     contest,
-    (last.contests.get(contest.id) else no_results).reports,
-    expected.contests.get(contest.id) else no_turnout,
-    geography.places[position],
-    geography.areas_in(position),
+    (background.previous.contests.get(contest.id) else no_results).reports,
+    background.expected.contests.get(contest.id) else no_turnout,
+    background.geography.places[position],
+    background.geography.areas_in(position),
   )
 
-  previous = last.contests.get(contest.id) else no_results
-  turnout = expected.contests.get(contest.id) else no_turnout
-  place = geography.places[position]
-  rows.for_place(contest, previous, turnout, place, geography.areas_in(position))
+  previous = background.previous.contests.get(contest.id) else no_results
+  turnout = background.expected.contests.get(contest.id) else no_turnout
+  place = background.geography.places[position]
+  rows.for_place(contest, previous, turnout, place, background.geography.areas_in(position))
 }
 
 // Names come from outside, so a spreadsheet mustn't run one as a formula. But every column is

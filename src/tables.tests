@@ -8,23 +8,19 @@ fn tables_after(
   last_time: Str = "",
   estimates: Str = "",
 ) -> Map<Text, List<Text>> {
-  city = geography.parse(places)
+  var background = Background { geography: geography.parse(places) }
+  if not last_time.is_empty() {
+    background.previous = previous.parse("contest,area,party,votes\n{last_time}")
+  }
+
+  if not estimates.is_empty() {
+    background.expected = expected.parse("contest,area,votes\n{estimates}")
+  }
+
   var current = Election()
-  _ = current.apply(city, "f", feed.parse(1, feed_file(1, body)))
-  last = if last_time.is_empty() {
-    Previous {}
-  } else {
-    previous.parse("contest,area,party,votes\n{last_time}")
-  }
-
-  turnout = if estimates.is_empty() {
-    Expected {}
-  } else {
-    expected.parse("contest,area,votes\n{estimates}")
-  }
-
-  all = for_contest(city, last, turnout, current.contests["mayor"])
-    + [contests(standings_of(city, last, turnout, current))]
+  _ = current.apply(background.geography, "f", feed.parse(1, feed_file(1, body)))
+  all = for_contest(background, current.contests["mayor"])
+    + [contests(standings_of(background, current))]
   Map.of(all, table => (table.name, unquoted_rows(table.text)))
 }
 
