@@ -4,20 +4,16 @@ import io
 import ./alert { Alert }
 import ./background { Background }
 import ./baseline { Baseline }
+import ./edition { Edition }
 import ./geography { Geography }
-import ./inbox { Digest, Night }
+import ./inbox { Night }
 import ./messages { Failure, as_line }
 import ./options { Options }
 import ./outlook { Outlook }
 import ./previous { Previous }
 import ./publish
 import ./rows { MapRow }
-import ./tables { standings_of }
 import ./unused_rows { Listed, unheld_contests, unmatched_areas }
-
-// What a run publishes. `standings` are the rows of contests.csv, and `set_aside` has the files
-// that an earlier run applied and this one holds back.
-data Published { night: Night, standings: List<MapRow>, set_aside: Map<Int, Digest> }
 
 // A slip in a row's ids leaves it out, which changes an estimate or the other parties' shares.
 fn warn_of_unused_rows(file: cli.File, listed: Listed, places: Geography, night: Night) {
@@ -61,27 +57,25 @@ fn check_replaceable(options: Options, tables: Path) {
   }
 }
 
-// Folds the feed, and adds the alerts that come from comparing it with the last run's tables.
-fn read_night(feed: Path, through: Int, background: Background, tables: Path) -> Published {
-  var night = inbox.read(feed, background.geography, through)
-  shown = publish.read_baseline(tables)
-  if shown.first_lost_file(night) is some(number) {
-    fail Failure.bad_input(
-      "file {number} was applied earlier, but now {night.problem_with(number)}. To go on, put it"
-        + " back, replace it with a file of only its header and trailer, or remove {tables}"
-    )
-  }
-
-  standings = standings_of(background, night.election)
-  since_last_run = shown.alerts_for(night, standings)
-  night.alerts.append(since_last_run)
-  set_aside = shown.set_aside_by(night)
-  Published { night, standings, set_aside }
+fn check_for_lost_files(shown: Baseline, night: Night, tables: Path) {
+  number = shown.first_lost_file(night) else return
+  fail Failure.bad_input(
+    "file {number} was applied earlier, but now {night.problem_with(number)}. To go on, put it"
+      + " back, replace it with a file of only its header and trailer, or remove {tables}"
+  )
 }
 
-fn run(options: Options) -> Published {
+fn prepare_edition(options: Options, background: Background, tables: Path) -> Edition {
+  through = options.through?.number else Int.max_value()
+  night = inbox.read(options.feed.path(), background.geography, through)
+  shown = publish.read_baseline(tables)
+  check_for_lost_files(shown, night, tables)
+  Edition(background, night, shown)
+}
+
+fn run(options: Options) -> Edition {
   // The tables are never replaced by a run that has lost one of their files.
-  claim before publish.save(_, _, _, _, _) { Baseline.first_lost_file returned none }
+  claim before publish.save(_, _, _) { Baseline.first_lost_file returned none }
 
   // Whatever a run read before its turn could be half replaced, or out of date by then.
   claim before take_turn(_, _) { io.lock returned _ }
@@ -106,34 +100,30 @@ fn run(options: Options) -> Published {
 }
 
 // This borrows the lock on --out, so that it's held throughout.
-fn take_turn(options: Options, _lock: io.Lock) -> Published {
+fn take_turn(options: Options, _lock: io.Lock) -> Edition {
   out = options.out.path()
   tables: Path = "{out}/tables"
   publish.recover(out) catch e { fail Failure.write_failed(e.unquoted()) }
   check_replaceable(options, tables) catch io.Error(e) { fail Failure.bad_input(e.unquoted()) }
   background = Background.read(options)
-  feed = options.feed.path()
-  through = options.through?.number else Int.max_value()
-  Published { night, standings, set_aside } = read_night(
-    feed, through, background, tables,
-  ) catch io.Error(e) {
+  edition = prepare_edition(options, background, tables) catch io.Error(e) {
     fail Failure.bad_input(e.unquoted())
   }
 
   if options.previous is some(file) {
-    warn_of_unused_rows(file, background.previous.listed(), background.geography, night)
-    warn_of_parties_with_no_past(file, background.previous, night)
+    warn_of_unused_rows(file, background.previous.listed(), background.geography, edition.night)
+    warn_of_parties_with_no_past(file, background.previous, edition.night)
   }
 
   if options.expected is some(file) {
-    warn_of_unused_rows(file, background.expected.listed(), background.geography, night)
+    warn_of_unused_rows(file, background.expected.listed(), background.geography, edition.night)
   }
 
-  publish.save(tables, background, night, standings, set_aside) catch e {
+  publish.save(tables, background, edition) catch e {
     fail Failure.write_failed("couldn't write the tables: {e}")
   }
 
-  Published { night, standings, set_aside }
+  edition
 }
 
 fn describe(left_out: Alert) -> Text {
@@ -149,25 +139,29 @@ fn count_outlooks(standings: [MapRow]) -> Text {
   counts.join(", ")
 }
 
+fn print_summary(edition: Edition, through: Int?) {
+  night = edition.night
+  files = night.applied.size.with_noun("file", "files")
+  contests = night.election.contests.size.with_noun("contest", "contests")
+  Console.print("{files} applied, {contests}, {night.alerts.size.with_noun("alert", "alerts")}")
+  Console.print("outlook: {count_outlooks(edition.standings)}")
+  if through is some(number) {
+    later = night.held_back.values().sum().with_noun("later file", "later files")
+    Console.print("through file {number.with_commas()}: {later} held back")
+  }
+}
+
 fn main() -> u8 {
   options = cli.read<Options>("returns") catch e { return cli.report(e) }
-  Published { night, standings, .. } = run(options) catch failure {
+  edition = run(options) catch failure {
     return match failure {
       :bad_input(message) => io.report(2, as_line(message))
       :write_failed(message) => io.report(3, as_line(message))
     }
   }
 
-  left_out = night.alerts.filter(raised => raised.kind.leaves_out_a_file)
+  left_out = edition.night.alerts.filter(raised => raised.kind.leaves_out_a_file)
   for raised in left_out { Log.line(as_line(describe(raised))) }
-  files = night.applied.size.with_noun("file", "files")
-  contests = night.election.contests.size.with_noun("contest", "contests")
-  Console.print("{files} applied, {contests}, {night.alerts.size.with_noun("alert", "alerts")}")
-  Console.print("outlook: {count_outlooks(standings)}")
-  if options.through is some(through) {
-    later = night.held_back.values().sum().with_noun("later file", "later files")
-    Console.print("through file {through.number.with_commas()}: {later} held back")
-  }
-
+  print_summary(edition, options.through?.number)
   if left_out.is_empty() { 0 } else { 1 }
 }

@@ -5,8 +5,7 @@ import io
 import system
 import ./background { Background }
 import ./baseline { Baseline }
-import ./inbox { Digest, Night }
-import ./rows { MapRow }
+import ./edition { Edition }
 import ./tables { Table }
 
 // It's saved among the tables, so that even after a crash it's of the run that they're from.
@@ -47,13 +46,7 @@ pub fn read_baseline(folder: Path) -> Baseline {
   Baseline.decode(saved) else Baseline.lost()
 }
 
-pub fn save(
-  folder: Path,
-  background: Background,
-  night: Night,
-  standings: [MapRow],
-  set_aside: Map<Int, Digest>,
-) {
+pub fn save(folder: Path, background: Background, edition: Edition) {
   options = system.TreeOptions {
     max_total_bytes: Size.largest(),
     max_entries: Size.largest(),
@@ -62,13 +55,10 @@ pub fn save(
   }
 
   file_trees.save_tree_with(folder, options, (edit tree) => {
-    tree.add_file(
-      baseline_name,
-      fill: write => write(Baseline.of(night, standings, set_aside).encode()),
-    )
-    add(edit tree, "", tables.alerts(night.alerts))
-    add(edit tree, "", tables.contests(standings))
-    for id, contest in night.election.contests {
+    tree.add_file(baseline_name, fill: write => write(edition.baseline().encode()))
+    add(edit tree, "", tables.alerts(edition.night.alerts))
+    add(edit tree, "", tables.contests(edition.standings))
+    for id, contest in edition.night.election.contests {
       tree.add_folder(id)
       for table in tables.for_contest(background, contest) { add(edit tree, "{id}/", table) }
     }
