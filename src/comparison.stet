@@ -7,15 +7,15 @@ import ./votes { Reports, is_final_in, is_partial_in }
 // `now` is by candidate, and `before` is by party.
 pub data Comparison { areas: List<Text>, now: Tally, before: Tally }
 
-pub spec fn Comparison.is_between(self, current: Reports, previous: Reports) -> Bool {
-  @areas.size > 0 and @now.is_sum_of(current, @areas) and @before.is_sum_of(previous, @areas)
+pub spec fn Comparison.is_between(self, current: Reports, past_reports: Reports) -> Bool {
+  @areas.size > 0 and @now.is_sum_of(current, @areas) and @before.is_sum_of(past_reports, @areas)
 }
 
-pub spec fn is_comparable(current: Reports, previous: Reports, area: Text) -> Bool {
+pub spec fn is_comparable(current: Reports, past_reports: Reports, area: Text) -> Bool {
   is_final_in(current, area)
-    and is_final_in(previous, area)
+    and is_final_in(past_reports, area)
     and reported_total(current, area) > 0
-    and reported_total(previous, area) > 0
+    and reported_total(past_reports, area) > 0
 }
 
 fn has_final_votes(reports: Reports, area: Str) -> Bool {
@@ -23,11 +23,11 @@ fn has_final_votes(reports: Reports, area: Str) -> Bool {
 }
 
 // Returns none if no area can be compared.
-pub fn compare(current: Reports, previous: Reports, areas: [Text]) -> Comparison? {
-  claim (result is none) == every area in areas { not is_comparable(current, previous, area) }
+pub fn compare(current: Reports, past_reports: Reports, areas: [Text]) -> Comparison? {
+  claim (result is none) == every area in areas { not is_comparable(current, past_reports, area) }
   claim if result is some(both) {
-    both.areas == areas.filter(area => is_comparable(current, previous, area))
-      and both.is_between(current, previous)
+    both.areas == areas.filter(area => is_comparable(current, past_reports, area))
+      and both.is_between(current, past_reports)
   }
 
   // Neither side is short of an area that the other has, or of any of an area's ballots.
@@ -35,14 +35,18 @@ pub fn compare(current: Reports, previous: Reports, areas: [Text]) -> Comparison
     both.now.areas_final == both.before.areas_final and both.now.areas_partial == 0
   }
 
-  common = areas.filter(area => has_final_votes(previous, area) and has_final_votes(current, area))
-  prove every area in common { is_final_in(current, area) and is_final_in(previous, area) }
+  common =
+    areas.filter(area => has_final_votes(past_reports, area) and has_final_votes(current, area))
+  prove every area in common {
+    is_final_in(current, area) and is_final_in(past_reports, area)
+  }
+
   prove common.count(area => is_final_in(current, area)) == common.size
-  prove common.count(area => is_final_in(previous, area)) == common.size
+  prove common.count(area => is_final_in(past_reports, area)) == common.size
   prove common.count(area => is_partial_in(current, area)) == 0
 
   now = try add_up(current, common)
-  before = try add_up(previous, common)
+  before = try add_up(past_reports, common)
   Comparison { areas: common, now, before }
 }
 

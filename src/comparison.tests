@@ -18,7 +18,7 @@ fn compared(areas: [Text]) -> Comparison? {
     ("empty last time", Report { figures: Map.of_pairs([("ng", 9)]) }),
   ])
 
-  previous: Reports = Map.of_pairs([
+  past_reports: Reports = Map.of_pairs([
     ("both", Report { figures: Map.of_pairs([("Green", 100), ("Gone", 100)]) }),
     ("waiting", Report { figures: Map.of_pairs([("Green", 7000)]) }),
     ("empty", Report { figures: Map.of_pairs([("Green", 3)]) }),
@@ -27,7 +27,7 @@ fn compared(areas: [Text]) -> Comparison? {
     ("empty last time", Report { figures: Map.of_pairs([("Green", 0)]) }),
   ])
 
-  compare(current, previous, areas)
+  compare(current, past_reports, areas)
 }
 
 test "an area that's only in one election counts on neither side" {

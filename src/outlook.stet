@@ -14,32 +14,37 @@ pub fn Outlook.new(is_final: Bool, margin: Int?, votes_out: Int?) -> Outlook {
 }
 
 // One area's votes out, or none if they're unknown.
-pub spec fn still_out(current: Reports, turnout: Turnout, previous: Reports, area: Text) -> Int? {
+pub spec fn still_out(
+  current: Reports,
+  turnout: Turnout,
+  past_reports: Reports,
+  area: Text,
+) -> Int? {
   if is_final_in(current, area) { return 0 }
   if current.get(area)?.left is some(left) { return left }
   if turnout.get(area) is some(votes) { return votes }
-  if reported_total(previous, area) > 0 { reported_total(previous, area) } else { none }
+  if reported_total(past_reports, area) > 0 { reported_total(past_reports, area) } else { none }
 }
 
 pub spec fn is_votes_out(
   shown: Int?,
   current: Reports,
   turnout: Turnout,
-  previous: Reports,
+  past_reports: Reports,
   areas: [Text],
 ) -> Bool {
-  is_known = every area in areas { still_out(current, turnout, previous, area) is not none }
+  is_known = every area in areas { still_out(current, turnout, past_reports, area) is not none }
   out = shown else return not is_known
-  is_known and out == areas.sum(area => still_out(current, turnout, previous, area) else 0)
+  is_known and out == areas.sum(area => still_out(current, turnout, past_reports, area) else 0)
 }
 
 // Returns none if any area's are unknown.
-pub fn votes_out(current: Reports, turnout: Turnout, previous: Reports, areas: [Text]) -> Int? {
-  claim is_votes_out(result, current, turnout, previous, areas)
+pub fn votes_out(current: Reports, turnout: Turnout, past_reports: Reports, areas: [Text]) -> Int? {
+  claim is_votes_out(result, current, turnout, past_reports, areas)
 
   var sum = 0
   for area in areas {
-    sum += try (left_in(current, area) else estimate(turnout, previous, area))
+    sum += try (left_in(current, area) else estimate(turnout, past_reports, area))
   }
 
   sum
@@ -51,8 +56,8 @@ fn left_in(current: Reports, area: Str) -> Int? {
   if report.is_final() { 0 } else { try report.left }
 }
 
-fn estimate(turnout: Turnout, previous: Reports, area: Str) -> Int? {
+fn estimate(turnout: Turnout, past_reports: Reports, area: Str) -> Int? {
   if turnout.get(area) is some(votes) { return votes }
-  total = (try previous.get(area)).total()
+  total = (try past_reports.get(area)).total()
   if total > 0 { total } else { none }
 }

@@ -58,7 +58,7 @@ pub fn parse(text: Str) -> Previous {
 }
 
 pub fn Previous.listed(self) -> Listed {
-  Map.of_pairs(@contests.map((contest, results) => (contest, results.reports.keys())))
+  Map.of_pairs(@contests.map((contest, past) => (contest, past.reports.keys())))
 }
 
 // Returns each party that's standing in a contest whose results lack it, with the first such
@@ -66,9 +66,9 @@ pub fn Previous.listed(self) -> Listed {
 pub fn Previous.parties_with_no_past(self, election: Election) -> Map<Text, Text> {
   var found = Map<Text, Text>()
   for id, contest in election.contests {
-    results = @contests.get(id) else continue
+    past = @contests.get(id) else continue
     for _, candidate in contest.candidates {
-      if results.lacks(candidate.party) and not found.has(candidate.party) {
+      if past.lacks(candidate.party) and not found.has(candidate.party) {
         found[candidate.party] = id
       }
     }

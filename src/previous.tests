@@ -4,9 +4,9 @@ import ./samples { riverton }
 const header = "contest,area,party,votes\n"
 
 test "a party's rows in an area are added together" {
-  last = parse(header + "mayor,n1,Green,10\nmayor, n1 ,,3\nmayor,n1,,4\njudge,n1,Green,1\n")
-  expect last.contests["mayor"].reports["n1"].figures == Map.of_pairs([("Green", 10), ("", 7)])
-  expect last.contests["judge"].reports["n1"].figures == Map.of_pairs([("Green", 1)])
+  previous = parse(header + "mayor,n1,Green,10\nmayor, n1 ,,3\nmayor,n1,,4\njudge,n1,Green,1\n")
+  expect previous.contests["mayor"].reports["n1"].figures == Map.of_pairs([("Green", 10), ("", 7)])
+  expect previous.contests["judge"].reports["n1"].figures == Map.of_pairs([("Green", 1)])
 }
 
 test "a count that's blank or out of range is refused" {
@@ -19,6 +19,8 @@ test "a count that's blank or out of range is refused" {
 }
 
 test "an abolished area and a region's own total don't match" {
-  last = parse(header + "mayor,n1,Green,1\nmayor,n9,Green,1\nmayor,north,Green,2\njudge,n9,Blue,1")
-  expect unused_rows.unmatched_areas(last.listed(), geography.parse(riverton)) == ["n9", "north"]
+  previous =
+    parse(header + "mayor,n1,Green,1\nmayor,n9,Green,1\nmayor,north,Green,2\njudge,n9,Blue,1")
+  expect unused_rows.unmatched_areas(previous.listed(), geography.parse(riverton))
+    == ["n9", "north"]
 }

@@ -2,8 +2,8 @@
 // inside the place, and `common` are those of them that are final, with votes in both elections.
 part of rows
 
-spec fn in_both(contest: Contest, previous: Reports, areas: [Text]) -> [Text] {
-  areas.filter(area => is_comparable(contest.reports, previous, area))
+spec fn in_both(contest: Contest, past_reports: Reports, areas: [Text]) -> [Text] {
+  areas.filter(area => is_comparable(contest.reports, past_reports, area))
 }
 
 spec fn is_waiting(contest: Contest, areas: [Text]) -> Bool {
@@ -13,23 +13,23 @@ spec fn is_waiting(contest: Contest, areas: [Text]) -> Bool {
 pub spec fn Rows.are_right(
   self,
   contest: Contest,
-  previous: Reports,
+  past_reports: Reports,
   turnout: Turnout,
   place: Place,
   areas: [Text],
 ) -> Bool {
-  common = in_both(contest, previous, areas)
+  common = in_both(contest, past_reports, areas)
   @are_labeled(contest, place)
     and @map.shows_progress(contest, areas)
     and @map.shows_lead(contest, areas)
-    and @map.shows_change(contest, previous, common)
-    and is_votes_out(@map.votes_out, contest.reports, turnout, previous, areas)
+    and @map.shows_change(contest, past_reports, common)
+    and is_votes_out(@map.votes_out, contest.reports, turnout, past_reports, areas)
     and @map.shows_percent_counted()
     and @map.shows_outlook(contest, areas)
     and @has_each_candidate_once(contest)
-    and @has_each_party_once(contest, previous, common)
+    and @has_each_party_once(contest, past_reports, common)
     and (every row in @candidates { row.counts(contest, areas) })
-    and every row in @changes { row.compares(contest, previous, common) }
+    and every row in @changes { row.compares(contest, past_reports, common) }
 }
 
 spec fn Rows.are_labeled(self, contest: Contest, place: Place) -> Bool {
@@ -56,12 +56,13 @@ spec fn is_standing(contest: Contest, party: Text) -> Bool {
 spec fn Rows.has_each_party_once(
   self,
   contest: Contest,
-  previous: Reports,
+  past_reports: Reports,
   common: [Text],
 ) -> Bool {
   listed = @changes.map(row => row.party)
   listed.all_distinct(party => party) and every party: Text {
-    listed.has(party) == (is_standing(contest, party) or is_on_a_report(previous, common, party))
+    listed.has(party)
+      == (is_standing(contest, party) or is_on_a_report(past_reports, common, party))
   }
 }
 
@@ -134,14 +135,14 @@ spec fn MapRow.shows_outlook(self, contest: Contest, areas: [Text]) -> Bool {
 
 spec fn is_out_of_reach(
   contest: Contest,
-  previous: Reports,
+  past_reports: Reports,
   turnout: Turnout,
   areas: [Text],
   leader: Text,
 ) -> Bool {
-  out = areas.sum(area => still_out(contest.reports, turnout, previous, area) else 0)
+  out = areas.sum(area => still_out(contest.reports, turnout, past_reports, area) else 0)
   (every area in areas {
-    still_out(contest.reports, turnout, previous, area) is not none
+    still_out(contest.reports, turnout, past_reports, area) is not none
   })
     and every rival: Text {
       rival == leader
@@ -150,10 +151,10 @@ spec fn is_out_of_reach(
     }
 }
 
-spec fn MapRow.shows_change(self, contest: Contest, previous: Reports, common: [Text]) -> Bool {
+spec fn MapRow.shows_change(self, contest: Contest, past_reports: Reports, common: [Text]) -> Bool {
   @areas_compared == common.size
     and if @leader_party is some(party) and party != "" {
-      is_swing(@leader_change_points, contest, previous, common, party)
+      is_swing(@leader_change_points, contest, past_reports, common, party)
     } else {
       @leader_change_points is none
     }
@@ -167,17 +168,17 @@ spec fn CandidateRow.counts(self, contest: Contest, areas: [Text]) -> Bool {
 }
 
 // Every figure of the row is taken over `common`, or is blank if that's empty.
-spec fn ChangeRow.compares(self, contest: Contest, previous: Reports, common: [Text]) -> Bool {
+spec fn ChangeRow.compares(self, contest: Contest, past_reports: Reports, common: [Text]) -> Bool {
   now = party_votes(contest, common, @party)
-  before = votes_over(previous, common, @party)
+  before = votes_over(past_reports, common, @party)
   @areas_compared == common.size
     and is_share(@percent, now, total_over(contest.reports, common))
-    and is_share(@previous_percent, before, total_over(previous, common))
-    and is_swing(@change_points, contest, previous, common, @party)
+    and is_share(@previous_percent, before, total_over(past_reports, common))
+    and is_swing(@change_points, contest, past_reports, common, @party)
     and if common.size == 0 {
       @votes is none and @previous_votes is none
     } else {
-      @votes is some(votes) and votes == now and @previous_votes is some(last) and last == before
+      @votes is some(votes) and votes == now and @previous_votes is some(shown) and shown == before
     }
 }
 
@@ -192,16 +193,16 @@ spec fn party_votes(contest: Contest, common: [Text], party: Text) -> Int {
 spec fn is_swing(
   points: Percent?,
   contest: Contest,
-  previous: Reports,
+  past_reports: Reports,
   common: [Text],
   party: Text,
 ) -> Bool {
   now = total_over(contest.reports, common)
-  before = total_over(previous, common)
+  before = total_over(past_reports, common)
   if now == 0 or before == 0 { return points is none }
-  if party != "" and not has_row(previous, party) { return points is none }
+  if party != "" and not has_row(past_reports, party) { return points is none }
   points is some(change)
     and change.units
       == hundredths(party_votes(contest, common, party), now)
-        - hundredths(votes_over(previous, common, party), before)
+        - hundredths(votes_over(past_reports, common, party), before)
 }

@@ -70,12 +70,12 @@ pub data Rows { map: MapRow, candidates: List<CandidateRow>, changes: List<Chang
 // `areas` are the ids of the areas inside the place.
 pub fn for_place(
   contest: Contest,
-  last: Results,
+  past: Results,
   turnout: Turnout,
   place: Place,
   areas: [Text],
 ) -> Rows {
-  claim result.are_right(contest, last.reports, turnout, place, areas)
+  claim result.are_right(contest, past.reports, turnout, place, areas)
 
   // Nothing about a place that hasn't reported can be charted as votes, a share or a change.
   claim if every area in areas { not has_reported(contest.reports, area) } {
@@ -96,7 +96,7 @@ pub fn for_place(
   // A safe leader would still be ahead if any one rival got every vote that's out.
   claim if result.map.outlook is :safe {
     result.map.leader is some(leader)
-      and is_out_of_reach(contest, last.reports, turnout, areas, leader)
+      and is_out_of_reach(contest, past.reports, turnout, areas, leader)
   }
 
   // A place isn't shown as finished while the feed says that it has ballots left.
@@ -121,24 +121,24 @@ pub fn for_place(
     },
   })
 
-  both = compare(contest.reports, last.reports, areas)
-  changes = parties(contest, both).map(party => change_row(contest, last, place, party, both))
+  both = compare(contest.reports, past.reports, areas)
+  changes = parties(contest, both).map(party => change_row(contest, past, place, party, both))
   prove every id: Text {
     if leads(contest, areas, id) { tally is some(counted) and counted.is_ahead(id) }
   }
 
-  votes_out = outlook.votes_out(contest.reports, turnout, last.reports, areas)
-  map = map_row(contest, last, place, areas.size, tally, both, votes_out)
+  votes_out = outlook.votes_out(contest.reports, turnout, past.reports, areas)
+  map = map_row(contest, past, place, areas.size, tally, both, votes_out)
 
   // The rules are much quicker to prove one at a time.
   prove map.shows_progress(contest, areas)
   prove map.shows_lead(contest, areas)
   prove map.shows_outlook(contest, areas)
   prove map.shows_percent_counted()
-  prove map.shows_change(contest, last.reports, in_both(contest, last.reports, areas))
+  prove map.shows_change(contest, past.reports, in_both(contest, past.reports, areas))
   prove every row in candidates { row.counts(contest, areas) }
   prove every row in changes {
-    row.compares(contest, last.reports, in_both(contest, last.reports, areas))
+    row.compares(contest, past.reports, in_both(contest, past.reports, areas))
   }
 
   Rows { map, candidates, changes }
@@ -160,15 +160,15 @@ fn parties(contest: Contest, both: Comparison?) -> List<Text> {
 
 fn change_row(
   contest: Contest,
-  last: Results,
+  past: Results,
   place: Place,
   party: Str,
   both: Comparison?,
 ) -> ChangeRow {
   claim result.party == party and result.place == place.id and result.level == place.level
-  claim if both is none { result.compares(contest, last.reports, []) }
-  claim if both is some(compared) and compared.is_between(contest.reports, last.reports) {
-    result.compares(contest, last.reports, compared.areas)
+  claim if both is none { result.compares(contest, past.reports, []) }
+  claim if both is some(compared) and compared.is_between(contest.reports, past.reports) {
+    result.compares(contest, past.reports, compared.areas)
   }
 
   blank = ChangeRow { place: place.id, level: place.level, party }
@@ -181,20 +181,20 @@ fn change_row(
     previous_votes: change.previous_votes,
     percent: change.percent,
     previous_percent: change.previous_percent,
-    change_points: if last.lacks(party) { none } else { change.points() },
+    change_points: if past.lacks(party) { none } else { change.points() },
   }
 }
 
 // An independent has no party whose share could have changed.
-fn leader_change(contest: Contest, last: Results, party: Str, both: Comparison?) -> Percent? {
+fn leader_change(contest: Contest, past: Results, party: Str, both: Comparison?) -> Percent? {
   claim if party == "" or both is none { result is none }
   claim if party != ""
       and both is some(compared)
-      and compared.is_between(contest.reports, last.reports) {
-    is_swing(result, contest, last.reports, compared.areas, party)
+      and compared.is_between(contest.reports, past.reports) {
+    is_swing(result, contest, past.reports, compared.areas, party)
   }
 
-  if party.is_empty() or last.lacks(party) { return none }
+  if party.is_empty() or past.lacks(party) { return none }
   (try both).for_party(party, contest.candidates).points()
 }
 
@@ -205,7 +205,7 @@ fn percent_counted(votes: Int, votes_out: Int?) -> Percent? {
 
 fn map_row(
   contest: Contest,
-  last: Results,
+  past: Results,
   place: Place,
   areas: Int,
   tally: Tally?,
@@ -244,7 +244,7 @@ fn map_row(
     leader_percent: share(counted.votes_for(lead.leader), counted.total),
     margin_votes: lead.margin,
     margin_points: share(lead.margin, counted.total),
-    leader_change_points: leader_change(contest, last, leader.party, both),
+    leader_change_points: leader_change(contest, past, leader.party, both),
     outlook: Outlook(is_final, lead.margin, votes_out),
   }
 }

@@ -66,10 +66,10 @@ fn rows_at(background: Background, contest: Contest, position: Position) -> Rows
     background.geography.areas_in(position),
   )
 
-  previous = background.previous.contests.get(contest.id) else no_results
+  past = background.previous.contests.get(contest.id) else no_results
   turnout = background.expected.contests.get(contest.id) else no_turnout
   place = background.geography.places[position]
-  rows.for_place(contest, previous, turnout, place, background.geography.areas_in(position))
+  rows.for_place(contest, past, turnout, place, background.geography.areas_in(position))
 }
 
 // Names come from outside, so a spreadsheet mustn't run one as a formula. But every column is

@@ -20,14 +20,14 @@ pub fn warn_of_mismatches(options: Options, background: Background, election: El
 }
 
 // A slip in a row's ids leaves it out, which changes an estimate or the other parties' shares.
-fn warn_of_unused_rows(file: cli.File, listed: Listed, places: Geography, election: Election) {
-  unmatched = unmatched_areas(listed, places)
+fn warn_of_unused_rows(file: cli.File, listed: Listed, geography: Geography, election: Election) {
+  unmatched = unmatched_areas(listed, geography)
   if unmatched.first() is some(id) {
     count = unmatched.size.with_noun("id that isn't", "ids that aren't")
     Log.line(as_line("{file.text()} has {count} among the geography's areas, such as {id}"))
   }
 
-  unheld = unheld_contests(listed, places, election)
+  unheld = unheld_contests(listed, geography, election)
   if unheld.first() is some((contest, area)) {
     count = unheld.size.with_noun("result", "results")
     problem = "whose contest the feed hasn't declared in its area"
@@ -35,8 +35,8 @@ fn warn_of_unused_rows(file: cli.File, listed: Listed, places: Geography, electi
   }
 }
 
-fn warn_of_parties_with_no_past(file: cli.File, last: Previous, election: Election) {
-  for party, contest in last.parties_with_no_past(election) {
+fn warn_of_parties_with_no_past(file: cli.File, previous: Previous, election: Election) {
+  for party, contest in previous.parties_with_no_past(election) {
     Log.line(
       as_line("{file.text()} has no row for \"{party}\" in {contest}, so its change is blank")
     )
