@@ -61,8 +61,12 @@ pub fn Baseline.decode(saved: [u8]) -> Baseline? {
   bytes.try_decode<Baseline>(body)
 }
 
-// `set_aside` has the files that an earlier run applied and this night holds back.
-pub fn Baseline.of(night: Night, standings: [MapRow], set_aside: Map<Int, Digest>) -> Baseline {
+// `held_back_digests` has the files that an earlier run applied and this night holds back.
+pub fn Baseline.of(
+  night: Night,
+  standings: [MapRow],
+  held_back_digests: Map<Int, Digest>,
+) -> Baseline {
   // It has the count of each candidate in each area that has reported, and no others.
   claim every contest: Text, area: Text, candidate: Text, count: Int {
     result.shows(contest, area, candidate, count)
@@ -72,13 +76,14 @@ pub fn Baseline.of(night: Night, standings: [MapRow], set_aside: Map<Int, Digest
 
   claim result.alerts == night.alerts
   claim every number: Int {
-    result.files.get(number) == (night.applied.get(number)?.digest else set_aside.get(number))
+    result.files.get(number)
+      == (night.applied.get(number)?.digest else held_back_digests.get(number))
   }
 
   claim every lead: FirmLead { result.leads.has(lead) == is_shown(lead, standings) }
 
   contests = night.election.contests.map((id, contest) => counts_of(id, contest, night.sources))
-  var files = copy set_aside
+  var files = copy held_back_digests
   for number, file in night.applied { files[number] = file.digest }
   Baseline { contests, alerts: night.alerts, files, leads: firm_leads(standings) }
 }

@@ -8,7 +8,7 @@ import ./tables { standings_of }
 pub type Edition {
   pub readonly night: Night,             // Its alerts include those from the comparison.
   pub readonly standings: List<MapRow>,  // the rows of contests.csv
-  set_aside: Map<Int, Digest>,           // of the files applied earlier and now held back
+  held_back_digests: Map<Int, Digest>,   // of the files applied earlier and now held back
 }
 
 // `shown` is the baseline of the last tables.
@@ -16,9 +16,9 @@ pub fn Edition.new(background: Background, take night: Night, shown: Baseline) -
   standings = standings_of(background, night.election)
   since_last_run = shown.alerts_for(night, standings)
   night.alerts.append(since_last_run)
-  set_aside = shown.set_aside_by(night)
-  Edition { night, standings, set_aside }
+  held_back_digests = shown.held_back_digests(night)
+  Edition { night, standings, held_back_digests }
 }
 
 // Returns what the next run will be compared with.
-pub fn Edition.baseline(self) -> Baseline { Baseline.of(@night, @standings, @set_aside) }
+pub fn Edition.baseline(self) -> Baseline { Baseline.of(@night, @standings, @held_back_digests) }

@@ -25,7 +25,7 @@ pub fn Refusal.message(self) -> Text {
 // A line that isn't blank, with its number in the file.
 data Line { number: Int, text: Str }
 
-data Trailer { lines: Int, votes: Int }
+data Trailer { lines: Int, ballots: Int }  // Its ballots are the votes and those left to count.
 
 pub fn parse(file_number: Int, contents: [u8]) -> List<Entry> {
   claim succeeds == (contents.utf8() is some(text) and is_sound(file_number, filled_lines(text)))
@@ -77,24 +77,24 @@ fn check_header(line: Line, file_number: Int) {
 
 fn parse_trailer(line: Line) -> Trailer {
   missing = line.refusal("expected END|lines|votes as the last line, so it may be cut short")
-  ["END", lines, votes] = line.fields() else fail missing
+  ["END", lines, ballots] = line.fields() else fail missing
   Trailer {
     lines: lines.parse_digits(10) else fail missing,
-    votes: votes.parse_digits(10) else fail missing,
+    ballots: ballots.parse_digits(10) else fail missing,
   }
 }
 
 fn trailer_mismatch(trailer: Trailer, lines: Int, entries: [Entry]) -> Text? {
   claim (result is none)
-    == (trailer.lines == lines and trailer.votes == entries.sum(entry => ballots_in(entry)))
+    == (trailer.lines == lines and trailer.ballots == entries.sum(entry => ballots_in(entry)))
 
   ballots = entries.sum(entry => entry.ballots())
   if trailer.lines != lines {
     "the trailer counts {trailer.lines} lines, but there are {lines}"
-  } else if trailer.votes != ballots {
+  } else if trailer.ballots != ballots {
     left = entries.sum(entry => entry.left())
     note = if left > 0 { ", including {left} left to count" } else { "" }
-    "the trailer counts {trailer.votes} votes, but there are {ballots}{note}"
+    "the trailer counts {trailer.ballots} votes, but there are {ballots}{note}"
   } else {
     none
   }

@@ -9,14 +9,14 @@ spec fn is_sound(file_number: Int, lines: [Line]) -> Bool {
     and agrees_with_trailer(lines, lines[1..lines.size - 1].sum(line => line.count()))
 }
 
-// The last line gives the number of lines between itself and the first, and then `votes`.
-spec fn agrees_with_trailer(lines: [Line], votes: Int) -> Bool {
+// The last line gives the number of lines between itself and the first, and then `ballots`.
+spec fn agrees_with_trailer(lines: [Line], ballots: Int) -> Bool {
   trailer = lines.last() else return false
   trailer.has_layout("END", 3)
     and trailer.field(1).parse_digits(10) is some(line_count)
     and line_count == lines.size - 2
-    and trailer.field(2).parse_digits(10) is some(vote_count)
-    and vote_count == votes
+    and trailer.field(2).parse_digits(10) is some(ballot_count)
+    and ballot_count == ballots
 }
 
 spec fn ballots_in(entry: Entry) -> Int {

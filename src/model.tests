@@ -2,13 +2,13 @@
 // was written from README.md and NOTES.md. The model calls none of the program's code.
 import server/scenarios { read_file, run_command }
 import ./main
-import ./nights { Fate, Message, Night, Sent, Spot, Vote, areas_under, under }
+import ./nights { Fate, Message, GeneratedNight, Sent, Spot, Vote, areas_under, under }
 import ./samples { unquoted_rows, written_files }
 
 // `applied` has the numbers of the files that were applied, and `heard` has their messages, in
 // order. Alerts lack their detail.
 data Model {
-  night: Night,
+  night: GeneratedNight,
   applied: List<Int> = [],
   heard: List<Message> = [],
   alerts: List<Text> = [],
@@ -117,7 +117,7 @@ fn Model.after(self, file: Str, messages: [Message]) -> Model? {
   next
 }
 
-fn Model.new(night: Night) -> Model {
+fn Model.new(night: GeneratedNight) -> Model {
   var model = Model { night }
   for at, sent in night.files {
     if sent.fate is :missing { continue }
@@ -136,10 +136,10 @@ fn Model.new(night: Night) -> Model {
 }
 
 // The night as of one of its files.
-fn Model.through(night: Night, number: Int) -> Model {
+fn Model.through(night: GeneratedNight, number: Int) -> Model {
   early = night.files.first_items(number)
   later = night.files[early.size..]
-  var model = Model(Night { ..night, files: early })
+  var model = Model(GeneratedNight { ..night, files: early })
   model.held_back =
     later.count(sent => sent.fate is not :missing) + later.count(sent => sent.fate is :doubled)
   if model.held_back > 0 and early[number - 1].fate is :missing {
@@ -365,10 +365,10 @@ fn Model.undone_since(self, earlier: Model) -> List<Text> {
 }
 
 fn Model.halfway(self) -> Model {
-  Model(Night { ..@night, files: @night.files[..@night.files.size / 2] })
+  Model(GeneratedNight { ..@night, files: @night.files[..@night.files.size / 2] })
 }
 
-fn check_night(night: Night) {
+fn check_night(night: GeneratedNight) {
   model = Model(night)
   scenarios.run(main.main, autostart: false, () => {
     // A run partway through the night makes no difference to the last one, but for the leads it
@@ -403,7 +403,7 @@ test "every table matches the model" (seed: Int) with scenarios {
 // With a single row, no other row's warning can pass for its own.
 test "a past result or an estimate has a warning just if it's left out" (seed: Int) with scenarios {
   night = nights.generate(seed)
-  check_night(Night { ..night, past: night.past[..1], estimates: night.estimates[..1] })
+  check_night(GeneratedNight { ..night, past: night.past[..1], estimates: night.estimates[..1] })
 }
 
 // An alert from a file about a count. A blank figure is 0.
@@ -475,7 +475,7 @@ fn Model.changed_since(self, earlier: Model) -> List<Text> {
 
 // Runs the command on a changed night. Each lost file has to stop it, and is then replaced by one
 // with no messages. Returns the model of the run that gets through.
-fn Model.run_past_losses(self, take night: Night) -> Model {
+fn Model.run_past_losses(self, take night: GeneratedNight) -> Model {
   before = written_files()
   loop {
     night.deliver()
@@ -512,10 +512,12 @@ test "a file that's changed between two runs hides no fall" (seed: Int, pick: u8
 }
 
 // Moves back and forth through a night, with one --out.
-fn check_steps(night: Night, numbers: [Int]) {
+fn check_steps(night: GeneratedNight, numbers: [Int]) {
   scenarios.run(main.main, autostart: false, () => {
     night.deliver()
-    var shown = Model(Night { ..night, files: [] }), lasting = List<Text>(), held = List<Fall>()
+    var shown = Model(GeneratedNight { ..night, files: [] })
+    var lasting = List<Text>()
+    var held = List<Fall>()
     for number in numbers {
       model = Model.through(night, number)
       outcome = run_command("{command} --through {number}")
@@ -588,7 +590,7 @@ test "the fixed nights have every case that they're meant to" {
 
   // After the first file's reports, one candidate is added and another changes party.
   ballots = models.map(model => {
-    first = Model(Night { ..model.night, files: model.night.files[..1] })
+    first = Model(GeneratedNight { ..model.night, files: model.night.files[..1] })
     (first.runners("mayor"), model.runners("mayor"))
   })
 

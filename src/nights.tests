@@ -20,7 +20,12 @@ pub type Fate = arrives | wrong_line_count | wrong_vote_sum | missing | doubled
 pub data Sent { messages: List<Message>, fate: Fate }
 
 // File 1 is `files[0]`.
-pub data Night { spots: List<Spot>, past: List<Past>, estimates: List<Estimate>, files: List<Sent> }
+pub data GeneratedNight {
+  spots: List<Spot>,
+  past: List<Past>,
+  estimates: List<Estimate>,
+  files: List<Sent>,
+}
 
 // These are few, so that messages often meet. Both contests use the same ids for their candidates.
 const contests: List<Text> = ["mayor", "judge"]
@@ -123,7 +128,7 @@ fn make_contents(
   contents
 }
 
-pub fn generate(seed: Int) -> Night {
+pub fn generate(seed: Int) -> GeneratedNight {
   var rng = random.new(seed)
   spots = make_spots(edit rng)
   regions: List<Text> = ["p0", pick(edit rng, spots).id]
@@ -145,7 +150,7 @@ pub fn generate(seed: Int) -> Night {
   }
 
   past = make_past(edit rng, spots)
-  Night { spots, past, estimates: make_estimates(edit rng, spots), files }
+  GeneratedNight { spots, past, estimates: make_estimates(edit rng, spots), files }
 }
 
 fn Message.lines(self) -> List<Text> {
@@ -179,7 +184,7 @@ fn Sent.deliver(self, number: Int) {
 }
 
 // Writes places.csv, last.csv, expected.csv and the folder feed on the simulated machine.
-pub fn Night.deliver(self) {
+pub fn GeneratedNight.deliver(self) {
   places = @spots.map(spot => "{spot.id},Place {spot.id},{spot.level},{spot.parent}\n")
   write_file("places.csv", "id,name,level,parent\n" + places.join(""))
   past = @past.map(row => "{row.contest},{row.area},{row.party},{row.votes}\n")

@@ -18,7 +18,7 @@ pub fn Baseline.first_lost_file(self, night: Night) -> Int? {
 
 // Returns the files that were applied earlier and are now held back. They aren't read, so the next
 // baseline has to keep them, or they could be lost or changed in the meantime without a word.
-pub fn Baseline.set_aside_by(self, night: Night) -> Map<Int, Digest> {
+pub fn Baseline.held_back_digests(self, night: Night) -> Map<Int, Digest> {
   claim every number: Int {
     result.get(number) == if night.held_back.has(number) { @files.get(number) } else { none }
   }

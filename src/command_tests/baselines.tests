@@ -5,9 +5,9 @@ import server/scenarios { read_file_bytes, remove_file, run_command, write_file 
 import ../baseline { Baseline }
 import ../samples { ballot, written_files }
 import ./helpers {
-  changed, city_cells, command, falls_between_runs, held_back, rows_of, run_after, send,
-  south_report, undone, undone_again, unexplained, with_previous, with_third_held_back, with_tool,
-  write_example, written_alerts,
+  changed, city_cells, command, decoded_alerts, falls_between_runs, held_back, rows_of, run_after,
+  send, south_report, undone, undone_again, unexplained, with_previous, with_third_held_back,
+  with_tool, write_example,
 }
 
 const saved_path = "out/tables/baseline.bin"
@@ -67,7 +67,7 @@ test "a changed bit raises baseline_lost in place of the lasting alerts" (pick: 
   with_saved(saved => {
     write_file(saved_path, with_bit_changed(saved, Int(pick) % (saved.size * 8)))
     _ = run_command(command)
-    [lost] = written_alerts() else panic("expected one alert")
+    [lost] = decoded_alerts() else panic("expected one alert")
     expect lost.kind is :baseline_lost and lost.detail.contains("lasting alerts")
   })
 }

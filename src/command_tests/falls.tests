@@ -4,8 +4,8 @@ import server/scenarios { CommandResult, remove_file, run_command }
 import ../alert { Alert }
 import ../samples { ballot }
 import ./helpers {
-  blank_out, changed, city_cells, command, file_name, rows_of, run_after, send, summary,
-  unexplained, with_tool, written_alerts,
+  blank_out, changed, city_cells, command, decoded_alerts, file_name, rows_of, run_after, send,
+  summary, unexplained, with_tool,
 }
 
 test "a count that falls because its file was overwritten has an alert, which stays"
@@ -118,7 +118,7 @@ fn run_with(files: [Sent], earlier: [Sent] = []) -> List<Alert> {
   }
 
   _ = run_command(command)
-  written_alerts()
+  decoded_alerts()
 }
 
 fn votes_told_of(alerts: [Alert]) -> Int {

@@ -103,7 +103,7 @@ pub fn city_cells(columns: Str) -> Text { cells_of("contests.csv", "city", colum
 // The columns about the vote still out.
 pub const still_out = "areas_partial,votes_out,percent_counted,outlook"
 
-pub fn written_alerts() -> List<Alert> { csv.decode<Alert>(table_text("alerts.csv"), ',') }
+pub fn decoded_alerts() -> List<Alert> { csv.decode<Alert>(table_text("alerts.csv"), ',') }
 
 pub fn falls_between_runs() -> List<Text> {
   rows_of("alerts.csv")

@@ -4,8 +4,8 @@ import server/scenarios { run_command, write_file }
 import ../alert { Alert }
 import ../samples { ballot, riverton }
 import ./helpers {
-  blank_out, cells_of, command, remove_tables, rows_of, run_after, send, south_report, still_out,
-  summary, undone, undone_again, with_previous, with_tool, write_example, written_alerts,
+  blank_out, cells_of, command, decoded_alerts, remove_tables, rows_of, run_after, send,
+  south_report, still_out, summary, undone, undone_again, with_previous, with_tool, write_example,
 }
 
 // Ng leads by 5 in North, which is final, and South 1 has only votes for Roy.
@@ -142,7 +142,7 @@ fn check_leads(seed: Int) {
       }
 
       _ = run_after(number, reports.join("; "))
-      told = written_alerts().filter(raised => raised.kind is :lead_undone)
+      told = decoded_alerts().filter(raised => raised.kind is :lead_undone)
       expect told.map(raised => (raised.contest, raised.candidate)) == undone
       expect told[..seen.size] == seen and Set.of(told).size == told.size
       seen = told
