@@ -5,7 +5,8 @@ import bytes { Bytes }
 import crc
 import ./alert { Alert }
 import ./election { Contest, Election }
-import ./inbox { Digest, Night, Sources, file_number }
+import ./inbox { Digest, Night, Sources }
+import ./listing { file_number }
 import ./rows { MapRow }
 import ./votes { Count }
 

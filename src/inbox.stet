@@ -6,6 +6,7 @@ import ./alert { Alert }
 import ./election { Election }
 import ./feed { Entry, Refusal }
 import ./geography { Geography }
+import ./listing { Listing, file_number }
 
 // The number of the file that each area's latest report came in, by contest and then by area.
 pub type Sources = Map<Text, Map<Text, Int>>
@@ -23,70 +24,55 @@ pub data Night {
   held_back: Map<Int, Int> = Map(),  // how many files have each number that's above --through
 }
 
-// Holds back the files whose numbers are above `through`. Any other that can't be read fails the
-// run, since that's a fault of this machine and not of the feed.
-pub fn read(folder: Path, geography: Geography, through: Int) -> Night {
+// Holds back the files whose numbers are above `through`, if it's given. Any other that can't be
+// read fails the run, since that's a fault of this machine and not of the feed.
+pub fn read(folder: Path, geography: Geography, through: Int?) -> Night {
   // Only a file that's numbered up to `through` is opened, so no other can change a figure.
-  claim before read_file(_, name) { file_number(name) is some(number) and number <= through }
+  claim before read_file(_, name) {
+    file_number(name) is some(number) and not is_above(number, through)
+  }
+
   claim never uses files except [io.list, read_file]
 
   // Nothing above `through` is applied, and nothing else is held back.
   claim if succeeds {
-    every number, _ in result.applied { number <= through }
+    every number, _ in result.applied { not is_above(number, through) }
   }
 
   claim if succeeds {
-    every number, _ in result.held_back { number > through }
+    every number, _ in result.held_back { is_above(number, through) }
   }
 
+  found = Listing.of(io.list(folder))
   var night = Night { election: Election() }
-  var numbered = List<(Int, Text)>()
-  for entry in io.list(folder) {
-    invariant every file in numbered { file_number(file.1) == file.0 and file.0 <= through }
+  for name in found.ignored {
+    night.raise(name, :file_ignored, "it isn't a plain file with a name such as 0001.txt")
+  }
 
-    if entry.name.starts_with(".") { continue }
-    if entry.stat.kind is :file and file_number(entry.name) is some(number) {
-      if number <= through {
-        numbered.push((number, entry.name))
-      } else {
-        night.held_back.increment(number)
-      }
+  var reached = 0
+  for number, names in found.numbered {
+    invariant every applied, _ in night.applied { not is_above(applied, through) }
+
+    // Even a file that's held back shows that those before it were sent.
+    if gap_between(reached, number, through) is some(gap) { night.raise("", :file_missing, gap) }
+    reached = number
+    if through is some(limit) and number > limit {
+      night.held_back[number] = names.size
+    } else if names is [name] {
+      night.receive(geography, number, name, read_file(folder, name))
     } else {
-      night.raise(entry.name, :file_ignored, "it isn't a plain file with a name such as 0001.txt")
-    }
-  }
-
-  var last = 0
-  for number, files in numbered.sorted().group_by(file => file.0) {
-    invariant every applied, _ in night.applied { applied <= through }
-
-    if gap_between(last, number) is some(gap) { night.raise("", :file_missing, gap) }
-    last = number
-    for (_, name) in files {
-      if files.size > 1 {
+      for name in names {
         night.raise(name, :file_refused, "another file also has the number {number}")
-      } else {
-        night.receive(geography, number, name, read_file(folder, name))
       }
     }
-  }
-
-  // A file that's held back still shows that those before it were sent.
-  if not night.held_back.is_empty() and gap_between(last, through + 1) is some(gap) {
-    night.raise("", :file_missing, gap)
   }
 
   night
 }
 
+spec fn is_above(number: Int, through: Int?) -> Bool { through is some(limit) and number > limit }
+
 fn read_file(folder: Path, name: Str) -> List<u8> { io.read("{folder}/{name}") }
-
-pub fn file_number(name: Str) -> Int? { parse_number(try name.strip_suffix(".txt")) }
-
-pub fn parse_number(digits: Str) -> Int? {
-  number = try digits.parse_digits(10)
-  if number >= 1 { number } else { none }
-}
 
 // Says what's wrong with a file that wasn't applied.
 pub fn Night.problem_with(self, number: Int) -> Text {
@@ -95,12 +81,15 @@ pub fn Night.problem_with(self, number: Int) -> Text {
   "{raised.file} is {fate}: {raised.detail}"
 }
 
-fn gap_between(last: Int, next: Int) -> Text? {
-  match next - last {
-    1 => none
-    2 => "file {last + 1} hasn't arrived"
-    else => "files {last + 1} to {next - 1} haven't arrived"
-  }
+// Describes the files that are missing between two that are there, apart from any above `through`.
+fn gap_between(earlier: Int, later: Int, through: Int?) -> Text? {
+  require earlier < later  // So neither of the next two lines can overflow.
+
+  lowest = earlier + 1
+  highest = if through is some(limit) { min(later - 1, limit) } else { later - 1 }
+  if lowest > highest { return none }
+  if lowest == highest { return "file {lowest} hasn't arrived" }
+  "files {lowest} to {highest} haven't arrived"
 }
 
 fn Night.receive(edit self, geography: Geography, number: Int, name: Str, contents: [u8]) {

@@ -1,6 +1,6 @@
 // The command line. The comments on Options are its --help.
 import cli
-import ./inbox
+import ./listing
 
 // Folds a folder of numbered election returns into chart-ready tables.
 pub data Options {
@@ -31,5 +31,5 @@ pub Through is Shown {
 
 pub Through is FromText {
   misfit = "must be a file's number, such as 2 or 0002"
-  fn read(text: Str) -> Through? { Through { number: try inbox.parse_number(text) } }
+  fn read(text: Str) -> Through? { Through { number: try listing.parse_number(text) } }
 }

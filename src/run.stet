@@ -75,8 +75,7 @@ fn check_replaceable(options: Options, tables: Path) {
 }
 
 fn prepare_edition(options: Options, background: Background, tables: Path) -> Edition {
-  through = options.through?.number else Int.max_value()
-  night = inbox.read(options.feed.path(), background.geography, through)
+  night = inbox.read(options.feed.path(), background.geography, options.through?.number)
   shown = publish.read_baseline(tables)
   check_for_lost_files(shown, night, tables)
   Edition(background, night, shown)

@@ -82,6 +82,23 @@ test "doubled files are both refused, with the largest --through" with scenarios
   })
 }
 
+test "the gap before the largest number ends there, or at --through" with scenarios {
+  with_tool(() => {
+    largest = Int.max_value()
+    blank_out(largest)
+    (arguments, end) = each(
+      ("{command}", largest - 1),
+      ("{command} --through {largest}", largest - 1),
+      ("{command} --through {largest - 1}", largest - 1),
+      ("{command} --through {largest - 2}", largest - 2),
+    )
+
+    outcome = run_command(arguments)
+    expect outcome.exit_code == 1
+      and outcome.stderr == "returns: files 2 to {end} haven't arrived\n"
+  })
+}
+
 test "what isn't a numbered file is ignored, and not held back" with scenarios {
   with_tool(() => {
     write_example()
