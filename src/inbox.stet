@@ -6,7 +6,7 @@ import ./alert { Alert }
 import ./election { Election }
 import ./feed { Entry, Refusal }
 import ./geography { Geography }
-import ./listing { Listing, file_number }
+import ./listing { Listing, file_number, is_above }
 
 // The number of the file that each area's latest report came in, by contest and then by area.
 pub type Sources = Map<Text, Map<Text, Int>>
@@ -43,34 +43,25 @@ pub fn read(folder: Path, geography: Geography, through: Int?) -> Night {
     every number, _ in result.held_back { is_above(number, through) }
   }
 
-  found = Listing.of(io.list(folder))
-  var night = Night { election: Election() }
-  for name in found.ignored {
-    night.raise(name, :file_ignored, "it isn't a plain file with a name such as 0001.txt")
-  }
-
-  var reached = 0
-  for number, names in found.numbered {
+  Listing { items, held_back } = Listing.of(io.list(folder), through)
+  var night = Night { election: Election(), held_back }
+  for item in items {
     invariant every applied, _ in night.applied { not is_above(applied, through) }
 
-    // Even a file that's held back shows that those before it were sent.
-    if gap_between(reached, number, through) is some(gap) { night.raise("", :file_missing, gap) }
-    reached = number
-    if through is some(limit) and number > limit {
-      night.held_back[number] = names.size
-    } else if names is [name] {
-      night.receive(geography, number, name, read_file(folder, name))
-    } else {
-      for name in names {
+    match item {
+      :file(number, name) => night.receive(geography, number, name, read_file(folder, name))
+      :doubled(number, name) => {
         night.raise(name, :file_refused, "another file also has the number {number}")
+      }
+      :missing(lowest, highest) => night.raise("", :file_missing, describe_gap(lowest, highest))
+      :ignored(name) => {
+        night.raise(name, :file_ignored, "it isn't a plain file with a name such as 0001.txt")
       }
     }
   }
 
   night
 }
-
-spec fn is_above(number: Int, through: Int?) -> Bool { through is some(limit) and number > limit }
 
 fn read_file(folder: Path, name: Str) -> List<u8> { io.read("{folder}/{name}") }
 
@@ -81,13 +72,7 @@ pub fn Night.problem_with(self, number: Int) -> Text {
   "{raised.file} is {fate}: {raised.detail}"
 }
 
-// Describes the files that are missing between two that are there, apart from any above `through`.
-fn gap_between(earlier: Int, later: Int, through: Int?) -> Text? {
-  require earlier < later  // So neither of the next two lines can overflow.
-
-  lowest = earlier + 1
-  highest = if through is some(limit) { min(later - 1, limit) } else { later - 1 }
-  if lowest > highest { return none }
+fn describe_gap(lowest: Int, highest: Int) -> Text {
   if lowest == highest { return "file {lowest} hasn't arrived" }
   "files {lowest} to {highest} haven't arrived"
 }

@@ -41,7 +41,7 @@ pub fn for_contest(background: Background, contest: Contest) -> List<Table> {
 
 // Returns one map row for each contest, for the whole of its region.
 pub fn standings_of(background: Background, election: Election) -> List<MapRow> {
-  election.contests.map((_, contest) => { rows_at(background, contest, contest.region).map })
+  election.contests.map((_, contest) => rows_at(background, contest, contest.region).map)
 }
 
 pub fn contests(standings: [MapRow]) -> Table {
