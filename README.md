@@ -1,33 +1,49 @@
 # returns
 
-Folds a folder of numbered election returns into chart-ready CSV tables: leaders, reporting progress,
-the vote still out, change since the last election, and alerts for counts that fell and leads that came
-undone.
+`returns` is a command for a newspaper's graphics desk on election night. The results arrive as a *feed*,
+which is a folder of numbered text files that report, correct or withdraw each area's votes. The command
+checks those files, adds up the current reports for every region, and writes CSV tables that are ready
+to chart. They show who leads, how much has reported, how many votes are still out, and the change since
+the last election. It also raises an alert when a count falls or a contest's lead comes undone.
+
+## Running it
+The folder example/ has a small night, in which Riverton's three wards elect a mayor. From the top of
+this project, build the command, which takes a minute or two, and run it:
 
     stet release -o out/returns
     out/returns example/feed --geography example/places.csv --previous example/last.csv --out tmp/night
 
-That writes tmp/night/tables, and prints a summary, whose second line counts the contests:
+It prints a summary, whose second line counts the contests by how settled they are:
 
     2 files applied, 1 contest, 2 alerts
     outlook: 0 final, 0 safe, 1 open, 0 unknown
 
-Run it again whenever files arrive. Each run works out every figure afresh, from the whole feed in
-number order. A night of 180,000 precincts and 3,000 files takes 2 to 4 seconds and about 450 MB.
+The tables are now in tmp/night/tables. These are some rows of mayor/candidates.csv. The report for the
+ward s1 was withdrawn, so its votes are blank, and not zero:
+
+    place,level,candidate,name,party,votes,percent
+    city,city,ng,Alice Ng,Green,190,63.33
+    city,city,roy,Bo Roy,Blue,110,36.67
+    n1,ward,ng,Alice Ng,Green,120,60.00
+    s1,ward,ng,Alice Ng,Green,,
+
+alerts.csv tells of that withdrawal, and of a correction that lowered Roy's count in n1:
+
+    file,kind,contest,area,candidate,before,after,detail
+    0002.txt,count_fell,mayor,n1,roy,800,80,
+    0002.txt,withdrawn,mayor,s1,,100,,
+
+Run the same command again whenever files arrive. Each run works out every figure afresh, from the whole
+feed in number order. A night of 180,000 precincts and 3,000 files takes 2 to 5 seconds and about 450 MB.
 
 | Exit code | Meaning |
 |-|-|
-| 0 | The tables were written, from every file that isn't held back. There may be alerts about counts and leads. |
+| 0 | The tables were written, from every file that `--through` doesn't hold back. There may be alerts about counts and leads. |
 | 1 | The tables were written, but a file was refused, ignored or missing. |
 | 2 | An option or an input is wrong or can't be read, or a file that was applied earlier is lost. The old tables stay. |
 | 3 | The tables couldn't be saved. |
 
 If the summary can't be printed, it exits with 101 or 141, though the tables were written.
-
-Runs with the same `--out` take turns. Each reads the feed and the CSV files as they stand when its turn
-comes, so a bad input is only reported then, and may leave an empty `--out`. **Waiting runs go in any
-order, so one that was started earlier can undo a later `--through`.** Let the others end first, or run
-it again once they have.
 
 ## What it reads
 Every file is UTF-8. Spaces around a field are dropped, even around a CSV field's quotes, and ids are
@@ -37,7 +53,9 @@ case-sensitive.
 parent. A place with nothing inside it is an *area*, and only areas report.
 
 **The last election** (optional) is a CSV file of `contest,area,party,votes`, with this election's ids
-and party names. Rows whose contest or area matches nothing get a warning.
+and party names. Rows whose contest or area matches nothing get a warning. **A repeated row or a `Total`
+row is counted with no warning,** and so gives a wrong change. That's because a party's rows for one area
+are added together, and `mayor,n1,Total,200` is taken as the votes of a party called Total.
 
 If this file has a contest, but no row in it for a party that's standing now, the party may be new or
 just spelled differently. So its `change_points` and `leader_change_points` are blank, and standard
@@ -123,7 +141,10 @@ from any file that `--through` holds back.
 - **If baseline.bin is missing, fails its checksum or is from a build that wrote none,** it makes none
   of these checks, and raises `baseline_lost`.
 
-Those four alerts last until `tables` is removed or the baseline is lost.
+Those four alerts are *lasting*: they stay until `tables` is removed or the baseline is lost.
+
+**A region inside a contest can change its `final` winner with no alert,** as a state might in a national
+contest. `lead_undone` covers only contests.csv, and a correction that just raises a count isn't a fall.
 
 **To start afresh,** as after a rehearsal, use a new `--out`, or remove the whole `--out` folder while no
 run is using it. That always works. Removing just `tables` does too, unless a stopped run had already
@@ -157,12 +178,18 @@ The baseline remembers an applied file while it's held back. Leave it in the fee
 it does for any lost file. If it's changed, damaged or doubled in the meantime, you're told by the first
 run that no longer holds it back.
 
-## What's proved, and what's tested
-These rules are proved, apart from what's marked as only tested. The proofs don't rule out a crash.
+## Runs that overlap
+Runs with the same `--out` take turns. Each reads the feed and the CSV files as they stand when its turn
+comes, so a bad input is only reported then, and may leave an empty `--out`. **Waiting runs go in any
+order, so one that was started earlier can undo a later `--through`.** Let the others end first, or run
+it again once they have.
 
-**The geography.** If it's accepted, it has just the places that were listed. A place's list of areas
-has each area whose parents lead to that place exactly once, and nothing else. Reading the CSV, and
-that a good geography is accepted, are only tested.
+## What's proved
+`stet prove --thorough` proves these rules for every input. The proofs don't rule out a crash, and they
+leave out the steps that the next section lists.
+
+**The geography,** if it's accepted, has just the places that were listed. A place's list of areas has
+each area whose parents lead to that place exactly once, and nothing else.
 
 **A place's rows** are worked out from that list of areas:
 - Its vote counts are blank exactly when none of those areas has a partial or final report. Otherwise
@@ -182,10 +209,7 @@ that a good geography is accepted, are only tested.
 - It has one row for each candidate, and one for each party that's standing now or that stood in the
   areas compared.
 
-Reading the last election and the expected turnout, the warnings about them, the summary, and getting
-each place's rows into the right CSV file, are only tested.
-
-**A feed file,** once it has been read from the disk:
+**A feed file** follows these rules, once it has been read from the disk:
 - It's applied exactly when its header has its number, its lines are well formed and agree with its
   trailer, and its entries fit the geography and what has been declared, with no area named twice in
   a contest. The votes and ballots left that are taken from it add up to the trailer's sum.
@@ -197,51 +221,70 @@ each place's rows into the right CSV file, are only tested.
 - Each count that it lowers has an alert. Each alert about votes has that area's real `before` and
   `after`, and a `count_fell` is for a count that did fall.
 
-Only tested: that each line is read as it's written, with the right contest, area, candidate and count.
-That goes for withdrawals and declarations as well as reports. What a declaration changes, and that a
-file raises no alert twice, are also only tested.
+**No file numbered above `--through`** is opened or applied, and no other is held back.
 
-**Which files are used.** No file numbered above `--through` is opened or applied, and no other is held
-back. Only tested: reading the number from a file's name or from `--through`, that every file is found
-and taken in order, which numbers are noted as held back, and missing, doubled or ignored files.
+**Except while it holds its lock,** a run reads, lists and writes no file. It only compares paths and
+makes folders.
 
-**Taking turns.** Except while it holds its lock, a run reads, lists and writes no file. It only
-compares paths and makes folders. That the lock is on `--out`, and makes other runs wait, is only tested.
+**A new baseline** has each candidate's count in each area that has a report, the number and SHA-256 of
+each applied file, and just the leads that are safe or final.
 
-**From one run to the next.** A new baseline has each candidate's count in each area that has a report,
-the number and SHA-256 of each applied file, and just the leads that are safe or final. When a run is
-compared with an intact baseline:
-- **Lost files.** The check finds the lowest number that was applied before and is now neither applied
+**When a run is compared with an intact baseline,** these rules hold:
+- The check for lost files finds the lowest number that was applied before and is now neither applied
   nor held back. No tables are saved unless it finds none.
-- **Changed files.** A file that's applied again with another SHA-256 gets a `file_changed`, unless its
-  number already has one. No other file gets one.
-- **Falls.** Each count that's now lower has an alert, about that count or its area's withdrawal, whose
-  `before` is at least the old count. The figures in a new `unexplained_fall` or `held_back` are right,
-  and it's a `held_back` exactly when the file that the baseline names for that report is held back.
-- **Leads.** Each safe or final lead that's now neither gets a `lead_undone` that the last tables didn't
+- A file that's applied again with another SHA-256 gets a `file_changed`, unless its number already has
+  one. No other file gets one.
+- Each count that's now lower has an alert, about that count or its area's withdrawal, whose `before` is
+  at least the old count. The figures in a new `unexplained_fall` or `held_back` are right, and it's a
+  `held_back` exactly when the file that the baseline names for that report is held back.
+- Each contest's safe or final lead that's now neither gets a `lead_undone` that the last tables didn't
   have. No other lead gets one.
-- **Lasting alerts** from earlier runs are kept. A `held_back` is kept exactly when its file is still
-  held back.
+- Lasting alerts from earlier runs are kept. A `held_back` is kept exactly when its file is still held
+  back.
 
-Only tested, from one run to the next:
-- That the baseline is of the tables that were written, that it's saved and read back, that its checksum
-  catches a changed bit, and that it remembers an applied file while that's held back.
-- That the baseline names the right file for each report, that a `held_back`'s `detail` gives it, and
-  that going on again raises no `unexplained_fall`.
-- That each run is compared with the last one's baseline, and that the alerts reach alerts.csv.
-- That a fall's alert is new even if the same fall has happened before, and isn't about an older report.
-  That the alerts account for all the lost votes.
-- That an explained fall or an undone lead gets no second alert, and the `(time 2)` in a `lead_undone`.
-- The message and exit code for a lost file, and that such a run leaves the tables as they were.
+## What's only tested
+`stet test --thorough --scripts` tests these, and no proof covers them:
+- **The CSV files** are read as they're written, a good geography is accepted, and the last election and
+  the expected turnout get the right warnings.
+- **Each line of the feed** is read as it's written, with the right contest, area, candidate and count.
+  That goes for withdrawals and declarations as well as reports. A declaration changes what it should,
+  and a file raises no alert twice.
+- **Every file of the feed** is found and taken in order, and a missing, doubled or ignored one is told
+  of. The number is read correctly from a file's name and from `--through`, and the right numbers are
+  noted as held back.
+- **The output** has each place's rows in the right CSV file, the alerts in alerts.csv, and the right
+  summary and exit code.
+- **The lock** is on `--out`, and makes other runs wait.
+- **The baseline** is of the tables that were written, is saved and read back, and is what the next run
+  is compared with. Its checksum catches a changed bit. It names the right file for each report, and
+  remembers an applied file while that's held back.
+- **A fall between runs** gets a new alert even if the same fall has happened before, and that alert
+  isn't about an older report. The alerts account for all the lost votes, and an explained fall gets no
+  second one. A `held_back` gives its file in its `detail`, and going on again raises no
+  `unexplained_fall`.
+- **An undone lead** gets no second alert, and a `lead_undone` says which time it is.
+- **A run that has lost a file** gives the right message, and leaves the tables as they were.
 
-**Checked at run time:** no share's part is negative or larger than its whole, and each applied file
-is recorded under the number in its name.
+Two more rules are checked as the program runs. No share's part is negative or larger than its whole,
+and each applied file is recorded under the number in its name.
 
-**The tests** run generated nights through the whole command, and compare the tables and the exit
-code with a separate model. Each night has its own geography. Among them are independents, candidates
-who are declared late or again or left out of a report, partial reports, placeholders, estimates, and
-files that are damaged, missing, doubled or changed between two runs. Some move back and forth with
-`--through`. Simulated crashes and simultaneous runs check that the tables and their baseline are all
-old or all new, and that no fall is hidden on a disk that can't swap two folders. Others change each input
-while a run waits its turn, take the tables away as it starts, or remove them after each fault that a
-run can have.
+The tests run generated nights through the whole command, and compare the tables and the exit code with
+a separate model. Each night has its own geography. Among them are independents, candidates who are
+declared late or again or left out of a report, partial reports, placeholders, estimates, and files that
+are damaged, missing, doubled or changed between two runs. Some move back and forth with `--through`.
+
+Simulated crashes and simultaneous runs check that the tables and their baseline are all old or all new,
+and that no fall is hidden on a disk that can't swap two folders. Others change each input while a run
+waits its turn, take the tables away as it starts, or remove them after each fault that a run can have.
+
+## Finding your way in the code
+Start with src/run.stet, which has the steps of a run in order:
+1. background.stet reads the three CSV files.
+2. listing.stet sorts out the feed's folder, and inbox.stet applies its files, which feed.stet parses.
+3. edition.stet compares that night with the last run's baseline, using the parts in baseline/.
+4. publish.stet saves the tables, whose rows come from rows.stet.
+
+The terms that the larger claims use are in feed_rules.stet, row_rules.stet and baseline/rules.stet.
+The tests of the whole command are in main.tests and command_tests/, which has a file for each subject,
+and the model is in model.tests. NOTES.md has the rules that must always hold, and the smaller ones that
+this page leaves out.

@@ -9,9 +9,20 @@ import ./command_tests/helpers {
 test "the README's example" with scenarios {
   with_tool(() => {
     write_example()
-    expect run_command("{command} --previous last.csv")
+    expect run_command(with_previous)
       == CommandResult { stdout: summary("2 files applied, 1 contest, 2 alerts", open: 1) }
     expect rows_of("mayor/change.csv")[0] == "city,city,Green,1,120,90,60.00,45.00,15.00"
+    expect rows_of("mayor/candidates.csv").has(
+      each(
+        "city,city,ng,Alice Ng,Green,190,63.33",
+        "city,city,roy,Bo Roy,Blue,110,36.67",
+        "n1,ward,ng,Alice Ng,Green,120,60.00",
+        "s1,ward,ng,Alice Ng,Green,,",
+      )
+    )
+
+    expect rows_of("alerts.csv")
+      == ["0002.txt,count_fell,mayor,n1,roy,800,80,", "0002.txt,withdrawn,mayor,s1,,100,,"]
   })
 }
 
