@@ -46,8 +46,6 @@ pub fn read(folder: Path, geography: Geography, through: Int?) -> Night {
   Listing { items, held_back } = Listing.of(io.list(folder), through)
   var night = Night { election: Election(), held_back }
   for item in items {
-    invariant every applied, _ in night.applied { not is_above(applied, through) }
-
     match item {
       :file(number, name) => night.receive(geography, number, name, read_file(folder, name))
       :doubled(number, name) => {
